@@ -1,0 +1,60 @@
+import random
+import ./search
+
+fn expect_same_as_search(targets: [List<Size>]) {
+  closure = Closure.of(targets)
+  for from in 0..targets.size {
+    expect List.filled_by(targets.size, to => closure.leads(from, to))
+      == search.reached_from(targets, from)
+  }
+}
+
+fn random_targets(count: Size, choice_count: Size, seed: u32) -> List<List<Size>> {
+  var rng = random.new(seed), targets = List.filled(count, List<Size>())
+  for _ in 0..choice_count {
+    from = rng.below(count)
+    targets[from].push(rng.below(count))
+  }
+
+  targets
+}
+
+test "no passages" { expect Closure.of([]).words.is_empty() }
+
+test "every way to link three passages" {
+  for links in 0..1 << 9 {
+    var targets = List.filled(3, List<Size>())
+    for link in 0..9 {
+      if (links >> link) & 1 == 1 { targets[link / 3].push(link % 3) }
+    }
+
+    expect_same_as_search(targets)
+  }
+}
+
+type Count = Int where 1 <= it <= 200
+type Density = Int where 0 <= it <= 12
+
+// Routes are longest at about one choice for each passage, so the density is counted in quarters.
+test "random books agree with a plain search" (count: Count, density: Density, seed: u32) {
+  expect_same_as_search(random_targets(count, count * density / 4, seed))
+}
+
+test "a random book whose rows take more than one block" {
+  expect_same_as_search(random_targets(600, 800, 1))
+}
+
+// Losing any one link cuts the route, so nothing can hide a missed merge.
+test "one long route, in any order, at sizes around a word and a block" {
+  count = each(63, 64, 65, 129, 513)
+  var order = List.filled_by(count, i => Size(i)), rng = random.new(count)
+  match each("ascending", "descending", "shuffled") {
+    "descending" => order.reverse()
+    "shuffled" => rng.shuffle(edit order)
+    else => {}
+  }
+
+  var targets = List.filled(count, List<Size>())
+  for i in 1..count { targets[order[i - 1]].push(order[i]) }
+  expect_same_as_search(targets)
+}
