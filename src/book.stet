@@ -58,6 +58,10 @@ pub fn Book.parse(text: Str) -> Book {
   draft.finish()
 }
 
+pub fn Book.position_of(self, number: Int) -> Size? {
+  @passages.find_where(passage => passage.number == number)
+}
+
 // Returns where each passage's choices go.
 pub fn Book.targets(self) -> List<List<Size>> {
   @passages.map(passage => passage.choices.map(choice => choice.target))

@@ -10,35 +10,63 @@ const mistakes_found: u8 = 1
 const bad_input: u8 = 2
 const output_lost: u8 = 3
 
-// Finds a gamebook's unreachable passages and inescapable loops.
+// Finds a gamebook's unreachable passages and inescapable loops, and lists the endings that are
+// still open after every choice.
 type Command =
-  | check(book: cli.FileOrDash)  // report on a book, or on standard input for -
+  | check(book: cli.FileOrDash, CheckOptions)  // report on a book, or on standard input for -
+
+data CheckOptions {
+  brief: Bool,          // report only the mistakes
+  passages: List<Int>,  // list the choices of only this passage
+} where not brief or passages.is_empty(), "--brief lists no choices, so it can't go with --passage"
 
 Command is cli.Cli
+CheckOptions is cli.Cli { brief as "-b --brief", passages as "-p --passage NUMBER" }
 
 fn main() -> u8 {
   command = cli.read<Command>("gamebook") catch e { return cli.report(e) }
   match command {
-    :check(file) => check(file)
+    :check(file, options) => check(file, options)
   }
 }
 
-fn check(file: cli.FileOrDash) -> u8 {
+fn check(file: cli.FileOrDash, options: CheckOptions) -> u8 {
   bytes = io.reader_or_stdin(file.path()).read_all() catch e {
     return io.report(bad_input, "gamebook: {e}")
   }
 
   // Bytes that aren't UTF-8 can only spoil a title or some prose, since a number has to be digits.
   book = Book.parse(bytes.utf8_lossy()) catch unreadable { return refuse(file.text(), unreadable) }
+  listed = passages_to_list(book, options) catch missing {
+    return io.report(bad_input, "gamebook: the book has no passage {missing.number}")
+  }
+
   findings = Findings.of(book)
   io.with_stdout(add => {
     add(report.mistakes(book, findings))
+    if not listed.is_empty() { add(report.choices_heading) }
+    for at in listed { add(report.choices(book, findings, at)) }
     add("\n{report.verdict(findings)}")
   }) catch e {
     return io.report(output_lost, "gamebook: the report is incomplete: {e}")
   }
 
   if findings.has_mistakes() { mistakes_found } else { 0 }
+}
+
+type NoSuchPassage { number: Int }
+
+// Unless the options say otherwise, that's every passage that offers a choice.
+fn passages_to_list(book: Book, options: CheckOptions) -> List<Size> {
+  if options.brief { return [] }
+  if not options.passages.is_empty() {
+    return options.passages.map(number => book.position_of(number)
+      else fail NoSuchPassage { number })
+  }
+
+  List
+    .filled_by(book.passages.size, at => Size(at))
+    .filter(at => book.passages[at].choices.size > 0)
 }
 
 // Prints each fault as FILE:LINE: MESSAGE, which editors can jump to.

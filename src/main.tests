@@ -29,10 +29,55 @@ const lighthouse_mistakes = """
 
 const lighthouse_verdict = "Found 1 unreachable passage, 1 inescapable loop and 1 dead end."
 
+const lighthouse_choices = """
+  1 "The Harbor": can end at 10-12
+    -> 2 "Row out to the rock": only 10
+    -> 3 "Take the cliff path": the same
+    -> 12 "Go back to bed": only 12
+  2 "The Rock": can end at 10
+    -> 4 "Climb the stairs": the same
+    -> 5 "Lift the hatch": NO ENDING
+  3 "The Cliff Path": can end at 10-12
+    -> 11 "Build a bonfire": only 11
+    -> 6 "Follow the track": NO ENDING
+    -> 1 "Turn back": the same
+  4 "The Lamp Room": can end at 10
+    -> 10 "If you roll a 4 or more": the same
+    -> 2 "If you don't": the same
+  6 "The Marsh": NO ENDING
+    -> 7 "Wade on": NO ENDING
+  7 "The Reeds": NO ENDING
+    -> 8 "Follow the lantern": NO ENDING
+  8 "The Lantern": NO ENDING
+    -> 7 "Turn back": NO ENDING
+  9 "The Keeper": can end at 10
+    -> 4 "Hurry upstairs": the same
+  """
+
+fn lighthouse_result(choices: Str) -> CommandResult {
+  heading = "Endings still open from each passage, and after each of its choices:"
+  middle = if choices.is_empty() { "" } else { "{heading}\n{choices}\n\n" }
+  CommandResult { exit_code: 1, stdout: "{lighthouse_mistakes}\n\n{middle}{lighthouse_verdict}\n" }
+}
+
 test "a book with mistakes exits with 1" with scenarios {
   with_tool(() => {
-    expect run_command("check lighthouse.txt")
-      == CommandResult { exit_code: 1, stdout: "{lighthouse_mistakes}\n\n{lighthouse_verdict}\n" }
+    expect run_command("check lighthouse.txt") == lighthouse_result(lighthouse_choices)
+  })
+}
+
+test "options shorten the list of choices, and leave the mistakes" with scenarios {
+  with_tool(() => {
+    expect run_command("check lighthouse.txt --brief") == lighthouse_result("")
+    expect run_command("check lighthouse.txt -p 12 --passage 6") == lighthouse_result("""
+      12 "Morning" (an ending): can end at 12
+      6 "The Marsh": NO ENDING
+        -> 7 "Wade on": NO ENDING
+      """)
+
+    expect run_command("check lighthouse.txt -p 13")
+      == CommandResult { exit_code: 2, stderr: "gamebook: the book has no passage 13\n" }
+    expect run_command("check lighthouse.txt --brief -p 1").exit_code == 2
   })
 }
 

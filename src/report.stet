@@ -1,8 +1,12 @@
 // Puts the findings into words. A long list is shortened by ranges and wrapped, but never cut off.
+import printf
 import ./book { Book }
 import ./findings { Findings }
 
 const line_width = 100
+
+pub const choices_heading =
+  "\nEndings still open from each passage, and after each of its choices:\n"
 
 // Returns the book's size, and a section for each kind of mistake that it has.
 pub fn mistakes(book: Book, findings: Findings) -> Text {
@@ -23,6 +27,61 @@ pub fn mistakes(book: Book, findings: Findings) -> Text {
   add_section(edit out, "Dead ends, with no choice and no @ending", book, findings.dead_ends)
   add_section(edit out, "Passages that lead only to loops and dead ends", book, findings.doomed)
   out
+}
+
+// Returns the endings that are open from a passage, and then after each of its choices.
+pub fn choices(book: Book, findings: Findings, at: Size) -> Text {
+  passage = book.passages[at]
+  open = findings.open_endings[at]
+  label = caption(passage.number, passage.title)
+    + if passage.is_ending { " (an ending)" } else { "" }
+
+  var out = ""
+  if open.is_empty() {
+    out.add("{label}: NO ENDING\n")
+  } else {
+    add_list(edit out, "{label}: can end at", book, open)
+  }
+
+  for choice in passage.choices {
+    choice_label = "  -> {caption(book.passages[choice.target].number, choice.text)}:"
+    match Outlook.of(open, findings.open_endings[choice.target]) {
+      :no_ending => out.add("{choice_label} NO ENDING\n")
+      :unchanged => out.add("{choice_label} the same\n")
+      :only(kept) => add_list(edit out, "{choice_label} only", book, kept)
+      :all_but(lost) => add_list(edit out, "{choice_label} the same except", book, lost)
+    }
+  }
+
+  out
+}
+
+// A choice can close endings but never opens one, so it's described by how it changes its
+// passage's list, in whichever way names fewer endings.
+type Outlook = no_ending | unchanged | only(List<Size>) | all_but(List<Size>)
+
+// Both lists are in ascending order, and `before` has all of `after`.
+fn Outlook.of(before: [Size], after: [Size]) -> Outlook {
+  if after.is_empty() { return :no_ending }
+  if after == before { return :unchanged }
+  if 2 * after.size <= before.size { return :only(copy after) }
+
+  var lost = List<Size>(), kept = 0
+  for ending in before {
+    if after.get(kept) == ending { kept += 1 } else { lost.push(ending) }
+  }
+
+  if kept != after.size {
+    panic("an ending open after a choice is open from its passage")
+  }
+
+  :all_but(lost)
+}
+
+// The words come from the book, so they mustn't be able to control the terminal.
+fn caption(number: Int, words: Str) -> Text {
+  if words.is_empty() { return "{number}" }
+  "{number} \"{printf.replace_control_chars(words.replace("\t", " "))}\""
 }
 
 // Returns the report's last line, which is what a terminal still shows after a long one.
