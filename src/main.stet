@@ -4,6 +4,7 @@ import io
 import system
 import ./book { Book, Unreadable }
 import ./findings { Findings }
+import ./generator
 import ./report
 
 const mistakes_found: u8 = 1
@@ -14,20 +15,36 @@ const output_lost: u8 = 3
 // still open after every choice.
 type Command =
   | check(book: cli.FileOrDash, CheckOptions)  // report on a book, or on standard input for -
+  | generate(GenerateOptions)  // print a made-up book, with a few mistakes planted in it
 
 data CheckOptions {
   brief: Bool,          // report only the mistakes
   passages: List<Int>,  // list the choices of only this passage
 } where not brief or passages.is_empty(), "--brief lists no choices, so it can't go with --passage"
 
+data GenerateOptions {
+  passages: generator.PassageCount = 5000,  // how many passages it has
+  seed: Int = 1,                            // the same seed gives the same book
+}
+
 Command is cli.Cli
+GenerateOptions is cli.Cli
 CheckOptions is cli.Cli { brief as "-b --brief", passages as "-p --passage NUMBER" }
 
 fn main() -> u8 {
   command = cli.read<Command>("gamebook") catch e { return cli.report(e) }
   match command {
     :check(file, options) => check(file, options)
+    :generate(options) => generate(options)
   }
+}
+
+fn generate(options: GenerateOptions) -> u8 {
+  io.with_stdout(add => add(generator.generate(options.passages, options.seed))) catch e {
+    return io.report(output_lost, "gamebook: the book is incomplete: {e}")
+  }
+
+  0
 }
 
 fn check(file: cli.FileOrDash, options: CheckOptions) -> u8 {

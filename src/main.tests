@@ -103,6 +103,16 @@ test "a book that can't be read exits with 2" with scenarios {
   })
 }
 
+test "a generated book can be checked" with scenarios {
+  with_tool(() => {
+    generated = run_command("generate --passages 30 --seed 7")
+    expect generated == CommandResult { stdout: generator.generate(30, 7) }
+    expect run_command("check - --brief", input: generated.stdout).stdout
+      .ends_with("Found 3 unreachable passages, 2 inescapable loops and 1 dead end.\n")
+    expect run_command("generate --passages 19").exit_code == 2
+  })
+}
+
 test "a reader that goes away ends the tool with 141" with scenarios {
   with_tool(() => {
     process = start_command("check lighthouse.txt")
