@@ -22,8 +22,8 @@ pub inline fn set(edit row: [u64], bit: Size) {
 }
 
 // Sets every bit of `row` that's set in `other`, a block at a time. Warshall's algorithm spends its
-// time here.
-pub simd fn merge(edit row: [u64], other: [u64]) {
+// time here. Inlined in a `simd` function, a block is one AVX-512 vector, or two of AVX2.
+pub inline fn merge(edit row: [u64], other: [u64]) {
   require row.size == other.size, row.size % block_words == 0
   tested claim every i in 0..row.size { row[i] == (old row)[i] | other[i] }
 

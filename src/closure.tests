@@ -58,3 +58,7 @@ test "one long route, in any order, at sizes around a word and a block" {
   for i in 1..count { targets[order[i - 1]].push(order[i]) }
   expect_same_as_search(targets)
 }
+
+test "books of several chunks, from sparse to dense" {
+  expect_same_as_search(random_targets(700, each(600, 900, 2100), 2))
+}

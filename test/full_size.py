@@ -1,0 +1,138 @@
+#!/usr/bin/env python3
+# Runs the built program on books of 5,000 passages, with its real vector code and threads, and
+# compares every list in each report with what plain searches find.
+import os
+import random
+import re
+import subprocess
+
+PROGRAM = os.environ["PROGRAM"]
+SIZE = 5000
+
+
+def run(*args, text=None, code):
+    done = subprocess.run([PROGRAM, *args], input=text, capture_output=True, text=True, timeout=30)
+    assert (done.returncode, done.stderr) == (code, ""), (args, done.returncode, done.stderr)
+    return done.stdout
+
+
+def read_book(text):
+    targets, endings = {}, set()
+    for line in text.splitlines():
+        if line.startswith("=="):
+            here = int(line.split()[1])
+            targets[here] = []
+        elif line.startswith("->"):
+            targets[here].append(int(line.split()[1]))
+        elif line == "@start":
+            start = here
+        elif line == "@ending":
+            endings.add(here)
+    return targets, start, endings
+
+
+def write_book(targets, start, endings):
+    lines = []
+    for here, choices in targets.items():
+        lines += [f"== {here}"] + ["@start"] * (here == start) + ["@ending"] * (here in endings)
+        lines += [f"-> {target}" for target in choices]
+    return "\n".join(lines)
+
+
+def search(targets, origins):
+    reached, pending = set(origins), list(origins)
+    while pending:
+        for target in targets[pending.pop()]:
+            if target not in reached:
+                reached.add(target)
+                pending.append(target)
+    return reached
+
+
+def expected_findings(targets, start, endings):
+    sources = {here: [] for here in targets}
+    for here, choices in targets.items():
+        for target in choices:
+            sources[target].append(here)
+
+    open_from = {here: set() for here in targets}
+    for ending in endings:
+        for here in search(sources, [ending]):
+            open_from[here].add(ending)
+
+    stuck = {here for here in targets if not open_from[here]}
+    loops, looping = [], set()
+    for here in sorted(stuck):
+        if here not in looping and here in (onward := search(targets, targets[here])):
+            loops.append(onward & search(sources, [here]))
+            looping |= loops[-1]
+
+    return {
+        "unreachable": set(targets) - search(targets, [start]),
+        "loops": loops,
+        "dead ends": {here for here in stuck if not targets[here]},
+        "doomed": {here for here in stuck - looping if targets[here]},
+        "choices": [
+            (at, open_from[at]) for here in sorted(targets) if targets[here]
+            for at in [here, *targets[here]]
+        ],
+    }
+
+
+def numbers(words):
+    ranges = re.findall(r"(\d+)(?:-(\d+))?", words)
+    return {n for low, high in ranges for n in range(int(low), int(high or low) + 1)}
+
+
+def reported_findings(report):
+    report = report.replace("\n      ", " ")
+
+    def section(heading):
+        return report.partition(heading)[2].partition("\n\n")[0]
+
+    choices = []
+    for line in section("each of its choices:\n").splitlines():
+        label, words = line.split(": ")
+        if not label.startswith("  ->"):
+            before = numbers(words)
+        after = before - numbers(words) if words.startswith("the same") else numbers(words)
+        choices.append((int(re.search(r"\d+", label)[0]), after))
+
+    return {
+        "unreachable": numbers(section("no reader can reach:")),
+        "loops": [numbers(words) for words in re.findall(r"Loop of (.*)", report)],
+        "dead ends": numbers(section("no @ending:")),
+        "doomed": numbers(section("only to loops and dead ends:")),
+        "choices": choices,
+    }
+
+
+def check(name, text):
+    expected = expected_findings(*read_book(text))
+    has_mistakes = any(expected[kind] for kind in ["unreachable", "loops", "dead ends"])
+    reported = reported_findings(run("check", "-", text=text, code=int(has_mistakes)))
+    for kind in expected:
+        assert reported[kind] == expected[kind], f"{name}: the report is wrong about {kind}"
+    return reported
+
+
+generated = run("generate", code=0)
+targets, start, endings = read_book(generated)
+assert len(targets) == SIZE
+found = check("generated", generated)
+key = [numbers(line) for line in generated.splitlines()[1:5]]
+assert key == [found["unreachable"], *sorted(found["loops"], key=len)[::-1], found["dead ends"]]
+
+rng = random.Random(1)
+new = dict(zip(targets, rng.sample(range(10 * SIZE), SIZE)))
+renumbered = {new[here]: [new[target] for target in choices] for here, choices in targets.items()}
+check("renumbered", write_book(renumbered, new[start], {new[ending] for ending in endings}))
+
+for most_choices in [2, 3, 6]:
+    tangle = {here: rng.sample(range(SIZE), rng.randint(0, most_choices)) for here in range(SIZE)}
+    check(f"up to {most_choices} random choices", write_book(tangle, 0, set(range(0, SIZE, 50))))
+
+order = rng.sample(range(SIZE), SIZE)
+ring = {here: [after] for here, after in zip(order, order[1:] + order[:1])}
+check("one long loop", write_book(ring, order[0], set()))
+check("one long route", write_book({**ring, order[-1]: []}, order[0], {order[-1]}))
