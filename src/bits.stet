@@ -14,10 +14,16 @@ pub fn row_width(bit_count: Size) -> Size {
 }
 
 pub inline fn has(row: [u64], bit: Size) -> Bool {
+  claim result == is_set(row, bit)
+
   (row[bit / word_bits] >> (bit % word_bits)) & 1 == 1
 }
 
 pub inline fn set(edit row: [u64], bit: Size) {
+  claim every other in 0..row.size * word_bits {
+    is_set(row, other) == (other == bit or is_set(old row, other))
+  }
+
   row[bit / word_bits] |= u64(1) << (bit % word_bits)
 }
 
@@ -25,9 +31,14 @@ pub inline fn set(edit row: [u64], bit: Size) {
 // time here. Inlined in a `simd` function, a block is one AVX-512 vector, or two of AVX2.
 pub inline fn merge(edit row: [u64], other: [u64]) {
   require row.size == other.size, row.size % block_words == 0
-  tested claim every i in 0..row.size { row[i] == (old row)[i] | other[i] }
+  claim every bit in 0..row.size * word_bits {
+    is_set(row, bit) == (is_set(old row, bit) or is_set(other, bit))
+  }
 
   for at in 0..row.size by block_words {
+    invariant every i in 0..at { row[i] == (old row)[i] | other[i] }
+    invariant every i in at..row.size { row[i] == (old row)[i] }
+
     var block = [u64(0); block_words]
     for k in 0..block_words { block[k] = row[at + k] | other[at + k] }
     for k in 0..block_words { row[at + k] = block[k] }
@@ -37,15 +48,40 @@ pub inline fn merge(edit row: [u64], other: [u64]) {
 // Returns the bits that are set in both rows, in ascending order.
 pub fn in_both(first: [u64], second: [u64]) -> List<Size> {
   require first.size == second.size
+  claim every bit: Size { result.has(bit) == is_in_both(first, second, bit) }
 
   var found = List<Size>()
   for at, word in first {
+    invariant every bit: Size {
+      found.has(bit) == (bit < at * 64 and is_in_both(first, second, bit))
+    }
+
     var remaining = word & second[at]
+    spec var from = 0
     while remaining != 0 {
-      found.push(at * word_bits + masks.first_set_bit(remaining))
+      invariant 0 <= from <= 64
+      invariant every k in 0..64 {
+        has_bit(remaining, k) == (k >= from and has_bit(word, k) and has_bit(second[at], k))
+      }
+
+      invariant every bit: Size {
+        found.has(bit) == (bit < at * 64 + from and is_in_both(first, second, bit))
+      }
+
+      lowest = masks.first_set_bit(remaining)
+      found.push(at * word_bits + lowest)
+      spec from = lowest + 1
       remaining = masks.clear_first_set_bit(remaining)
     }
   }
 
   found
+}
+
+spec fn is_set(row: [u64], bit: Int) -> Bool {
+  0 <= bit < row.size * 64 and has_bit(row[bit / 64], bit % 64)
+}
+
+spec fn is_in_both(first: [u64], second: [u64], bit: Int) -> Bool {
+  is_set(first, bit) and is_set(second, bit)
 }
