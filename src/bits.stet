@@ -37,7 +37,6 @@ pub inline fn merge(edit row: [u64], other: [u64]) {
 
   for at in 0..row.size by block_words {
     invariant every i in 0..at { row[i] == (old row)[i] | other[i] }
-    invariant every i in at..row.size { row[i] == (old row)[i] }
 
     var block = [u64(0); block_words]
     for k in 0..block_words { block[k] = row[at + k] | other[at + k] }
