@@ -6,6 +6,7 @@
 //     -> 31 Climb over      is a choice, with a passage's number and optional words
 //
 // Any other line is prose, and is ignored.
+import unicode
 
 // The rest of the program knows a passage by its position in `Book.passages`. Its number is only a
 // label.
@@ -50,7 +51,7 @@ pub fn Reason.message(self) -> Text {
 pub fn Book.parse(text: Str) -> Book {
   var draft = Draft {}
   for index, line in text.trim_prefix("\u{feff}").lines() {
-    draft.add_line(index + 1, line.trim()) catch reason {
+    draft.add_line(index + 1, unicode.trim(line)) catch reason {
       draft.faults.push(Fault { line: index + 1, reason })
     }
   }

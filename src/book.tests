@@ -25,6 +25,10 @@ test "a byte-order mark and CR LF change nothing" {
   expect Book.parse("\u{feff}== 1 A\r\n@start\r\n-> 1\r\n") == Book.parse("== 1 A\n@start\n-> 1\n")
 }
 
+test "a choice indented by a word processor isn't taken for prose" {
+  expect Book.parse("== 1\n@start\n\u{a0}\u{2003}-> 1") == Book.parse("== 1\n@start\n-> 1")
+}
+
 test "a number that isn't plain digits is refused" {
   number = each("", "x", "-1", "+1", "1.", "1: Go", "9223372036854775808")
   expect faults_of("== 1\n@start\n{each("==", "->")} {number}") == [(3, :bad_number)]
