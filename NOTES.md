@@ -18,3 +18,19 @@
 5. Renumbering the passages never changes the findings.
 6. A book that can't be read as I wrote it is refused, with the lines at fault. No passage or
    choice is dropped.
+
+## Other rules
+- A loop is a largest set of passages that all lead to each other, or one passage with a choice back
+  to itself. One whose only way out is into another loop or a dead end is inescapable too.
+- A passage with no choices and no `@ending` is a dead end, which is a mistake, and not an ending.
+- An ending is open from itself. Unreachable passages have their endings listed like any others.
+- A choice to a passage that isn't in the book, a repeated number, an unknown `@` mark, a choice or
+  mark before the first passage, and a missing or second `@start` are faults. The book is refused
+  with all of them, as `FILE:LINE: MESSAGE`, and gets no report.
+- A passage's number is any whole number from 0 to 2^63 - 1, and 007 is 7. Passages are reported in
+  order of their numbers, or in the order of the `--passage` options.
+- Spaces around a line are ignored. Bytes that aren't UTF-8, and control characters in a title or a
+  choice, are shown as U+FFFD, and a tab as a space.
+- A generated book has at least 20 passages. It always has three unreachable passages, two
+  inescapable loops and a dead end.
+- There's no limit on a book's size but memory.
