@@ -52,9 +52,9 @@ to 3 MB, 310 MB and 5 GB.
 
 ## What's proved, and what's tested
 
-**Proved,** for calls that return: a row has room for every passage, setting a bit changes no other,
-testing a bit reads that bit, merging two rows gives exactly their union, and listing the bits that
-two rows share misses none and adds none.
+**Proved,** for calls that return: setting a bit changes no other, testing a bit reads that bit,
+merging two rows gives exactly their union, and a bit is listed as shared by two rows exactly when
+both have it. That each is listed once, and in order, is only tested.
 
 **Only tested:** all that's built on those, including Warshall's algorithm itself.
 - The closure, the findings and the printed endings are compared with plain searches on random
