@@ -1,5 +1,7 @@
 // These tests run the real main on a simulated machine.
 import server/scenarios { CommandResult, run_command, start_command, write_file }
+import ./plain
+import ./sketches { Count, Sketch }
 
 const lighthouse: [u8] = embed "../books/lighthouse.txt"
 
@@ -132,4 +134,29 @@ test "a reader that goes away ends the tool with 141" with scenarios {
     process.close_output()
     expect process.wait_for_exit(1m) == 141
   })
+}
+
+fn expect_same_as_plain(text: [u8]) {
+  write_file("book", text)
+  result = run_command("check book")
+  expected = plain.check(text)
+  expect (result.stdout, result.stderr) == (expected.stdout, expected.stderr)
+  expect result.exit_code == expected.exit_code
+}
+
+test "real books get the plain version's report" with scenarios {
+  with_tool(() => {
+    expect_same_as_plain(lighthouse)
+    expect_same_as_plain(generator.generate(700, 3))
+  })
+}
+
+test "a messy book gets the plain version's report" (count: Count, seed: u32) with scenarios {
+  with_tool(() => expect_same_as_plain(Sketch.new(count, seed).messy_text(seed)))
+}
+
+test "a damaged book gets the plain version's faults" (count: Count, seed: u32) with scenarios {
+  var text = Sketch.new(count, seed).messy_text(seed)
+  sketches.damage(edit text, seed)
+  with_tool(() => expect_same_as_plain(text))
 }

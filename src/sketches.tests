@@ -1,5 +1,5 @@
 // Generated books, for the tests of other modules.
-import random
+import random { Rng }
 
 // A book as its author thinks of it. A passage keeps its position here, whatever it's numbered.
 pub data Sketch { targets: List<List<Size>>, is_ending: List<Bool>, start: Size }
@@ -44,4 +44,85 @@ pub fn Sketch.text(self, numbers: [Int]) -> Text {
   }
 
   text
+}
+
+// Writes the book as a careless author or an odd editor might. The numbers may be huge or padded,
+// and the words may be long, or hold any bytes. About one line in `tidiness` has each oddity.
+pub fn Sketch.messy_text(self, seed: u32) -> List<u8> {
+  var rng = random.new(seed), text = List<u8>()
+  tidiness = [2, 10, 100][rng.below(3)]
+  base = [0, 1, 990, 9_999_990, (1 << 32) - 20, Int.max_value() - 10_000_000][rng.below(6)]
+  step = [1, 1, 1, 1009][rng.below(4)]
+  var numbers = @any_numbers(seed).map(number => base + step * number)
+  if rng.chance(0.3) { numbers = List.filled_by(numbers.size, at => base + at) }
+
+  for _ in 0..rng.below(8) - 5 { text.extend("\u{feff}") }
+  for position, choices in @targets {
+    add_line(edit text, "==", numbers[position], tidiness, edit rng)
+    if position == @start { add_line(edit text, "@start", none, tidiness, edit rng) }
+    for _ in 0..rng.below(3) {
+      text.extend(["A", "\u{201c}", " A", "-A", "=A", "\r\nA"][rng.below(6)])
+      add_words(edit text, tidiness, edit rng)
+      text.extend("\n".repeat(if rng.below(20 * tidiness) == 0 { 300 } else { 1 }))
+    }
+
+    for target in choices {
+      add_line(edit text, "->", numbers[target], tidiness, edit rng)
+    }
+
+    for _ in 0..Int(@is_ending[position]) * rng.between(1, 2) {
+      add_line(edit text, "@ending", none, tidiness, edit rng)
+    }
+  }
+
+  if rng.chance(0.3) { text.pop() }
+  text
+}
+
+const spaces: List<Text> = ["", " ", "  ", "\t", "\r", "\u{b}", "\u{c}", "\u{a0}", "\u{2003}"]
+
+const odd_words: List<Text> = [
+  " ",
+  "\t",
+  "\r",
+  "\u{1b}",
+  "\u{7f}",
+  "é",
+  "\u{202e}",
+  "🙂",
+  "\"",
+  "1",
+]
+
+fn add_line(edit text: List<u8>, mark: Str, number: Int?, tidiness: Int, edit rng: Rng) {
+  if rng.below(tidiness) == 0 { text.extend(spaces[rng.below(spaces.size)]) }
+  text.extend(mark)
+  if number is some(value) {
+    text.extend(if rng.below(tidiness) == 0 { ["", "  ", "\t", " 00"][rng.below(4)] } else { " " })
+    text.extend("{value}")
+    if rng.below(tidiness) != 0 {
+      text.extend(if rng.below(tidiness) == 0 { ["  ", "\t"][rng.below(2)] } else { " " })
+      add_words(edit text, tidiness, edit rng)
+    }
+  }
+
+  if rng.below(tidiness) == 0 { text.extend(spaces[rng.below(spaces.size)]) }
+  text.push('\n')
+}
+
+fn add_words(edit text: List<u8>, tidiness: Int, edit rng: Rng) {
+  for _ in 0..2 {
+    if rng.below(tidiness) == 0 { text.extend(odd_words[rng.below(odd_words.size)]) }
+    if rng.below(4 * tidiness) == 0 { text.push(u8(rng.between(128, 255))) }
+    text.extend("w".repeat(rng.below(if rng.below(tidiness) == 0 { 160 } else { 25 })))
+  }
+}
+
+// Changes a few bytes of a book's text, which often makes faults.
+pub fn damage(edit text: [u8], seed: u32) {
+  var rng = random.new(seed)
+  replacements = "0123456789\n\n\n@=-> x".bytes
+  for _ in 0..rng.between(1, 1 + text.size / 50) {
+    text[rng.below(text.size)] = replacements[rng.below(replacements.size)]
+  }
 }

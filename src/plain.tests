@@ -1,0 +1,200 @@
+// The check command, written plainly and with no thought for speed. The tests compare all that the
+// real one prints with this. It shares nothing with the program but the words of a fault.
+import printf
+import unicode
+import ./book { Reason }
+import ./search
+
+pub data Outcome { exit_code: Int, stdout: Text = "", stderr: Text = "" }
+
+type Choice { line: Int, number: Int, words: Text }
+
+type Passage {
+  line: Int,
+  number: Int,
+  title: Text,
+  is_ending: Bool = false,
+  choices: List<Choice> = [],
+}
+
+type Draft { passages: List<Passage> = [], start: (Int, Int)? = none }  // a line and a number
+
+// Returns what `gamebook check book` does, if the file has these bytes.
+pub fn check(bytes: [u8]) -> Outcome {
+  var draft = Draft {}, faults = List<(Int, Reason)>()
+  for index, line in bytes.utf8_lossy().trim_prefix("\u{feff}").lines() {
+    draft.add_line(index + 1, unicode.trim(line)) catch reason { faults.push((index + 1, reason)) }
+  }
+
+  passages = draft.passages.sorted_by(passage => passage.number)
+  var positions = Map<Int, Size>()
+  for at, passage in passages {
+    first = positions.get_or_insert(passage.number, at)
+    if first != at {
+      faults.push((passage.line, :repeated_number(passage.number, passages[first].line)))
+    }
+  }
+
+  for choice in passages.flat_map(passage => passage.choices) {
+    if not positions.has(choice.number) {
+      faults.push((choice.line, :missing_target(choice.number)))
+    }
+  }
+
+  var stderr = ""
+  for (line, reason) in faults.sorted_by(fault => fault.0) {
+    stderr.add("book:{line}: {reason.message()}\n")
+  }
+
+  (_, start) = draft.start
+    else return Outcome { exit_code: 2, stderr: "{stderr}book: {Reason.no_start.message()}\n" }
+
+  if not faults.is_empty() { return Outcome { exit_code: 2, stderr } }
+
+  targets = passages.map(passage => passage.choices.map(choice => find(positions, choice.number)))
+  report(passages, targets, find(positions, start))
+}
+
+fn find(positions: Map<Int, Size>, number: Int) -> Size {
+  positions.get(number) else panic("the book has no faults")
+}
+
+fn Draft.add_line(edit self, line: Int, text: Str) {
+  if text.strip_prefix("==") is some(rest) {
+    (number, title) = numbered(rest)
+    @passages.push(Passage { line, number, title })
+  } else if text.strip_prefix("->") is some(rest) {
+    (number, words) = numbered(rest)
+    @current().choices.push(Choice { line, number, words })
+  } else if text == "@ending" {
+    @current().is_ending = true
+  } else if text == "@start" {
+    number = @current().number
+    if @start is some((first_line, _)) { fail Reason.second_start(first_line) }
+    @start = (line, number)
+  } else if text.starts_with("@") {
+    fail Reason.unknown_mark
+  }
+}
+
+fn Draft.current(self) -> edit Passage fails Reason {
+  if @passages.is_empty() { fail Reason.outside_passage }
+  @passages[@passages.size - 1]
+}
+
+const blank = ascii_set(" \t")
+
+fn numbered(text: Str) -> (Int, Str) {
+  trimmed = text.trim_start()
+  end = trimmed.find_in(blank) else trimmed.size
+  number = trimmed[..end].parse_digits(10) else fail Reason.bad_number
+  (number, trimmed[end..].trim_start())
+}
+
+fn report(passages: [Passage], targets: [List<Size>], start: Size) -> Outcome {
+  all = List.filled_by(passages.size, at => Size(at))
+  leads = all.map(from => search.reached_from(targets, from))
+  endings = all.filter(at => passages[at].is_ending)
+  open = all.map(from => numbers(passages, endings.filter(to => leads[from][to])))
+  stuck = all.filter(at => open[at].is_empty())
+  looping = stuck.filter(at => targets[at].any(to => leads[to][at]))
+  unreachable = all.filter(at => not leads[start][at])
+  dead_ends = stuck.filter(at => targets[at].is_empty())
+  doomed = stuck.filter(at => not looping.has(at) and not dead_ends.has(at))
+  var loops = List<List<Size>>()
+  for at in looping {
+    loops.push_unique(looping.filter(to => leads[at][to] and leads[to][at]))
+  }
+
+  var out = "{all.size.with_noun("passage")}, {targets.flatten().size.with_noun("choice")} and "
+  out.add("{endings.size.with_noun("ending")}. Readers start at {passages[start].number}.\n")
+  out.add(section("Passages that no reader can reach", numbers(passages, unreachable)))
+  if not loops.is_empty() { out.add("\nLoops with no way out to an ending:\n") }
+  for trap in loops {
+    out.add(list("  Loop of", numbers(passages, trap)))
+    entrances = all.filter(at => not trap.has(at) and targets[at].any(to => trap.has(to)))
+    if not entrances.is_empty() {
+      out.add(list("    entered from", numbers(passages, entrances)))
+    }
+  }
+
+  out.add(section("Dead ends, with no choice and no @ending", numbers(passages, dead_ends)))
+  out.add(section("Passages that lead only to loops and dead ends", numbers(passages, doomed)))
+  if not targets.flatten().is_empty() {
+    out.add("\nEndings still open from each passage, and after each of its choices:\n")
+  }
+
+  for at, passage in passages {
+    if passage.choices.is_empty() { continue }
+
+    label = caption(passage.number, passage.title)
+      + if passage.is_ending { " (an ending):" } else { ":" }
+    if open[at].is_empty() {
+      out.add("{label} NO ENDING\n")
+    } else {
+      out.add(list("{label} can end at", open[at]))
+    }
+
+    for k, choice in passage.choices {
+      out.add(
+        outlook("  -> {caption(choice.number, choice.words)}:", open[at], open[targets[at][k]])
+      )
+    }
+  }
+
+  if unreachable.is_empty() and stuck.is_empty() {
+    return Outcome { exit_code: 0, stdout: "{out}\nNo mistakes found.\n" }
+  }
+
+  out.add("\nFound {unreachable.size.with_noun("unreachable passage")}, ")
+  out.add("{loops.size.with_noun("inescapable loop")} and ")
+  Outcome { exit_code: 1, stdout: "{out}{dead_ends.size.with_noun("dead end")}.\n" }
+}
+
+fn numbers(passages: [Passage], positions: [Size]) -> List<Int> {
+  positions.map(at => passages[at].number)
+}
+
+fn outlook(label: Str, before: [Int], after: [Int]) -> Text {
+  if after.is_empty() { return "{label} NO ENDING\n" }
+  if after == before { return "{label} the same\n" }
+  if 2 * after.size <= before.size { return list("{label} only", after) }
+
+  kept = Set.of(after)
+  list("{label} the same except", before.filter(ending => not kept.has(ending)))
+}
+
+fn caption(number: Int, words: Str) -> Text {
+  if words.is_empty() { return "{number}" }
+  "{number} \"{printf.replace_control_chars(words.replace("\t", " "))}\""
+}
+
+fn section(heading: Str, members: [Int]) -> Text {
+  if members.is_empty() { "" } else { "\n{heading}:\n{list(" ", members)}" }
+}
+
+// Returns "LABEL 3, 7-12, 40, 41", in lines of at most 100 characters.
+pub fn list(label: Str, members: [Int]) -> Text {
+  var out = "{label}", column = label.char_count(), at = 0
+  while at < members.size {
+    var length = 1
+    while at + length < members.size and members[at + length] - members[at] == length {
+      length += 1
+    }
+
+    var item = " {members[at]}"
+    if length >= 3 { item.add("-{members[at + length - 1]}") }
+    at += if length >= 3 { length } else { 1 }
+    if at < members.size { item.push(',') }
+
+    if column + item.size > 100 {
+      out.add("\n     ")
+      column = 5
+    }
+
+    out.add(item)
+    column += item.size
+  }
+
+  out + "\n"
+}
