@@ -68,6 +68,11 @@ pub fn Book.targets(self) -> List<List<Size>> {
   @passages.map(passage => passage.choices.map(choice => choice.target))
 }
 
+// Returns the passages that are endings.
+pub fn Book.endings(self) -> List<u32> {
+  List.filled_by(@passages.size, at => u32(at)).filter(at => @passages[at].is_ending)
+}
+
 // A choice can name a passage that comes later, so a draft has numbers in place of positions.
 type DraftChoice { line: Int, number: Int, text: Text }
 

@@ -1,75 +1,101 @@
-// Works out which passages lead to which, by Warshall's transitive closure. Here a passage is just
-// a position in a list.
-import masks
+// Works out which passages lead to which, by Warshall's transitive closure: each pivot in turn has
+// its row merged into every row that has its bit.
+//
+// In the order that `Pivots` gives, a pivot's row is complete when its turn comes, and has no bit
+// for a later pivot. So the only rows with its bit are those with a choice into it, and no later
+// turn needs its row. That's shown to the caller, and then its memory is used again.
 import ./bits { word_bits }
+import ./links { Links }
+import ./pivots { Pivots }
 
-// The cores share out the rows in chunks of this many.
-const rows_per_chunk = 256
-
-// Each passage has a row of `width` words, with a bit set for each passage that it leads to.
-pub type Closure { width: Size, words: List<u64> }
-
-// `targets[p]` lists where the choices of passage p go.
-pub fn Closure.of(targets: [List<Size>]) -> Closure {
-  require targets.all(choices => choices.all(target => target < targets.size))
-
-  width = bits.row_width(targets.size)
-  var words = List.filled(targets.size * width, u64(0))
-  for passage, choices in targets {
-    edit row = words[passage * width..(passage + 1) * width]
-    bits.set(edit row, passage)
-    for target in choices { bits.set(edit row, target) }
-  }
-
-  close(edit words, targets.size, width)
-  Closure { width, words }
+// A row begins with a bit for each ending, so that the open endings are a slice of it. A bit for
+// each pivot follows, from the next whole word.
+pub type Closure {
+  pivots: Pivots,
+  ending_words: Size,
+  endings: List<Ending>,  // in order of their pivots
 }
 
-// Returns the row of bits for all that this passage leads to, which includes the passage itself.
-pub fn Closure.row(self, passage: Size) -> [u64] {
-  @words[passage * @width..(passage + 1) * @width]
+type Ending { pivot: u32, bit: u32 }
+
+// Bit i of a row will stand for the passage `endings[i]`.
+pub fn Closure.of(links: Links, endings: [u32]) -> Closure {
+  pivots = Pivots.of(links)
+  var in_order = List.filled_by(endings.size, bit => {
+    Ending { pivot: pivots.of_passage[endings[bit]], bit: u32(bit) }
+  })
+
+  in_order.sort_by_int(ending => ending.pivot)
+  Closure { pivots, ending_words: endings.size.ceil_div(word_bits), endings: in_order }
 }
 
-pub fn Closure.leads(self, from: Size, to: Size) -> Bool { bits.has(@row(from), to) }
+// Two passages have the same pivot, and so the same row, exactly when they lead to each other.
+pub fn Closure.pivot_of(self, passage: Size) -> Size { @pivots.of_passage[passage] }
 
-// Warshall takes each passage in turn as the pivot, and merges its row into every row that has its
-// bit. This takes the 64 pivots of one word together, so that one pass over the rows does for all.
-fn close(edit words: [u64], count: Size, width: Size) {
-  for first in 0..count by word_bits {
-    word = first / word_bits
-    edit group = words[first * width..min(first + word_bits, count) * width]
-    close_group(edit group, word, width)
+pub fn Closure.pivot_count(self) -> Size { @pivots.count() }
 
-    pivots = copy group
-    words.parallel_chunks(rows_per_chunk * width, (_, edit rows) => {
-      merge_pivots(edit rows, pivots, word, width)
-    })
-  }
+pub fn Closure.endings_in(self, row: [u64]) -> [u64] { row[..@ending_words] }
+
+// Returns whether the passages that have this row lead to `passage`.
+pub fn Closure.leads(self, row: [u64], passage: Size) -> Bool {
+  bit = @bit_of(@pivot_of(passage))
+  bit < row.size * word_bits and bits.has(row, bit)
 }
 
-// Runs the plain algorithm on just the pivots' own rows. Their bits are in this word of each row.
-simd fn close_group(edit group: [u64], word: Size, width: Size) {
-  count = group.size / width
-  for pivot in 0..count {
-    pivot_row = copy group[pivot * width..(pivot + 1) * width]
-    for other in 0..count {
-      edit row = group[other * width..(other + 1) * width]
-      if bits.has(row, word * word_bits + pivot) { bits.merge(edit row, pivot_row) }
+fn Closure.bit_of(self, pivot: Size) -> Size { @ending_words * word_bits + pivot }
+
+// Calls `visit` with each pivot in turn, and the row of all that it leads to, itself included.
+pub simd fn Closure.each_row(self, visit: fn(Size, [u64])) {
+  var rows = Rows { slot_of: List.filled(@pivots.count(), no_slot) }, next_ending = 0
+  for pivot in 0..@pivots.count() {
+    width = bits.row_width(@bit_of(pivot) + 1)
+    var row = rows.take_out(pivot, width)
+    bits.set(edit row, @bit_of(pivot))
+    while @endings.get(next_ending) is some(ending) and ending.pivot == pivot {
+      bits.set(edit row, ending.bit)
+      next_ending += 1
     }
+
+    visit(pivot, row)
+    @pivots.each_source(pivot, source => rows.merge_into(source, row))
+    rows.give_back(pivot, row)
   }
 }
 
-// After `close_group`, a pivot's row includes the row of each other pivot that it leads to. So one
-// merge settles all of those, and a bit that it newly sets needs no merge of its own.
-simd fn merge_pivots(edit rows: [u64], pivots: [u64], word: Size, width: Size) {
-  for start in 0..rows.size by width {
-    edit row = rows[start..start + width]
-    var pending = row[word]
-    while pending != 0 {
-      pivot = masks.first_set_bit(pending)
-      pivot_row = pivots[pivot * width..(pivot + 1) * width]
-      bits.merge(edit row, pivot_row)
-      pending &= ~pivot_row[word]  // This clears the pivot too, since it leads to itself.
-    }
+const no_slot = u32.max_value()
+
+// The rows that have had a merge, and are waiting for their turns. A row is only as wide as the
+// bits so far need, and is never wider than the current pivot's.
+type Rows { slot_of: List<u32>, slots: List<List<u64>> = [], free_slots: List<u32> = [] }
+
+inline fn Rows.take_out(edit self, pivot: Size, width: Size) -> List<u64> {
+  if @slot_of[pivot] == no_slot { @begin(pivot).fill(0) }
+  var row = @slots[@slot_of[pivot]].take()
+  row.grow_to(width, 0)
+  row
+}
+
+inline fn Rows.give_back(edit self, pivot: Size, take row: List<u64>) {
+  @slots[@slot_of[pivot]] = row
+  @free_slots.push(@slot_of[pivot])
+}
+
+inline fn Rows.merge_into(edit self, source: Size, pivot_row: [u64]) {
+  if @slot_of[source] == no_slot {
+    edit row = @begin(source)
+    row.grow_to(pivot_row.size, 0)
+    row.copy_from(pivot_row)
+  } else {
+    edit row = @slots[@slot_of[source]]
+    row.grow_to(pivot_row.size, 0)
+    bits.merge(edit row, pivot_row)
   }
+}
+
+// Gives a pivot a row, which may still hold the bits of an earlier one.
+inline fn Rows.begin(edit self, pivot: Size) -> edit List<u64> {
+  slot = @free_slots.pop() else u32(@slots.size)
+  if slot == @slots.size { @slots.push([]) }
+  @slot_of[pivot] = slot
+  @slots[slot]
 }

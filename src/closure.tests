@@ -1,12 +1,24 @@
 import random
 import ./search
 
+// Every third passage is an ending.
 fn expect_same_as_search(targets: [List<Size>]) {
-  closure = Closure.of(targets)
+  endings = List.filled_by(targets.size.ceil_div(3), i => u32(3 * i))
+  closure = Closure.of(Links.of(targets), endings)
+  rows = closure.rows()
   for from in 0..targets.size {
-    expect List.filled_by(targets.size, to => closure.leads(from, to))
-      == search.reached_from(targets, from)
+    row = rows[closure.pivot_of(from)]
+    reached = search.reached_from(targets, from)
+    expect List.filled_by(targets.size, to => closure.leads(row, to)) == reached
+    expect List.filled_by(endings.size, bit => bits.has(closure.endings_in(row), bit))
+      == endings.map(ending => reached[ending])
   }
+}
+
+fn Closure.rows(self) -> List<List<u64>> {
+  var rows = List<List<u64>>()
+  @each_row((_, row) => rows.push(copy row))
+  rows
 }
 
 fn random_targets(count: Size, choice_count: Size, seed: u32) -> List<List<Size>> {
@@ -19,7 +31,7 @@ fn random_targets(count: Size, choice_count: Size, seed: u32) -> List<List<Size>
   targets
 }
 
-test "no passages" { expect Closure.of([]).words.is_empty() }
+test "no passages" { expect Closure.of(Links.of([]), []).rows().is_empty() }
 
 test "every way to link three passages" {
   for links in 0..1 << 9 {
@@ -59,6 +71,6 @@ test "one long route, in any order, at sizes around a word and a block" {
   expect_same_as_search(targets)
 }
 
-test "books of several chunks, from sparse to dense" {
+test "books of several blocks, from sparse to dense" {
   expect_same_as_search(random_targets(700, each(600, 900, 2100), 2))
 }

@@ -2,6 +2,7 @@
 import ./bits
 import ./book { Book }
 import ./closure { Closure }
+import ./links { Links }
 
 // Passages that all lead to each other, and to no ending. `entrances` are the passages outside the
 // loop that have a choice into it.
@@ -12,32 +13,76 @@ pub data Loop { passages: List<Size>, entrances: List<Size> }
 pub data Findings {
   unreachable: List<Size>,
   loops: List<Loop>,
-  dead_ends: List<Size>,           // These have no choices, and aren't endings.
-  doomed: List<Size>,              // These have choices, which lead only to loops and dead ends.
-  open_endings: List<List<Size>>,  // After a choice, the open endings are its target's.
+  dead_ends: List<Size>,      // These have no choices, and aren't endings.
+  doomed: List<Size>,         // These have choices, which lead only to loops and dead ends.
+  open_endings: OpenEndings,  // After a choice, the open endings are its target's.
+}
+
+// The endings that are open from each passage. A set of them is a row, with a bit for each of the
+// book's endings. Many passages may share a set, but two sets may also be equal.
+pub data OpenEndings {
+  set_of: List<u32>,  // for each passage
+  sizes: List<u32>,   // how many endings each set has
+  width: Size,
+  words: List<u64>,
+}
+
+pub fn OpenEndings.row(self, set: Size) -> [u64] { @words.chunk(set, @width) }
+
+pub fn OpenEndings.count_from(self, passage: Size) -> Size { @sizes[@set_of[passage]] }
+
+// Returns the endings that are open from a passage, as indexes into the book's endings.
+pub fn OpenEndings.from(self, passage: Size) -> List<Size> {
+  row = @row(@set_of[passage])
+  bits.in_both(row, row)
+}
+
+// Returns the set for this row. Neighboring pivots often have the same endings, and share one.
+inline fn OpenEndings.add(edit self, row: [u64]) -> u32 {
+  if @sizes.is_empty() or @row(@sizes.size - 1) != row {
+    @words.extend(row)
+    @sizes.push(u32(row.sum(word => word.count_ones())))
+  }
+
+  u32(@sizes.size - 1)
 }
 
 pub fn Findings.of(book: Book) -> Findings {
-  closure = Closure.of(book.targets())
-  endings = endings_row(book)
-  open_endings = List.filled_by(book.passages.size, at => bits.in_both(closure.row(at), endings))
+  links = Links.of(book.targets())
+  endings = book.endings()
+  closure = Closure.of(links, endings)
+  width = endings.size.ceil_div(bits.word_bits)
+  var open_endings = OpenEndings { set_of: [], sizes: [], width, words: [] }
+  var set_of_pivot = List.filled(closure.pivot_count(), u32(0)), start_row = List<u64>()
+  closure.each_row((pivot, row) => {
+    set_of_pivot[pivot] = open_endings.add(closure.endings_in(row))
+    if pivot == closure.pivot_of(book.start) { start_row.extend(row) }
+  })
 
+  count = links.passage_count()
+  open_endings.set_of = List.filled_by(count, at => set_of_pivot[closure.pivot_of(at)])
   var unreachable = List<Size>(), looping = List<Size>()
   var dead_ends = List<Size>(), doomed = List<Size>()
-  for at, passage in book.passages {
-    if not closure.leads(book.start, at) { unreachable.push(at) }
-    if not open_endings[at].is_empty() { continue }
+  for at in 0..count {
+    if not closure.leads(start_row, at) { unreachable.push(at) }
+    if open_endings.count_from(at) > 0 { continue }
 
-    if passage.choices.is_empty() {
+    if links.from(at).is_empty() {
       dead_ends.push(at)
-    } else if passage.choices.any(choice => closure.leads(choice.target, at)) {
+    } else if links.from(at).any(target => closure.pivot_of(target) == closure.pivot_of(at)) {
       looping.push(at)
     } else {
       doomed.push(at)
     }
   }
 
-  Findings { unreachable, loops: loops_of(book, closure, looping), dead_ends, doomed, open_endings }
+  Findings {
+    unreachable,
+    loops: loops_of(links, closure, looping),
+    dead_ends,
+    doomed,
+    open_endings,
+  }
 }
 
 // A doomed passage always leads to a loop or a dead end, so it isn't a mistake of its own.
@@ -45,32 +90,25 @@ pub fn Findings.has_mistakes(self) -> Bool {
   not (@unreachable.is_empty() and @loops.is_empty() and @dead_ends.is_empty())
 }
 
-fn endings_row(book: Book) -> List<u64> {
-  var row = List.filled(bits.row_width(book.passages.size), u64(0))
-  for at, passage in book.passages {
-    if passage.is_ending { bits.set(edit row, at) }
-  }
-
-  row
-}
-
 // Sorts the passages that are on inescapable loops into their loops.
-fn loops_of(book: Book, closure: Closure, looping: [Size]) -> List<Loop> {
-  var loops = List<Loop>(), loop_at = List<Size?>.filled(book.passages.size, none)
-
-  // A passage is in its own row, so two lead to each other exactly when their rows are equal.
-  for _, passages in looping.group_by(at => copy closure.row(at)) {
-    for at in passages { loop_at[at] = loops.size }
-    loops.push(Loop { passages, entrances: [] })
+fn loops_of(links: Links, closure: Closure, looping: [Size]) -> List<Loop> {
+  var loops = Map<Size, Loop>()
+  var is_looping = List.filled(bits.row_width(links.passage_count()), u64(0))
+  for at in looping {
+    bits.set(edit is_looping, at)
+    loops.get_or_insert(closure.pivot_of(at), Loop { passages: [], entrances: [] }).passages
+      .push(at)
   }
 
-  for at, passage in book.passages {
-    for choice in passage.choices {
-      entered = loop_at[choice.target] else continue
-      edit entrances = loops[entered].entrances
-      if loop_at[at] != entered and entrances.last() != at { entrances.push(at) }
-    }
+  for choice, target in links.targets {
+    if not bits.has(is_looping, target) { continue }
+
+    source = links.source_of(choice)
+    if closure.pivot_of(source) == closure.pivot_of(target) { continue }
+
+    edit entered = loops.get(closure.pivot_of(target)) else panic("the target is on a loop")
+    if entered.entrances.last() != source { entered.entrances.push(source) }
   }
 
-  loops
+  loops.values()
 }

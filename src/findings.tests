@@ -1,15 +1,44 @@
 import ./search
 import ./sketches { Count, Sketch }
 
-fn findings_of(text: Str) -> Findings { Findings.of(Book.parse(text)) }
+// The findings, with each passage's open endings spelled out.
+type Listed {
+  unreachable: List<Size>,
+  loops: List<Loop>,
+  dead_ends: List<Size>,
+  doomed: List<Size>,
+  open_endings: List<List<Size>>,
+  has_mistakes: Bool,
+}
+
+fn findings_of(text: Str) -> Listed {
+  book = Book.parse(text)
+  endings = book.endings()
+  findings = Findings.of(book)
+  open = findings.open_endings
+  open_endings = open.set_of.map(set => {
+    indexes = List.filled_by(endings.size, i => i).filter(i => bits.has(open.row(set), i))
+    expect open.sizes[set] == indexes.size
+    indexes.map(i => Size(endings[i]))
+  })
+
+  Listed {
+    unreachable: findings.unreachable,
+    loops: findings.loops,
+    dead_ends: findings.dead_ends,
+    doomed: findings.doomed,
+    open_endings,
+    has_mistakes: findings.has_mistakes(),
+  }
+}
 
 // Numbers each passage by its position in the sketch.
-fn findings_in_order(sketch: Sketch) -> Findings {
+fn findings_in_order(sketch: Sketch) -> Listed {
   findings_of(sketch.text(List.filled_by(sketch.targets.size, i => i)))
 }
 
 // The spec's words, by plain searches.
-fn model(sketch: Sketch) -> Findings {
+fn model(sketch: Sketch) -> Listed {
   all = List.filled_by(sketch.targets.size, i => Size(i))
   leads = all.map(from => search.reached_from(sketch.targets, from))
   open_endings = all.map(from => all.filter(to => sketch.is_ending[to] and leads[from][to]))
@@ -29,12 +58,13 @@ fn model(sketch: Sketch) -> Findings {
     }
   }
 
-  Findings {
+  Listed {
     unreachable: all.filter(at => not leads[sketch.start][at]),
     loops,
     dead_ends: all.filter(at => sketch.targets[at].is_empty() and not sketch.is_ending[at]),
     doomed,
     open_endings,
+    has_mistakes: not stuck.is_empty() or leads[sketch.start].has(false),
   }
 }
 
@@ -59,7 +89,7 @@ test "every book of three passages" {
     // A book passes exactly when a reader can see all of it, and can always finish.
     is_sound = search.reached_from(targets, 1).all(is_reached => is_reached)
       and findings.open_endings.all(open => not open.is_empty())
-    expect findings.has_mistakes() == not is_sound
+    expect findings.has_mistakes == not is_sound
   }
 }
 
@@ -75,7 +105,7 @@ test "an ending open after a choice is open from the passage offering it" (
 }
 
 // Returns the same findings, with each passage p moved to `moves[p]`.
-fn Findings.moved(self, moves: [Size]) -> Findings {
+fn Listed.moved(self, moves: [Size]) -> Listed {
   var open_endings = List.filled(moves.size, List<Size>())
   for at, endings in @open_endings { open_endings[moves[at]] = moved(endings, moves) }
 
@@ -83,12 +113,13 @@ fn Findings.moved(self, moves: [Size]) -> Findings {
     Loop { passages: moved(trap.passages, moves), entrances: moved(trap.entrances, moves) }
   })
 
-  Findings {
+  Listed {
     unreachable: moved(@unreachable, moves),
     loops: loops.sorted_by(trap => trap.passages[0]),
     dead_ends: moved(@dead_ends, moves),
     doomed: moved(@doomed, moves),
     open_endings,
+    has_mistakes: @has_mistakes,
   }
 }
 
@@ -102,7 +133,7 @@ test "renumbering never changes the findings" (count: Count, seed: u32, numberin
 }
 
 test "a loop with a way out isn't a mistake" {
-  expect not findings_of("== 0\n@start\n-> 1\n== 1\n-> 0\n-> 2\n== 2\n@ending").has_mistakes()
+  expect not findings_of("== 0\n@start\n-> 1\n== 1\n-> 0\n-> 2\n== 2\n@ending").has_mistakes
 }
 
 test "a loop whose only way out is into another is inescapable too" {
@@ -112,5 +143,5 @@ test "a loop whose only way out is into another is inescapable too" {
 
 test "an ending's choices count" {
   findings = findings_of("== 0\n@start\n@ending\n-> 1\n== 1\n@ending")
-  expect findings.open_endings == [[0, 1], [1]] and not findings.has_mistakes()
+  expect findings.open_endings == [[0, 1], [1]] and not findings.has_mistakes
 }

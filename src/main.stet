@@ -59,10 +59,11 @@ fn check(file: cli.FileOrDash, options: CheckOptions) -> u8 {
   }
 
   findings = Findings.of(book)
+  endings = book.endings()
   io.with_stdout(add => {
     add(report.mistakes(book, findings))
     if not listed.is_empty() { add(report.choices_heading) }
-    for at in listed { add(report.choices(book, findings, at)) }
+    for at in listed { add(report.choices(book, findings, endings, at)) }
     add("\n{report.verdict(findings)}")
   }) catch e {
     return io.report(output_lost, "gamebook: the report is incomplete: {e}")

@@ -30,9 +30,9 @@ pub fn mistakes(book: Book, findings: Findings) -> Text {
 }
 
 // Returns the endings that are open from a passage, and then after each of its choices.
-pub fn choices(book: Book, findings: Findings, at: Size) -> Text {
+pub fn choices(book: Book, findings: Findings, endings: [u32], at: Size) -> Text {
   passage = book.passages[at]
-  open = findings.open_endings[at]
+  open = findings.open_endings.from(at).map(ending => Size(endings[ending]))
   label = caption(passage.number, passage.title)
     + if passage.is_ending { " (an ending)" } else { "" }
 
@@ -45,7 +45,8 @@ pub fn choices(book: Book, findings: Findings, at: Size) -> Text {
 
   for choice in passage.choices {
     choice_label = "  -> {caption(book.passages[choice.target].number, choice.text)}:"
-    match Outlook.of(open, findings.open_endings[choice.target]) {
+    after = findings.open_endings.from(choice.target).map(ending => Size(endings[ending]))
+    match Outlook.of(open, after) {
       :no_ending => out.add("{choice_label} NO ENDING\n")
       :unchanged => out.add("{choice_label} the same\n")
       :only(kept) => add_list(edit out, "{choice_label} only", book, kept)

@@ -77,7 +77,7 @@ test "the endings printed are those a plain search finds" (count: Count, seed: u
   findings = Findings.of(book)
   for at, passage in book.passages {
     from = numbers.find(passage.number) else panic("the book has the sketch's numbers")
-    expect endings_in(choices(book, findings, at))
+    expect endings_in(choices(book, findings, book.endings(), at))
       == [endings[from]] + sketch.targets[from].map(to => endings[to])
   }
 }
