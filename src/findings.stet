@@ -48,8 +48,8 @@ inline fn OpenEndings.add(edit self, row: [u64]) -> u32 {
 }
 
 pub fn Findings.of(book: Book) -> Findings {
-  links = Links.of(book.targets())
-  endings = book.endings()
+  links = book.links
+  endings = book.endings
   closure = Closure.of(links, endings)
   width = endings.size.ceil_div(bits.word_bits)
   var open_endings = OpenEndings { set_of: [], sizes: [], width, words: [] }

@@ -1,3 +1,4 @@
+import ./draft
 import ./search
 import ./sketches { Count, Sketch }
 
@@ -12,8 +13,8 @@ type Listed {
 }
 
 fn findings_of(text: Str) -> Listed {
-  book = Book.parse(text)
-  endings = book.endings()
+  book = draft.parse(text)
+  endings = book.endings
   findings = Findings.of(book)
   open = findings.open_endings
   open_endings = open.set_of.map(set => {

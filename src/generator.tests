@@ -1,14 +1,15 @@
 import ./book { Book }
+import ./draft
 import ./findings { Findings }
 
 fn key_line(kind: Str, book: Book, passages: [Size]) -> Text {
-  "  {kind} {passages.map(at => "{book.passages[at].number}").join(", ")}"
+  "  {kind} {passages.map(at => "{book.numbers[at]}").join(", ")}"
 }
 
 fn expect_finds_what_was_planted(count: PassageCount, seed: Int) {
   text = generate(count, seed)
-  book = Book.parse(text)
-  expect book.passages.size == count and book.passages[book.start].number == 1
+  book = draft.parse(text)
+  expect book.numbers.size == count and book.numbers[book.start] == 1
 
   findings = Findings.of(book)
   var found = findings.loops.map(trap => key_line("Loop of", book, trap.passages))
@@ -28,5 +29,5 @@ test "the smallest books, whose last chapters are short" {
 
 test "the seed decides the book" {
   expect generate(50, 1) == generate(50, 1)
-  expect Book.parse(generate(50, 1)) != Book.parse(generate(50, 2))
+  expect draft.parse(generate(50, 1)).links != draft.parse(generate(50, 2)).links
 }

@@ -3,6 +3,7 @@ import cli
 import io
 import system
 import ./book { Book, Unreadable }
+import ./draft { Draft }
 import ./findings { Findings }
 import ./generator
 import ./report
@@ -48,28 +49,39 @@ fn generate(options: GenerateOptions) -> u8 {
 }
 
 fn check(file: cli.FileOrDash, options: CheckOptions) -> u8 {
-  bytes = io.reader_or_stdin(file.path()).read_all() catch e {
-    return io.report(bad_input, "gamebook: {e}")
-  }
-
-  // Bytes that aren't UTF-8 can only spoil a title or some prose, since a number has to be digits.
-  book = Book.parse(bytes.utf8_lossy()) catch unreadable { return refuse(file.text(), unreadable) }
+  draft = read_draft(file) catch e { return io.report(bad_input, "gamebook: {e}") }
+  book = draft.finish() catch unreadable { return refuse(file.text(), unreadable) }
   listed = passages_to_list(book, options) catch missing {
     return io.report(bad_input, "gamebook: the book has no passage {missing.number}")
   }
 
   findings = Findings.of(book)
-  endings = book.endings()
   io.with_stdout(add => {
     add(report.mistakes(book, findings))
     if not listed.is_empty() { add(report.choices_heading) }
-    for at in listed { add(report.choices(book, findings, endings, at)) }
+    for at in listed { add(report.choices(book, findings, at)) }
     add("\n{report.verdict(findings)}")
   }) catch e {
     return io.report(output_lost, "gamebook: the report is incomplete: {e}")
   }
 
   if findings.has_mistakes() { mistakes_found } else { 0 }
+}
+
+// Most of a book is prose, so it's read in pieces, and never held whole.
+fn read_draft(file: cli.FileOrDash) -> Draft {
+  var reader = io.reader_or_stdin(file.path()), draft = Draft.new(), wanted = 1
+  while reader.fill(wanted) >= wanted {
+    end = (reader.buffered().find_last('\n') else -1) + 1
+    draft.add_lines(reader.buffered()[..end])
+    reader.skip(end)
+
+    // Doubling keeps a very long line from being searched over and over.
+    wanted = 2 * reader.buffered().size + 1
+  }
+
+  draft.add_lines(reader.buffered())
+  draft
 }
 
 type NoSuchPassage { number: Int }
@@ -82,9 +94,7 @@ fn passages_to_list(book: Book, options: CheckOptions) -> List<Size> {
       else fail NoSuchPassage { number })
   }
 
-  List
-    .filled_by(book.passages.size, at => Size(at))
-    .filter(at => book.passages[at].choices.size > 0)
+  List.filled_by(book.numbers.size, at => Size(at)).filter(at => book.links.from(at).size > 0)
 }
 
 // Prints each fault as FILE:LINE: MESSAGE, which editors can jump to.

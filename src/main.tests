@@ -160,3 +160,8 @@ test "a damaged book gets the plain version's faults" (count: Count, seed: u32) 
   sketches.damage(edit text, seed)
   with_tool(() => expect_same_as_plain(text))
 }
+
+test "lines that are longer than a read" with scenarios {
+  words = "w".repeat(150_000)
+  with_tool(() => expect_same_as_plain("== 1 {words}\n{words}\n@start\n-> 1 {words}"))
+}

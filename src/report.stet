@@ -1,5 +1,4 @@
 // Puts the findings into words. A long list is shortened by ranges and wrapped, but never cut off.
-import printf
 import ./book { Book }
 import ./findings { Findings }
 
@@ -10,10 +9,10 @@ pub const choices_heading =
 
 // Returns the book's size, and a section for each kind of mistake that it has.
 pub fn mistakes(book: Book, findings: Findings) -> Text {
-  choice_count = book.passages.sum(passage => passage.choices.size)
-  var out = "{book.passages.size.with_noun("passage")}, {choice_count.with_noun("choice")} and "
-  out.add("{book.passages.count(passage => passage.is_ending).with_noun("ending")}. ")
-  out.add("Readers start at {book.passages[book.start].number}.\n")
+  choice_count = book.links.targets.size
+  var out = "{book.numbers.size.with_noun("passage")}, {choice_count.with_noun("choice")} and "
+  out.add("{book.endings.size.with_noun("ending")}. ")
+  out.add("Readers start at {book.numbers[book.start]}.\n")
 
   add_section(edit out, "Passages that no reader can reach", book, findings.unreachable)
   if not findings.loops.is_empty() { out.add("\nLoops with no way out to an ending:\n") }
@@ -30,11 +29,10 @@ pub fn mistakes(book: Book, findings: Findings) -> Text {
 }
 
 // Returns the endings that are open from a passage, and then after each of its choices.
-pub fn choices(book: Book, findings: Findings, endings: [u32], at: Size) -> Text {
-  passage = book.passages[at]
-  open = findings.open_endings.from(at).map(ending => Size(endings[ending]))
-  label = caption(passage.number, passage.title)
-    + if passage.is_ending { " (an ending)" } else { "" }
+pub fn choices(book: Book, findings: Findings, at: Size) -> Text {
+  var caption = book.captions.at(book.caption_places[at])
+  open = findings.open_endings.from(at).map(ending => Size(book.endings[ending]))
+  label = caption.text.utf8_lossy() + if book.endings.has(u32(at)) { " (an ending)" } else { "" }
 
   var out = ""
   if open.is_empty() {
@@ -43,9 +41,10 @@ pub fn choices(book: Book, findings: Findings, endings: [u32], at: Size) -> Text
     add_list(edit out, "{label}: can end at", book, open)
   }
 
-  for choice in passage.choices {
-    choice_label = "  -> {caption(book.passages[choice.target].number, choice.text)}:"
-    after = findings.open_endings.from(choice.target).map(ending => Size(endings[ending]))
+  for target in book.links.from(at) {
+    caption = book.captions.at(caption.next)
+    choice_label = "  -> {caption.text.utf8_lossy()}:"
+    after = findings.open_endings.from(target).map(ending => Size(book.endings[ending]))
     match Outlook.of(open, after) {
       :no_ending => out.add("{choice_label} NO ENDING\n")
       :unchanged => out.add("{choice_label} the same\n")
@@ -79,12 +78,6 @@ fn Outlook.of(before: [Size], after: [Size]) -> Outlook {
   :all_but(lost)
 }
 
-// The words come from the book, so they mustn't be able to control the terminal.
-fn caption(number: Int, words: Str) -> Text {
-  if words.is_empty() { return "{number}" }
-  "{number} \"{printf.replace_control_chars(words.replace("\t", " "))}\""
-}
-
 // Returns the report's last line, which is what a terminal still shows after a long one.
 pub fn verdict(findings: Findings) -> Text {
   if not findings.has_mistakes() { return "No mistakes found.\n" }
@@ -108,9 +101,9 @@ fn add_list(edit out: Text, label: Str, book: Book, passages: [Size]) {
   while at < passages.size {
     length = range_length(book, passages[at..])
     item.clear()
-    item.add_int(book.passages[passages[at]].number)
+    item.add_int(book.numbers[passages[at]])
     at += length
-    if length > 1 { item.add("-{book.passages[passages[at - 1]].number}") }
+    if length > 1 { item.add("-{book.numbers[passages[at - 1]]}") }
     if at < passages.size { item.push(',') }
 
     if column + 1 + item.size > line_width {
@@ -127,11 +120,9 @@ fn add_list(edit out: Text, label: Str, book: Book, passages: [Size]) {
 
 // Returns how many of the first passages to write as one item. A range takes three or more.
 fn range_length(book: Book, passages: [Size]) -> Int {
-  first = book.passages[passages[0]].number
+  first = book.numbers[passages[0]]
   var length = 1
-  while length < passages.size and book.passages[passages[length]].number - first == length {
-    length += 1
-  }
+  while length < passages.size and book.numbers[passages[length]] - first == length { length += 1 }
 
   if length >= 3 { length } else { 1 }
 }

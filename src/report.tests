@@ -1,8 +1,9 @@
+import ./draft
 import ./search
 import ./sketches { Count, Sketch }
 
 fn book_of(numbers: [Int]) -> Book {
-  Book.parse(numbers.map(number => "== {number}\n").join("") + "@start")
+  draft.parse(numbers.map(number => "== {number}\n").join("") + "@start")
 }
 
 fn listed(numbers: [Int]) -> Text {
@@ -73,11 +74,11 @@ test "the endings printed are those a plain search finds" (count: Count, seed: u
     found.sorted()
   })
 
-  book = Book.parse(sketch.text(numbers))
+  book = draft.parse(sketch.text(numbers))
   findings = Findings.of(book)
-  for at, passage in book.passages {
-    from = numbers.find(passage.number) else panic("the book has the sketch's numbers")
-    expect endings_in(choices(book, findings, book.endings(), at))
+  for at, number in book.numbers {
+    from = numbers.find(number) else panic("the book has the sketch's numbers")
+    expect endings_in(choices(book, findings, at))
       == [endings[from]] + sketch.targets[from].map(to => endings[to])
   }
 }
@@ -85,8 +86,4 @@ test "the endings printed are those a plain search finds" (count: Count, seed: u
 test "a choice is described in the shorter way" {
   expect Outlook.of([1, 2, 3, 4], [2, 4]) == :only([2, 4])
   expect Outlook.of([1, 2, 3, 4], [1, 2, 4]) == :all_but([3])
-}
-
-test "a title can't control the terminal" {
-  expect caption(1, "a\u{1b}[2J\tb") == "1 \"a\u{fffd}[2J b\""
 }

@@ -1,32 +1,40 @@
 import ./sketches { Count, Sketch }
 
 fn faults_of(text: Str) -> List<(Int?, Reason)> {
-  _ = Book.parse(text) catch unreadable {
+  _ = parse(text) catch unreadable {
     return unreadable.faults.map(fault => (fault.line, fault.reason))
   }
 
   []
 }
 
+// Returns a passage's caption, and then those of its choices.
+fn captions_of(book: Book, passage: Size) -> List<Text> {
+  var texts = List<Text>(), place = book.caption_places[passage]
+  for _ in 0..=book.links.from(passage).size {
+    texts.push(book.captions.at(place).text.utf8_lossy())
+    place = book.captions.at(place).next
+  }
+
+  texts
+}
+
 test "every part of the format" {
   text = "A title page\n\n== 20 The Gate\n@start\nProse, with -> and == in it.\n"
     + "  ->\t7  Climb over \n->020\n\n==7\n@ending"
-  choices: List<Choice> = [Choice { target: 0, text: "Climb over" }, Choice { target: 1, text: "" }]
-  expect Book.parse(text) == Book {
-    passages: [
-      Passage { number: 7, title: "", is_ending: true, choices: [] },
-      Passage { number: 20, title: "The Gate", is_ending: false, choices },
-    ],
-    start: 1,
-  }
+  book = parse(text)
+  expect book.numbers == [7, 20] and book.endings == [0] and book.start == 1
+  expect book.links == Links.of([[], [0, 1]])
+  expect captions_of(book, 0) == ["7"]
+  expect captions_of(book, 1) == ["20 \"The Gate\"", "7 \"Climb over\"", "20"]
 }
 
 test "a byte-order mark and CR LF change nothing" {
-  expect Book.parse("\u{feff}== 1 A\r\n@start\r\n-> 1\r\n") == Book.parse("== 1 A\n@start\n-> 1\n")
+  expect parse("\u{feff}== 1 A\r\n@start\r\n-> 1\r\n") == parse("== 1 A\n@start\n-> 1\n")
 }
 
 test "a choice indented by a word processor isn't taken for prose" {
-  expect Book.parse("== 1\n@start\n\u{a0}\u{2003}-> 1") == Book.parse("== 1\n@start\n-> 1")
+  expect parse("== 1\n@start\n\u{a0}\u{2003}-> 1") == parse("== 1\n@start\n-> 1")
 }
 
 test "a number that isn't plain digits is refused" {
@@ -57,13 +65,25 @@ test "all faults are given, in order" {
 test "no passage, mark or choice is lost or moved" (count: Count, seed: u32, numbering: u32) {
   sketch = Sketch.new(count, seed)
   numbers = sketch.any_numbers(numbering)
-  book = Book.parse(sketch.text(numbers))
-  expect book.passages.map(passage => passage.number) == numbers.sorted()
-  expect book.passages[book.start].number == numbers[sketch.start]
-  for passage in book.passages {
-    position = numbers.find(passage.number) else panic("the numbers were just compared")
-    expect passage.title == "{position}" and passage.is_ending == sketch.is_ending[position]
-    expect passage.choices.map(choice => book.passages[choice.target].number)
+  book = parse(sketch.text(numbers))
+  expect book.numbers == numbers.sorted()
+  expect book.numbers[book.start] == numbers[sketch.start]
+  for at, number in book.numbers {
+    position = numbers.find(number) else panic("the numbers were just compared")
+    expect captions_of(book, at)[0] == "{number} \"{position}\""
+    expect book.endings.has(u32(at)) == sketch.is_ending[position]
+    expect book.links.from(at).map(target => book.numbers[target])
       == sketch.targets[position].map(target => numbers[target])
   }
+}
+
+test "a text gives the same book in any pieces" (count: Count, seed: u32, piece_size: u8) {
+  text = Sketch.new(count, seed).messy_text(seed)
+  whole = parse(text) catch _ { return }
+  var draft = Draft.new()
+  for lines in text.split_inclusive('\n').chunks(Int(piece_size) + 1) {
+    draft.add_lines(concat(lines))
+  }
+
+  expect draft.finish() == whole
 }

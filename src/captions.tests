@@ -1,0 +1,18 @@
+test "a title can't control the terminal" {
+  var captions = Captions.new()
+  captions.add(1, 1, "a\u{1b}[2J\tb")
+  expect captions.at(0).text == "1 \"a\u{fffd}[2J b\"".bytes
+}
+
+test "captions come back as they were added, on both sides of the short header's limits" {
+  words = each("w", "é").repeat(each(1, 250, 251, 252))
+  line = each(1, 254, 255, 256, 1 << 40)
+  var captions = Captions.new()
+  captions.add(line, 7, words)
+  captions.add(line + 1, 8, "")
+
+  first = captions.at(0)
+  expect first.text == "7 \"{words}\"".bytes and first.width == words.char_count() + 4
+  expect captions.at(first.next).text == "8".bytes
+  expect captions.lines() == [line, line + 1]
+}

@@ -1,0 +1,212 @@
+// Reads a gamebook's text, a piece at a time.
+//
+//     == 12 The Gate        begins a passage, with its number and an optional title
+//     @start                marks the passage where readers begin
+//     @ending               marks an ending
+//     -> 31 Climb over      is a choice, with a passage's number and optional words
+//
+// Any other line is prose, and is ignored.
+import unicode
+import ./book { Book, Fault, Reason, Unreadable }
+import ./captions { Captions }
+import ./directory { Directory }
+import ./links { Links }
+
+// In `Draft.targets`, this stands for the next of `Draft.large_targets`.
+const large = u32.max_value()
+
+type Start { line: Int, passage: Size }
+
+// A book so far, with its passages in the text's order. A choice can name a passage that comes
+// later, so `targets` has numbers in place of positions.
+pub type Draft {
+  numbers: List<Int> = [],
+  caption_places: List<Size> = [],
+  choice_starts: List<Size> = [],
+  targets: List<u32> = [],
+  large_targets: List<Int> = [],
+  endings: List<u32> = [],
+  start: Start? = none,
+  captions: Captions = Captions.new(),
+  faults: List<Fault> = [],
+  line_count: Int = 0,
+}
+
+pub fn Draft.new() -> Draft { Draft {} }
+
+// Reads a whole text at once.
+pub fn parse(text: [u8]) -> Book {
+  var draft = Draft.new()
+  draft.add_lines(text)
+  draft.finish()
+}
+
+// Every piece of the text but the last has to end with a line feed.
+pub fn Draft.add_lines(edit self, text: [u8]) {
+  var at: Size = 0
+  while at < text.size {
+    end = at + text[at..].find_or_end('\n')
+    @line_count += 1
+    @add_line(@line_count, text[at..end])
+    at = end + 1
+  }
+}
+
+const byte_order_mark = "\u{feff}"
+
+fn Draft.add_line(edit self, line: Int, bytes: [u8]) {
+  var rest = bytes
+  if line == 1 {
+    // A file that has been through two editors may have two marks.
+    for _ in 0..2 { rest = rest.strip_prefix(byte_order_mark) else rest }
+  }
+
+  while rest.decode_char(0) is some((first, size)) and first.is_space() { rest = rest[size..] }
+  if rest.is_empty() or rest[0] is not '=' | '-' | '@' { return }
+
+  // Bytes that aren't UTF-8 can only spoil the words, since a number has to be digits.
+  @add_trimmed_line(line, unicode.trim(rest.utf8_lossy())) catch reason {
+    @faults.push(Fault { line, reason })
+  }
+}
+
+fn Draft.add_trimmed_line(edit self, line: Int, text: Str) {
+  if text.strip_prefix("==") is some(rest) {
+    (number, title) = numbered(rest)
+    @begin_passage(number)
+    @captions.add(line, number, title)
+  } else if text.strip_prefix("->") is some(rest) {
+    (number, words) = numbered(rest)
+    _ = @current_passage()
+    if number >= large { @large_targets.push(number) }
+    @targets.push(u32(min(number, large)))
+    @captions.add(line, number, words)
+  } else if text == "@ending" {
+    passage = u32(@current_passage())
+    if @endings.last() != passage { @endings.push(passage) }
+  } else if text == "@start" {
+    passage = @current_passage()
+    if @start is some(first) { fail Reason.second_start(first.line) }
+    @start = Start { line, passage }
+  } else if text.starts_with("@") {
+    fail Reason.unknown_mark
+  }
+}
+
+inline fn Draft.begin_passage(edit self, number: Int) {
+  @numbers.push(number)
+  @caption_places.push(@captions.end())
+  @choice_starts.push(@targets.size)
+}
+
+fn Draft.current_passage(self) -> Size fails Reason {
+  if @numbers.is_empty() { fail Reason.outside_passage }
+  @numbers.size - 1
+}
+
+const blank = ascii_set(" \t")
+
+// Splits " 12 The Gate" into 12 and "The Gate".
+fn numbered(text: Str) -> (Int, Str) {
+  trimmed = text.trim_start()
+  end = trimmed.find_in(blank) else trimmed.size
+  number = trimmed[..end].parse_digits(10) else fail Reason.bad_number
+  (number, trimmed[end..].trim_start())
+}
+
+// Fails with all of the text's faults, in order, so that an author can mend them in one go.
+pub fn Draft.finish(take self) -> Book {
+  @choice_starts.push(@targets.size)
+  directory = Directory.of(@numbers)
+  order = directory.in_order()
+  missing = @link(directory)
+  if order.size < @numbers.size
+      or not missing.is_empty()
+      or not @faults.is_empty()
+      or @start is none {
+    fail Unreadable { faults: @all_faults(directory, missing) }
+  }
+
+  start = @start else panic("a book with no start has a fault")
+  book = Book {
+    numbers: take @numbers,
+    links: Links { starts: take @choice_starts, targets: take @targets },
+    endings: take @endings,
+    start: start.passage,
+    captions: take @captions,
+    caption_places: take @caption_places,
+  }
+
+  if order.is_sorted() { book } else { reordered(book, order) }
+}
+
+// A choice, by its index in `Draft.targets`, to a number that no passage has.
+type Missing { choice: Size, number: Int }
+
+// Turns each choice's number into a passage's index, and returns those that have none.
+fn Draft.link(edit self, directory: Directory) -> List<Missing> {
+  var missing = List<Missing>(), larges_seen = 0
+  for choice, edit target in @targets {
+    var number = Int(target)
+    if target == large {
+      number = @large_targets[larges_seen]
+      larges_seen += 1
+    }
+
+    if directory.get(number) is some(passage) {
+      target = passage
+    } else {
+      missing.push(Missing { choice, number })
+    }
+  }
+
+  missing
+}
+
+fn Draft.all_faults(self, directory: Directory, missing: [Missing]) -> List<Fault> {
+  // Each passage and each choice has a caption, so counting them finds its line.
+  lines = @captions.lines()
+  var faults = copy @faults
+  for passage, number in @numbers {
+    first = directory.get(number) else panic("the directory has every number")
+    if first != passage {
+      reason = Reason.repeated_number(number, lines[first + @choice_starts[first]])
+      faults.push(Fault { line: lines[passage + @choice_starts[passage]], reason })
+    }
+  }
+
+  for item in missing {
+    passages_before = @choice_starts.partition_point(start => start <= item.choice)
+    line = lines[passages_before + item.choice]
+    faults.push(Fault { line, reason: :missing_target(item.number) })
+  }
+
+  if @start is none { faults.push(Fault { line: none, reason: :no_start }) }
+  faults.sorted_by(fault => fault.line else Int.max_value())
+}
+
+// Returns the same book, with the passage that was at `order[p]` moved to p.
+fn reordered(take book: Book, order: [u32]) -> Book {
+  var moves = List.filled(order.size, u32(0))
+  for position, passage in order { moves[passage] = u32(position) }
+
+  var starts = List.filled(order.size + 1, Size(0))
+  var targets = List.filled(book.links.targets.size, u32(0)), end: Size = 0
+  for position, passage in order {
+    for target in book.links.from(passage) {
+      targets[end] = moves[target]
+      end += 1
+    }
+
+    starts[position + 1] = end
+  }
+
+  Book {
+    numbers: order.map(passage => book.numbers[passage]),
+    links: Links { starts, targets },
+    endings: book.endings.map(passage => moves[passage]).sorted(),
+    start: moves[book.start],
+    caption_places: order.map(passage => book.caption_places[passage]),
+    captions: take book.captions,
+  }
+}
