@@ -5,6 +5,7 @@
 // those don't fit, or the caption isn't ASCII, the header is `long_mark` and three 64-bit numbers:
 // the size, the lines and the width.
 import printf
+import ./scanning { Tidy, block, tidy_window }
 
 const long_mark = 255
 const short_header = 2
@@ -18,7 +19,7 @@ pub data Caption { text: [u8], width: Size, next: Size }
 pub fn Captions.new() -> Captions { Captions {} }
 
 // Returns the place of the next caption to be added.
-pub fn Captions.end(self) -> Size { @bytes.size }
+pub inline fn Captions.end(self) -> Size { @bytes.size }
 
 // The words come from the book, so they mustn't be able to control the terminal.
 pub fn Captions.add(edit self, line: Int, number: Int, words: Str) {
@@ -27,15 +28,40 @@ pub fn Captions.add(edit self, line: Int, number: Int, words: Str) {
     text.add(" \"{printf.replace_control_chars(words.replace("\t", " "))}\"")
   }
 
-  lines = line - replace(edit @last_line, line)
-  if text.size < long_mark and lines < long_mark and text.is_ascii() {
-    @bytes.extend([u8(text.size), u8(lines)])
-  } else {
-    @bytes.push(long_mark)
-    for field in [text.size, lines, text.char_count()] { @bytes.put_le64(u64(field)) }
+  @add_header(line, text.size, text.char_count())
+  @bytes.extend(text)
+}
+
+// Does what `add` does, for the tidy number and words that `window` begins with.
+pub inline fn Captions.add_tidy(edit self, line: Int, tidy: Tidy, window: [u8]) {
+  require window.size == tidy_window
+
+  has_words = tidy.size > tidy.digit_count
+  size = tidy.size + 2 * Int(has_words)
+  @add_header(line, size, size)
+
+  // Whole blocks are copied, and what's past the caption is cut off again.
+  start = @bytes.size
+  @bytes.extend(window[..8])
+  @bytes.truncate(start + tidy.digit_count + 1)
+  @bytes.extend(window[tidy.digit_count..tidy.digit_count + block])
+  if size > block {
+    @bytes.extend(window[tidy.digit_count + block..tidy.digit_count + 2 * block])
   }
 
-  @bytes.extend(text)
+  @bytes[start + tidy.digit_count + 1] = '"'
+  @bytes[start + tidy.size + 1] = '"'
+  @bytes.truncate(start + size)
+}
+
+inline fn Captions.add_header(edit self, line: Int, size: Size, width: Size) {
+  lines = line - replace(edit @last_line, line)
+  if size < long_mark and lines < long_mark and width == size {
+    @bytes.extend([u8(size), u8(lines)])
+  } else {
+    @bytes.push(long_mark)
+    for field in [size, lines, width] { @bytes.put_le64(u64(field)) }
+  }
 }
 
 pub inline fn Captions.at(self, place: Size) -> Caption {

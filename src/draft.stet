@@ -11,6 +11,7 @@ import ./book { Book, Fault, Reason, Unreadable }
 import ./captions { Captions }
 import ./directory { Directory }
 import ./links { Links }
+import ./scanning { tidy_window }
 
 // In `Draft.targets`, this stands for the next of `Draft.large_targets`.
 const large = u32.max_value()
@@ -29,7 +30,7 @@ pub type Draft {
   start: Start? = none,
   captions: Captions = Captions.new(),
   faults: List<Fault> = [],
-  line_count: Int = 0,
+  next_line: Int = 1,
 }
 
 pub fn Draft.new() -> Draft { Draft {} }
@@ -41,26 +42,64 @@ pub fn parse(text: [u8]) -> Book {
   draft.finish()
 }
 
+const byte_order_mark = "\u{feff}"
+const passage_mark = "== \0".bytes.load_le32(0)
+const choice_mark = "-> \0".bytes.load_le32(0)
+const mark_size = 3
+const ending_line = "@ending\n"
+
 // Every piece of the text but the last has to end with a line feed.
-pub fn Draft.add_lines(edit self, text: [u8]) {
-  var at: Size = 0
-  while at < text.size {
-    end = at + text[at..].find_or_end('\n')
-    @line_count += 1
-    @add_line(@line_count, text[at..end])
-    at = end + 1
+pub simd fn Draft.add_lines(edit self, text: [u8]) {
+  var at: Size = 0, line = @next_line
+
+  // A file that has been through two editors may begin with two marks.
+  for _ in 0..2 {
+    if line == 1 and text[at..].starts_with(byte_order_mark) { at += byte_order_mark.size }
   }
+
+  while at < text.size {
+    if @add_usual_line(line, text[at..]) is some(size) {
+      at += size
+      line += 1
+    } else if text[at] is ' ' | '\t' | '\r' {
+      at += 1
+    } else if scanning.may_be_marked(text[at]) {
+      end = at + text[at..].find_or_end('\n')
+      @add_any_line(line, text[at..end])
+      at = end + 1
+      line += 1
+    } else {
+      (next, lines) = scanning.skip_prose(text, at)
+      at = next
+      line += lines
+    }
+  }
+
+  @next_line = line
 }
 
-const byte_order_mark = "\u{feff}"
+// This is a shortcut for `add_any_line`. If `rest` begins with a faultless passage, choice or
+// ending in the usual form, it adds that, and returns the size of the line with its line feed.
+inline fn Draft.add_usual_line(edit self, line: Int, rest: [u8]) -> Size? {
+  if rest.size < mark_size + tidy_window { return none }
 
-fn Draft.add_line(edit self, line: Int, bytes: [u8]) {
-  var rest = bytes
-  if line == 1 {
-    // A file that has been through two editors may have two marks.
-    for _ in 0..2 { rest = rest.strip_prefix(byte_order_mark) else rest }
+  mark = rest.load_le32(0) & 0xff_ffff
+  if mark == passage_mark or (mark == choice_mark and not @numbers.is_empty()) {
+    window = rest[mark_size..mark_size + tidy_window]
+    tidy = try scanning.tidy(window)
+    if mark == passage_mark { @begin_passage(tidy.number) } else { @targets.push(tidy.number) }
+    @captions.add_tidy(line, tidy, window)
+    return mark_size + tidy.next_line
   }
 
+  if not rest.starts_with(ending_line) or @numbers.is_empty() { return none }
+
+  @mark_ending(@numbers.size - 1)
+  ending_line.size
+}
+
+fn Draft.add_any_line(edit self, line: Int, bytes: [u8]) {
+  var rest = bytes
   while rest.decode_char(0) is some((first, size)) and first.is_space() { rest = rest[size..] }
   if rest.is_empty() or rest[0] is not '=' | '-' | '@' { return }
 
@@ -82,8 +121,7 @@ fn Draft.add_trimmed_line(edit self, line: Int, text: Str) {
     @targets.push(u32(min(number, large)))
     @captions.add(line, number, words)
   } else if text == "@ending" {
-    passage = u32(@current_passage())
-    if @endings.last() != passage { @endings.push(passage) }
+    @mark_ending(@current_passage())
   } else if text == "@start" {
     passage = @current_passage()
     if @start is some(first) { fail Reason.second_start(first.line) }
@@ -97,6 +135,10 @@ inline fn Draft.begin_passage(edit self, number: Int) {
   @numbers.push(number)
   @caption_places.push(@captions.end())
   @choice_starts.push(@targets.size)
+}
+
+inline fn Draft.mark_ending(edit self, passage: Size) {
+  if @endings.last() != u32(passage) { @endings.push(u32(passage)) }
 }
 
 fn Draft.current_passage(self) -> Size fails Reason {
