@@ -76,6 +76,21 @@ pub inline fn Captions.at(self, place: Size) -> Caption {
   Caption { text: @bytes[place + short_header..next], width, next }
 }
 
+// Adds the text of the caption at this place to `out`, and returns the caption.
+pub inline fn Captions.add_to(self, edit out: List<u8>, place: Size) -> Caption {
+  caption = @at(place)
+  start = caption.next - caption.text.size
+  if caption.text.size <= block and start + block <= @bytes.size {
+    end = out.size + caption.text.size
+    out.extend(@bytes[start..start + block])
+    out.truncate(end)
+  } else {
+    out.extend(caption.text)
+  }
+
+  caption
+}
+
 // Returns each caption's line. Only a book with faults needs them.
 pub fn Captions.lines(self) -> List<Int> {
   var lines = List<Int>(), line = 0, place: Size = 0

@@ -31,12 +31,6 @@ pub fn OpenEndings.row(self, set: Size) -> [u64] { @words.chunk(set, @width) }
 
 pub fn OpenEndings.count_from(self, passage: Size) -> Size { @sizes[@set_of[passage]] }
 
-// Returns the endings that are open from a passage, as indexes into the book's endings.
-pub fn OpenEndings.from(self, passage: Size) -> List<Size> {
-  row = @row(@set_of[passage])
-  bits.in_both(row, row)
-}
-
 // Returns the set for this row. Neighboring pivots often have the same endings, and share one.
 inline fn OpenEndings.add(edit self, row: [u64]) -> u32 {
   if @sizes.is_empty() or @row(@sizes.size - 1) != row {

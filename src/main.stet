@@ -56,12 +56,7 @@ fn check(file: cli.FileOrDash, options: CheckOptions) -> u8 {
   }
 
   findings = Findings.of(book)
-  io.with_stdout(add => {
-    add(report.mistakes(book, findings))
-    if not listed.is_empty() { add(report.choices_heading) }
-    for at in listed { add(report.choices(book, findings, at)) }
-    add("\n{report.verdict(findings)}")
-  }) catch e {
+  io.with_stdout(add => report.write(book, findings, listed, add)) catch e {
     return io.report(output_lost, "gamebook: the report is incomplete: {e}")
   }
 
@@ -87,14 +82,14 @@ fn read_draft(file: cli.FileOrDash) -> Draft {
 type NoSuchPassage { number: Int }
 
 // Unless the options say otherwise, that's every passage that offers a choice.
-fn passages_to_list(book: Book, options: CheckOptions) -> List<Size> {
+fn passages_to_list(book: Book, options: CheckOptions) -> List<u32> {
   if options.brief { return [] }
   if not options.passages.is_empty() {
-    return options.passages.map(number => book.position_of(number)
-      else fail NoSuchPassage { number })
+    return options.passages.map(number => u32(book.position_of(number)
+      else fail NoSuchPassage { number }))
   }
 
-  List.filled_by(book.numbers.size, at => Size(at)).filter(at => book.links.from(at).size > 0)
+  List.filled_by(book.numbers.size, at => u32(at)).into_filtered(at => book.links.from(at).size > 0)
 }
 
 // Prints each fault as FILE:LINE: MESSAGE, which editors can jump to.

@@ -1,21 +1,43 @@
 // Puts the findings into words. A long list is shortened by ranges and wrapped, but never cut off.
+import ./bits
 import ./book { Book }
-import ./findings { Findings }
+import ./findings { Findings, OpenEndings }
+import ./lists { Speller }
 
-const line_width = 100
+// The report is written in multiples of this size, which suits the cache and the file system.
+const write_size = 64 * 1024
 
-pub const choices_heading =
-  "\nEndings still open from each passage, and after each of its choices:\n"
+// Passes the report to `add` in pieces. It has an entry for each of the `listed` passages.
+pub fn write<E>(book: Book, findings: Findings, listed: [u32], add: fn([u8]) fails E) {
+  var out = List<u8>(), entries = Entries.new(book), rest = listed
+  out.reserve(2 * write_size)
+  add_mistakes(edit out, book, findings)
+  if not listed.is_empty() {
+    out.extend("\nEndings still open from each passage, and after each of its choices:\n")
+  }
 
-// Returns the book's size, and a section for each kind of mistake that it has.
-pub fn mistakes(book: Book, findings: Findings) -> Text {
-  choice_count = book.links.targets.size
-  var out = "{book.numbers.size.with_noun("passage")}, {choice_count.with_noun("choice")} and "
-  out.add("{book.endings.size.with_noun("ending")}. ")
-  out.add("Readers start at {book.numbers[book.start]}.\n")
+  while not rest.is_empty() {
+    rest = rest[entries.add(edit out, book, findings.open_endings, rest, write_size)..]
+    if out.size >= write_size {
+      size = out.size.round_down(write_size)
+      add(out[..size])
+      out.remove_range(0, size)
+    }
+  }
+
+  out.extend("\n{verdict(findings)}")
+  add(out)
+}
+
+// Adds the book's size, and a section for each kind of mistake that it has.
+fn add_mistakes(edit out: List<u8>, book: Book, findings: Findings) {
+  passages = book.numbers.size.with_noun("passage")
+  choices = book.links.targets.size.with_noun("choice")
+  endings = book.endings.size.with_noun("ending")
+  out.extend("{passages}, {choices} and {endings}. Readers start at {book.numbers[book.start]}.\n")
 
   add_section(edit out, "Passages that no reader can reach", book, findings.unreachable)
-  if not findings.loops.is_empty() { out.add("\nLoops with no way out to an ending:\n") }
+  if not findings.loops.is_empty() { out.extend("\nLoops with no way out to an ending:\n") }
   for trap in findings.loops {
     add_list(edit out, "  Loop of", book, trap.passages)
     if not trap.entrances.is_empty() {
@@ -25,61 +47,119 @@ pub fn mistakes(book: Book, findings: Findings) -> Text {
 
   add_section(edit out, "Dead ends, with no choice and no @ending", book, findings.dead_ends)
   add_section(edit out, "Passages that lead only to loops and dead ends", book, findings.doomed)
-  out
 }
 
-// Returns the endings that are open from a passage, and then after each of its choices.
-pub fn choices(book: Book, findings: Findings, at: Size) -> Text {
-  var caption = book.captions.at(book.caption_places[at])
-  open = findings.open_endings.from(at).map(ending => Size(book.endings[ending]))
-  label = caption.text.utf8_lossy() + if book.endings.has(u32(at)) { " (an ending)" } else { "" }
+// What's kept from one passage's entry to the next.
+type Entries {
+  speller: Speller,
+  is_ending: List<u64>,
+  lost: List<u64>,  // is scratch space, for the endings that a choice closes
+}
 
-  var out = ""
-  if open.is_empty() {
-    out.add("{label}: NO ENDING\n")
-  } else {
-    add_list(edit out, "{label}: can end at", book, open)
-  }
+fn Entries.new(book: Book) -> Entries {
+  var is_ending = List.filled(bits.row_width(book.numbers.size), u64(0))
+  for ending in book.endings { bits.set(edit is_ending, ending) }
+  speller = Speller.new(book.endings.map(ending => book.numbers[ending]))
+  Entries { speller, is_ending, lost: List.filled(book.endings.size.ceil_div(bits.word_bits), 0) }
+}
 
-  for target in book.links.from(at) {
-    caption = book.captions.at(caption.next)
-    choice_label = "  -> {caption.text.utf8_lossy()}:"
-    after = findings.open_endings.from(target).map(ending => Size(book.endings[ending]))
-    match Outlook.of(open, after) {
-      :no_ending => out.add("{choice_label} NO ENDING\n")
-      :unchanged => out.add("{choice_label} the same\n")
-      :only(kept) => add_list(edit out, "{choice_label} only", book, kept)
-      :all_but(lost) => add_list(edit out, "{choice_label} the same except", book, lost)
+// Adds these passages' entries until `out` has `full_size` bytes, and returns how many it added.
+simd fn Entries.add(
+  edit self,
+  edit out: List<u8>,
+  book: Book,
+  open: OpenEndings,
+  passages: [u32],
+  full_size: Size,
+) -> ignorable Size {
+  for done, passage in passages {
+    if out.size >= full_size { return done }
+
+    before = open.set_of[passage]
+    var caption = book.captions.add_to(edit out, book.caption_places[passage])
+    @add_open_endings(edit out, caption.width, open, passage)
+    for target in book.links.from(passage) {
+      out.extend(arrow)
+      caption = book.captions.add_to(edit out, caption.next)
+      @add_outlook(edit out, arrow.size + caption.width, open, before, open.set_of[target])
     }
   }
 
-  out
+  passages.size
 }
 
-// A choice can close endings but never opens one, so it's described by how it changes its
-// passage's list, in whichever way names fewer endings.
-type Outlook = no_ending | unchanged | only(List<Size>) | all_but(List<Size>)
+const arrow = "  -> "
+const an_ending = " (an ending)"
+const can_end_at = ": can end at"
+const only = ": only"
+const the_same_except = ": the same except"
+const no_ending = ": NO ENDING\n"
 
-// Both lists are in ascending order, and `before` has all of `after`.
-fn Outlook.of(before: [Size], after: [Size]) -> Outlook {
-  if after.is_empty() { return :no_ending }
-  if after == before { return :unchanged }
-  if 2 * after.size <= before.size { return :only(copy after) }
-
-  var lost = List<Size>(), kept = 0
-  for ending in before {
-    if after.get(kept) == ending { kept += 1 } else { lost.push(ending) }
+// Finishes a passage's line, which has `width` characters so far.
+inline fn Entries.add_open_endings(
+  edit self,
+  edit out: List<u8>,
+  width: Size,
+  open: OpenEndings,
+  passage: Size,
+) {
+  set = open.set_of[passage]
+  if open.sizes[set] == 0 {
+    out.extend(no_ending)
+    return
   }
 
-  if kept != after.size {
+  var column = width + can_end_at.size
+  if bits.has(@is_ending, passage) {
+    out.extend(an_ending)
+    column += an_ending.size
+  }
+
+  out.extend(can_end_at)
+  lists.add_wrapped(edit out, column, @speller.spell(open.row(set)))
+}
+
+// Finishes a choice's line. A choice can close endings but never opens one, so it's described by
+// how it changes its passage's set, in whichever way names fewer endings.
+inline fn Entries.add_outlook(
+  edit self,
+  edit out: List<u8>,
+  width: Size,
+  open: OpenEndings,
+  before: Size,
+  after: Size,
+) {
+  kept = Int(open.sizes[after])
+  if kept == 0 {
+    out.extend(no_ending)
+  } else if kept == open.sizes[before] {
+    out.extend(": the same\n")
+  } else if 2 * kept <= open.sizes[before] {
+    out.extend(only)
+    lists.add_wrapped(edit out, width + only.size, @speller.spell(open.row(after)))
+  } else {
+    subtract(open.row(before), open.row(after), edit @lost)
+    out.extend(the_same_except)
+    lists.add_wrapped(edit out, width + the_same_except.size, @speller.spell(@lost))
+  }
+}
+
+inline fn subtract(before: [u64], after: [u64], edit lost: [u64]) {
+  require before.size == lost.size, after.size == lost.size
+
+  var gained: u64 = 0
+  for at, edit word in lost {
+    word = before[at] & ~after[at]
+    gained |= after[at] & ~before[at]
+  }
+
+  if gained != 0 {
     panic("an ending open after a choice is open from its passage")
   }
-
-  :all_but(lost)
 }
 
 // Returns the report's last line, which is what a terminal still shows after a long one.
-pub fn verdict(findings: Findings) -> Text {
+fn verdict(findings: Findings) -> Text {
   if not findings.has_mistakes() { return "No mistakes found.\n" }
 
   unreachable = findings.unreachable.size.with_noun("unreachable passage")
@@ -87,42 +167,13 @@ pub fn verdict(findings: Findings) -> Text {
   "Found {unreachable}, {loops} and {findings.dead_ends.size.with_noun("dead end")}.\n"
 }
 
-fn add_section(edit out: Text, heading: Str, book: Book, passages: [Size]) {
+fn add_section(edit out: List<u8>, heading: Str, book: Book, passages: [Size]) {
   if passages.is_empty() { return }
 
-  out.add("\n{heading}:\n")
+  out.extend("\n{heading}:\n")
   add_list(edit out, " ", book, passages)
 }
 
-// Adds a line such as "LABEL 3, 7-12, 40, 41", and goes on to more lines if it's too long.
-fn add_list(edit out: Text, label: Str, book: Book, passages: [Size]) {
-  out.add(label)
-  var column = label.char_count(), at = 0, item = ""
-  while at < passages.size {
-    length = range_length(book, passages[at..])
-    item.clear()
-    item.add_int(book.numbers[passages[at]])
-    at += length
-    if length > 1 { item.add("-{book.numbers[passages[at - 1]]}") }
-    if at < passages.size { item.push(',') }
-
-    if column + 1 + item.size > line_width {
-      out.add("\n     ")
-      column = 5
-    }
-
-    out.add(" {item}")
-    column += 1 + item.size
-  }
-
-  out.push('\n')
-}
-
-// Returns how many of the first passages to write as one item. A range takes three or more.
-fn range_length(book: Book, passages: [Size]) -> Int {
-  first = book.numbers[passages[0]]
-  var length = 1
-  while length < passages.size and book.numbers[passages[length]] - first == length { length += 1 }
-
-  if length >= 3 { length } else { 1 }
+fn add_list(edit out: List<u8>, label: Str, book: Book, passages: [Size]) {
+  lists.add_all(edit out, label, passages.map(at => book.numbers[at]))
 }

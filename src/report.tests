@@ -1,46 +1,13 @@
 import ./draft
+import ./lists { numbers_in }
 import ./search
 import ./sketches { Count, Sketch }
 
-fn book_of(numbers: [Int]) -> Book {
-  draft.parse(numbers.map(number => "== {number}\n").join("") + "@start")
-}
-
-fn listed(numbers: [Int]) -> Text {
-  var out = ""
-  add_list(edit out, "", book_of(numbers), List.filled_by(numbers.size, at => Size(at)))
-  out
-}
-
-// Reads a list back, as an author would.
-fn numbers_in(list: Str) -> List<Int> {
-  var numbers = List<Int>()
-  for item in list.replace(",", " ").words() {
-    (first, last) = item.cut('-')
-    low = first.to_int() else panic("not a number: {item}")
-    high = (last else first).to_int() else panic("not a range: {item}")
-    for number in low..=high { numbers.push(number) }
-  }
-
-  numbers
-}
-
-test "three or more numbers in a row make a range" {
-  expect listed([1, 2, 4, 5, 6, 8]) == " 1, 2, 4-6, 8\n"
-  expect listed([0, Int.max_value()]) == " 0, 9223372036854775807\n"
-}
-
-test "a list has every number and no other, in lines that fit" (gaps: List<u8>) {
-  var numbers: List<Int> = [1_000_000]
-  for at, gap in gaps { numbers.push(numbers[at] + 1 + gap % 3) }
-  expect numbers_in(listed(numbers)) == numbers
-  expect listed(numbers).lines().all(line => line.size <= 100)
-}
-
-test "a long list is wrapped" {
-  numbers = List.filled_by(100, i => 1000 + 2 * i)
-  expect numbers_in(listed(numbers)) == numbers
-  expect listed(numbers).lines().map(line => line.size) == [96, 95, 95, 95, 95, 95, 58]
+fn entry(book: Book, passage: Size) -> Text {
+  findings = Findings.of(book)
+  var entries = Entries.new(book), out = List<u8>()
+  entries.add(edit out, book, findings.open_endings, [u32(passage)], 1)
+  out.utf8_lossy()
 }
 
 // Reads a passage's entry back: its own endings, and then those after each of its choices.
@@ -75,15 +42,16 @@ test "the endings printed are those a plain search finds" (count: Count, seed: u
   })
 
   book = draft.parse(sketch.text(numbers))
-  findings = Findings.of(book)
   for at, number in book.numbers {
     from = numbers.find(number) else panic("the book has the sketch's numbers")
-    expect endings_in(choices(book, findings, at))
+    expect endings_in(entry(book, at))
       == [endings[from]] + sketch.targets[from].map(to => endings[to])
   }
 }
 
 test "a choice is described in the shorter way" {
-  expect Outlook.of([1, 2, 3, 4], [2, 4]) == :only([2, 4])
-  expect Outlook.of([1, 2, 3, 4], [1, 2, 4]) == :all_but([3])
+  endings = [1, 2, 3, 4].map(number => "== {number}\n@ending\n").join("")
+  book = draft.parse("{endings}== 5\n-> 2\n-> 4\n== 6\n-> 1\n-> 5\n== 7\n@start\n-> 3\n-> 5\n-> 6")
+  expect entry(book, 6)
+    == "7: can end at 1-4\n  -> 3: only 3\n  -> 5: only 2, 4\n  -> 6: the same except 3\n"
 }
