@@ -17,11 +17,16 @@ pub const padding = 128
 type Piece = [u8; piece_size]
 const piece_size = 32
 
+// A word with more numbers than this is spelled four at a time, which needs `word_room` bytes.
+const few = 3
+const word_room = 16 * piece_size
+
 // Spells subsets of some numbers. A subset is a row, with a bit for each of the numbers.
 pub type Speller {
   pieces: List<Piece>,
   middles: List<u64>,  // has the numbers that come between n - 1 and n + 1
   line: List<u8>,
+  fours: List<[Piece; 16]> = [],  // every subset of each four numbers, if they're prepared
 }
 
 // The numbers are in ascending order, and none is negative.
@@ -40,8 +45,27 @@ pub fn Speller.new(numbers: [Int]) -> Speller {
     piece_of(text)
   })
 
-  line = List.filled(pieces.sum(piece => size_of(piece)) + padding, u8(0))
+  line = List.filled(pieces.sum(piece => size_of(piece)) + max(padding, word_room), u8(0))
   Speller { pieces, middles, line }
+}
+
+// Speeds up long lists, for a caller that will spell many. It costs 128 bytes for each number, and
+// does nothing if four of them don't fit in a piece.
+pub fn Speller.prepare_fours(edit self) {
+  if @pieces.any(piece => 4 * size_of(piece) >= piece_size) { return }
+
+  @fours = List.filled(@middles.size * word_bits / 4, [piece_of([]); 16])
+  for at, piece in @pieces {
+    edit subsets = @fours[at / 4]
+    bit = 1 << (at % 4)
+    for earlier in 0..bit {
+      subsets[bit + earlier] = subsets[earlier]
+      size = size_of(subsets[earlier])
+      edit joined = subsets[bit + earlier]
+      joined[size..size + 8].copy_from(piece[..8])
+      joined[piece_size - 1] = u8(size + size_of(piece))
+    }
+  }
 }
 
 fn piece_of(text: [u8]) -> Piece {
@@ -67,6 +91,11 @@ pub simd fn Speller.spell(edit self, subset: [u64]) -> edit [u8] {
     range_ends = (inner <<% 1) | (previous_inner >> 63)
     (previous, previous_inner) = (word, inner)
 
+    if not @fours.is_empty() and inner | range_ends == 0 and word.count_ones() > few {
+      end += spell_by_fours(word, @fours.chunk(at, 16), edit @line[end..end + word_room])
+      continue
+    }
+
     var remaining = word & ~inner
     while remaining != 0 {
       bit = masks.first_set_bit(remaining)
@@ -81,6 +110,20 @@ pub simd fn Speller.spell(edit self, subset: [u64]) -> edit [u8] {
   }
 
   @line[..end - 1 + padding]  // The last item has no comma.
+}
+
+// Spells one word of a subset, which has no part of a range, and returns the size of its text.
+inline fn spell_by_fours(word: u64, fours: [[Piece; 16]], edit out: [u8]) -> Size {
+  require fours.size == 16, out.size == word_room
+
+  var end: Size = 0
+  for at in 0..16 {
+    piece = fours[at][Int((word >> (4 * at)) & 15)]
+    out[end..end + piece_size].copy_from(piece)
+    end += size_of(piece)
+  }
+
+  end
 }
 
 // Adds a spelled list to a line that has `column` characters so far, and ends the line. It goes on

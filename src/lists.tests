@@ -45,6 +45,7 @@ test "any subset, from any column, is written as the plain version does" (seed: 
   for at in 0..rng.below(300) { numbers.push(numbers[at] + 1 + Int(rng.chance(gap_chance))) }
 
   var speller = Speller.new(numbers)
+  if rng.chance(0.5) { speller.prepare_fours() }
   for density in [0.02, 0.3, 0.8, 0.99] {
     var subset = List.filled(numbers.size.ceil_div(64), u64(0)), members = List<Int>()
     for at, number in numbers {

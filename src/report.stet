@@ -9,7 +9,7 @@ const write_size = 64 * 1024
 
 // Passes the report to `add` in pieces. It has an entry for each of the `listed` passages.
 pub fn write<E>(book: Book, findings: Findings, listed: [u32], add: fn([u8]) fails E) {
-  var out = List<u8>(), entries = Entries.new(book), rest = listed
+  var out = List<u8>(), entries = Entries.new(book, findings.open_endings), rest = listed
   out.reserve(2 * write_size)
   add_mistakes(edit out, book, findings)
   if not listed.is_empty() {
@@ -49,18 +49,30 @@ fn add_mistakes(edit out: List<u8>, book: Book, findings: Findings) {
   add_section(edit out, "Passages that lead only to loops and dead ends", book, findings.doomed)
 }
 
+// A set's list is kept once it has been spelled this many times, so few are kept for nothing.
+const often = 8
+
+// With more sets than this, preparing the speller saves more than it costs.
+const many_sets = 100
+
 // What's kept from one passage's entry to the next.
 type Entries {
   speller: Speller,
+  // counts each set's uses up to `often`, and then is `often` plus its index in `kept`
+  use_counts: List<u32>,
+  kept: List<List<u8>>,  // the spelled lists of the sets that are used often
   is_ending: List<u64>,
   lost: List<u64>,  // is scratch space, for the endings that a choice closes
 }
 
-fn Entries.new(book: Book) -> Entries {
+fn Entries.new(book: Book, open: OpenEndings) -> Entries {
   var is_ending = List.filled(bits.row_width(book.numbers.size), u64(0))
   for ending in book.endings { bits.set(edit is_ending, ending) }
-  speller = Speller.new(book.endings.map(ending => book.numbers[ending]))
-  Entries { speller, is_ending, lost: List.filled(book.endings.size.ceil_div(bits.word_bits), 0) }
+  var speller = Speller.new(book.endings.map(ending => book.numbers[ending]))
+  if open.sizes.size > many_sets { speller.prepare_fours() }
+
+  use_counts = List.filled(open.sizes.size, u32(0))
+  Entries { speller, use_counts, kept: [], is_ending, lost: List.filled(open.width, 0) }
 }
 
 // Adds these passages' entries until `out` has `full_size` bytes, and returns how many it added.
@@ -116,7 +128,7 @@ inline fn Entries.add_open_endings(
   }
 
   out.extend(can_end_at)
-  lists.add_wrapped(edit out, column, @speller.spell(open.row(set)))
+  @add_set(edit out, column, open, set)
 }
 
 // Finishes a choice's line. A choice can close endings but never opens one, so it's described by
@@ -136,11 +148,32 @@ inline fn Entries.add_outlook(
     out.extend(": the same\n")
   } else if 2 * kept <= open.sizes[before] {
     out.extend(only)
-    lists.add_wrapped(edit out, width + only.size, @speller.spell(open.row(after)))
+    @add_set(edit out, width + only.size, open, after)
   } else {
     subtract(open.row(before), open.row(after), edit @lost)
     out.extend(the_same_except)
     lists.add_wrapped(edit out, width + the_same_except.size, @speller.spell(@lost))
+  }
+}
+
+inline fn Entries.add_set(
+  edit self,
+  edit out: List<u8>,
+  column: Size,
+  open: OpenEndings,
+  set: Size,
+) {
+  if @use_counts[set] >= often {
+    lists.add_wrapped(edit out, column, @kept[@use_counts[set] - often])
+    return
+  }
+
+  spelled = @speller.spell(open.row(set))
+  lists.add_wrapped(edit out, column, spelled)
+  @use_counts[set] += 1
+  if @use_counts[set] == often {
+    @use_counts[set] += u32(@kept.size)
+    @kept.push(copy spelled)
   }
 }
 
