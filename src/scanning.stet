@@ -12,23 +12,26 @@ pub inline fn may_be_marked(first: u8) -> Bool {
 // Passes over the line at `from`, and any that follow it and are plainly prose or empty. Returns
 // where the next line begins, which may be past the end, and the number of lines passed.
 pub inline fn skip_prose(text: [u8], from: Size) -> (Size, Size) {
-  var at = from, lines: Size = 0
-  while at + block < text.size {
-    bytes = text[at..at + block + 1]
+  var at = from, lines: Size = 0, previous_feeds: u64 = 0
+  while at + block <= text.size {
+    bytes = block_at(text, at)
+    text.prefetch(at + 8 * block)
     feeds = masks.bitmask_x64(k => bytes[k] == '\n')
+    line_starts = (feeds <<% 1) | (previous_feeds >> 63)
 
-    // The bytes from 'A' to 127 take one comparison, and nearly all prose begins with one.
-    unusual = masks.bitmask_x64(k => bytes[k + 1] -% 'A' >= 128 - 'A')
-    stops = feeds & unusual & ~masks.bitmask_x64(k => bytes[k + 1] == '\n')
+    // The bytes from 'A' to 127 take one signed comparison, and nearly all prose begins with one.
+    stops = line_starts & ~feeds & masks.bitmask_x64(k => i8.wrap(bytes[k]) < i8('A'))
     if stops != 0 {
       passed = feeds & (stops ^ (stops - 1))
-      return (at + masks.first_set_bit(stops) + 1, lines + passed.count_ones())
+      return (at + masks.first_set_bit(stops), lines + passed.count_ones())
     }
 
     lines += feeds.count_ones()
+    previous_feeds = feeds
     at += block
   }
 
+  if previous_feeds >> 63 == 1 { return (at, lines) }
   (at + text[at..].find_or_end('\n') + 1, lines + 1)
 }
 
@@ -46,8 +49,8 @@ pub const tidy_window = 2 * block + 8
 pub inline fn tidy(rest: [u8]) -> Tidy? {
   require rest.size == tidy_window
 
-  var size = printable_count(rest[..block])
-  if size == block { size += printable_count(rest[block..2 * block]) }
+  var size = printable_count(block_at(rest, 0))
+  if size == block { size += printable_count(block_at(rest, block)) }
   if size == 2 * block { return none }
 
   var next_line = size + 1
@@ -69,11 +72,17 @@ pub inline fn tidy(rest: [u8]) -> Tidy? {
   Tidy { number: decimal(values <<% (64 - 8 * digit_count)), digit_count, size, next_line }
 }
 
-inline fn printable_count(bytes: [u8]) -> Int {
-  require bytes.size == block
+inline fn block_at(text: [u8], at: Size) -> [u8; block] {
+  var bytes = [u8(0); block]
+  for k in 0..block { bytes[k] = text[at + k] }
+  bytes
+}
+
+inline fn printable_count(bytes: [u8; block]) -> Int {
   claim 0 <= result <= block
 
-  masks.first_set_bit(masks.bitmask_x64(k => bytes[k] -% ' ' > '~' - ' '))
+  // Adding 1 makes 127 negative, like the bytes above it.
+  masks.first_set_bit(masks.bitmask_x64(k => i8.wrap(bytes[k] +% 1) <= i8(' ')))
 }
 
 // Each byte is a digit's value, and the lowest byte has the first. This joins them in pairs, then
