@@ -13,20 +13,25 @@ const indent = line_break.size - 1
 // A whole line is copied as one block of this size.
 pub const padding = 128
 
-// Text such as " 40,", with its size in the last byte.
-type Piece = [u8; piece_size]
-const piece_size = 32
+// Text such as " 40,", and then padding.
+type Piece = [u8; piece_room]
+type PieceSize = u8 where it <= piece_room
+const piece_room = 32
+
+// The text of each subset of four numbers. The sizes are apart, so that they stay in the cache.
+type Fours { pieces: List<[Piece; 16]> = [], sizes: List<[PieceSize; 16]> = [] }
 
 // A word with more numbers than this is spelled four at a time, which needs `word_room` bytes.
 const few = 3
-const word_room = 16 * piece_size
+const word_room = 16 * piece_room
 
 // Spells subsets of some numbers. A subset is a row, with a bit for each of the numbers.
 pub type Speller {
   pieces: List<Piece>,
+  sizes: List<PieceSize>,
   middles: List<u64>,  // has the numbers that come between n - 1 and n + 1
+  fours: Fours = Fours {},
   line: List<u8>,
-  fours: List<[Piece; 16]> = [],  // every subset of each four numbers, if they're prepared
 }
 
 // The numbers are in ascending order, and none is negative.
@@ -36,91 +41,123 @@ pub fn Speller.new(numbers: [Int]) -> Speller {
     if numbers[at + 1] - numbers[at - 1] == 2 { bits.set(edit middles, at) }
   }
 
-  var text = List<u8>()
-  pieces = numbers.map(number => {
+  var pieces = List.filled(numbers.size, [u8(0); piece_room]), text = List<u8>()
+  sizes = List.filled_by(numbers.size, at => {
     text.clear()
     text.push(' ')
-    text.extend_number(number, 10)
+    text.extend_number(numbers[at], 10)
     text.push(',')
-    piece_of(text)
+    pieces[at][..text.size].copy_from(text)
+    PieceSize(text.size)
   })
 
-  line = List.filled(pieces.sum(piece => size_of(piece)) + max(padding, word_room), u8(0))
-  Speller { pieces, middles, line }
+  line = List.filled(sizes.sum(size => Int(size)) + max(padding, word_room), u8(0))
+  Speller { pieces, sizes, middles, line }
 }
 
-// Speeds up long lists, for a caller that will spell many. It costs 128 bytes for each number, and
-// does nothing if four of them don't fit in a piece.
+// Speeds up long lists, for a caller that will spell many. It costs 132 bytes for each number, and
+// does nothing if four of them may not fit in a piece.
 pub fn Speller.prepare_fours(edit self) {
-  if @pieces.any(piece => 4 * size_of(piece) >= piece_size) { return }
+  quarter = piece_room / 4
+  if @sizes.any(size => size > quarter) { return }
 
-  @fours = List.filled(@middles.size * word_bits / 4, [piece_of([]); 16])
+  count = @middles.size * word_bits / 4
+  @fours.pieces = List.filled(count, [[u8(0); piece_room]; 16])
+  @fours.sizes = List.filled(count, [PieceSize(0); 16])
   for at, piece in @pieces {
-    edit subsets = @fours[at / 4]
+    edit pieces = @fours.pieces[at / 4]
+    edit sizes = @fours.sizes[at / 4]
     bit = 1 << (at % 4)
     for earlier in 0..bit {
-      subsets[bit + earlier] = subsets[earlier]
-      size = size_of(subsets[earlier])
-      edit joined = subsets[bit + earlier]
-      joined[size..size + 8].copy_from(piece[..8])
-      joined[piece_size - 1] = u8(size + size_of(piece))
+      size = Int(sizes[earlier])
+      pieces[bit + earlier] = pieces[earlier]
+      pieces[bit + earlier][size..size + quarter].copy_from(piece[..quarter])
+      sizes[bit + earlier] = PieceSize(size + @sizes[at])
     }
   }
 }
-
-fn piece_of(text: [u8]) -> Piece {
-  require text.size < piece_size
-
-  var piece = [u8(0); piece_size]
-  piece[..text.size].copy_from(text)
-  piece[piece_size - 1] = u8(text.size)
-  piece
-}
-
-inline fn size_of(piece: Piece) -> Size { Int(piece[piece_size - 1]) }
 
 // Returns the list of a subset that isn't empty, and its padding.
 pub simd fn Speller.spell(edit self, subset: [u64]) -> edit [u8] {
   require subset.size == @middles.size
 
-  var end: Size = 0, previous: u64 = 0, previous_inner: u64 = 0
-  for at, word in subset {
-    // A range takes three or more numbers, and those inside it aren't written.
-    next = subset.get(at + 1) else 0
-    inner = word & @middles[at] & ((word <<% 1) | (previous >> 63)) & ((word >> 1) | (next <<% 63))
-    range_ends = (inner <<% 1) | (previous_inner >> 63)
-    (previous, previous_inner) = (word, inner)
+  var end: Size = 0, previous_inner: u64 = 0
+  for first in 0..subset.size by word_bits {
+    // Which words are empty is hard to predict, so they're passed over without a branch.
+    var occupied: u64 = 0
+    for k, word in subset[first..].first_items(word_bits) { occupied |= u64(word != 0) << k }
+    while occupied != 0 {
+      at = first + masks.first_set_bit(occupied)
+      occupied = masks.clear_first_set_bit(occupied)
 
-    if not @fours.is_empty() and inner | range_ends == 0 and word.count_ones() > few {
-      end += spell_by_fours(word, @fours.chunk(at, 16), edit @line[end..end + word_room])
-      continue
-    }
-
-    var remaining = word & ~inner
-    while remaining != 0 {
-      bit = masks.first_set_bit(remaining)
-      remaining = masks.clear_first_set_bit(remaining)
-      ends_range = (range_ends >> bit) & 1 == 1
-      start = end - Int(ends_range)
-      piece = @pieces[at * word_bits + bit]
-      @line[start..start + piece_size].copy_from(piece)
-      @line[start] = if ends_range { '-' } else { ' ' }
-      end = start + size_of(piece)
+      inner = @inside_ranges(subset, at)
+      range_ends = ((inner <<% 1) | (previous_inner >> 63)) & ~inner
+      end = @spell_word(at, subset[at] & ~inner, range_ends, end)
+      previous_inner = inner
     }
   }
 
   @line[..end - 1 + padding]  // The last item has no comma.
 }
 
-// Spells one word of a subset, which has no part of a range, and returns the size of its text.
-inline fn spell_by_fours(word: u64, fours: [[Piece; 16]], edit out: [u8]) -> Size {
-  require fours.size == 16, out.size == word_room
+// A range takes three or more numbers. This returns those of one word that are between a range's
+// first and last, and so aren't written.
+inline fn Speller.inside_ranges(self, subset: [u64], at: Size) -> u64 {
+  word = subset[at]
+  below = (word <<% 1) | ((subset.get(at - 1) else 0) >> 63)
+  above = (word >> 1) | ((subset.get(at + 1) else 0) <<% 63)
+  word & below & above & @middles[at]
+}
 
+// This and the next write at `start` in the line, and return where they ended.
+inline fn Speller.spell_word(edit self, at: Size, word: u64, range_ends: u64, start: Size) -> Size {
+  var end = start, remaining = word, ends = range_ends
+  loop {
+    before_next_end = (ends -% 1) & ~ends
+    end = @spell_items(at, remaining & before_next_end, end)
+    if ends == 0 { return end }
+
+    // A dash takes the place of the comma and the space.
+    dash = end - 1
+    end = @spell_item(at * word_bits + masks.first_set_bit(ends), dash)
+    @line[dash] = '-'
+    remaining &= ends ^ (0 -% ends)
+    ends = masks.clear_first_set_bit(ends)
+  }
+}
+
+inline fn Speller.spell_items(edit self, at: Size, word: u64, start: Size) -> Size {
+  if word.count_ones() > few and not @fours.sizes.is_empty() {
+    return start + @fours.spell(at, word, edit @line[start..start + word_room])
+  }
+
+  var end = start, remaining = word
+  while remaining != 0 {
+    end = @spell_item(at * word_bits + masks.first_set_bit(remaining), end)
+    remaining = masks.clear_first_set_bit(remaining)
+  }
+
+  end
+}
+
+inline fn Speller.spell_item(edit self, index: Size, start: Size) -> Size {
+  @line[start..start + piece_room].copy_from(@pieces[index])
+  start + @sizes[index]
+}
+
+// Spells the word that's at `at` in a subset, and returns the size of its text.
+inline fn Fours.spell(self, at: Size, word: u64, edit out: [u8]) -> Size {
+  require out.size == word_room
+
+  pieces = @pieces.chunk(at, 16)
+  sizes = @sizes.chunk(at, 16)
   var end: Size = 0
-  for at in 0..16 {
-    piece = fours[at][Int((word >> (4 * at)) & 15)]
-    out[end..end + piece_size].copy_from(piece)
-    end += size_of(piece)
+  for k in 0..16 {
+    invariant end <= k * piece_room
+
+    subset = Int((word >> (4 * k)) & 15)
+    out[end..end + piece_room].copy_from(pieces[k][subset])
+    end += sizes[k][subset]
   }
 
   end
