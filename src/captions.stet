@@ -16,7 +16,11 @@ pub type Captions { bytes: List<u8> = [], last_line: Int = 0 }
 // `width` counts characters, and `next` is the place of the caption after this one.
 pub data Caption { text: [u8], width: Size, next: Size }
 
-pub fn Captions.new() -> Captions { Captions {} }
+pub fn Captions.new(capacity: Size) -> Captions {
+  var captions = Captions {}
+  captions.bytes.reserve(capacity)
+  captions
+}
 
 // Returns the place of the next caption to be added.
 pub inline fn Captions.end(self) -> Size { @bytes.size }

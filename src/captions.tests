@@ -1,5 +1,5 @@
 test "a title can't control the terminal" {
-  var captions = Captions.new()
+  var captions = Captions.new(0)
   captions.add(1, 1, "a\u{1b}[2J\tb")
   expect captions.at(0).text == "1 \"a\u{fffd}[2J b\"".bytes
 }
@@ -7,7 +7,7 @@ test "a title can't control the terminal" {
 test "captions come back as they were added, on both sides of the short header's limits" {
   words = each("w", "é").repeat(each(1, 250, 251, 252))
   line = each(1, 254, 255, 256, 1 << 40)
-  var captions = Captions.new()
+  var captions = Captions.new(0)
   captions.add(line, 7, words)
   captions.add(line + 1, 8, "")
 

@@ -28,12 +28,23 @@ pub type Draft {
   large_targets: List<Int> = [],
   endings: List<u32> = [],
   start: Start? = none,
-  captions: Captions = Captions.new(),
+  captions: Captions,
   faults: List<Fault> = [],
   next_line: Int = 1,
 }
 
-pub fn Draft.new() -> Draft { Draft {} }
+// A list that grows leaves its old memory behind, and each page that's touched takes time, while
+// room that's never used takes none. So a draft begins with room for a large book.
+const expected_passages = 8192
+
+pub fn Draft.new() -> Draft {
+  var draft = Draft { captions: Captions.new(128 * expected_passages) }
+  draft.numbers.reserve(expected_passages)
+  draft.caption_places.reserve(expected_passages)
+  draft.choice_starts.reserve(expected_passages)
+  draft.targets.reserve(3 * expected_passages)
+  draft
+}
 
 // Reads a whole text at once.
 pub fn parse(text: [u8]) -> Book {

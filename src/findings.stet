@@ -29,6 +29,12 @@ pub data OpenEndings {
 
 pub fn OpenEndings.row(self, set: Size) -> [u64] { @words.chunk(set, @width) }
 
+pub inline fn OpenEndings.prefetch(self, passage: Size) {
+  start = @set_of[passage] * @width
+  @words.prefetch(start)
+  @words.prefetch(start + @width - 1)
+}
+
 pub fn OpenEndings.count_from(self, passage: Size) -> Size { @sizes[@set_of[passage]] }
 
 // Returns the set for this row. Neighboring pivots often have the same endings, and share one.

@@ -51,12 +51,12 @@ fn generate(options: GenerateOptions) -> u8 {
 fn check(file: cli.FileOrDash, options: CheckOptions) -> u8 {
   draft = read_draft(file) catch e { return io.report(bad_input, "gamebook: {e}") }
   book = draft.finish() catch unreadable { return refuse(file.text(), unreadable) }
-  listed = passages_to_list(book, options) catch missing {
+  listing = listing_for(book, options) catch missing {
     return io.report(bad_input, "gamebook: the book has no passage {missing.number}")
   }
 
   findings = Findings.of(book)
-  io.with_stdout(add => report.write(book, findings, listed, add)) catch e {
+  io.with_stdout(add => report.write(book, findings, listing, add)) catch e {
     return io.report(output_lost, "gamebook: the report is incomplete: {e}")
   }
 
@@ -81,15 +81,9 @@ fn read_draft(file: cli.FileOrDash) -> Draft {
 
 type NoSuchPassage { number: Int }
 
-// Unless the options say otherwise, that's every passage that offers a choice.
-fn passages_to_list(book: Book, options: CheckOptions) -> List<u32> {
-  if options.brief { return [] }
-  if not options.passages.is_empty() {
-    return options.passages.map(number => u32(book.position_of(number)
-      else fail NoSuchPassage { number }))
-  }
-
-  List.filled_by(book.numbers.size, at => u32(at)).into_filtered(at => book.links.from(at).size > 0)
+fn listing_for(book: Book, options: CheckOptions) -> report.Listing {
+  if options.passages.is_empty() and not options.brief { return :all_with_choices }
+  :only(options.passages.map(number => book.position_of(number) else fail NoSuchPassage { number }))
 }
 
 // Prints each fault as FILE:LINE: MESSAGE, which editors can jump to.

@@ -5,28 +5,47 @@ import ./findings { Findings, OpenEndings }
 import ./lists { Speller }
 
 // The report is written in multiples of this size, which suits the cache and the file system.
-const write_size = 64 * 1024
+const write_size = 128 * 1024
 
-// Passes the report to `add` in pieces. It has an entry for each of the `listed` passages.
-pub fn write<E>(book: Book, findings: Findings, listed: [u32], add: fn([u8]) fails E) {
-  var out = List<u8>(), entries = Entries.new(book, findings.open_endings), rest = listed
+const entries_heading = "\nEndings still open from each passage, and after each of its choices:\n"
+
+// Which passages get an entry, with the endings that are open after each of their choices.
+pub type Listing = all_with_choices | only(List<Size>)
+
+// Passes the report to `add` in pieces.
+pub fn write<E>(book: Book, findings: Findings, listing: Listing, add: fn([u8]) fails E) {
+  open = findings.open_endings
+  var out = List<u8>(), entries = Entries.new(book, open)
   out.reserve(2 * write_size)
   add_mistakes(edit out, book, findings)
-  if not listed.is_empty() {
-    out.extend("\nEndings still open from each passage, and after each of its choices:\n")
-  }
-
-  while not rest.is_empty() {
-    rest = rest[entries.add(edit out, book, findings.open_endings, rest, write_size)..]
-    if out.size >= write_size {
-      size = out.size.round_down(write_size)
-      add(out[..size])
-      out.remove_range(0, size)
+  match listing {
+    :all_with_choices => {
+      if not book.links.targets.is_empty() { out.extend(entries_heading) }
+      var next: Size = 0
+      while next < book.numbers.size {
+        next = entries.fill(edit out, book, open, next)
+        flush(edit out, add)
+      }
+    }
+    :only(passages) => {
+      if not passages.is_empty() { out.extend(entries_heading) }
+      for passage in passages {
+        entries.add(edit out, book, open, passage)
+        flush(edit out, add)
+      }
     }
   }
 
   out.extend("\n{verdict(findings)}")
   add(out)
+}
+
+fn flush<E>(edit out: List<u8>, add: fn([u8]) fails E) {
+  if out.size < write_size { return }
+
+  size = out.size.round_down(write_size)
+  add(out[..size])
+  out.remove_range(0, size)
 }
 
 // Adds the book's size, and a section for each kind of mistake that it has.
@@ -75,29 +94,40 @@ fn Entries.new(book: Book, open: OpenEndings) -> Entries {
   Entries { speller, use_counts, kept: [], is_ending, lost: List.filled(open.width, 0) }
 }
 
-// Adds these passages' entries until `out` has `full_size` bytes, and returns how many it added.
-simd fn Entries.add(
+// Adds an entry for each passage with a choice, from `first` on, until there's enough to write.
+// Returns the passage to go on from.
+simd fn Entries.fill(
   edit self,
   edit out: List<u8>,
   book: Book,
   open: OpenEndings,
-  passages: [u32],
-  full_size: Size,
-) -> ignorable Size {
-  for done, passage in passages {
-    if out.size >= full_size { return done }
+  first: Size,
+) -> Size {
+  for passage in first..book.numbers.size {
+    if out.size >= write_size { return passage }
 
-    before = open.set_of[passage]
-    var caption = book.captions.add_to(edit out, book.caption_places[passage])
-    @add_open_endings(edit out, caption.width, open, passage)
-    for target in book.links.from(passage) {
-      out.extend(arrow)
-      caption = book.captions.add_to(edit out, caption.next)
-      @add_outlook(edit out, arrow.size + caption.width, open, before, open.set_of[target])
+    // The sets are in the story's order, so each is likely to miss the cache.
+    upcoming = passage + 2
+    if open.width > 1 and upcoming < book.numbers.size {
+      open.prefetch(upcoming)
+      for target in book.links.from(upcoming) { open.prefetch(target) }
     }
+
+    if not book.links.from(passage).is_empty() { @add(edit out, book, open, passage) }
   }
 
-  passages.size
+  book.numbers.size
+}
+
+inline fn Entries.add(edit self, edit out: List<u8>, book: Book, open: OpenEndings, passage: Size) {
+  before = open.set_of[passage]
+  var caption = book.captions.add_to(edit out, book.caption_places[passage])
+  @add_open_endings(edit out, caption.width, open, passage)
+  for target in book.links.from(passage) {
+    out.extend(arrow)
+    caption = book.captions.add_to(edit out, caption.next)
+    @add_outlook(edit out, arrow.size + caption.width, open, before, open.set_of[target])
+  }
 }
 
 const arrow = "  -> "

@@ -6,7 +6,7 @@ import ./sketches { Count, Sketch }
 fn entry(book: Book, passage: Size) -> Text {
   findings = Findings.of(book)
   var entries = Entries.new(book, findings.open_endings), out = List<u8>()
-  entries.add(edit out, book, findings.open_endings, [u32(passage)], 1)
+  entries.add(edit out, book, findings.open_endings, passage)
   out.utf8_lossy()
 }
 
