@@ -44,6 +44,15 @@ pub inline fn merge(edit row: [u64], other: [u64]) {
   }
 }
 
+pub inline fn clear(edit row: [u64]) {
+  require row.size % block_words == 0
+  tested claim every bit in 0..row.size * word_bits { not is_set(row, bit) }
+
+  for at in 0..row.size by block_words {
+    for k in 0..block_words { row[at + k] = 0 }
+  }
+}
+
 // Returns the bits that are set in both rows, in ascending order.
 pub fn in_both(first: [u64], second: [u64]) -> List<Size> {
   require first.size == second.size

@@ -20,6 +20,9 @@ test "a merge gives the union, and in_both the intersection" (first: [Bit], seco
 
   merge(edit row, row_of(second))
   for bit in 0..1536 { expect has(row, bit) == (first.has(bit) or second.has(bit)) }
+
+  clear(edit row)
+  expect row == row_of([])
 }
 
 test "bits at the edges of words and blocks" {

@@ -86,7 +86,7 @@ pub inline fn Captions.add_to(self, edit out: List<u8>, place: Size) -> Caption 
   start = caption.next - caption.text.size
   if caption.text.size <= block and start + block <= @bytes.size {
     end = out.size + caption.text.size
-    out.extend(@bytes[start..start + block])
+    out.extend(scanning.block_at(@bytes, start))
     out.truncate(end)
   } else {
     out.extend(caption.text)

@@ -49,7 +49,7 @@ pub simd fn Closure.each_row(self, visit: fn(Size, [u64])) {
   var rows = Rows { slot_of: List.filled(@pivots.count(), no_slot) }, next_ending = 0
   for pivot in 0..@pivots.count() {
     width = bits.row_width(@bit_of(pivot) + 1)
-    var row = rows.take_out(pivot, width)
+    var row = rows.of(pivot, width).take()
     bits.set(edit row, @bit_of(pivot))
     while @endings.get(next_ending) is some(ending) and ending.pivot == pivot {
       bits.set(edit row, ending.bit)
@@ -57,45 +57,37 @@ pub simd fn Closure.each_row(self, visit: fn(Size, [u64])) {
     }
 
     visit(pivot, row)
-    @pivots.each_source(pivot, source => rows.merge_into(source, row))
-    rows.give_back(pivot, row)
+    @pivots.each_source(pivot, source => bits.merge(edit rows.of(source, width), row))
+    rows.release(pivot, row)
   }
 }
 
 const no_slot = u32.max_value()
 
 // The rows that have had a merge, and are waiting for their turns. A row is only as wide as the
-// bits so far need, and is never wider than the current pivot's.
-type Rows { slot_of: List<u32>, slots: List<List<u64>> = [], free_slots: List<u32> = [] }
+// bits so far need, and is never wider than the current pivot's. A free row has no bits set.
+type Rows { slot_of: List<u32>, slots: List<List<u64>> = [[]], free_slots: List<u32> = [0] }
 
-inline fn Rows.take_out(edit self, pivot: Size, width: Size) -> List<u64> {
-  if @slot_of[pivot] == no_slot { @begin(pivot).fill(0) }
-  var row = @slots[@slot_of[pivot]].take()
-  row.grow_to(width, 0)
-  row
+// Returns a pivot's row, which is a free one if it had none.
+inline fn Rows.of(edit self, pivot: Size, width: Size) -> edit List<u64> {
+  // Whether it had one is hard to predict, so that isn't a branch.
+  known = @slot_of[pivot]
+  free = @free_slots[@free_slots.size - 1]
+  is_new = known == no_slot
+  slot = if is_new { free } else { known }
+  @slot_of[pivot] = slot
+  @free_slots.truncate(@free_slots.size - Int(is_new))
+  if @free_slots.is_empty() {
+    @free_slots.push(u32(@slots.size))
+    @slots.push([])
+  }
+
+  @slots[slot].grow_to(width, 0)
+  @slots[slot]
 }
 
-inline fn Rows.give_back(edit self, pivot: Size, take row: List<u64>) {
+inline fn Rows.release(edit self, pivot: Size, take row: List<u64>) {
+  bits.clear(edit row)
   @slots[@slot_of[pivot]] = row
   @free_slots.push(@slot_of[pivot])
-}
-
-inline fn Rows.merge_into(edit self, source: Size, pivot_row: [u64]) {
-  if @slot_of[source] == no_slot {
-    edit row = @begin(source)
-    row.grow_to(pivot_row.size, 0)
-    row.copy_from(pivot_row)
-  } else {
-    edit row = @slots[@slot_of[source]]
-    row.grow_to(pivot_row.size, 0)
-    bits.merge(edit row, pivot_row)
-  }
-}
-
-// Gives a pivot a row, which may still hold the bits of an earlier one.
-inline fn Rows.begin(edit self, pivot: Size) -> edit List<u64> {
-  slot = @free_slots.pop() else u32(@slots.size)
-  if slot == @slots.size { @slots.push([]) }
-  @slot_of[pivot] = slot
-  @slots[slot]
 }

@@ -35,7 +35,16 @@ pub inline fn Directory.get(self, number: Int) -> u32? {
 // Returns the indexes in order of their numbers, with one for each different number.
 pub fn Directory.in_order(self) -> List<u32> {
   match self {
-    :dense(_, places) => places.filter(index => index != absent)
+    :dense(_, places) => {
+      var order = copy places, count = 0
+      for index in places {
+        order[count] = index
+        count += Int(index != absent)
+      }
+
+      order.truncate(count)
+      order
+    }
     :sparse(places) => {
       var entries = places.entry_list()
       entries.sort_by_int(entry => entry.key)

@@ -72,7 +72,7 @@ pub inline fn tidy(rest: [u8]) -> Tidy? {
   Tidy { number: decimal(values <<% (64 - 8 * digit_count)), digit_count, size, next_line }
 }
 
-inline fn block_at(text: [u8], at: Size) -> [u8; block] {
+pub inline fn block_at(text: [u8], at: Size) -> [u8; block] {
   var bytes = [u8(0); block]
   for k in 0..block { bytes[k] = text[at + k] }
   bytes
