@@ -80,6 +80,11 @@ pub inline fn Captions.at(self, place: Size) -> Caption {
   Caption { text: @bytes[place + short_header..next], width, next }
 }
 
+// Prefetches about as many captions as a passage has.
+pub inline fn Captions.prefetch(self, place: Size) {
+  for k in 0..3 { @bytes.prefetch(place + k * block) }
+}
+
 // Adds the text of the caption at this place to `out`, and returns the caption.
 pub inline fn Captions.add_to(self, edit out: List<u8>, place: Size) -> Caption {
   caption = @at(place)

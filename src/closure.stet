@@ -64,6 +64,10 @@ pub simd fn Closure.each_row(self, visit: fn(Size, [u64])) {
 
 const no_slot = u32.max_value()
 
+// If many choices go to one passage, many rows wait at once. Only this many keep their memory
+// after.
+const max_free_rows = 256
+
 // The rows that have had a merge, and are waiting for their turns. A row is only as wide as the
 // bits so far need, and is never wider than the current pivot's. A free row has no bits set.
 type Rows { slot_of: List<u32>, slots: List<List<u64>> = [[]], free_slots: List<u32> = [0] }
@@ -87,7 +91,10 @@ inline fn Rows.of(edit self, pivot: Size, width: Size) -> edit List<u64> {
 }
 
 inline fn Rows.release(edit self, pivot: Size, take row: List<u64>) {
-  bits.clear(edit row)
-  @slots[@slot_of[pivot]] = row
+  if @free_slots.size < max_free_rows {
+    bits.clear(edit row)
+    @slots[@slot_of[pivot]] = row
+  }
+
   @free_slots.push(@slot_of[pivot])
 }

@@ -74,3 +74,10 @@ test "one long route, in any order, at sizes around a word and a block" {
 test "books of several blocks, from sparse to dense" {
   expect_same_as_search(random_targets(700, each(600, 900, 2100), 2))
 }
+
+test "more rows wait at once than keep their memory" {
+  count = 2 * max_free_rows
+  var targets = List<List<Size>>.filled(count, [0])
+  for at in 1..count - 1 { targets[at].push(at + 1) }
+  expect_same_as_search(targets)
+}

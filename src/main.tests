@@ -1,4 +1,5 @@
 // These tests run the real main on a simulated machine.
+import random
 import server/scenarios { CommandResult, run_command, start_command, write_file }
 import ./plain
 import ./sketches { Count, Sketch }
@@ -164,4 +165,18 @@ test "a damaged book gets the plain version's faults" (count: Count, seed: u32) 
 test "lines that are longer than a read" with scenarios {
   words = "w".repeat(150_000)
   with_tool(() => expect_same_as_plain("== 1 {words}\n{words}\n@start\n-> 1 {words}"))
+}
+
+// Nearly every passage here has a long list of its own, and the report takes several writes.
+test "a book that only runs forward gets the plain version's report" with scenarios {
+  var rng = random.new(1), text = ""
+  for number in 0..700 {
+    text.add("== {number * 11 % 700} Title\n{if number == 0 { "@start" } else { "Prose" }}\n")
+    if number == 699 or rng.chance(0.4) { text.add("@ending\n") }
+    for _ in 0..if number < 699 { 3 } else { 0 } {
+      text.add("-> {rng.between(number + 1, min(number + 30, 699)) * 11 % 700} Go on\n")
+    }
+  }
+
+  with_tool(() => expect_same_as_plain(text))
 }

@@ -106,17 +106,20 @@ simd fn Entries.fill(
   for passage in first..book.numbers.size {
     if out.size >= write_size { return passage }
 
-    // The sets are in the story's order, so each is likely to miss the cache.
-    upcoming = passage + 2
-    if open.width > 1 and upcoming < book.numbers.size {
-      open.prefetch(upcoming)
-      for target in book.links.from(upcoming) { open.prefetch(target) }
-    }
-
+    if passage + 2 < book.numbers.size { prefetch(book, open, passage + 2) }
     if not book.links.from(passage).is_empty() { @add(edit out, book, open, passage) }
   }
 
   book.numbers.size
+}
+
+// The captions are in the text's order and the sets in the story's, so both may miss the cache.
+inline fn prefetch(book: Book, open: OpenEndings, passage: Size) {
+  book.captions.prefetch(book.caption_places[passage])
+  if open.width > 1 {
+    open.prefetch(passage)
+    for target in book.links.from(passage) { open.prefetch(target) }
+  }
 }
 
 inline fn Entries.add(edit self, edit out: List<u8>, book: Book, open: OpenEndings, passage: Size) {
