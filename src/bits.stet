@@ -1,5 +1,4 @@
 // Rows of bits. Bit i of a row is bit i % 64 of its word i / 64.
-import masks
 
 pub const word_bits = 64
 
@@ -27,8 +26,8 @@ pub inline fn set(edit row: [u64], bit: Size) {
   row[bit / word_bits] |= u64(1) << (bit % word_bits)
 }
 
-// Sets every bit of `row` that's set in `other`, a block at a time. Warshall's algorithm spends its
-// time here. Inlined in a `simd` function, a block is one AVX-512 vector, or two of AVX2.
+// Sets every bit of `row` that's set in `other`, a block at a time. Inlined in a `simd` function, a
+// block is one AVX-512 vector, or two of AVX2.
 pub inline fn merge(edit row: [u64], other: [u64]) {
   require row.size == other.size, row.size % block_words == 0
   claim every bit in 0..row.size * word_bits {
@@ -46,50 +45,15 @@ pub inline fn merge(edit row: [u64], other: [u64]) {
 
 pub inline fn clear(edit row: [u64]) {
   require row.size % block_words == 0
-  tested claim every bit in 0..row.size * word_bits { not is_set(row, bit) }
+  claim every bit in 0..row.size * word_bits { not is_set(row, bit) }
 
   for at in 0..row.size by block_words {
+    invariant every i in 0..at { row[i] == 0 }
+
     for k in 0..block_words { row[at + k] = 0 }
   }
 }
 
-// Returns the bits that are set in both rows, in ascending order.
-pub fn in_both(first: [u64], second: [u64]) -> List<Size> {
-  require first.size == second.size
-  claim every bit: Size { result.has(bit) == is_in_both(first, second, bit) }
-
-  var found = List<Size>()
-  for at, word in first {
-    invariant every bit: Size {
-      found.has(bit) == (bit < at * 64 and is_in_both(first, second, bit))
-    }
-
-    var remaining = word & second[at]
-    spec var from = 0
-    while remaining != 0 {
-      invariant 0 <= from <= 64
-      invariant every k in 0..64 {
-        has_bit(remaining, k) == (k >= from and has_bit(word, k) and has_bit(second[at], k))
-      }
-
-      invariant every bit: Size {
-        found.has(bit) == (bit < at * 64 + from and is_in_both(first, second, bit))
-      }
-
-      lowest = masks.first_set_bit(remaining)
-      found.push(at * word_bits + lowest)
-      spec from = lowest + 1
-      remaining = masks.clear_first_set_bit(remaining)
-    }
-  }
-
-  found
-}
-
 spec fn is_set(row: [u64], bit: Int) -> Bool {
   0 <= bit < row.size * 64 and has_bit(row[bit / 64], bit % 64)
-}
-
-spec fn is_in_both(first: [u64], second: [u64], bit: Int) -> Bool {
-  is_set(first, bit) and is_set(second, bit)
 }

@@ -14,10 +14,8 @@ test row_width {
   5000 => 80
 }
 
-test "a merge gives the union, and in_both the intersection" (first: [Bit], second: [Bit]) {
+test "a merge gives the union, and clear empties it" (first: [Bit], second: [Bit]) {
   var row = row_of(first)
-  expect in_both(row, row_of(second)) == Set.of(first).intersection(Set.of(second)).keys().sorted()
-
   merge(edit row, row_of(second))
   for bit in 0..1536 { expect has(row, bit) == (first.has(bit) or second.has(bit)) }
 
@@ -29,5 +27,5 @@ test "bits at the edges of words and blocks" {
   edges: List<Bit> = [0, 63, 64, 511, 512, 1535]
   var row = row_of([])
   merge(edit row, row_of(edges))
-  expect in_both(row, row_of(edges)) == edges
+  for bit in 0..1536 { expect has(row, bit) == edges.has(bit) }
 }
