@@ -1,6 +1,6 @@
 #!/usr/bin/env python3
-# Runs the built program on books of 5,000 passages, with its real vector code and threads, and
-# compares every list in each report with what plain searches find.
+# Runs the built program on books of 5,000 passages and one of 50,000, with its real vector code,
+# and compares every list in each report with what plain searches find.
 import os
 import random
 import re
@@ -31,10 +31,11 @@ def read_book(text):
     return targets, start, endings
 
 
-def write_book(targets, start, endings):
+def write_book(targets, start, endings, prose=()):
     lines = []
     for here, choices in targets.items():
         lines += [f"== {here}"] + ["@start"] * (here == start) + ["@ending"] * (here in endings)
+        lines += prose
         lines += [f"-> {target}" for target in choices]
     return "\n".join(lines)
 
@@ -136,3 +137,13 @@ order = rng.sample(range(SIZE), SIZE)
 ring = {here: [after] for here, after in zip(order, order[1:] + order[:1])}
 check("one long loop", write_book(ring, order[0], set()))
 check("one long route", write_book({**ring, order[-1]: []}, order[0], {order[-1]}))
+
+# Nearly every passage of this one has a long list of endings of its own.
+forward = {
+    here: [order[rng.randint(at + 1, min(at + 30, SIZE - 1))] for _ in range(3)]
+    for at, here in enumerate(order[:-1])
+}
+paragraphs = ["You walk on. " * 30, "", "“Wait,” she says.", "  - and so on" * 9, ""]
+check("forward", write_book({**forward, order[-1]: []}, order[0], set(order[9::10]), paragraphs))
+
+check("ten times the size", run("generate", "--passages", str(10 * SIZE), code=0))
