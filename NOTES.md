@@ -6,6 +6,11 @@
   the start does.
 - **Is a loop a mistake if no reader can get into it?** It's reported, since it becomes a trap as
   soon as the author links it up.
+- **How freely may Warshall's algorithm be arranged?** The spec names it, and the tuning ticket asks
+  for speed. It still merges each pivot's row into every row that has its bit, and a row has a bit
+  for every destination. But a depth-first walk (Tarjan's) first orders the pivots, and gives one
+  row to passages that lead to each other, which is also what sorts them into loops. The whole
+  table of rows is never held at once.
 
 ## Rules that must always hold
 1. One passage is said to lead to another exactly when a plain search along the choices gets there.
@@ -33,4 +38,4 @@
   choice, are shown as U+FFFD, and a tab as a space.
 - A generated book has at least 20 passages. It always has three unreachable passages, two
   inescapable loops and a dead end.
-- There's no limit on a book's size but memory.
+- There's no limit on a book's size but memory, up to 2^32 - 1 passages.

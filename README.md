@@ -42,24 +42,39 @@ A choice can only close endings off, so its line is relative to its passage's: `
 
 ## How it works
 
-Each passage has a row of bits, one for each passage that it leads to. src/closure.stet fills the
-rows by Warshall's algorithm, taking 64 pivots in each pass and sharing the rows among the cores.
-src/bits.stet merges one row into another with vector instructions.
+Each passage has a row of bits for the passages that it leads to. src/closure.stet fills the rows by
+Warshall's algorithm, and src/bits.stet merges one row into another with vector instructions.
+Warshall's pivots can be taken in any order, so src/pivots.stet first walks the book to find the
+best: passages that lead to each other share a row, and a pivot comes after all that it leads to.
+Then no choice takes more than one merge, and a row is complete at its own turn. Only its endings
+are kept after that, and the whole of the start's row.
 
-On four cores with AVX-512, the whole report on a generated book takes about 15 ms for 5,000
-passages, 2 s for 50,000 and 50 s for 200,000. The rows of n passages take n² / 8 bytes, which comes
-to 3 MB, 310 MB and 5 GB.
+The book is read in pieces, and its prose isn't kept. Lines in the usual form, in ASCII and with
+numbers of up to seven digits, take a shortcut, and others are a few times slower. It all runs on
+one core, since starting threads cost about as much as they saved.
+
+| A whole report, to a file, with AVX-512 | 5,000 passages | 50,000 passages |
+|-|-|-|
+| The generated book | 1.6 ms, 1.7 MB | 16 ms, 11 MB |
+| A tangled one, whose choices go anywhere | 2.0 ms, 1.5 MB | 60 ms, 9 MB |
+| One that only runs forward, with 500 endings | 5.2 ms, 2.2 MB | |
+
+`bench/load.py tmp/old tmp/main` times builds on those books. Memory can still grow with the square
+of a book's size, if most passages have many endings of their own, or if choices jump far ahead and
+never loop back.
 
 ## What's proved, and what's tested
 
 **Proved,** for calls that return: setting a bit changes no other, testing a bit reads that bit,
-merging two rows gives exactly their union, and a bit is listed as shared by two rows exactly when
-both have it. That each is listed once, and in order, is only tested.
+merging two rows gives exactly their union, and clearing a row leaves no bit set.
 
-**Only tested:** all that's built on those, including Warshall's algorithm itself.
+**Only tested:** all that's built on those, including Warshall's algorithm itself, the order of its
+pivots, and turning a row into a list of endings.
 - The closure, the findings and the printed endings are compared with plain searches on random
   books, and the first two on every book of three passages. test/full_size.py compares the built
-  program's report with its own searches, at 5,000 passages.
+  program's report with its own searches, at 5,000 passages and once at 50,000.
+- All that the command prints is compared with a plain version (src/plain.tests), on real, messy and
+  damaged books.
 - Renumbering a random book leaves its findings the same, and an ending that's open after a choice
   is open from the passage that offers it.
 - Reading a book loses no passage or choice, and each kind of fault is refused.

@@ -12,7 +12,7 @@ import tempfile
 import time
 
 WORDS = """the a of and you your into through old dark door stone light wind road tower river cold
-    long narrow see hear walk stands beyond silent lantern shadow forest gate water ancient""".split()
+    long narrow see hear walk stands beyond silent lantern shadow forest gate water""".split()
 
 
 def words(rng, fewest, most):

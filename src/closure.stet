@@ -2,8 +2,9 @@
 // its row merged into every row that has its bit.
 //
 // In the order that `Pivots` gives, a pivot's row is complete when its turn comes, and has no bit
-// for a later pivot. So the only rows with its bit are those with a choice into it, and no later
-// turn needs its row. That's shown to the caller, and then its memory is used again.
+// for a later pivot. So the only rows that would have its bit by then are those with a choice into
+// it. `Pivots` lists those, which saves searching a column, and the merge is what sets the bit. No
+// later turn needs the pivot's row, so it's shown to the caller, and its memory is used again.
 import ./bits { word_bits }
 import ./links { Links }
 import ./pivots { Pivots }
@@ -64,8 +65,8 @@ pub simd fn Closure.each_row(self, visit: fn(Size, [u64])) {
 
 const no_slot = u32.max_value()
 
-// If many choices go to one passage, many rows wait at once. Only this many keep their memory
-// after.
+// If many choices go to one passage, many rows wait at once. Only this many keep their memory when
+// they're free again.
 const max_free_rows = 256
 
 // The rows that have had a merge, and are waiting for their turns. A row is only as wide as the
