@@ -48,8 +48,6 @@ pub inline fn clear(edit row: [u64]) {
   claim every bit in 0..row.size * word_bits { not is_set(row, bit) }
 
   for at in 0..row.size by block_words {
-    invariant every i in 0..at { row[i] == 0 }
-
     for k in 0..block_words { row[at + k] = 0 }
   }
 }

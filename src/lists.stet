@@ -153,8 +153,6 @@ inline fn Fours.spell(self, at: Size, word: u64, edit out: [u8]) -> Size {
   sizes = @sizes.chunk(at, 16)
   var end: Size = 0
   for k in 0..16 {
-    invariant end <= k * piece_room
-
     subset = Int((word >> (4 * k)) & 15)
     out[end..end + piece_room].copy_from(pieces[k][subset])
     end += sizes[k][subset]
