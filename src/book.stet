@@ -4,19 +4,46 @@ import ./links { Links }
 
 // The rest of the program knows a passage by its position in these lists, which are in order of the
 // passages' numbers. A number is only a label.
-pub data Book {
-  numbers: List<Int>,
-  links: Links,
-  endings: List<u32>,  // in ascending order
-  start: Size,
-  captions: Captions,
-  caption_places: List<Size>,  // A passage's caption is followed by those of its choices.
+pub type Book {
+  pub readonly numbers: List<Int>,
+  pub readonly links: Links,
+  pub readonly endings: List<u32>,
+  pub readonly start: Size,
+  pub readonly captions: Captions,
+  pub readonly caption_places: List<Size>,  // A passage's caption is followed by its choices'.
 }
   where start < numbers.size,
     links.passage_count() == numbers.size,
     caption_places.size == numbers.size
+  // Every choice goes to one of the book's passages, and every ending is one.
+  claim every target in @links.targets { target < @numbers.size }
+  claim every ending in @endings { ending < @numbers.size }
+  // The numbers and the endings are in ascending order, with none twice.
+  claim ascends(@numbers) and ascends(@endings)
+
+pub spec fn ascends(items: [Int]) -> Bool {
+  every j in 0..items.size {
+    every i in 0..j { items[i] < items[j] }
+  }
+}
+
+pub fn Book.new(
+  take numbers: List<Int>,
+  take links: Links,
+  take endings: List<u32>,
+  start: Size,
+  take captions: Captions,
+  take caption_places: List<Size>,
+) -> Book {
+  proved require ascends(numbers) and ascends(endings)
+  proved require every ending in endings { ending < numbers.size }
+
+  Book { numbers, links, endings, start, captions, caption_places }
+}
 
 pub fn Book.position_of(self, number: Int) -> Size? {
+  claim if result is some(at) { @numbers.get(at) == number } else { not @numbers.has(number) }
+
   position = @numbers.partition_point(other => other < number)
   if @numbers.get(position) == number { position } else { none }
 }

@@ -7,10 +7,10 @@
 //
 // Any other line is prose, and is ignored.
 import unicode
-import ./book { Book, Fault, Reason, Unreadable }
+import ./book { Book, Fault, Reason, Unreadable, ascends }
 import ./captions { Captions }
-import ./directory { Directory }
-import ./links { Links }
+import ./directory { Directory, puts_in_order }
+import ./links { Links, never_falls }
 import ./scanning { tidy_window }
 
 // In `Draft.targets`, this stands for the next of `Draft.large_targets`.
@@ -32,6 +32,11 @@ pub type Draft {
   faults: List<Fault> = [],
   next_line: Int = 1,
 }
+  claim @choice_starts.size == @numbers.size and never_falls(@choice_starts)
+  claim every start in @choice_starts { start <= @targets.size }
+  // No choice comes before the first passage.
+  claim (@choice_starts.first() else @targets.size) == 0
+  claim ascends(@endings) and every ending in @endings { ending < @numbers.size }
 
 // A list that grows leaves its old memory behind, and each page that's touched takes time, while
 // room that's never used takes none. So a draft begins with room for a large book.
@@ -105,7 +110,7 @@ inline fn Draft.add_usual_line(edit self, line: Int, rest: [u8]) -> Size? {
 
   if not rest.starts_with(ending_line) or @numbers.is_empty() { return none }
 
-  @mark_ending(@numbers.size - 1)
+  @mark_ending()
   ending_line.size
 }
 
@@ -132,7 +137,8 @@ fn Draft.add_trimmed_line(edit self, line: Int, text: Str) {
     @targets.push(u32(min(number, large)))
     @captions.add(line, number, words)
   } else if text == "@ending" {
-    @mark_ending(@current_passage())
+    _ = @current_passage()
+    @mark_ending()
   } else if text == "@start" {
     passage = @current_passage()
     if @start is some(first) { fail Reason.second_start(first.line) }
@@ -148,8 +154,9 @@ inline fn Draft.begin_passage(edit self, number: Int) {
   @choice_starts.push(@targets.size)
 }
 
-inline fn Draft.mark_ending(edit self, passage: Size) {
-  if @endings.last() != u32(passage) { @endings.push(u32(passage)) }
+inline fn Draft.mark_ending(edit self) {
+  passage = u32(@numbers.size - 1)
+  if @endings.last() != passage { @endings.push(passage) }
 }
 
 fn Draft.current_passage(self) -> Size fails Reason {
@@ -169,10 +176,9 @@ fn numbered(text: Str) -> (Int, Str) {
 
 // Fails with all of the text's faults, in order, so that an author can mend them in one go.
 pub fn Draft.finish(take self) -> Book {
-  @choice_starts.push(@targets.size)
   directory = Directory.of(@numbers)
   order = directory.in_order()
-  missing = @link(directory)
+  missing = link(edit @targets, @large_targets, directory)
   if order.size < @numbers.size
       or not missing.is_empty()
       or not @faults.is_empty()
@@ -181,28 +187,59 @@ pub fn Draft.finish(take self) -> Book {
   }
 
   start = @start else panic("a book with no start has a fault")
-  book = Book {
-    numbers: take @numbers,
-    links: Links { starts: take @choice_starts, targets: take @targets },
-    endings: take @endings,
-    start: start.passage,
-    captions: take @captions,
-    caption_places: take @caption_places,
+  Draft { numbers, choice_starts, targets, endings, captions, caption_places, .. } = take self
+  var starts = choice_starts
+  starts.push(targets.size)
+  links = Links(starts, targets)
+  proof has_every_index(order, numbers)
+  if numbers.is_sorted() {
+    return Book(numbers, links, endings, start.passage, captions, caption_places)
   }
 
-  if order.is_sorted() { book } else { reordered(book, order) }
+  moves = inverse(order)
+  Book(
+    order.map(passage => numbers[passage]),
+    links.reordered(order, moves),
+    moved(endings, moves),
+    moves[start.passage],
+    captions,
+    order.map(passage => caption_places[passage]),
+  )
+}
+
+// An order that's as long as the numbers leaves none out, so none is repeated.
+proof fn has_every_index(order: [u32], numbers: [Int]) {
+  require puts_in_order(order, numbers), order.size >= numbers.size
+  claim order.size == numbers.size
+  claim every index in 0..numbers.size {
+    any other in order { other == index }
+  }
+
+  claim every j in 0..numbers.size {
+    every i in 0..j { numbers[i] != numbers[j] }
+  }
+
+  pigeonhole_in_range(order, index => index, 0, numbers.size)
 }
 
 // A choice, by its index in `Draft.targets`, to a number that no passage has.
 type Missing { choice: Size, number: Int }
 
 // Turns each choice's number into a passage's index, and returns those that have none.
-fn Draft.link(edit self, directory: Directory) -> List<Missing> {
+fn link(edit targets: [u32], large_targets: [Int], directory: Directory) -> List<Missing> {
+  claim if result.is_empty() {
+    every target in targets { target < directory.numbers.size }
+  }
+
   var missing = List<Missing>(), larges_seen = 0
-  for choice, edit target in @targets {
+  for choice, edit target in targets {
+    invariant if missing.is_empty() {
+      every i in 0..choice { targets[i] < directory.numbers.size }
+    }
+
     var number = Int(target)
     if target == large {
-      number = @large_targets[larges_seen]
+      number = large_targets[larges_seen]
       larges_seen += 1
     }
 
@@ -238,28 +275,40 @@ fn Draft.all_faults(self, directory: Directory, missing: [Missing]) -> List<Faul
   faults.sorted_by(fault => fault.line else Int.max_value())
 }
 
-// Returns the same book, with the passage that was at `order[p]` moved to p.
-fn reordered(take book: Book, order: [u32]) -> Book {
+// Returns where these passages go, in ascending order.
+fn moved(passages: [u32], moves: [u32]) -> List<u32> {
+  proved require ascends(passages) and moves.all_distinct(position => position)
+  proved require every passage in passages { passage < moves.size }
+  claim ascends(result)
+  claim every position in result {
+    any passage in passages { moves[passage] == position }
+  }
+
+  claim every passage in passages { result.has(moves[passage]) }
+
+  var positions = passages.map(passage => moves[passage])
+  prove positions.all_distinct(position => position)
+  positions.sort()
+  positions
+}
+
+// Returns where each index is in `order`.
+fn inverse(order: [u32]) -> List<u32> {
+  proved require order.all_distinct(index => index)
+  proved require every index in 0..order.size {
+    any other in order { other == index }
+  }
+
+  claim result.size == order.size
+  claim every index, position in result { order.get(position) == index }
+  claim every position, index in order { result.get(index) == position }
+
   var moves = List.filled(order.size, u32(0))
-  for position, passage in order { moves[passage] = u32(position) }
+  for position, index in order {
+    invariant every i in 0..position { moves.get(order[i]) == i }
 
-  var starts = List.filled(order.size + 1, Size(0))
-  var targets = List.filled(book.links.targets.size, u32(0)), end: Size = 0
-  for position, passage in order {
-    for target in book.links.from(passage) {
-      targets[end] = moves[target]
-      end += 1
-    }
-
-    starts[position + 1] = end
+    moves[index] = u32(position)
   }
 
-  Book {
-    numbers: order.map(passage => book.numbers[passage]),
-    links: Links { starts, targets },
-    endings: book.endings.map(passage => moves[passage]).sorted(),
-    start: moves[book.start],
-    caption_places: order.map(passage => book.caption_places[passage]),
-    captions: take book.captions,
-  }
+  moves
 }

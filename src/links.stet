@@ -1,11 +1,40 @@
 // Where each passage's choices go. Here a passage is just a position in a list.
 
 // Passage p's choices go to `targets[starts[p]..starts[p + 1]]`.
-pub data Links { starts: List<Size>, targets: List<u32> } where starts.size > 0
+pub type Links { pub readonly starts: List<Size>, pub readonly targets: List<u32> }
+  where starts.size > 0
+  // Each choice belongs to exactly one passage.
+  claim is_division(@starts, @targets.size)
+  // Every choice goes to one of the passages.
+  claim every target in @targets { target < @starts.size - 1 }
+
+// The starts cut `0..size` into slices that follow one another.
+pub spec fn is_division(starts: [Size], size: Int) -> Bool {
+  starts.size > 0 and starts[0] == 0 and starts[starts.size - 1] == size and never_falls(starts)
+}
+
+pub spec fn never_falls(starts: [Size]) -> Bool {
+  every j in 0..starts.size {
+    every i in 0..j { starts[i] <= starts[j] }
+  }
+}
+
+pub fn Links.new(take starts: List<Size>, take targets: List<u32>) -> Links {
+  proved require is_division(starts, targets.size)
+  proved require every target in targets { target < starts.size - 1 }
+  claim result.starts == starts and result.targets == targets
+
+  Links { starts, targets }
+}
 
 pub fn Links.of(lists: [List<Size>]) -> Links {
+  require lists.all(list => list.all(target => target < lists.size))
+
   var starts: List<Size> = [0], targets = List<u32>()
-  for list in lists {
+  for at, list in lists {
+    invariant starts.size == at + 1 and is_division(starts, targets.size)
+    invariant every target in targets { target < lists.size }
+
     for target in list { targets.push(u32(target)) }
     starts.push(targets.size)
   }
@@ -19,7 +48,38 @@ pub fn Links.from(self, passage: Size) -> [u32] { @targets[@starts[passage]..@st
 
 // Returns the passage that offers the choice at this index of `targets`.
 pub fn Links.source_of(self, choice: Size) -> Size {
+  claim if choice < @targets.size {
+    result < @passage_count() and @starts[result] <= choice < @starts[result + 1]
+  }
+
   @starts.partition_point(start => start <= choice) - 1
+}
+
+// Returns the same links, with the passage that was at `order[p]` moved to p. `moves` has where
+// each passage goes.
+pub fn Links.reordered(self, order: [u32], moves: [u32]) -> Links {
+  proved require every position in moves { position < order.size }
+  claim result.passage_count() == order.size
+
+  var starts = List.filled(order.size + 1, Size(0))
+  var targets = List.filled(@targets.size, u32(0)), end: Size = 0
+  for position, passage in order {
+    invariant is_division(starts[..position + 1], end) and end <= targets.size
+    invariant every i in 0..end { targets[i] < order.size }
+
+    for target in @from(passage) {
+      invariant starts[position] <= end <= targets.size
+      invariant every i in 0..end { targets[i] < order.size }
+
+      targets[end] = moves[target]
+      end += 1
+    }
+
+    starts[position + 1] = end
+  }
+
+  targets.truncate(end)  // This only cuts anything if `order` leaves a passage out.
+  Links { starts, targets }
 }
 
 test "a choice's source, among passages that have none" {
