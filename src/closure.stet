@@ -58,7 +58,10 @@ pub simd fn Closure.each_row(self, visit: fn(Size, [u64])) {
     }
 
     visit(pivot, row)
-    @pivots.each_source(pivot, source => bits.merge(edit rows.of(source, width), row))
+    for source in @pivots.entrances.sources(pivot) {
+      bits.merge(edit rows.of(@pivot_of(source), width), row)
+    }
+
     rows.release(pivot, row)
   }
 }

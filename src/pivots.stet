@@ -2,30 +2,12 @@
 // but this one takes the fewest merges:
 // - Passages that lead to each other have equal rows, so they share one, and are one pivot.
 // - A pivot comes after every other that it leads to.
+import ./entrances { Entrances }
 import ./links { Links }
 
-// A choice into a pivot from outside it. `previous` is the pivot's entrance before this one.
-type Entrance { source: u32, previous: Size }
+pub type Pivots { pub readonly of_passage: List<u32>, pub readonly entrances: Entrances }
 
-const no_entrance = 0
-
-pub type Pivots {
-  pub readonly of_passage: List<u32>,
-  last_entrances: List<Size>,  // one for each pivot
-  entrances: List<Entrance>,   // The first is a placeholder, for `no_entrance`.
-}
-
-pub fn Pivots.count(self) -> Size { @last_entrances.size }
-
-// Calls `visit` with the pivot that offers each choice into this one from outside.
-pub inline fn Pivots.each_source(self, pivot: Size, visit: fn(Size)) {
-  var at = @last_entrances[pivot]
-  while at != no_entrance {
-    entrance = @entrances[at]
-    visit(@of_passage[entrance.source])
-    at = entrance.previous
-  }
-}
+pub fn Pivots.count(self) -> Size { @entrances.pivot_count() }
 
 // A passage whose choices are being followed. `lowest` is the lowest mark seen from it so far.
 type Visit { passage: u32, lowest: u32, next_choice: Size }
@@ -36,12 +18,9 @@ type Visit { passage: u32, lowest: u32, next_choice: Size }
 pub fn Pivots.of(links: Links) -> Pivots {
   count = u32(links.passage_count())
   var marks = List.filled(count, u32(0)), waiting = List<u32>(), path = List<Visit>()
-  var last_entrances = List<Size>(), entrances = List<Entrance>()
+  var entrances = Entrances(count, links.targets.size)
   waiting.reserve(count)
   path.reserve(count)
-  last_entrances.reserve(count)
-  entrances.reserve(links.targets.size + 1)
-  entrances.push(Entrance { source: 0, previous: no_entrance })
 
   for root in 0..count {
     if marks[root] != 0 { continue }
@@ -62,21 +41,17 @@ pub fn Pivots.of(links: Links) -> Pivots {
           continue
         }
 
-        if mark > waiting.size {
-          previous = replace(edit last_entrances[count - mark], entrances.size)
-          entrances.push(Entrance { source: passage, previous })
-        }
-
+        if mark > waiting.size { entrances.add(count - mark, passage) }
         lowest = min(lowest, mark)
         next_choice += 1
         continue
       }
 
       if lowest == marks[passage] {
-        final_mark = count - u32(last_entrances.size)
+        final_mark = count - u32(entrances.pivot_count())
         for member in waiting[lowest - 1..] { marks[member] = final_mark }
         waiting.truncate(lowest - 1)
-        last_entrances.push(no_entrance)
+        entrances.add_pivot()
       } else {
         marks[passage] = lowest
       }
@@ -87,5 +62,5 @@ pub fn Pivots.of(links: Links) -> Pivots {
   }
 
   for edit mark in marks { mark = count - mark }
-  Pivots { of_passage: marks, last_entrances, entrances }
+  Pivots { of_passage: marks, entrances }
 }
