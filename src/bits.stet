@@ -52,6 +52,16 @@ pub inline fn clear(edit row: [u64]) {
   }
 }
 
-spec fn is_set(row: [u64], bit: Int) -> Bool {
+pub inline fn widen(edit row: List<u64>, width: Size) {
+  claim every bit: Int { is_set(row, bit) == is_set(old row, bit) }
+
+  row.grow_to(width, 0)
+}
+
+pub spec fn is_set(row: [u64], bit: Int) -> Bool {
   0 <= bit < row.size * 64 and has_bit(row[bit / 64], bit % 64)
+}
+
+pub spec fn is_empty(row: [u64]) -> Bool {
+  every bit in 0..row.size * 64 { not is_set(row, bit) }
 }

@@ -8,6 +8,7 @@
 import ./bits { word_bits }
 import ./links { Links }
 import ./pivots { Pivots }
+import ./rows { Rows }
 
 // A row begins with a bit for each ending, so that the open endings are a slice of it. A bit for
 // each pivot follows, from the next whole word.
@@ -47,10 +48,9 @@ fn Closure.bit_of(self, pivot: Size) -> Size { @ending_words * word_bits + pivot
 
 // Calls `visit` with each pivot in turn, and the row of all that it leads to, itself included.
 pub simd fn Closure.each_row(self, visit: fn(Size, [u64])) {
-  var rows = Rows { slot_of: List.filled(@pivots.count(), no_slot) }, next_ending = 0
+  var rows = Rows(@pivots.count()), row = List<u64>(), next_ending = 0
   for pivot in 0..@pivots.count() {
-    width = bits.row_width(@bit_of(pivot) + 1)
-    var row = rows.of(pivot, width).take()
+    rows.exchange(pivot, bits.row_width(@bit_of(pivot) + 1), edit row)
     bits.set(edit row, @bit_of(pivot))
     while @endings.get(next_ending) is some(ending) and ending.pivot == pivot {
       bits.set(edit row, ending.bit)
@@ -58,47 +58,6 @@ pub simd fn Closure.each_row(self, visit: fn(Size, [u64])) {
     }
 
     visit(pivot, row)
-    for source in @pivots.entrances.sources(pivot) {
-      bits.merge(edit rows.of(@pivot_of(source), width), row)
-    }
-
-    rows.release(pivot, row)
+    for source in @pivots.entrances.sources(pivot) { rows.merge(@pivot_of(source), row) }
   }
-}
-
-const no_slot = u32.max_value()
-
-// If many choices go to one passage, many rows wait at once. Only this many keep their memory when
-// they're free again.
-const max_free_rows = 256
-
-// The rows that have had a merge, and are waiting for their turns. A row is only as wide as the
-// bits so far need, and is never wider than the current pivot's. A free row has no bits set.
-type Rows { slot_of: List<u32>, slots: List<List<u64>> = [[]], free_slots: List<u32> = [0] }
-
-// Returns a pivot's row, which is a free one if it had none.
-inline fn Rows.of(edit self, pivot: Size, width: Size) -> edit List<u64> {
-  // Whether it had one is hard to predict, so that isn't a branch.
-  known = @slot_of[pivot]
-  free = @free_slots[@free_slots.size - 1]
-  is_new = known == no_slot
-  slot = if is_new { free } else { known }
-  @slot_of[pivot] = slot
-  @free_slots.truncate(@free_slots.size - Int(is_new))
-  if @free_slots.is_empty() {
-    @free_slots.push(u32(@slots.size))
-    @slots.push([])
-  }
-
-  @slots[slot].grow_to(width, 0)
-  @slots[slot]
-}
-
-inline fn Rows.release(edit self, pivot: Size, take row: List<u64>) {
-  if @free_slots.size < max_free_rows {
-    bits.clear(edit row)
-    @slots[@slot_of[pivot]] = row
-  }
-
-  @free_slots.push(@slot_of[pivot])
 }

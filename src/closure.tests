@@ -1,4 +1,5 @@
 import random
+import ./rows { max_free_rows }
 import ./search
 
 // Every third passage is an ending.
