@@ -17,8 +17,12 @@ fn expect_same_as_search(targets: [List<Size>]) {
 }
 
 fn Closure.rows(self) -> List<List<u64>> {
-  var rows = List<List<u64>>()
-  @each_row((_, row) => rows.push(copy row))
+  var turns = Turns(self), rows = List<List<u64>>()
+  for _ in 0..@pivot_count() {
+    turns.advance()
+    rows.push(turns.row)
+  }
+
   rows
 }
 

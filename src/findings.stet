@@ -1,7 +1,7 @@
 // What there is to tell an author about a book. Every list of passages is in ascending order.
 import ./bits
 import ./book { Book }
-import ./closure { Closure }
+import ./closure { Closure, Turns }
 import ./links { Links }
 
 // Passages that all lead to each other, and to no ending. `entrances` are the passages outside the
@@ -51,16 +51,9 @@ pub fn Findings.of(book: Book) -> Findings {
   links = book.links
   endings = book.endings
   closure = Closure.of(links, endings)
-  width = endings.size.ceil_div(bits.word_bits)
-  var open_endings = OpenEndings { set_of: [], sizes: [], width, words: [] }
-  var set_of_pivot = List.filled(closure.pivot_count(), u32(0)), start_row = List<u64>()
-  closure.each_row((pivot, row) => {
-    set_of_pivot[pivot] = open_endings.add(closure.endings_in(row))
-    if pivot == closure.pivot_of(book.start) { start_row.extend(row) }
-  })
-
+  var open_endings = OpenEndings { set_of: [], sizes: [], width: closure.ending_words, words: [] }
+  start_row = take_turns(closure, book.start, edit open_endings)
   count = links.passage_count()
-  open_endings.set_of = List.filled_by(count, at => set_of_pivot[closure.pivot_of(at)])
   var unreachable = List<Size>(), looping = List<Size>()
   var dead_ends = List<Size>(), doomed = List<Size>()
   for at in 0..count {
@@ -83,6 +76,20 @@ pub fn Findings.of(book: Book) -> Findings {
     doomed,
     open_endings,
   }
+}
+
+// Keeps each row's endings, and returns the whole of the start's row.
+simd fn take_turns(closure: Closure, start: Size, edit open_endings: OpenEndings) -> List<u64> {
+  var set_of_pivot = List.filled(closure.pivot_count(), u32(0)), start_row = List<u64>()
+  var turns = Turns(closure)
+  for pivot in 0..closure.pivot_count() {
+    turns.advance()
+    set_of_pivot[pivot] = open_endings.add(closure.endings_in(turns.row))
+    if pivot == closure.pivot_of(start) { start_row.extend(turns.row) }
+  }
+
+  open_endings.set_of = closure.pivots.of_passage.map(pivot => set_of_pivot[pivot])
+  start_row
 }
 
 // A doomed passage always leads to a loop or a dead end, so it isn't a mistake of its own.
