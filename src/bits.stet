@@ -1,4 +1,5 @@
 // Rows of bits. Bit i of a row is bit i % 64 of its word i / 64.
+import masks
 
 pub const word_bits = 64
 
@@ -64,4 +65,44 @@ pub spec fn is_set(row: [u64], bit: Int) -> Bool {
 
 pub spec fn is_empty(row: [u64]) -> Bool {
   every bit in 0..row.size * 64 { not is_set(row, bit) }
+}
+
+pub spec fn is_within(part: [u64], whole: [u64]) -> Bool {
+  every bit in 0..part.size * 64 {
+    if is_set(part, bit) { is_set(whole, bit) }
+  }
+}
+
+pub spec fn count(row: [u64]) -> Int { row.sum(word => word.count_ones()) }
+
+pub proof fn counts_none(row: [u64]) {
+  claim count(row) >= 0 and (count(row) == 0) == is_empty(row)
+
+  prove every at, word in row {
+    every k in 0..64 { has_bit(word, k) == is_set(row, 64 * at + k) }
+  }
+
+  prove every word in row { word == 0 or has_bit(word, masks.first_set_bit(word)) }
+  prove every word in row { (word.count_ones() == 0) == (word == 0) }
+}
+
+// Of two rows where one is within the other, the counts tell whether they're equal.
+pub proof fn counts_tell(part: [u64], whole: [u64]) {
+  require part.size == whole.size, is_within(part, whole)
+  claim count(part) <= count(whole) and (count(part) == count(whole)) == (part == whole)
+
+  prove every at in 0..part.size {
+    part[at] == whole[at] or part[at].count_ones() < whole[at].count_ones()
+  } by {
+    prove every k in 0..64 { has_bit(part[at], k) == is_set(part, 64 * at + k) }
+    word_counts_tell(part[at], whole[at])
+  }
+}
+
+proof fn word_counts_tell(part: u64, whole: u64) {
+  require every k in 0..64 {
+    if has_bit(part, k) { has_bit(whole, k) }
+  }
+
+  claim part == whole or part.count_ones() < whole.count_ones()
 }

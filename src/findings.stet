@@ -1,8 +1,9 @@
 // What there is to tell an author about a book. Every list of passages is in ascending order.
 import ./bits
 import ./book { Book }
-import ./closure { Closure, Turns }
+import ./closure { Closure }
 import ./links { Links }
+import ./open_endings { OpenEndings }
 
 // Passages that all lead to each other, and to no ending. `entrances` are the passages outside the
 // loop that have a choice into it.
@@ -18,41 +19,11 @@ pub data Findings {
   open_endings: OpenEndings,  // After a choice, the open endings are its target's.
 }
 
-// The endings that are open from each passage. A set of them is a row, with a bit for each of the
-// book's endings. Many passages may share a set, but two sets may also be equal.
-pub data OpenEndings {
-  set_of: List<u32>,  // for each passage
-  sizes: List<u32>,   // how many endings each set has
-  width: Size,
-  words: List<u64>,
-}
-
-pub fn OpenEndings.row(self, set: Size) -> [u64] { @words.chunk(set, @width) }
-
-pub inline fn OpenEndings.prefetch(self, passage: Size) {
-  start = @set_of[passage] * @width
-  @words.prefetch(start)
-  @words.prefetch(start + @width - 1)
-}
-
-pub fn OpenEndings.count_from(self, passage: Size) -> Size { @sizes[@set_of[passage]] }
-
-// Returns the set for this row. Neighboring pivots often have the same endings, and share one.
-inline fn OpenEndings.add(edit self, row: [u64]) -> u32 {
-  if @sizes.is_empty() or @row(@sizes.size - 1) != row {
-    @words.extend(row)
-    @sizes.push(u32(row.sum(word => word.count_ones())))
-  }
-
-  u32(@sizes.size - 1)
-}
-
 pub fn Findings.of(book: Book) -> Findings {
   links = book.links
   endings = book.endings
   closure = Closure.of(links, endings)
-  var open_endings = OpenEndings { set_of: [], sizes: [], width: closure.ending_words, words: [] }
-  start_row = take_turns(closure, book.start, edit open_endings)
+  (open_endings, start_row) = OpenEndings.of(closure, book.start)
   count = links.passage_count()
   var unreachable = List<Size>(), looping = List<Size>()
   var dead_ends = List<Size>(), doomed = List<Size>()
@@ -76,20 +47,6 @@ pub fn Findings.of(book: Book) -> Findings {
     doomed,
     open_endings,
   }
-}
-
-// Keeps each row's endings, and returns the whole of the start's row.
-simd fn take_turns(closure: Closure, start: Size, edit open_endings: OpenEndings) -> List<u64> {
-  var set_of_pivot = List.filled(closure.pivot_count(), u32(0)), start_row = List<u64>()
-  var turns = Turns(closure)
-  for pivot in 0..closure.pivot_count() {
-    turns.advance()
-    set_of_pivot[pivot] = open_endings.add(closure.endings_in(turns.row))
-    if pivot == closure.pivot_of(start) { start_row.extend(turns.row) }
-  }
-
-  open_endings.set_of = closure.pivots.of_passage.map(pivot => set_of_pivot[pivot])
-  start_row
 }
 
 // A doomed passage always leads to a loop or a dead end, so it isn't a mistake of its own.

@@ -18,8 +18,8 @@ fn findings_of(text: Str) -> Listed {
   findings = Findings.of(book)
   open = findings.open_endings
   open_endings = open.set_of.map(set => {
-    indexes = List.filled_by(endings.size, i => i).filter(i => bits.has(open.row(set), i))
-    expect open.sizes[set] == indexes.size
+    indexes = List.filled_by(endings.size, i => i).filter(i => bits.has(open.sets.row(set), i))
+    expect open.sets.sizes[set] == indexes.size
     indexes.map(i => Size(endings[i]))
   })
 

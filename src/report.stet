@@ -1,8 +1,9 @@
 // Puts the findings into words. A long list is shortened by ranges and wrapped, but never cut off.
 import ./bits
 import ./book { Book }
-import ./findings { Findings, OpenEndings }
+import ./findings { Findings }
 import ./lists { Speller }
+import ./open_endings { OpenEndings }
 
 // The report is written in multiples of this size, which suits the cache and the file system.
 const write_size = 128 * 1024
@@ -88,10 +89,10 @@ fn Entries.new(book: Book, open: OpenEndings) -> Entries {
   var is_ending = List.filled(bits.row_width(book.numbers.size), u64(0))
   for ending in book.endings { bits.set(edit is_ending, ending) }
   var speller = Speller.new(book.endings.map(ending => book.numbers[ending]))
-  if open.sizes.size > many_sets { speller.prepare_fours() }
+  if open.sets.sizes.size > many_sets { speller.prepare_fours() }
 
-  use_counts = List.filled(open.sizes.size, u32(0))
-  Entries { speller, use_counts, kept: [], is_ending, lost: List.filled(open.width, 0) }
+  use_counts = List.filled(open.sets.sizes.size, u32(0))
+  Entries { speller, use_counts, kept: [], is_ending, lost: List.filled(open.sets.width, 0) }
 }
 
 // Adds an entry for each passage with a choice, from `first` on, until there's enough to write.
@@ -116,7 +117,7 @@ simd fn Entries.fill(
 // The captions are in the text's order and the sets in the story's, so both may miss the cache.
 inline fn prefetch(book: Book, open: OpenEndings, passage: Size) {
   book.captions.prefetch(book.caption_places[passage])
-  if open.width > 1 {
+  if open.sets.width > 1 {
     open.prefetch(passage)
     for target in book.links.from(passage) { open.prefetch(target) }
   }
@@ -149,7 +150,7 @@ inline fn Entries.add_open_endings(
   passage: Size,
 ) {
   set = open.set_of[passage]
-  if open.sizes[set] == 0 {
+  if open.sets.sizes[set] == 0 {
     out.extend(no_ending)
     return
   }
@@ -174,16 +175,16 @@ inline fn Entries.add_outlook(
   before: Size,
   after: Size,
 ) {
-  kept = Int(open.sizes[after])
+  kept = Int(open.sets.sizes[after])
   if kept == 0 {
     out.extend(no_ending)
-  } else if kept == open.sizes[before] {
+  } else if kept == open.sets.sizes[before] {
     out.extend(": the same\n")
-  } else if 2 * kept <= open.sizes[before] {
+  } else if 2 * kept <= open.sets.sizes[before] {
     out.extend(only)
     @add_set(edit out, width + only.size, open, after)
   } else {
-    subtract(open.row(before), open.row(after), edit @lost)
+    subtract(open.sets.row(before), open.sets.row(after), edit @lost)
     out.extend(the_same_except)
     lists.add_wrapped(edit out, width + the_same_except.size, @speller.spell(@lost))
   }
@@ -201,7 +202,7 @@ inline fn Entries.add_set(
     return
   }
 
-  spelled = @speller.spell(open.row(set))
+  spelled = @speller.spell(open.sets.row(set))
   lists.add_wrapped(edit out, column, spelled)
   @use_counts[set] += 1
   if @use_counts[set] == often {

@@ -1,0 +1,106 @@
+// The endings that are open from each passage. A set of them is a row, with a bit for each of the
+// book's endings.
+import ./bits
+import ./closure { Closure, Turns, are_open_endings }
+import ./links { Links }
+import ./routes { leads }
+
+// Many passages may share a set, but two sets may also be equal.
+pub type OpenEndings {
+  pub readonly set_of: List<u32>,  // for each passage
+  pub readonly sets: Sets,
+  pub readonly links: ProofOnly<Links>,
+  pub readonly endings: ProofOnly<List<u32>>,
+}
+  claim @set_of.size == @links.passage_count()
+    and @sets.width == @endings.size.ceil_div(bits.word_bits)
+  // A passage's set has exactly the endings that it leads to.
+  claim every at, set in @set_of {
+    set < @sets.sizes.size and are_open_endings(@sets.words_of(set), @links, @endings, at)
+  }
+
+// Gives every pivot its turn, and keeps its endings. Also returns the whole of the start's row.
+pub simd fn OpenEndings.of(closure: Closure, start: Size) -> (OpenEndings, List<u64>) {
+  require start < closure.pivots.of_passage.size
+  claim result.0.links == closure.pivots.links and result.0.endings == closure.endings
+  claim closure.is_row_of(result.1, start)
+
+  var sets = Sets { width: closure.ending_words }, start_row = List<u64>()
+  var set_of_pivot = List.filled(closure.pivot_count(), u32(0)), turns = Turns(closure)
+  for pivot in 0..closure.pivot_count() {
+    invariant turns.closure == closure and turns.count == pivot
+    invariant sets.width == closure.ending_words
+    invariant if closure.pivot_of(start) < pivot { closure.is_row_of(start_row, start) }
+    invariant every at, earlier in closure.pivots.of_passage {
+      if earlier < pivot {
+        set_of_pivot[earlier] < sets.sizes.size
+          and are_open_endings(
+            sets.words_of(set_of_pivot[earlier]),
+            closure.pivots.links,
+            closure.endings,
+            at,
+          )
+      }
+    }
+
+    turns.advance()
+    set_of_pivot[pivot] = sets.add(closure.endings_in(turns.row))
+    if pivot == closure.pivot_of(start) { start_row = copy turns.row }
+  }
+
+  set_of = closure.pivots.of_passage.map(pivot => set_of_pivot[pivot])
+  (OpenEndings { set_of, sets, links: closure.pivots.links, endings: closure.endings }, start_row)
+}
+
+pub inline fn OpenEndings.prefetch(self, passage: Size) {
+  start = @set_of[passage] * @sets.width
+  @sets.words.prefetch(start)
+  @sets.words.prefetch(start + @sets.width - 1)
+}
+
+pub inline fn OpenEndings.count_from(self, passage: Size) -> Size {
+  claim (result > 0) == any ending in @endings { leads(@links, passage, ending) }
+
+  set = @set_of[passage]
+  proof bits.counts_none(@sets.words_of(set))
+  prove every bit, ending in @endings {
+    bits.is_set(@sets.words_of(set), bit) == leads(@links, passage, ending)
+  }
+
+  @sets.sizes[set]
+}
+
+// Rows of one width, end to end.
+pub type Sets {
+  pub readonly width: Size,
+  pub readonly sizes: List<u32> = [],  // how many endings each set has
+  words: List<u64> = [],
+}
+  claim @words.size == @sizes.size * @width
+  claim every set, size in @sizes { size == bits.count(@words_of(set)) }
+
+pub spec fn Sets.words_of(self, set: Int) -> [u64] {
+  is_there = 0 <= set * @width and set * @width + @width <= @words.size
+  if is_there { @words[set * @width..set * @width + @width] } else { [] }
+}
+
+pub fn Sets.row(self, set: Size) -> [u64] {
+  claim result == @words_of(set) and result.size == @width
+
+  @words.chunk(set, @width)
+}
+
+// Returns the set for this row. Neighboring pivots often have the same endings, and share one.
+inline fn Sets.add(edit self, row: [u64]) -> u32 {
+  proved require row.size == @width
+  claim result < @sizes.size and @words_of(result) == row
+  claim @width == old @width and @sizes.size >= old @sizes.size
+  claim every set in 0..old @sizes.size { @words_of(set) == (old self).words_of(set) }
+
+  if @sizes.is_empty() or @row(@sizes.size - 1) != row {
+    @words.extend(row)
+    @sizes.push(u32(row.sum(word => word.count_ones())))
+  }
+
+  u32(@sizes.size - 1)
+}
