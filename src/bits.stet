@@ -27,6 +27,24 @@ pub inline fn set(edit row: [u64], bit: Size) {
   row[bit / word_bits] |= u64(1) << (bit % word_bits)
 }
 
+// Returns a row with room for `bit_count` bits, in which just these are set.
+pub fn row_of(members: [Size], bit_count: Size) -> List<u64> {
+  claim every bit: Int {
+    is_set(result, bit) == any member in members { member == bit }
+  }
+
+  var row = List.filled(row_width(bit_count), u64(0))
+  for done, member in members {
+    invariant every bit: Int {
+      is_set(row, bit) == any earlier in members[..done] { earlier == bit }
+    }
+
+    set(edit row, member)
+  }
+
+  row
+}
+
 // Sets every bit of `row` that's set in `other`, a block at a time. Inlined in a `simd` function, a
 // block is one AVX-512 vector, or two of AVX2.
 pub inline fn merge(edit row: [u64], other: [u64]) {

@@ -1,10 +1,6 @@
 type Bit = Int where 0 <= it < 1536
 
-fn row_of(members: [Bit]) -> List<u64> {
-  var row = List.filled(row_width(1536), u64(0))
-  for bit in members { set(edit row, bit) }
-  row
-}
+fn wide_row(members: [Bit]) -> List<u64> { row_of(members.map(bit => Size(bit)), 1536) }
 
 test row_width {
   0    => 0
@@ -15,17 +11,17 @@ test row_width {
 }
 
 test "a merge gives the union, and clear empties it" (first: [Bit], second: [Bit]) {
-  var row = row_of(first)
-  merge(edit row, row_of(second))
+  var row = wide_row(first)
+  merge(edit row, wide_row(second))
   for bit in 0..1536 { expect has(row, bit) == (first.has(bit) or second.has(bit)) }
 
   clear(edit row)
-  expect row == row_of([])
+  expect row == wide_row([])
 }
 
 test "bits at the edges of words and blocks" {
   edges: List<Bit> = [0, 63, 64, 511, 512, 1535]
-  var row = row_of([])
-  merge(edit row, row_of(edges))
+  var row = wide_row([])
+  merge(edit row, wide_row(edges))
   for bit in 0..1536 { expect has(row, bit) == edges.has(bit) }
 }

@@ -1,78 +1,155 @@
-// What there is to tell an author about a book. Every list of passages is in ascending order.
-import ./bits
+// What there is to tell an author about a book.
 import ./book { Book }
 import ./closure { Closure }
-import ./links { Links }
+import ./loops { Loop, are_the_loops }
+import ./mistakes { is_dead_end, is_doomed, is_sound, is_stuck, is_trapped, is_unreachable, lists }
 import ./open_endings { OpenEndings }
-
-// Passages that all lead to each other, and to no ending. `entrances` are the passages outside the
-// loop that have a choice into it.
-pub data Loop { passages: List<Size>, entrances: List<Size> }
+import ./pivots { Pivots }
+import ./routes { leads, offers }
 
 // A passage that leads to no ending is in exactly one of `loops`, `dead_ends` and `doomed`, whether
 // or not a reader can reach it.
-pub data Findings {
-  unreachable: List<Size>,
-  loops: List<Loop>,
-  dead_ends: List<Size>,      // These have no choices, and aren't endings.
-  doomed: List<Size>,         // These have choices, which lead only to loops and dead ends.
-  open_endings: OpenEndings,  // After a choice, the open endings are its target's.
+pub type Findings {
+  pub readonly book: read Book,
+  pub readonly unreachable: List<Size>,
+  pub readonly loops: List<Loop>,
+  pub readonly dead_ends: List<Size>,      // These have no choices, and aren't endings.
+  pub readonly doomed: List<Size>,         // Their choices lead only to loops and dead ends.
+  pub readonly open_endings: OpenEndings,  // After a choice, the open endings are its target's.
 }
+  // Each list has every passage of its kind and no other, in ascending order.
+  claim lists(@unreachable, @book.numbers.size, at => is_unreachable(@book, at))
+  claim lists(@dead_ends, @book.numbers.size, at => is_dead_end(@book, at))
+  claim lists(@doomed, @book.numbers.size, at => is_doomed(@book, at))
+  claim are_the_loops(@loops, @book)
+  claim @open_endings.links == @book.links and @open_endings.endings == @book.endings
 
 pub fn Findings.of(book: Book) -> Findings {
-  links = book.links
-  endings = book.endings
-  closure = Closure.of(links, endings)
-  (open_endings, start_row) = OpenEndings.of(closure, book.start)
-  count = links.passage_count()
-  var unreachable = List<Size>(), looping = List<Size>()
-  var dead_ends = List<Size>(), doomed = List<Size>()
-  for at in 0..count {
-    if not closure.leads(start_row, at) { unreachable.push(at) }
-    if open_endings.count_from(at) > 0 { continue }
+  claim result.book == book
 
-    if links.from(at).is_empty() {
-      dead_ends.push(at)
-    } else if links.from(at).any(target => closure.pivot_of(target) == closure.pivot_of(at)) {
-      looping.push(at)
-    } else {
-      doomed.push(at)
+  closure = Closure.of(book.links, book.endings)
+  (open_endings, start_row) = OpenEndings.of(closure, book.start)
+  var unreachable = List<Size>(), trapped = List<Size>()
+  var dead_ends = List<Size>(), doomed = List<Size>()
+  for at in 0..book.numbers.size {
+    invariant lists(unreachable, at, earlier => is_unreachable(book, earlier))
+    invariant lists(dead_ends, at, earlier => is_dead_end(book, earlier))
+    invariant lists(trapped, at, earlier => is_trapped(book, earlier))
+    invariant lists(doomed, at, earlier => is_doomed(book, earlier))
+
+    if not closure.leads(start_row, at) { unreachable.push(at) }
+    match fate(book, closure.pivots, open_endings, at) {
+      :can_end => {}
+      :dead_end => dead_ends.push(at)
+      :trapped => trapped.push(at)
+      :doomed => doomed.push(at)
     }
   }
 
-  Findings {
-    unreachable,
-    loops: loops_of(links, closure, looping),
-    dead_ends,
-    doomed,
-    open_endings,
+  traps = loops.of(book, closure.pivots, trapped)
+  Findings { book, unreachable, loops: traps, dead_ends, doomed, open_endings }
+}
+
+type Fate = can_end | dead_end | trapped | doomed
+
+inline fn fate(book: Book, pivots: Pivots, open: OpenEndings, at: Size) -> Fate {
+  proved require at < book.numbers.size and pivots.links == book.links
+  proved require open.links == book.links and open.endings == book.endings
+  claim (result is :dead_end) == is_dead_end(book, at)
+  claim (result is :trapped) == is_trapped(book, at)
+  claim (result is :doomed) == is_doomed(book, at)
+
+  proof {
+    routes.leads_to_itself(book.links, at)
+    if is_dead_end(book, at) { dead_end_is_stuck(book, at) }
+  }
+
+  if open.count_from(at) > 0 { return :can_end }
+
+  targets = book.links.from(at)
+  prove every to in 0..book.numbers.size { offers(book.links, at, to) == targets.has(to) }
+  if targets.is_empty() { return :dead_end }
+
+  prove offers(book.links, at, targets[0])
+  prove every to in targets {
+    (pivots.of_passage[to] == pivots.of_passage[at]) == leads(book.links, to, at)
+  } by {
+    routes.leads_by_choice(book.links, at, to)
+    pivots.are_in_order(at, to)
+  }
+
+  if targets.any(to => pivots.of_passage[to] == pivots.of_passage[at]) { :trapped } else { :doomed }
+}
+
+proof fn dead_end_is_stuck(book: Book, at: Int) {
+  require is_dead_end(book, at)
+  claim every ending in book.endings { not leads(book.links, at, ending) } by {
+    routes.stays_inside(book.links, at, ending, other => other == at)
   }
 }
 
 // A doomed passage always leads to a loop or a dead end, so it isn't a mistake of its own.
 pub fn Findings.has_mistakes(self) -> Bool {
+  // A book in which a reader can get stuck never passes, and a sound one always does.
+  claim result == not is_sound(@book)
+
+  proof if @doomed.first() is some(at) { doom_has_a_cause(@book, at) }
+  prove every at in @dead_ends { is_stuck(@book, at) } by { dead_end_is_stuck(@book, at) }
+  prove if @loops.first() is some(trap) {
+    trap.passages.first() is some(at) and trap.passages.has(at) and is_trapped(@book, at)
+  }
+
+  prove if @unreachable.first() is some(at) {
+    at < @book.numbers.size and is_unreachable(@book, at)
+  }
+
+  prove if @dead_ends.first() is some(at) { at < @book.numbers.size and is_stuck(@book, at) }
   not (@unreachable.is_empty() and @loops.is_empty() and @dead_ends.is_empty())
 }
 
-// Sorts the passages that are on inescapable loops into their loops.
-fn loops_of(links: Links, closure: Closure, looping: [Size]) -> List<Loop> {
-  var loops = Map<Size, Loop>()
-  var is_looping = List.filled(bits.row_width(links.passage_count()), u64(0))
-  for at in looping {
-    bits.set(edit is_looping, at)
-    loops.get_or_insert(closure.pivot_of(at), Loop { passages: [], entrances: [] }).passages
-      .push(at)
+// Each choice of a doomed passage goes to one that's stuck too, and leads to fewer passages.
+pub proof fn doom_has_a_cause(book: Book, at: Int) {
+  require 0 <= at < book.numbers.size, is_stuck(book, at)
+  decreases reach(book, at, book.numbers.size)
+  claim any cause in 0..book.numbers.size {
+    leads(book.links, at, cause) and (is_dead_end(book, cause) or is_trapped(book, cause))
   }
 
-  for choice, target in links.targets {
-    if not bits.has(is_looping, target) { continue }
+  (links, count) = (book.links, book.numbers.size)
+  routes.leads_to_itself(links, at)
+  if is_doomed(book, at) {
+    next = links.targets[links.starts[at]]
+    prove offers(links, at, next)
+    routes.leads_by_choice(links, at, next)
+    prove every to in 0..count {
+      if leads(links, next, to) { leads(links, at, to) }
+    } by {
+      routes.leads_through(links, at, next, to)
+    }
 
-    source = links.source_of(choice)
-    if closure.pivot_of(source) == closure.pivot_of(target) { continue }
+    reaches_fewer(book, at, next, count)
+    doom_has_a_cause(book, next)
+  }
+}
 
-    edit entered = loops.get(closure.pivot_of(target)) else panic("the target is on a loop")
-    if entered.entrances.last() != source { entered.entrances.push(source) }
+// How many of the first `count` passages `from` leads to.
+spec fn reach(book: Book, from: Int, count: Int) -> Int {
+  claim result >= 0
+
+  if count <= 0 {
+    0
+  } else {
+    reach(book, from, count - 1) + Int(leads(book.links, from, count - 1))
+  }
+}
+
+proof fn reaches_fewer(book: Book, at: Int, next: Int, count: Int) {
+  require 0 <= at, leads(book.links, at, at), not leads(book.links, next, at)
+  require every to in 0..count {
+    if leads(book.links, next, to) { leads(book.links, at, to) }
   }
 
-  loops.values()
+  claim reach(book, next, count) + Int(at < count) <= reach(book, at, count)
+
+  if count > 0 { reaches_fewer(book, at, next, count - 1) }
 }

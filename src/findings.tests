@@ -1,6 +1,7 @@
 import ./draft
 import ./search
 import ./sketches { Count, Sketch }
+import ./bits
 
 // The findings, with each passage's open endings spelled out.
 type Listed {

@@ -114,6 +114,32 @@ pub proof fn leads_through(links: Links, from: Int, middle: Int, to: Int) {
   stays_inside(links, middle, to, at => leads(links, from, at))
 }
 
+pub proof fn has_first_choice(links: Links, from: Int, to: Int) {
+  require leads(links, from, to), from != to
+  claim leads_after_choice(links, from, to)
+
+  prove every a in 0..links.starts.size - 1 {
+    every b in 0..links.starts.size - 1 {
+      if (a == from or leads_after_choice(links, from, a)) and offers(links, a, b) {
+        leads_after_choice(links, from, b)
+      }
+    }
+  } by {
+    leads_to_itself(links, b)
+    prove every next in 0..links.starts.size - 1 {
+      if leads(links, next, a) { leads(links, next, b) }
+    } by {
+      leads_one_further(links, next, a, b)
+    }
+  }
+
+  stays_inside(links, from, to, at => at == from or leads_after_choice(links, from, at))
+}
+
+pub spec fn leads_after_choice(links: Links, from: Int, to: Int) -> Bool {
+  any next in 0..links.starts.size - 1 { offers(links, from, next) and leads(links, next, to) }
+}
+
 // The plain search that the spec measures everything against. The command never runs it. Returns,
 // for each passage, whether a reader who's at `from` can get there.
 pub fn search(links: Links, from: Size) -> List<Bool> {

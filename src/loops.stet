@@ -1,0 +1,162 @@
+// Sorts the passages that are on inescapable loops into their loops.
+import ./bits { is_set }
+import ./book { Book, ascends }
+import ./mistakes { are_together, is_entrance, is_trapped, lists }
+import ./pivots { Pivots }
+import ./routes { leads, offers }
+
+// Passages that all lead to each other, and to no ending. `entrances` are the passages outside the
+// loop that have a choice into it.
+pub data Loop { passages: List<Size>, entrances: List<Size> }
+
+// Every inescapable loop is here, once and whole, and nothing else is.
+pub spec fn are_the_loops(loops: [Loop], book: Book) -> Bool {
+  (every trap in loops { trap.is_loop_of(book) })
+    and loops.all_distinct(trap => trap.passages.first())
+    and every at in 0..book.numbers.size {
+      is_trapped(book, at) == any trap in loops { trap.passages.has(at) }
+    }
+}
+
+pub spec fn Loop.is_loop_of(self, book: Book) -> Bool {
+  @passages.first() is some(first)
+    and lists(@passages, book.numbers.size, at => are_together(book, first, at))
+    and lists(@entrances, book.numbers.size, at => is_entrance(book, first, at))
+}
+
+pub fn of(book: Book, pivots: Pivots, trapped: [Size]) -> List<Loop> {
+  proved require pivots.links == book.links
+  proved require lists(trapped, book.numbers.size, at => is_trapped(book, at))
+  claim are_the_loops(result, book)
+
+  var loops = grouped(pivots, trapped)
+  proof whole_pivots_are_trapped(book, pivots)
+  prove every at, pivot in pivots.of_passage { loops.has(pivot) == trapped.has(at) }
+  add_entrances(edit loops, book, pivots, bits.row_of(trapped, book.numbers.size))
+  prove every pivot, trap in loops { trap.is_loop_of(book) } by {
+    pivot_is_loop(book, pivots, pivot, trap)
+  }
+
+  prove every at in trapped {
+    loops.get(pivots.of_passage[at]) is some(trap) and trap.passages.has(at)
+  }
+
+  traps = loops.values()
+  prove every at in trapped {
+    loops.get(pivots.of_passage[at]) is some(trap) and traps.has(trap)
+  }
+
+  traps
+}
+
+fn grouped(pivots: Pivots, trapped: [Size]) -> Map<u32, Loop> {
+  proved require ascends(trapped) and every at in trapped { at < pivots.of_passage.size }
+  claim are_groups(result, pivots, trapped)
+
+  var loops = Map<u32, Loop>()
+  for done, at in trapped {
+    invariant are_groups(loops, pivots, trapped[..done])
+
+    edit trap = loops.get_or_insert(pivots.of_passage[at], Loop { passages: [], entrances: [] })
+    trap.passages.push(at)
+  }
+
+  loops
+}
+
+spec fn are_groups(loops: Map<u32, Loop>, pivots: Pivots, members: [Size]) -> Bool {
+  (every at in members {
+    pivots.of_passage.get(at) is some(pivot)
+      and loops.get(pivot) is some(trap)
+      and trap.passages.has(at)
+  })
+    and every pivot, trap in loops {
+      trap.entrances.is_empty()
+        and not trap.passages.is_empty()
+        and ascends(trap.passages)
+        and every at in trap.passages { members.has(at) and pivots.of_passage.get(at) == pivot }
+    }
+}
+
+fn add_entrances(edit loops: Map<u32, Loop>, book: Book, pivots: Pivots, trapped: [u64]) {
+  proved require pivots.links == book.links
+  proved require every at, pivot in pivots.of_passage { is_set(trapped, at) == loops.has(pivot) }
+  proved require every _, trap in loops { trap.entrances.is_empty() }
+  claim have_same_passages(loops, old loops)
+  claim every pivot, trap in loops {
+    has_entrances(trap.entrances, pivots, pivot, book.links.targets.size)
+  }
+
+  for choice, target in book.links.targets {
+    invariant have_same_passages(loops, old loops)
+    invariant every pivot, trap in loops { has_entrances(trap.entrances, pivots, pivot, choice) }
+
+    if not bits.has(trapped, target) { continue }
+
+    source = book.links.source_of(choice)
+    if pivots.of_passage[source] == pivots.of_passage[target] { continue }
+
+    edit entered = loops.get(pivots.of_passage[target]) else panic("the target is on a loop")
+    if entered.entrances.last() != source { entered.entrances.push(source) }
+  }
+}
+
+spec fn have_same_passages(loops: Map<u32, Loop>, others: Map<u32, Loop>) -> Bool {
+  every pivot: u32 { loops.get(pivot)?.passages == others.get(pivot)?.passages }
+}
+
+// The list has the passages that enter the pivot by one of the first `choices` choices.
+spec fn has_entrances(list: [Size], pivots: Pivots, pivot: Int, choices: Int) -> Bool {
+  lists(list, pivots.of_passage.size, at => {
+    0 <= at < pivots.of_passage.size
+      and pivots.of_passage[at] != pivot
+      and any choice in pivots.links.starts[at]..pivots.links.starts[at + 1] {
+        choice < choices and pivots.of_passage[pivots.links.targets[choice]] == pivot
+      }
+  })
+}
+
+proof fn pivot_is_loop(book: Book, pivots: Pivots, pivot: Int, trap: Loop) {
+  require pivots.links == book.links, not trap.passages.is_empty()
+  require lists(trap.passages, book.numbers.size, at => pivots.of_passage.get(at) == pivot)
+  require has_entrances(trap.entrances, pivots, pivot, book.links.targets.size)
+  claim trap.is_loop_of(book)
+
+  first = trap.passages[0]
+  prove every at in 0..book.numbers.size {
+    are_together(book, first, at) == (pivots.of_passage[at] == pivot)
+  } by {
+    pivots.are_in_order(first, at)
+  }
+}
+
+proof fn whole_pivots_are_trapped(book: Book, pivots: Pivots) {
+  require pivots.links == book.links
+  claim every at, pivot in pivots.of_passage {
+    every other, its_pivot in pivots.of_passage {
+      if pivot == its_pivot and is_trapped(book, at) { is_trapped(book, other) }
+    }
+  } by {
+    pivots.are_in_order(at, other)
+    trap_is_shared(book, at, other)
+  }
+}
+
+proof fn trap_is_shared(book: Book, at: Int, other: Int) {
+  require is_trapped(book, at), are_together(book, at, other)
+  claim is_trapped(book, other)
+
+  links = book.links
+  prove every ending in book.endings { not leads(links, other, ending) } by {
+    routes.leads_through(links, at, other, ending)
+  }
+
+  if at != other {
+    routes.has_first_choice(links, other, at)
+    prove every next in 0..book.numbers.size {
+      if leads(links, next, at) { leads(links, next, other) }
+    } by {
+      routes.leads_through(links, next, at, other)
+    }
+  }
+}

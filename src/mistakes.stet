@@ -1,0 +1,47 @@
+// What each kind of mistake is, in the spec's words. Only claims use these.
+import ./book { Book, ascends }
+import ./routes { leads, offers }
+
+pub spec fn is_unreachable(book: Book, at: Int) -> Bool { not leads(book.links, book.start, at) }
+
+// A reader who's here can never finish.
+pub spec fn is_stuck(book: Book, at: Int) -> Bool {
+  every ending in book.endings { not leads(book.links, at, ending) }
+}
+
+// A reader can see all of the book, and can always finish.
+pub spec fn is_sound(book: Book) -> Bool {
+  every at in 0..book.numbers.size { not is_unreachable(book, at) and not is_stuck(book, at) }
+}
+
+pub spec fn is_dead_end(book: Book, at: Int) -> Bool {
+  not book.endings.has(at) and every to in 0..book.numbers.size { not offers(book.links, at, to) }
+}
+
+// It's on a loop, and has no way out to an ending.
+pub spec fn is_trapped(book: Book, at: Int) -> Bool {
+  is_stuck(book, at)
+    and any to in 0..book.numbers.size { offers(book.links, at, to) and leads(book.links, to, at) }
+}
+
+pub spec fn is_doomed(book: Book, at: Int) -> Bool {
+  is_stuck(book, at) and not is_dead_end(book, at) and not is_trapped(book, at)
+}
+
+pub spec fn are_together(book: Book, first: Int, second: Int) -> Bool {
+  leads(book.links, first, second) and leads(book.links, second, first)
+}
+
+// `at` is outside the loop that `member` is on, and has a choice into it.
+pub spec fn is_entrance(book: Book, member: Int, at: Int) -> Bool {
+  not are_together(book, member, at) and any to in 0..book.numbers.size {
+    offers(book.links, at, to) and are_together(book, member, to)
+  }
+}
+
+// The list has just those of the first `count` passages that pass the test, in ascending order.
+pub spec fn lists(list: [Size], count: Int, is_wanted: fn(Int) -> Bool) -> Bool {
+  ascends(list) and (every at in list { at < count and is_wanted(at) }) and every at in 0..count {
+    if is_wanted(at) { list.has(at) }
+  }
+}
