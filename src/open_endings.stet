@@ -3,7 +3,7 @@
 import ./bits
 import ./closure { Closure, Turns, are_open_endings }
 import ./links { Links }
-import ./routes { leads }
+import ./routes { leads, offers }
 
 // Many passages may share a set, but two sets may also be equal.
 pub type OpenEndings {
@@ -18,6 +18,29 @@ pub type OpenEndings {
   claim every at, set in @set_of {
     set < @sets.sizes.size and are_open_endings(@sets.words_of(set), @links, @endings, at)
   }
+
+// The set of `from` has a bit for the passage `ending`.
+pub spec fn OpenEndings.is_open(self, from: Int, ending: Int) -> Bool {
+  @set_of.get(from) is some(set)
+    and any bit, at in @endings { at == ending and bits.is_set(@sets.words_of(set), bit) }
+}
+
+pub proof fn OpenEndings.are_exact(self, from: Int, ending: Int) {
+  require 0 <= from < @set_of.size
+  claim @is_open(from, ending)
+    == (leads(@links, from, ending) and any at in @endings { at == ending })
+}
+
+// An ending that's open after a choice is open from the passage that offers it.
+pub proof fn OpenEndings.choice_opens_none(self, from: Int, to: Int, ending: Int) {
+  require offers(@links, from, to), @is_open(to, ending)
+  claim @is_open(from, ending)
+
+  @are_exact(to, ending)
+  routes.leads_by_choice(@links, from, to)
+  routes.leads_through(@links, from, to, ending)
+  @are_exact(from, ending)
+}
 
 // Gives every pivot its turn, and keeps its endings. Also returns the whole of the start's row.
 pub simd fn OpenEndings.of(closure: Closure, start: Size) -> (OpenEndings, List<u64>) {

@@ -1,0 +1,172 @@
+// Renumbering the passages never changes the findings. A book keeps its passages in order of their
+// numbers, so all that new numbers can do is move them. This module is only a proof.
+import ./bits { is_set }
+import ./book { Book }
+import ./findings { Findings }
+import ./loops { Loop }
+import ./mistakes { are_together, is_dead_end, is_entrance, is_stuck, is_trapped }
+import ./routes { leads, offers }
+
+// `after` is `before`, with each passage p moved to `moves[p]`. `backs` moves them back.
+pub spec fn is_renumbered(before: Book, after: Book, moves: [Size], backs: [Size]) -> Bool {
+  moves.size == before.numbers.size == after.numbers.size == backs.size
+    and (every at, moved in moves { backs.get(moved) == at })
+    and (every moved, at in backs { moves.get(at) == moved })
+    and moves[before.start] == after.start
+    and (every at, moved in moves { is_ending(before, at) == is_ending(after, moved) })
+    and every from, moved_from in moves {
+      every to, moved_to in moves {
+        offers(before.links, from, to) == offers(after.links, moved_from, moved_to)
+      }
+    }
+}
+
+spec fn is_ending(book: Book, at: Int) -> Bool {
+  any ending in book.endings { ending == at }
+}
+
+spec fn is_moved(before: [Size], after: [Size], moves: [Size]) -> Bool {
+  every at, moved in moves { before.has(at) == after.has(moved) }
+}
+
+spec fn has_moved_loop(loops: [Loop], trap: Loop, moves: [Size]) -> Bool {
+  any other in loops {
+    is_moved(trap.passages, other.passages, moves)
+      and is_moved(trap.entrances, other.entrances, moves)
+  }
+}
+
+pub proof fn changes_no_finding(before: Findings, after: Findings, moves: [Size], backs: [Size]) {
+  require is_renumbered(before.book, after.book, moves, backs)
+  claim is_moved(before.unreachable, after.unreachable, moves)
+  claim is_moved(before.dead_ends, after.dead_ends, moves)
+  claim is_moved(before.doomed, after.doomed, moves)
+  claim every trap in before.loops { has_moved_loop(after.loops, trap, moves) } by {
+    keeps_loop(before, after, moves, backs, trap)
+  }
+
+  claim every trap in after.loops { has_moved_loop(before.loops, trap, backs) } by {
+    keeps_loop(after, before, backs, moves, trap)
+  }
+
+  claim before.has_mistakes() == after.has_mistakes()
+  claim every at, moved in moves {
+    every ending, moved_ending in moves {
+      before.open_endings.is_open(at, ending) == after.open_endings.is_open(moved, moved_ending)
+    }
+  } by {
+    before.open_endings.are_exact(at, ending)
+    after.open_endings.are_exact(moved, moved_ending)
+  }
+
+  keeps_routes(before.book, after.book, moves, backs)
+  keeps_kinds(before.book, after.book, moves, backs)
+}
+
+proof fn keeps_route(before: Book, after: Book, moves: [Size], backs: [Size], from: Int, to: Int) {
+  require is_renumbered(before, after, moves, backs)
+  require 0 <= from < moves.size, 0 <= to < moves.size, leads(before.links, from, to)
+  claim leads(after.links, moves[from], moves[to])
+
+  routes.leads_to_itself(after.links, moves[from])
+  prove every a in 0..moves.size {
+    every b in 0..moves.size {
+      if leads(after.links, moves[from], moves[a]) and offers(before.links, a, b) {
+        leads(after.links, moves[from], moves[b])
+      }
+    }
+  } by {
+    routes.leads_one_further(after.links, moves[from], moves[a], moves[b])
+  }
+
+  routes.stays_inside(before.links, from, to, at => {
+    moves.get(at) is some(moved) and leads(after.links, moves[from], moved)
+  })
+}
+
+proof fn keeps_routes(before: Book, after: Book, moves: [Size], backs: [Size]) {
+  require is_renumbered(before, after, moves, backs)
+  claim every from, moved_from in moves {
+    every to, moved_to in moves {
+      leads(before.links, from, to) == leads(after.links, moved_from, moved_to)
+    }
+  } by {
+    if leads(before.links, from, to) {
+      keeps_route(before, after, moves, backs, from, to)
+    } else {
+      keeps_route(after, before, backs, moves, moved_from, moved_to)
+    }
+  }
+}
+
+proof fn keeps_kinds(before: Book, after: Book, moves: [Size], backs: [Size]) {
+  require is_renumbered(before, after, moves, backs)
+  claim every at, moved in moves {
+    is_stuck(before, at) == is_stuck(after, moved)
+      and is_dead_end(before, at) == is_dead_end(after, moved)
+      and is_trapped(before, at) == is_trapped(after, moved)
+  } by {
+    keeps_kind(before, after, moves, backs, at)
+    keeps_kind(after, before, backs, moves, moved)
+  }
+}
+
+proof fn keeps_kind(before: Book, after: Book, moves: [Size], backs: [Size], at: Int) {
+  require is_renumbered(before, after, moves, backs), 0 <= at < moves.size
+  claim if is_stuck(before, at) { is_stuck(after, moves[at]) }
+  claim if is_dead_end(before, at) { is_dead_end(after, moves[at]) }
+  claim if is_trapped(before, at) { is_trapped(after, moves[at]) }
+
+  keeps_routes(before, after, moves, backs)
+  prove every ending in after.endings {
+    is_ending(before, backs[ending])
+      and leads(before.links, at, backs[ending]) == leads(after.links, moves[at], ending)
+  }
+
+  prove every to in 0..moves.size {
+    if offers(before.links, at, to) and leads(before.links, to, at) {
+      offers(after.links, moves[at], moves[to]) and leads(after.links, moves[to], moves[at])
+    }
+  }
+}
+
+proof fn keeps_loop(before: Findings, after: Findings, moves: [Size], backs: [Size], trap: Loop) {
+  require is_renumbered(before.book, after.book, moves, backs), before.loops.has(trap)
+  claim has_moved_loop(after.loops, trap, moves)
+
+  first = trap.passages[0]
+  keeps_routes(before.book, after.book, moves, backs)
+  keeps_kinds(before.book, after.book, moves, backs)
+  prove is_trapped(before.book, first) and is_trapped(after.book, moves[first])
+  if after.loops.first_where(other => other.passages.has(moves[first])) is some(other) {
+    head = other.passages[0]
+    prove are_together(after.book, head, moves[first])
+    prove every at, moved in moves {
+      are_together(before.book, first, at) == are_together(after.book, head, moved)
+    } by {
+      share_a_loop(after.book, head, moves[first], moved)
+    }
+
+    prove every at, moved in moves {
+      is_entrance(before.book, first, at) == is_entrance(after.book, head, moved)
+    }
+
+    prove is_moved(trap.passages, other.passages, moves)
+    prove is_moved(trap.entrances, other.entrances, moves)
+  }
+}
+
+proof fn share_a_loop(book: Book, first: Int, second: Int, other: Int) {
+  require are_together(book, first, second)
+  claim are_together(book, first, other) == are_together(book, second, other)
+
+  if are_together(book, first, other) {
+    routes.leads_through(book.links, second, first, other)
+    routes.leads_through(book.links, other, first, second)
+  }
+
+  if are_together(book, second, other) {
+    routes.leads_through(book.links, first, second, other)
+    routes.leads_through(book.links, other, second, first)
+  }
+}
