@@ -176,6 +176,10 @@ fn numbered(text: Str) -> (Int, Str) {
 
 // Fails with all of the text's faults, in order, so that an author can mend them in one go.
 pub fn Draft.finish(take self) -> Book {
+  // Linking the passages and putting them in order loses and changes nothing, whatever the numbers.
+  claim if succeeds { (old self).is_kept_in(result) }
+
+  spec draft = self
   directory = Directory.of(@numbers)
   order = directory.in_order()
   missing = link(edit @targets, @large_targets, directory)
@@ -197,7 +201,7 @@ pub fn Draft.finish(take self) -> Book {
   }
 
   moves = inverse(order)
-  Book(
+  book = Book(
     order.map(passage => numbers[passage]),
     links.reordered(order, moves),
     moved(endings, moves),
@@ -205,6 +209,45 @@ pub fn Draft.finish(take self) -> Book {
     captions,
     order.map(passage => caption_places[passage]),
   )
+
+  prove every at, number in numbers { book.numbers[moves[at]] == number }
+  prove every at, position in moves { draft.is_kept_as(at, book, position) }
+  book
+}
+
+// The book has the draft's passages and no others.
+spec fn Draft.is_kept_in(self, book: Book) -> Bool {
+  book.numbers.size == @numbers.size
+    and (every number in @numbers { book.numbers.has(number) })
+    and every at, number in @numbers {
+      every position, other in book.numbers {
+        if other == number { @is_kept_as(at, book, position) }
+      }
+    }
+}
+
+// The passage has the same marks and captions, and its choices name the same numbers, in order.
+spec fn Draft.is_kept_as(self, at: Int, book: Book, position: Int) -> Bool {
+  require 0 <= at < @numbers.size, 0 <= position < book.numbers.size
+
+  (first, end) = (@choice_starts[at], @choice_starts.get(at + 1) else @targets.size)
+  links = book.links
+  (@start is some(start) and (start.passage == at) == (book.start == position))
+    and (any ending in @endings { ending == at })
+      == (any ending in book.endings { ending == position })
+    and @caption_places.get(at) == book.caption_places[position]
+    and links.starts[position + 1] - links.starts[position] == end - first
+    and every choice in links.starts[position]..links.starts[position + 1] {
+      book.numbers[links.targets[choice]]
+        == number_of(first + choice - links.starts[position], @targets, @large_targets)
+    }
+}
+
+// The number that a choice names.
+spec fn number_of(choice: Int, targets: [u32], large_targets: [Int]) -> Int? {
+  target = try targets.get(choice)
+  if target != large { return Int(target) }
+  large_targets.get(targets[..choice].count(earlier => earlier == large))
 }
 
 // An order that's as long as the numbers leaves none out, so none is repeated.
@@ -228,14 +271,22 @@ type Missing { choice: Size, number: Int }
 // Turns each choice's number into a passage's index, and returns those that have none.
 fn link(edit targets: [u32], large_targets: [Int], directory: Directory) -> List<Missing> {
   claim if result.is_empty() {
-    every target in targets { target < directory.numbers.size }
+    every choice, target in targets {
+      target < directory.numbers.size
+        and directory.numbers[target] == number_of(choice, old targets, large_targets)
+    }
   }
 
   var missing = List<Missing>(), larges_seen = 0
   for choice, edit target in targets {
     invariant if missing.is_empty() {
-      every i in 0..choice { targets[i] < directory.numbers.size }
+      every i in 0..choice {
+        targets[i] < directory.numbers.size
+          and directory.numbers[targets[i]] == number_of(i, old targets, large_targets)
+      }
     }
+
+    invariant larges_seen == (old targets)[..choice].count(earlier => earlier == large)
 
     var number = Int(target)
     if target == large {

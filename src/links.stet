@@ -60,15 +60,22 @@ pub fn Links.source_of(self, choice: Size) -> Size {
 pub fn Links.reordered(self, order: [u32], moves: [u32]) -> Links {
   proved require every position in moves { position < order.size }
   claim result.passage_count() == order.size
+  claim @is_moved_to(result.starts, result.targets, order, moves)
 
   var starts = List.filled(order.size + 1, Size(0))
   var targets = List.filled(@targets.size, u32(0)), end: Size = 0
   for position, passage in order {
     invariant is_division(starts[..position + 1], end) and end <= targets.size
     invariant every i in 0..end { targets[i] < order.size }
+    invariant @is_moved_to(starts, targets, order[..position], moves)
 
-    for target in @from(passage) {
-      invariant starts[position] <= end <= targets.size
+    for done, target in @from(passage) {
+      invariant starts[position] + done == end <= targets.size
+      invariant @is_moved_to(starts, targets, order[..position], moves)
+      invariant every i in starts[position]..end {
+        moves.get(@targets[@starts[passage] + i - starts[position]]) == targets[i]
+      }
+
       invariant every i in 0..end { targets[i] < order.size }
 
       targets[end] = moves[target]
@@ -80,6 +87,24 @@ pub fn Links.reordered(self, order: [u32], moves: [u32]) -> Links {
 
   targets.truncate(end)  // This only cuts anything if `order` leaves a passage out.
   Links { starts, targets }
+}
+
+// Passage p of the new lists has the choices that `order[p]` had, with their targets moved.
+pub spec fn Links.is_moved_to(
+  self,
+  starts: [Size],
+  targets: [u32],
+  order: [u32],
+  moves: [u32],
+) -> Bool {
+  order.size < starts.size and every position, passage in order {
+    passage + 1 < @starts.size
+      and starts[position + 1] - starts[position] == @starts[passage + 1] - @starts[passage]
+      and every choice in starts[position]..starts[position + 1] {
+        targets.get(choice) is some(target)
+          and moves.get(@targets[@starts[passage] + choice - starts[position]]) == target
+      }
+  }
 }
 
 test "a choice's source, among passages that have none" {
