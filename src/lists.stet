@@ -3,8 +3,12 @@
 //
 // Text is copied in blocks of a fixed size, and what's past its end is cut off or written over. So
 // a spelled list is followed by padding.
+part proofs/lists
+
 import masks
-import ./bits { word_bits }
+import ./bits { is_set, word_bits }
+import ./book { ascends }
+import ./ranges { is_inside, item, list_text }
 
 const line_width = 100
 const line_break = "\n     "
@@ -27,133 +31,312 @@ const word_room = 16 * piece_room
 
 // Spells subsets of some numbers. A subset is a row, with a bit for each of the numbers.
 pub type Speller {
+  pub readonly numbers: ProofOnly<List<Int>>,
   pieces: List<Piece>,
   sizes: List<PieceSize>,
   middles: List<u64>,  // has the numbers that come between n - 1 and n + 1
   fours: Fours = Fours {},
-  line: List<u8>,
+  pub readonly line: List<u8>,
+}
+  claim @pieces.size == @numbers.size and @sizes.size == @numbers.size
+  claim @middles.size == @numbers.size.ceil_div(word_bits)
+  claim every at, number in @numbers { @pieces[at][..@sizes[at]] == item(number) }
+  claim every at in 0..@middles.size * 64 { is_set(@middles, at) == is_middle(@numbers, at) }
+  claim @fours.are_right(@numbers, @numbers.size)
+
+spec fn is_middle(numbers: [Int], at: Int) -> Bool {
+  0 < at < numbers.size - 1 and numbers[at - 1] + 1 == numbers[at] == numbers[at + 1] - 1
 }
 
-// The numbers are in ascending order, and none is negative.
+// None of the numbers may be negative.
 pub fn Speller.new(numbers: [Int]) -> Speller {
+  proved require ascends(numbers)
+  claim result.numbers == numbers
+
   var middles = List.filled(numbers.size.ceil_div(word_bits), u64(0))
   for at in 1..numbers.size - 1 {
+    invariant every i in 0..middles.size * 64 {
+      is_set(middles, i) == (i < at and is_middle(numbers, i))
+    }
+
     if numbers[at + 1] - numbers[at - 1] == 2 { bits.set(edit middles, at) }
   }
 
   var pieces = List.filled(numbers.size, [u8(0); piece_room]), text = List<u8>()
-  sizes = List.filled_by(numbers.size, at => {
+  var sizes = List.filled(numbers.size, PieceSize(0))
+  for at, number in numbers {
+    invariant every i in 0..at { pieces[i][..sizes[i]] == item(numbers[i]) }
+
     text.clear()
     text.push(' ')
-    text.extend_number(numbers[at], 10)
+    text.extend_number(number, 10)
     text.push(',')
     pieces[at][..text.size].copy_from(text)
-    PieceSize(text.size)
-  })
+    sizes[at] = PieceSize(text.size)
+  }
 
   line = List.filled(sizes.sum(size => Int(size)) + max(padding, word_room), u8(0))
-  Speller { pieces, sizes, middles, line }
+  Speller { numbers: proof_only(numbers), pieces, sizes, middles, line }
 }
 
 // Speeds up long lists, for a caller that will spell many. It costs 132 bytes for each number, and
 // does nothing if four of them may not fit in a piece.
 pub fn Speller.prepare_fours(edit self) {
-  quarter = piece_room / 4
+  claim @numbers == old @numbers
+
   if @sizes.any(size => size > quarter) { return }
 
   count = @middles.size * word_bits / 4
-  @fours.pieces = List.filled(count, [[u8(0); piece_room]; 16])
-  @fours.sizes = List.filled(count, [PieceSize(0); 16])
+  var fours = Fours {
+    pieces: List.filled(count, [[u8(0); piece_room]; 16]),
+    sizes: List.filled(count, [PieceSize(0); 16]),
+  }
+
+  prove every group in 0..count { items(@numbers, 4 * group, 0, 4).is_empty() } by {
+    skips_bits(@numbers, 4 * group, 0, 0, 4)
+  }
+
   for at, piece in @pieces {
-    edit pieces = @fours.pieces[at / 4]
-    edit sizes = @fours.sizes[at / 4]
-    bit = 1 << (at % 4)
-    for earlier in 0..bit {
-      size = Int(sizes[earlier])
-      pieces[bit + earlier] = pieces[earlier]
-      pieces[bit + earlier][size..size + quarter].copy_from(piece[..quarter])
-      sizes[bit + earlier] = PieceSize(size + @sizes[at])
-    }
+    invariant fours.are_right(@numbers, at)
+
+    extend_four(
+      edit fours.pieces[at / 4],
+      edit fours.sizes[at / 4],
+      at,
+      piece,
+      @sizes[at],
+      @numbers,
+    )
+  }
+
+  @fours = fours
+}
+
+const quarter = piece_room / 4
+
+// Adds the subsets whose highest number is the one at `at`, which has this piece.
+inline fn extend_four(
+  edit pieces: [Piece; 16],
+  edit sizes: [PieceSize; 16],
+  at: Size,
+  piece: Piece,
+  piece_size: PieceSize,
+  numbers: ProofOnly<List<Int>>,
+) {
+  proved require at < numbers.size
+    and piece_size <= quarter
+    and piece[..piece_size] == item(numbers[at])
+  proved require has_subsets(pieces, sizes, numbers, at / 4, 1 << (at % 4))
+  claim has_subsets(pieces, sizes, numbers, at / 4, 2 << (at % 4))
+
+  bit = 1 << (at % 4)
+  for earlier in 0..bit {
+    invariant has_subsets(pieces, sizes, numbers, at / 4, bit + earlier)
+
+    proof adds_highest(numbers, at, earlier)
+    size = Int(sizes[earlier])
+    pieces[bit + earlier] = pieces[earlier]
+    pieces[bit + earlier][size..size + quarter].copy_from(piece[..quarter])
+    sizes[bit + earlier] = PieceSize(size + piece_size)
   }
 }
 
-// Returns the list of a subset that isn't empty, and its padding.
-pub simd fn Speller.spell(edit self, subset: [u64]) -> edit [u8] {
+// The text is a subset's list, without its last comma, and then padding.
+pub spec fn is_list(text: [u8], numbers: [Int], subset: [u64]) -> Bool {
+  list = list_text(numbers, subset)
+  list.size > 0 and text.size == list.size - 1 + padding and text[..list.size] == list
+}
+
+// Writes the list of a subset in `line`, and returns its size with the padding.
+pub simd fn Speller.spell(edit self, subset: [u64]) -> Size {
   require subset.size == @middles.size
+  proved require is_subset(subset, @numbers.size) and not bits.is_empty(subset)
+  claim @numbers == old @numbers
+  claim result <= @line.size and is_list(@line[..result], @numbers, subset)
 
   var end: Size = 0, previous_inner: u64 = 0
   for first in 0..subset.size by word_bits {
+    invariant @numbers == old @numbers
+    invariant @has_spelled(subset, min(first, subset.size), end, previous_inner)
+
     // Which words are empty is hard to predict, so they're passed over without a branch.
-    var occupied: u64 = 0
-    for k, word in subset[first..].first_items(word_bits) { occupied |= u64(word != 0) << k }
+    var occupied = occupied_words(subset[first..].first_items(word_bits))
+    spec var next = first
     while occupied != 0 {
+      invariant @numbers == old @numbers and first <= next <= min(first + 64, subset.size)
+      invariant @has_spelled(subset, next, end, previous_inner)
+      invariant every k in 0..64 {
+        has_bit(occupied, k) == (next <= first + k < subset.size and subset[first + k] != 0)
+      }
+
       at = first + masks.first_set_bit(occupied)
+      proof skips_words(self, subset, next, at, end, previous_inner)
       occupied = masks.clear_first_set_bit(occupied)
 
       inner = @inside_ranges(subset, at)
       range_ends = ((inner <<% 1) | (previous_inner >> 63)) & ~inner
-      end = @spell_word(at, subset[at] & ~inner, range_ends, end)
+      proof marks_word(@numbers, subset, at, previous_inner, inner)
+      end = @spell_word(at, subset[at] & ~inner, range_ends, end, proof_only(subset))
       previous_inner = inner
+      spec next = at + 1
     }
+
+    proof skips_words(self, subset, next, min(first + 64, subset.size), end, previous_inner)
   }
 
-  @line[..end - 1 + padding]  // The last item has no comma.
+  proof spells_list(@numbers, subset)
+  @line[..end - 1 + padding].size  // The last item has no comma.
+}
+
+// The row has no bit but those of `count` numbers.
+pub spec fn is_subset(row: [u64], count: Int) -> Bool {
+  every at in 0..row.size * 64 {
+    if is_set(row, at) { at < count }
+  }
+}
+
+inline fn occupied_words(words: [u64]) -> u64 {
+  require words.size <= word_bits
+  claim every k in 0..64 { has_bit(result, k) == (k < words.size and words[k] != 0) }
+
+  var occupied: u64 = 0
+  for k, word in words {
+    invariant every i in 0..64 { has_bit(occupied, i) == (i < k and words[i] != 0) }
+
+    occupied |= u64(word != 0) << k
+  }
+
+  occupied
 }
 
 // A range takes three or more numbers. This returns those of one word that are between a range's
 // first and last, and so aren't written.
 inline fn Speller.inside_ranges(self, subset: [u64], at: Size) -> u64 {
+  proved require subset.size == @middles.size and at < subset.size
+  claim every k in 0..64 {
+    has_bit(result, k) == is_inside(@numbers, subset, 64 * at + k)
+  }
+
   word = subset[at]
   below = (word <<% 1) | ((subset.get(at - 1) else 0) >> 63)
   above = (word >> 1) | ((subset.get(at + 1) else 0) <<% 63)
+  prove every k in 0..64 { has_bit(below, k) == is_set(subset, 64 * at + k - 1) }
+  prove every k in 0..64 { has_bit(above, k) == is_set(subset, 64 * at + k + 1) }
+  prove every k in 0..64 { has_bit(@middles[at], k) == is_set(@middles, 64 * at + k) }
   word & below & above & @middles[at]
 }
 
-// This and the next write at `start` in the line, and return where they ended.
-inline fn Speller.spell_word(edit self, at: Size, word: u64, range_ends: u64, start: Size) -> Size {
+// This and the next two write at `start` in the line, and return where they ended.
+inline fn Speller.spell_word(
+  edit self,
+  at: Size,
+  word: u64,
+  range_ends: u64,
+  start: Size,
+  subset: ProofOnly<List<u64>>,
+) -> Size {
+  proved require are_marks(@numbers, subset, at, word, range_ends, 0)
+  proved require @has_line(start, spelled(@numbers, subset, 64 * at))
+  claim @numbers == old @numbers and @has_line(result, spelled(@numbers, subset, 64 * at + 64))
+
   var end = start, remaining = word, ends = range_ends
+  spec var from = 0
   loop {
+    invariant @numbers == old @numbers and 0 <= from <= 64
+    invariant are_marks(@numbers, subset, at, remaining, ends, from)
+    invariant @has_line(end, spelled(@numbers, subset, 64 * at + from))
+
     before_next_end = (ends -% 1) & ~ends
+    spec to = masks.first_set_bit(ends)
+    prove every k in 0..64 { has_bit(before_next_end, k) == (k < to) }
+    proof {
+      spells_items(@numbers, subset, 64 * at, remaining & before_next_end, from, to)
+      skips_bits(@numbers, 64 * at, remaining & before_next_end, to, 64)
+    }
+
     end = @spell_items(at, remaining & before_next_end, end)
     if ends == 0 { return end }
 
-    // A dash takes the place of the comma and the space.
-    dash = end - 1
-    end = @spell_item(at * word_bits + masks.first_set_bit(ends), dash)
-    @line[dash] = '-'
+    end = @end_range(at * word_bits + masks.first_set_bit(ends), end)
+    prove every k in 0..64 { has_bit(ends ^ (0 -% ends), k) == (k > to) }
     remaining &= ends ^ (0 -% ends)
     ends = masks.clear_first_set_bit(ends)
+    spec from = to + 1
   }
 }
 
 inline fn Speller.spell_items(edit self, at: Size, word: u64, start: Size) -> Size {
+  proved require start <= @line.size and fits(word, 64 * at, @numbers.size)
+  claim @numbers == old @numbers
+  claim @has_line(result, (old @line)[..start] + items(@numbers, 64 * at, word, 64))
+
   if word.count_ones() > few and not @fours.sizes.is_empty() {
-    return start + @fours.spell(at, word, edit @line[start..start + word_room])
+    return start + @fours.spell(at, word, edit @line[start..start + word_room], @numbers)
   }
 
   var end = start, remaining = word
+  spec var from = 0
   while remaining != 0 {
-    end = @spell_item(at * word_bits + masks.first_set_bit(remaining), end)
+    invariant @numbers == old @numbers and 0 <= from <= 64
+    invariant every k in 0..64 { has_bit(remaining, k) == (k >= from and has_bit(word, k)) }
+    invariant @has_line(end, (old @line)[..start] + items(@numbers, 64 * at, word, from))
+
+    lowest = masks.first_set_bit(remaining)
+    proof skips_bits(@numbers, 64 * at, word, from, lowest)
+    end = @spell_item(at * word_bits + lowest, end)
     remaining = masks.clear_first_set_bit(remaining)
+    spec from = lowest + 1
   }
 
+  proof skips_bits(@numbers, 64 * at, word, from, 64)
   end
 }
 
 inline fn Speller.spell_item(edit self, index: Size, start: Size) -> Size {
+  claim @numbers == old @numbers
+  claim @has_line(result, (old @line)[..start] + item(@numbers[index]))
+
   @line[start..start + piece_room].copy_from(@pieces[index])
   start + @sizes[index]
 }
 
+// A dash takes the place of the comma before `start`, and of the item's space.
+inline fn Speller.end_range(edit self, index: Size, start: Size) -> Size {
+  claim @numbers == old @numbers
+  claim @has_line(result, with_range_end((old @line)[..start], @numbers[index]))
+
+  dash = start - 1
+  end = @spell_item(index, dash)
+  @line[dash] = '-'
+  end
+}
+
 // Spells the word that's at `at` in a subset, and returns the size of its text.
-inline fn Fours.spell(self, at: Size, word: u64, edit out: [u8]) -> Size {
+inline fn Fours.spell(
+  self,
+  at: Size,
+  word: u64,
+  edit out: [u8],
+  numbers: ProofOnly<List<Int>>,
+) -> Size {
   require out.size == word_room
+  proved require @are_right(numbers, numbers.size) and fits(word, 64 * at, numbers.size)
+  claim result <= out.size and out[..result] == items(numbers, 64 * at, word, 64)
 
   pieces = @pieces.chunk(at, 16)
   sizes = @sizes.chunk(at, 16)
   var end: Size = 0
   for k in 0..16 {
+    invariant end <= k * piece_room and out[..end] == items(numbers, 64 * at, word, 4 * k)
+
     subset = Int((word >> (4 * k)) & 15)
+    prove every i in 0..64 {
+      has_bit(u64(subset), i) == (i < 4 and has_bit(word, 4 * k + i))
+    }
+
+    prove fits(u64(subset), 4 * (16 * at + k), numbers.size)
+    prove pieces[k][subset][..sizes[k][subset]] == items(numbers, 64 * at + 4 * k, u64(subset), 4)
+    proof joins_items(numbers, 64 * at, word, 4 * k, u64(subset), 4)
     out[end..end + piece_room].copy_from(pieces[k][subset])
     end += sizes[k][subset]
   }
@@ -197,10 +380,20 @@ inline fn last_space(spelled: [u8], limit: Size) -> Size {
   at
 }
 
-// Adds a line such as "LABEL 3, 7-12, 40, 41", with all of the numbers. There has to be one.
+// Adds a line such as "LABEL 3, 7-12, 40, 41", with all of the numbers.
 pub fn add_all(edit out: List<u8>, label: Str, numbers: [Int]) {
+  require not numbers.is_empty()
+  proved require ascends(numbers)
+
   var all = List.filled(numbers.size.ceil_div(word_bits), u64(0)), speller = Speller.new(numbers)
-  for at in 0..numbers.size { bits.set(edit all, at) }
+  for at in 0..numbers.size {
+    invariant every bit in 0..all.size * 64 { is_set(all, bit) == (bit < at) }
+
+    bits.set(edit all, at)
+  }
+
+  prove is_set(all, 0)
   out.extend(label)
-  add_wrapped(edit out, label.char_count(), speller.spell(all))
+  size = speller.spell(all)
+  add_wrapped(edit out, label.char_count(), speller.line[..size])
 }

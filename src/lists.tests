@@ -58,7 +58,8 @@ test "any subset, from any column, is written as the plain version does" (seed: 
 
     label = "x".repeat(column % 110)
     var out = copy label.bytes
-    add_wrapped(edit out, label.size, speller.spell(subset))
+    size = speller.spell(subset)
+    add_wrapped(edit out, label.size, speller.line[..size])
     expect out.utf8_lossy() == plain.list(label, members)
   }
 }

@@ -13,8 +13,10 @@ pub spec fn Range.text(self) -> [u8] {
 pub spec fn item(number: Int) -> [u8] { " ".bytes + signed_decimal(number) + ",".bytes }
 
 pub spec fn list_text(numbers: [Int], subset: [u64]) -> [u8] {
-  ranges_of(numbers, subset, numbers.size).flat_map(range => range.text())
+  text_of(ranges_of(numbers, subset, numbers.size))
 }
+
+pub spec fn text_of(ranges: [Range]) -> [u8] { ranges.flat_map(range => range.text()) }
 
 // A range takes three or more numbers in a row, and those inside it aren't written.
 pub spec fn is_inside(numbers: [Int], subset: [u64], at: Int) -> Bool {
@@ -104,4 +106,12 @@ proof fn are_apart_so_far(numbers: [Int], subset: [u64], count: Int) {
   }
 
   if count > 0 { are_apart_so_far(numbers, subset, count - 1) }
+}
+
+pub proof fn has_a_range(numbers: [Int], subset: [u64], count: Int) {
+  require count <= numbers.size
+  claim ranges_of(numbers, subset, count).size > 0
+    or every at in 0..count { not is_set(subset, at) }
+
+  if count > 0 { has_a_range(numbers, subset, count - 1) }
 }

@@ -186,7 +186,8 @@ inline fn Entries.add_outlook(
   } else {
     subtract(open.sets.row(before), open.sets.row(after), edit @lost)
     out.extend(the_same_except)
-    lists.add_wrapped(edit out, width + the_same_except.size, @speller.spell(@lost))
+    size = @speller.spell(@lost)
+    lists.add_wrapped(edit out, width + the_same_except.size, @speller.line[..size])
   }
 }
 
@@ -202,7 +203,8 @@ inline fn Entries.add_set(
     return
   }
 
-  spelled = @speller.spell(open.sets.row(set))
+  size = @speller.spell(open.sets.row(set))
+  spelled = @speller.line[..size]
   lists.add_wrapped(edit out, column, spelled)
   @use_counts[set] += 1
   if @use_counts[set] == often {
