@@ -71,6 +71,16 @@ pub inline fn clear(edit row: [u64]) {
   }
 }
 
+// Leaves in `difference` the bits of `row` that `other` lacks.
+pub inline fn subtract(row: [u64], other: [u64], edit difference: [u64]) {
+  require row.size == difference.size, other.size == difference.size
+  claim every bit in 0..row.size * word_bits {
+    is_set(difference, bit) == (is_set(row, bit) and not is_set(other, bit))
+  }
+
+  for at, edit word in difference { word = row[at] & ~other[at] }
+}
+
 pub inline fn widen(edit row: List<u64>, width: Size) {
   claim every bit: Int { is_set(row, bit) == is_set(old row, bit) }
 

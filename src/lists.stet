@@ -147,6 +147,14 @@ pub spec fn is_list(text: [u8], numbers: [Int], subset: [u64]) -> Bool {
   list.size > 0 and text.size == list.size - 1 + padding and text[..list.size] == list
 }
 
+// The text lists just those of the numbers whose indexes pass the test.
+pub spec fn names(text: [u8], numbers: [Int], is_wanted: fn(Int) -> Bool) -> Bool {
+  any subset: List<u64> {
+    is_list(text, numbers, subset)
+      and every at in 0..numbers.size { is_set(subset, at) == is_wanted(at) }
+  }
+}
+
 // Writes the list of a subset in `line`, and returns its size with the padding.
 pub simd fn Speller.spell(edit self, subset: [u64]) -> Size {
   require subset.size == @middles.size
@@ -384,6 +392,8 @@ inline fn last_space(spelled: [u8], limit: Size) -> Size {
 pub fn add_all(edit out: List<u8>, label: Str, numbers: [Int]) {
   require not numbers.is_empty()
   proved require ascends(numbers)
+  claim add_wrapped.calls.size == 1
+  claim before add_wrapped(_, _, text) { names(text, numbers, _ => true) }
 
   var all = List.filled(numbers.size.ceil_div(word_bits), u64(0)), speller = Speller.new(numbers)
   for at in 0..numbers.size {

@@ -56,7 +56,7 @@ fn check(file: cli.FileOrDash, options: CheckOptions) -> u8 {
   }
 
   findings = Findings.of(book)
-  io.with_stdout(add => report.write(book, findings, listing, add)) catch e {
+  io.with_stdout(add => report.write(findings, listing, add)) catch e {
     return io.report(output_lost, "gamebook: the report is incomplete: {e}")
   }
 

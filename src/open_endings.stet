@@ -82,7 +82,7 @@ pub inline fn OpenEndings.prefetch(self, passage: Size) {
 }
 
 pub inline fn OpenEndings.count_from(self, passage: Size) -> Size {
-  claim (result > 0) == any ending in @endings { leads(@links, passage, ending) }
+  claim (result > 0) == @can_end(passage)
 
   set = @set_of[passage]
   proof bits.counts_none(@sets.words_of(set))
@@ -91,6 +91,67 @@ pub inline fn OpenEndings.count_from(self, passage: Size) -> Size {
   }
 
   @sets.sizes[set]
+}
+
+pub spec fn OpenEndings.can_end(self, passage: Int) -> Bool {
+  any ending in @endings { leads(@links, passage, ending) }
+}
+
+pub spec fn OpenEndings.is_lost(self, from: Int, to: Int, ending: Int) -> Bool {
+  leads(@links, from, ending) and not leads(@links, to, ending)
+}
+
+pub spec fn OpenEndings.loses_ending(self, from: Int, to: Int) -> Bool {
+  any ending in @endings { @is_lost(from, to, ending) }
+}
+
+// How a choice changes the endings that are open from its passage.
+pub type Outlook = no_ending | the_same | only | the_same_except
+
+// A choice can close endings but never opens one, so two counts are enough to describe it, in
+// whichever way names fewer endings.
+pub inline fn OpenEndings.outlook(self, from: Size, to: Size) -> Outlook {
+  proved require offers(@links, from, to)
+  claim (result is :no_ending) == not @can_end(to)
+  claim (result is :the_same)
+    == (@can_end(to)
+      and every ending in @endings { leads(@links, to, ending) == leads(@links, from, ending) })
+  claim if result is :the_same_except {
+    @loses_ending(from, to) and every ending in @endings {
+      leads(@links, to, ending) == (leads(@links, from, ending) and not @is_lost(from, to, ending))
+    }
+  }
+
+  proof counts_tell_losses(self, from, to)
+  kept = @count_from(to)
+  if kept == 0 { return :no_ending }
+
+  before = @count_from(from)
+  if kept == before { :the_same } else if 2 * kept <= before { :only } else { :the_same_except }
+}
+
+proof fn counts_tell_losses(open: OpenEndings, from: Size, to: Size) {
+  require offers(open.links, from, to)
+
+  spec before = open.set_of[from]
+  spec after = open.set_of[to]
+  claim every ending in open.endings { not open.is_lost(to, from, ending) }
+  claim (open.sets.sizes[after] == open.sets.sizes[before]) == not open.loses_ending(from, to)
+
+  routes.leads_by_choice(open.links, from, to)
+  prove every ending in open.endings { not open.is_lost(to, from, ending) } by {
+    routes.leads_through(open.links, from, to, ending)
+  }
+
+  (part, whole) = (open.sets.words_of(after), open.sets.words_of(before))
+  prove part.size == open.sets.width and whole.size == open.sets.width
+  prove every bit, ending in open.endings {
+    bits.is_set(part, bit) == leads(open.links, to, ending)
+      and bits.is_set(whole, bit) == leads(open.links, from, ending)
+  }
+
+  bits.counts_tell(part, whole)
+  if not open.loses_ending(from, to) { bits.counts_tell(whole, part) }
 }
 
 // Rows of one width, end to end.

@@ -5,8 +5,8 @@ import ./sketches { Count, Sketch }
 
 fn entry(book: Book, passage: Size) -> Text {
   findings = Findings.of(book)
-  var entries = Entries.new(book, findings.open_endings), out = List<u8>()
-  entries.add(edit out, book, findings.open_endings, passage)
+  var entries = Entries.new(findings), out = List<u8>()
+  entries.add(edit out, passage)
   out.utf8_lossy()
 }
 
