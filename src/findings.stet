@@ -26,6 +26,7 @@ pub type Findings {
 
 pub fn Findings.of(book: Book) -> Findings {
   claim result.book == book
+  claim terminates
 
   closure = Closure.of(book.links, book.endings)
   (open_endings, start_row) = OpenEndings.of(closure, book.start)

@@ -6,6 +6,7 @@ import ./book { Book, Unreadable }
 import ./draft { Draft }
 import ./findings { Findings }
 import ./generator
+import ./mistakes { is_sound }
 import ./report
 
 const mistakes_found: u8 = 1
@@ -49,6 +50,10 @@ fn generate(options: GenerateOptions) -> u8 {
 }
 
 fn check(file: cli.FileOrDash, options: CheckOptions) -> u8 {
+  // It exits with 0 only for a sound book, and with 1 only for one that has a mistake.
+  claim if result == 0 { last Draft.finish returned book and is_sound(book) }
+  claim if result == mistakes_found { last Draft.finish returned book and not is_sound(book) }
+
   draft = read_draft(file) catch e { return io.report(bad_input, "gamebook: {e}") }
   book = draft.finish() catch unreadable { return refuse(file.text(), unreadable) }
   listing = listing_for(book, options) catch missing {

@@ -67,6 +67,7 @@ pub fn Pivots.of(links: Links) -> Pivots {
     while not walk.waiting.is_empty() {
       invariant walk.links == links
       invariant every at in 0..root + 1 { walk.marks[at] != 0 }
+      decreases (walk.work_left().0, walk.work_left().1, walk.work_left().2)
 
       if walk.here.next_choice == links.starts[Int(walk.here.passage) + 1] {
         walk.go_back()

@@ -113,13 +113,20 @@ spec fn Walk.waits_in(self, at: Int, low: Int, top: Int) -> Bool {
     and low <= height <= top
 }
 
+spec fn Walk.work_left(self) -> (Int, Int, Int) {
+  depth = if @waiting.is_empty() { 0 } else { @path.size + 1 }
+  (unseen_count(@marks), depth, @links.targets.size - @here.next_choice)
+}
+
 spec fn Walk.has_next_choice(self) -> Bool {
   not @waiting.is_empty() and @here.next_choice < @links.starts[@here.passage + 1]
 }
 
-// It's the same walk, and has seen no less.
+// It's the same walk, and has seen no less, and has less left to do.
 spec fn Walk.follows(self, was: Walk) -> Bool {
-  @links == was.links and every at, mark in was.marks { mark == 0 or @marks[at] != 0 }
+  @links == was.links
+    and @work_left() < was.work_left()
+    and every at, mark in was.marks { mark == 0 or @marks[at] != 0 }
 }
 
 proof fn leads_upward(walk: Walk, low: Int, high: Int) {
