@@ -20,6 +20,8 @@ pub type Book {
   claim every ending in @endings { ending < @numbers.size }
   // The numbers and the endings are in ascending order, with none twice.
   claim ascends(@numbers) and ascends(@endings)
+  // So a dash in a list is never a minus sign.
+  claim every number in @numbers { number >= 0 }
 
 pub spec fn ascends(items: [Int]) -> Bool {
   every j in 0..items.size {
@@ -36,6 +38,7 @@ pub fn Book.new(
   take caption_places: List<Size>,
 ) -> Book {
   proved require ascends(numbers) and ascends(endings)
+  proved require every number in numbers { number >= 0 }
   proved require every ending in endings { ending < numbers.size }
 
   Book { numbers, links, endings, start, captions, caption_places }

@@ -32,6 +32,7 @@ pub type Draft {
   faults: List<Fault> = [],
   next_line: Int = 1,
 }
+  claim every number in @numbers { number >= 0 }
   claim @choice_starts.size == @numbers.size and never_falls(@choice_starts)
   claim every start in @choice_starts { start <= @targets.size }
   // No choice comes before the first passage.
@@ -149,6 +150,8 @@ fn Draft.add_trimmed_line(edit self, line: Int, text: Str) {
 }
 
 inline fn Draft.begin_passage(edit self, number: Int) {
+  proved require number >= 0
+
   @numbers.push(number)
   @caption_places.push(@captions.end())
   @choice_starts.push(@targets.size)

@@ -48,9 +48,8 @@ spec fn is_middle(numbers: [Int], at: Int) -> Bool {
   0 < at < numbers.size - 1 and numbers[at - 1] + 1 == numbers[at] == numbers[at + 1] - 1
 }
 
-// None of the numbers may be negative.
 pub fn Speller.new(numbers: [Int]) -> Speller {
-  proved require ascends(numbers)
+  proved require ascends(numbers) and every number in numbers { number >= 0 }
   claim result.numbers == numbers
 
   var middles = List.filled(numbers.size.ceil_div(word_bits), u64(0))
@@ -391,7 +390,7 @@ inline fn last_space(spelled: [u8], limit: Size) -> Size {
 // Adds a line such as "LABEL 3, 7-12, 40, 41", with all of the numbers.
 pub fn add_all(edit out: List<u8>, label: Str, numbers: [Int]) {
   require not numbers.is_empty()
-  proved require ascends(numbers)
+  proved require ascends(numbers) and every number in numbers { number >= 0 }
   claim add_wrapped.calls.size == 1
   claim before add_wrapped(_, _, text) { names(text, numbers, _ => true) }
 
