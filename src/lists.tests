@@ -63,3 +63,18 @@ test "any subset, from any column, is written as the plain version does" (seed: 
     expect out.utf8_lossy() == plain.list(label, members)
   }
 }
+
+// No claim says that the speller's buffers are large enough. These lists fill them, and the longer
+// ones take more than one pass of 64 words.
+test "the longest lists fit, with or without ranges" {
+  (count, step) = (each(1, 64, 4096, 4097), each(1, 2))
+  highest = each(999_999, Int.max_value())  // Fours are only prepared for up to six digits.
+  numbers = List.filled_by(count, at => highest - step * (count - 1 - at))
+  var speller = Speller.new(numbers), out = List<u8>()
+  speller.prepare_fours()
+
+  all = bits.row_of(List.filled_by(count, at => Size(at)), count)
+  size = speller.spell(all[..count.ceil_div(word_bits)])
+  add_wrapped(edit out, 0, speller.line[..size])
+  expect out.utf8_lossy() == plain.list("", numbers)
+}

@@ -49,6 +49,12 @@ test "the endings printed are those a plain search finds" (count: Count, seed: u
   }
 }
 
+test "sets of the same size aren't taken for the same" {
+  book = draft.parse("== 1\n@ending\n== 2\n@ending\n== 3\n@start\n-> 1\n-> 4\n== 4\n-> 2")
+  expect entry(book, 2) == "3: can end at 1, 2\n  -> 1: only 1\n  -> 4: only 2\n"
+  expect entry(book, 3) == "4: can end at 2\n  -> 2: the same\n"
+}
+
 test "a choice is described in the shorter way" {
   endings = [1, 2, 3, 4].map(number => "== {number}\n@ending\n").join("")
   book = draft.parse("{endings}== 5\n-> 2\n-> 4\n== 6\n-> 1\n-> 5\n== 7\n@start\n-> 3\n-> 5\n-> 6")

@@ -1,5 +1,5 @@
 #!/usr/bin/env python3
-# Runs the built program on books of 5,000 passages and one of 50,000, with its real vector code,
+# Runs the built program on books of 5,000 to 50,000 passages, with its real vector code,
 # and compares every list in each report with what plain searches find.
 import os
 import random
@@ -145,5 +145,13 @@ forward = {
 }
 paragraphs = ["You walk on. " * 30, "", "“Wait,” she says.", "  - and so on" * 9, ""]
 check("forward", write_book({**forward, order[-1]: []}, order[0], set(order[9::10]), paragraphs))
+
+# A set of these endings takes more than 64 words, and the first passage's list has them all.
+tree = {here: [2 * here, 2 * here + 1] if here < SIZE else [] for here in range(1, 2 * SIZE)}
+check("half endings", write_book(tree, 1, set(range(SIZE, 2 * SIZE))))
+
+# Every row is waiting at once, and most have to give their memory back.
+funnel = {here: [0, here + 1] if here + 1 < SIZE else [0] for here in range(1, SIZE)}
+check("all go to one ending", write_book({0: [], **funnel}, 1, {0}))
 
 check("ten times the size", run("generate", "--passages", str(10 * SIZE), code=0))
