@@ -1,5 +1,4 @@
 // Rows of bits. Bit i of a row is bit i % 64 of its word i / 64.
-import masks
 
 pub const word_bits = 64
 
@@ -34,13 +33,7 @@ pub fn row_of(members: [Size], bit_count: Size) -> List<u64> {
   }
 
   var row = List.filled(row_width(bit_count), u64(0))
-  for done, member in members {
-    invariant every bit: Int {
-      is_set(row, bit) == any earlier in members[..done] { earlier == bit }
-    }
-
-    set(edit row, member)
-  }
+  for member in members { set(edit row, member) }
 
   row
 }
@@ -106,11 +99,6 @@ pub spec fn count(row: [u64]) -> Int { row.sum(word => word.count_ones()) }
 pub proof fn counts_none(row: [u64]) {
   claim count(row) >= 0 and (count(row) == 0) == is_empty(row)
 
-  prove every at, word in row {
-    every k in 0..64 { has_bit(word, k) == is_set(row, 64 * at + k) }
-  }
-
-  prove every word in row { word == 0 or has_bit(word, masks.first_set_bit(word)) }
   prove every word in row { (word.count_ones() == 0) == (word == 0) }
 }
 

@@ -56,7 +56,6 @@ pub fn Closure.of(links: Links, endings: [u32]) -> Closure {
     Ending { pivot: pivots.of_passage[endings[bit]], bit: u32(bit) }
   })
 
-  prove every bit in 0..endings.size { in_order[bit].bit == bit }
   in_order.sort_by_int(ending => ending.pivot)
   ending_words = endings.size.ceil_div(word_bits)
   Closure { pivots, ending_words, endings: proof_only(endings), in_order }

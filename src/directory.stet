@@ -28,21 +28,13 @@ pub fn Directory.of(numbers: [Int]) -> Directory {
   span = (numbers.max() else 0) - lowest
   if span / max_sparseness < numbers.size {
     var places = List.filled(span + 1, absent)
-    for index, number in reverse numbers {
-      invariant every at, place in places { place == absent or numbers.get(place) == lowest + at }
-
-      places[number - lowest] = u32(index)
-    }
+    for index, number in reverse numbers { places[number - lowest] = u32(index) }
 
     return Directory { places: :dense(lowest, places), numbers: proof_only(numbers) }
   }
 
   var places = Map<Int, u32>()
-  for index, number in numbers {
-    invariant every key, place in places { numbers.get(place) == key }
-
-    _ = places.get_or_insert(number, u32(index))
-  }
+  for index, number in numbers { _ = places.get_or_insert(number, u32(index)) }
 
   Directory { places: :sparse(places), numbers: proof_only(numbers) }
 }
@@ -67,11 +59,7 @@ pub fn Directory.in_order(self) -> List<u32> {
     :dense(lowest, places) => {
       var order = copy places, count = 0
       for at, index in places {
-        invariant 0 <= count <= at and order.size == places.size
         invariant every i in 0..count { @numbers.get(order[i]) is some(n) and n < lowest + at }
-        invariant every j in 0..count {
-          every i in 0..j { @numbers[order[i]] < @numbers[order[j]] }
-        }
 
         order[count] = index
         count += Int(index != absent)

@@ -282,13 +282,6 @@ fn link(edit targets: [u32], large_targets: [Int], directory: Directory) -> List
 
   var missing = List<Missing>(), larges_seen = 0
   for choice, edit target in targets {
-    invariant if missing.is_empty() {
-      every i in 0..choice {
-        targets[i] < directory.numbers.size
-          and directory.numbers[targets[i]] == number_of(i, old targets, large_targets)
-      }
-    }
-
     invariant larges_seen == (old targets)[..choice].count(earlier => earlier == large)
 
     var number = Int(target)
@@ -341,7 +334,6 @@ fn moved(passages: [u32], moves: [u32]) -> List<u32> {
   claim every passage in passages { result.has(moves[passage]) }
 
   var positions = passages.map(passage => moves[passage])
-  prove positions.all_distinct(position => position)
   positions.sort()
   positions
 }
@@ -358,11 +350,7 @@ fn inverse(order: [u32]) -> List<u32> {
   claim every position, index in order { result.get(index) == position }
 
   var moves = List.filled(order.size, u32(0))
-  for position, index in order {
-    invariant every i in 0..position { moves.get(order[i]) == i }
-
-    moves[index] = u32(position)
-  }
+  for position, index in order { moves[index] = u32(position) }
 
   moves
 }

@@ -56,10 +56,6 @@ pub inline fn EndingLists.add_open(edit self, edit out: List<u8>, column: Size, 
     return
   }
 
-  prove every bit, ending in open.endings {
-    is_set(open.sets.words_of(set), bit) == leads(open.links, passage, ending)
-  }
-
   size = @speller.spell(@open.sets.row(set))
   lists.add_wrapped(edit out, column, @speller.line[..size])
   @use_counts[set] += 1
@@ -87,7 +83,6 @@ pub inline fn EndingLists.add_lost(
   }
 
   bits.subtract(@open.sets.row(@open.set_of[from]), @open.sets.row(@open.set_of[to]), edit @lost)
-  prove every bit, ending in open.endings { is_set(@lost, bit) == open.is_lost(from, to, ending) }
 
   size = @speller.spell(@lost)
   lists.add_wrapped(edit out, column, @speller.line[..size])

@@ -33,6 +33,7 @@ pub fn Findings.of(book: Book) -> Findings {
   var unreachable = List<Size>(), trapped = List<Size>()
   var dead_ends = List<Size>(), doomed = List<Size>()
   for at in 0..book.numbers.size {
+    // Each list is right for the passages so far.
     invariant lists(unreachable, at, earlier => is_unreachable(book, earlier))
     invariant lists(dead_ends, at, earlier => is_dead_end(book, earlier))
     invariant lists(trapped, at, earlier => is_trapped(book, earlier))
@@ -60,15 +61,11 @@ inline fn fate(book: Book, pivots: Pivots, open: OpenEndings, at: Size) -> Fate 
   claim (result is :trapped) == is_trapped(book, at)
   claim (result is :doomed) == is_doomed(book, at)
 
-  proof {
-    routes.leads_to_itself(book.links, at)
-    if is_dead_end(book, at) { dead_end_is_stuck(book, at) }
-  }
+  proof if is_dead_end(book, at) { dead_end_is_stuck(book, at) }
 
   if open.count_from(at) > 0 { return :can_end }
 
   targets = book.links.from(at)
-  prove every to in 0..book.numbers.size { offers(book.links, at, to) == targets.has(to) }
   if targets.is_empty() { return :dead_end }
 
   prove offers(book.links, at, targets[0])
@@ -120,15 +117,12 @@ pub proof fn doom_has_a_cause(book: Book, at: Int) {
   routes.leads_to_itself(links, at)
   if is_doomed(book, at) {
     next = links.targets[links.starts[at]]
-    prove offers(links, at, next)
-    routes.leads_by_choice(links, at, next)
     prove every to in 0..count {
       if leads(links, next, to) { leads(links, at, to) }
     } by {
       routes.leads_through(links, at, next, to)
     }
 
-    reaches_fewer(book, at, next, count)
     doom_has_a_cause(book, next)
   }
 }
@@ -142,15 +136,4 @@ spec fn reach(book: Book, from: Int, count: Int) -> Int {
   } else {
     reach(book, from, count - 1) + Int(leads(book.links, from, count - 1))
   }
-}
-
-proof fn reaches_fewer(book: Book, at: Int, next: Int, count: Int) {
-  require 0 <= at, leads(book.links, at, at), not leads(book.links, next, at)
-  require every to in 0..count {
-    if leads(book.links, next, to) { leads(book.links, at, to) }
-  }
-
-  claim reach(book, next, count) + Int(at < count) <= reach(book, at, count)
-
-  if count > 0 { reaches_fewer(book, at, next, count - 1) }
 }

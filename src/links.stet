@@ -31,8 +31,7 @@ pub fn Links.of(lists: [List<Size>]) -> Links {
   require lists.all(list => list.all(target => target < lists.size))
 
   var starts: List<Size> = [0], targets = List<u32>()
-  for at, list in lists {
-    invariant starts.size == at + 1 and is_division(starts, targets.size)
+  for list in lists {
     invariant every target in targets { target < lists.size }
 
     for target in list { targets.push(u32(target)) }
@@ -66,18 +65,8 @@ pub fn Links.reordered(self, order: [u32], moves: [u32]) -> Links {
   var targets = List.filled(@targets.size, u32(0)), end: Size = 0
   for position, passage in order {
     invariant is_division(starts[..position + 1], end) and end <= targets.size
-    invariant every i in 0..end { targets[i] < order.size }
-    invariant @is_moved_to(starts, targets, order[..position], moves)
 
-    for done, target in @from(passage) {
-      invariant starts[position] + done == end <= targets.size
-      invariant @is_moved_to(starts, targets, order[..position], moves)
-      invariant every i in starts[position]..end {
-        moves.get(@targets[@starts[passage] + i - starts[position]]) == targets[i]
-      }
-
-      invariant every i in 0..end { targets[i] < order.size }
-
+    for target in @from(passage) {
       targets[end] = moves[target]
       end += 1
     }

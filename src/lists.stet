@@ -64,8 +64,6 @@ pub fn Speller.new(numbers: [Int]) -> Speller {
   var pieces = List.filled(numbers.size, [u8(0); piece_room]), text = List<u8>()
   var sizes = List.filled(numbers.size, PieceSize(0))
   for at, number in numbers {
-    invariant every i in 0..at { pieces[i][..sizes[i]] == item(numbers[i]) }
-
     text.clear()
     text.push(' ')
     text.extend_number(number, 10)
@@ -89,10 +87,6 @@ pub fn Speller.prepare_fours(edit self) {
   var fours = Fours {
     pieces: List.filled(count, [[u8(0); piece_room]; 16]),
     sizes: List.filled(count, [PieceSize(0); 16]),
-  }
-
-  prove every group in 0..count { items(@numbers, 4 * group, 0, 4).is_empty() } by {
-    skips_bits(@numbers, 4 * group, 0, 0, 4)
   }
 
   for at, piece in @pieces {
@@ -130,8 +124,6 @@ inline fn extend_four(
 
   bit = 1 << (at % 4)
   for earlier in 0..bit {
-    invariant has_subsets(pieces, sizes, numbers, at / 4, bit + earlier)
-
     proof adds_highest(numbers, at, earlier)
     size = Int(sizes[earlier])
     pieces[bit + earlier] = pieces[earlier]
@@ -163,7 +155,7 @@ pub simd fn Speller.spell(edit self, subset: [u64]) -> Size {
 
   var end: Size = 0, previous_inner: u64 = 0
   for first in 0..subset.size by word_bits {
-    invariant @numbers == old @numbers
+    // The line is the list of the words so far.
     invariant @has_spelled(subset, min(first, subset.size), end, previous_inner)
 
     // Which words are empty is hard to predict, so they're passed over without a branch.
@@ -171,6 +163,8 @@ pub simd fn Speller.spell(edit self, subset: [u64]) -> Size {
     spec var next = first
     while occupied != 0 {
       invariant @numbers == old @numbers and first <= next <= min(first + 64, subset.size)
+
+      // The same holds up to `next`, and `occupied` has the words after it.
       invariant @has_spelled(subset, next, end, previous_inner)
       invariant every k in 0..64 {
         has_bit(occupied, k) == (next <= first + k < subset.size and subset[first + k] != 0)
@@ -207,11 +201,7 @@ inline fn occupied_words(words: [u64]) -> u64 {
   claim every k in 0..64 { has_bit(result, k) == (k < words.size and words[k] != 0) }
 
   var occupied: u64 = 0
-  for k, word in words {
-    invariant every i in 0..64 { has_bit(occupied, i) == (i < k and words[i] != 0) }
-
-    occupied |= u64(word != 0) << k
-  }
+  for k, word in words { occupied |= u64(word != 0) << k }
 
   occupied
 }
@@ -227,9 +217,7 @@ inline fn Speller.inside_ranges(self, subset: [u64], at: Size) -> u64 {
   word = subset[at]
   below = (word <<% 1) | ((subset.get(at - 1) else 0) >> 63)
   above = (word >> 1) | ((subset.get(at + 1) else 0) <<% 63)
-  prove every k in 0..64 { has_bit(below, k) == is_set(subset, 64 * at + k - 1) }
   prove every k in 0..64 { has_bit(above, k) == is_set(subset, 64 * at + k + 1) }
-  prove every k in 0..64 { has_bit(@middles[at], k) == is_set(@middles, 64 * at + k) }
   word & below & above & @middles[at]
 }
 
@@ -249,7 +237,6 @@ inline fn Speller.spell_word(
   var end = start, remaining = word, ends = range_ends
   spec var from = 0
   loop {
-    invariant @numbers == old @numbers and 0 <= from <= 64
     invariant are_marks(@numbers, subset, at, remaining, ends, from)
     invariant @has_line(end, spelled(@numbers, subset, 64 * at + from))
 
@@ -284,7 +271,6 @@ inline fn Speller.spell_items(edit self, at: Size, word: u64, start: Size) -> Si
   var end = start, remaining = word
   spec var from = 0
   while remaining != 0 {
-    invariant @numbers == old @numbers and 0 <= from <= 64
     invariant every k in 0..64 { has_bit(remaining, k) == (k >= from and has_bit(word, k)) }
     invariant @has_line(end, (old @line)[..start] + items(@numbers, 64 * at, word, from))
 
@@ -334,12 +320,10 @@ inline fn Fours.spell(
   sizes = @sizes.chunk(at, 16)
   var end: Size = 0
   for k in 0..16 {
+    // `out` begins with the items of the bits so far.
     invariant end <= k * piece_room and out[..end] == items(numbers, 64 * at, word, 4 * k)
 
     subset = Int((word >> (4 * k)) & 15)
-    prove every i in 0..64 {
-      has_bit(u64(subset), i) == (i < 4 and has_bit(word, 4 * k + i))
-    }
 
     prove fits(u64(subset), 4 * (16 * at + k), numbers.size)
     prove pieces[k][subset][..sizes[k][subset]] == items(numbers, 64 * at + 4 * k, u64(subset), 4)
@@ -395,13 +379,8 @@ pub fn add_all(edit out: List<u8>, label: Str, numbers: [Int]) {
   claim before add_wrapped(_, _, text) { names(text, numbers, _ => true) }
 
   var all = List.filled(numbers.size.ceil_div(word_bits), u64(0)), speller = Speller.new(numbers)
-  for at in 0..numbers.size {
-    invariant every bit in 0..all.size * 64 { is_set(all, bit) == (bit < at) }
+  for at in 0..numbers.size { bits.set(edit all, at) }
 
-    bits.set(edit all, at)
-  }
-
-  prove is_set(all, 0)
   out.extend(label)
   size = speller.spell(all)
   add_wrapped(edit out, label.char_count(), speller.line[..size])

@@ -151,12 +151,5 @@ proof fn trap_is_shared(book: Book, at: Int, other: Int) {
     routes.leads_through(links, at, other, ending)
   }
 
-  if at != other {
-    routes.has_first_choice(links, other, at)
-    prove every next in 0..book.numbers.size {
-      if leads(links, next, at) { leads(links, next, other) }
-    } by {
-      routes.leads_through(links, next, at, other)
-    }
-  }
+  if at != other { routes.has_first_choice(links, other, at) }
 }

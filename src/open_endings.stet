@@ -36,10 +36,8 @@ pub proof fn OpenEndings.choice_opens_none(self, from: Int, to: Int, ending: Int
   require offers(@links, from, to), @is_open(to, ending)
   claim @is_open(from, ending)
 
-  @are_exact(to, ending)
   routes.leads_by_choice(@links, from, to)
   routes.leads_through(@links, from, to, ending)
-  @are_exact(from, ending)
 }
 
 // Gives every pivot its turn, and keeps its endings. Also returns the whole of the start's row.
@@ -52,7 +50,6 @@ pub simd fn OpenEndings.of(closure: Closure, start: Size) -> (OpenEndings, List<
   var set_of_pivot = List.filled(closure.pivot_count(), u32(0)), turns = Turns(closure)
   for pivot in 0..closure.pivot_count() {
     invariant turns.closure == closure and turns.count == pivot
-    invariant sets.width == closure.ending_words
     invariant if closure.pivot_of(start) < pivot { closure.is_row_of(start_row, start) }
     invariant every at, earlier in closure.pivots.of_passage {
       if earlier < pivot {
@@ -86,9 +83,6 @@ pub inline fn OpenEndings.count_from(self, passage: Size) -> Size {
 
   set = @set_of[passage]
   proof bits.counts_none(@sets.words_of(set))
-  prove every bit, ending in @endings {
-    bits.is_set(@sets.words_of(set), bit) == leads(@links, passage, ending)
-  }
 
   @sets.sizes[set]
 }
@@ -144,12 +138,6 @@ proof fn counts_tell_losses(open: OpenEndings, from: Size, to: Size) {
   }
 
   (part, whole) = (open.sets.words_of(after), open.sets.words_of(before))
-  prove part.size == open.sets.width and whole.size == open.sets.width
-  prove every bit, ending in open.endings {
-    bits.is_set(part, bit) == leads(open.links, to, ending)
-      and bits.is_set(whole, bit) == leads(open.links, from, ending)
-  }
-
   bits.counts_tell(part, whole)
   if not open.loses_ending(from, to) { bits.counts_tell(whole, part) }
 }

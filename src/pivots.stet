@@ -49,7 +49,6 @@ pub proof fn Pivots.are_in_order(self, from: Int, to: Int) {
   if leads(@links, to, from) { never_rises(self, to, from) }
   if @of_passage[from] == @of_passage[to] {
     routes.leads_through(@links, from, @heads[@of_passage[from]], to)
-    routes.leads_through(@links, to, @heads[@of_passage[from]], from)
   }
 }
 
@@ -65,8 +64,6 @@ pub fn Pivots.of(links: Links) -> Pivots {
 
     walk.begin(u32(root))
     while not walk.waiting.is_empty() {
-      invariant walk.links == links
-      invariant every at in 0..root + 1 { walk.marks[at] != 0 }
       decreases (walk.work_left().0, walk.work_left().1, walk.work_left().2)
 
       if walk.here.next_choice == links.starts[Int(walk.here.passage) + 1] {
@@ -141,7 +138,6 @@ inline fn Walk.begin(edit self, root: u32) {
   proved require @waiting.is_empty() and @marks.get(root) == 0
   claim @follows(old self) and @marks[root] != 0
 
-  proof routes.leads_to_itself(@links, root)
   @waiting.push(root)
   @marks[root] = 1
   @here = Visit { passage: root, lowest: 1, next_choice: @links.starts[root] }
@@ -231,12 +227,5 @@ inline fn mark_all(edit marks: [u32], passages: [u32], mark: u32) {
     marks[at] == if passages.has(at) { mark } else { (old marks)[at] }
   }
 
-  for done, passage in passages {
-    invariant unseen_count(marks) <= unseen_count(old marks)
-    invariant every at in 0..marks.size {
-      marks[at] == if passages[..done].has(at) { mark } else { (old marks)[at] }
-    }
-
-    marks[passage] = mark
-  }
+  for passage in passages { marks[passage] = mark }
 }

@@ -56,7 +56,6 @@ pub proof fn changes_no_finding(before: Findings, after: Findings, moves: [Size]
     }
   } by {
     before.open_endings.are_exact(at, ending)
-    after.open_endings.are_exact(moved, moved_ending)
   }
 
   keeps_routes(before.book, after.book, moves, backs)
@@ -68,7 +67,6 @@ proof fn keeps_route(before: Book, after: Book, moves: [Size], backs: [Size], fr
   require 0 <= from < moves.size, 0 <= to < moves.size, leads(before.links, from, to)
   claim leads(after.links, moves[from], moves[to])
 
-  routes.leads_to_itself(after.links, moves[from])
   prove every a in 0..moves.size {
     every b in 0..moves.size {
       if leads(after.links, moves[from], moves[a]) and offers(before.links, a, b) {
@@ -122,12 +120,6 @@ proof fn keeps_kind(before: Book, after: Book, moves: [Size], backs: [Size], at:
     is_ending(before, backs[ending])
       and leads(before.links, at, backs[ending]) == leads(after.links, moves[at], ending)
   }
-
-  prove every to in 0..moves.size {
-    if offers(before.links, at, to) and leads(before.links, to, at) {
-      offers(after.links, moves[at], moves[to]) and leads(after.links, moves[to], moves[at])
-    }
-  }
 }
 
 proof fn keeps_loop(before: Findings, after: Findings, moves: [Size], backs: [Size], trap: Loop) {
@@ -160,13 +152,5 @@ proof fn share_a_loop(book: Book, first: Int, second: Int, other: Int) {
   require are_together(book, first, second)
   claim are_together(book, first, other) == are_together(book, second, other)
 
-  if are_together(book, first, other) {
-    routes.leads_through(book.links, second, first, other)
-    routes.leads_through(book.links, other, first, second)
-  }
-
-  if are_together(book, second, other) {
-    routes.leads_through(book.links, first, second, other)
-    routes.leads_through(book.links, other, second, first)
-  }
+  if are_together(book, first, other) { routes.leads_through(book.links, second, first, other) }
 }

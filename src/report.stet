@@ -112,8 +112,6 @@ inline fn Entries.add(edit self, edit out: List<u8>, passage: Size) {
   var caption = book.captions.add_to(edit out, book.caption_places[passage])
   @add_open_endings(edit out, caption.width, passage)
   for target in book.links.from(passage) {
-    invariant @book == book
-
     out.extend(arrow)
     caption = book.captions.add_to(edit out, caption.next)
     @add_outlook(edit out, arrow.size + caption.width, passage, target)

@@ -28,11 +28,7 @@ spec fn leads_within(links: Links, from: Int, to: Int, steps: Int) -> Bool {
   }
 }
 
-pub proof fn leads_to_itself(links: Links, passage: Int) {
-  claim leads(links, passage, passage)
-
-  prove leads_within(links, passage, passage, Steps { count: 0 }.count)
-}
+pub proof fn leads_to_itself(links: Links, passage: Int) { claim leads(links, passage, passage) }
 
 pub proof fn leads_one_further(links: Links, from: Int, last: Int, to: Int) {
   require leads(links, from, last), offers(links, last, to)
@@ -95,7 +91,6 @@ pub proof fn leads_by_choice(links: Links, from: Int, to: Int) {
   require offers(links, from, to)
   claim leads(links, from, to)
 
-  leads_to_itself(links, from)
   leads_one_further(links, from, from, to)
 }
 
@@ -125,7 +120,6 @@ pub proof fn has_first_choice(links: Links, from: Int, to: Int) {
       }
     }
   } by {
-    leads_to_itself(links, b)
     prove every next in 0..links.starts.size - 1 {
       if leads(links, next, a) { leads(links, next, b) }
     } by {
@@ -147,16 +141,10 @@ pub fn search(links: Links, from: Size) -> List<Bool> {
   claim result.size == links.passage_count()
   claim every to in 0..result.size { result[to] == leads(links, from, to) }
 
-  proof leads_to_itself(links, from)
   var reached = List.filled(links.passage_count(), false), pending: List<Size> = [from]
   while not pending.is_empty() {
-    invariant reached.size == links.passage_count()
+    // The search has found nothing wrong, and has dropped no choice.
     invariant every at in pending { leads(links, from, at) }
-    invariant every at in 0..reached.size {
-      if reached[at] { leads(links, from, at) }
-    }
-
-    invariant reached[from] or pending.has(from)
     invariant every at in 0..reached.size {
       every to in 0..reached.size {
         if reached[at] and offers(links, at, to) { reached[to] or pending.has(to) }

@@ -66,9 +66,6 @@ proof fn head_stands_for(pivots: Pivots, passage: Int, other: Int) {
 
   links = pivots.links
   if leads(links, other, head) { routes.leads_through(links, other, head, passage) }
-  if leads(links, other, passage) { routes.leads_through(links, other, passage, head) }
-  if leads(links, head, other) { routes.leads_through(links, passage, head, other) }
-  if leads(links, passage, other) { routes.leads_through(links, head, passage, other) }
 }
 
 // `to` is in the pivot, or behind one of its choices into an earlier pivot.
@@ -152,6 +149,5 @@ proof fn turn_is_merged(closure: Closure, before: Rows, after: Rows, pivot: Size
   } by {
     to = closure.passage_of(bit) else 0
     routes.leads_through(pivots.links, source, head, to)
-    head_stands_for(pivots, source, to)
   }
 }

@@ -37,7 +37,6 @@ proof fn spells_ranges(numbers: [Int], subset: [u64], count: Int) {
   if count > 0 {
     spells_ranges(numbers, subset, count - 1)
     ranges.has_last_range(numbers, subset, count - 1)
-    ranges.has_last_range(numbers, subset, count)
   }
 }
 
@@ -136,8 +135,6 @@ proof fn adds_highest(numbers: [Int], at: Int, earlier: Int) {
   prove every i in 0..4 { has_bit(subset, i) == (i == k or has_bit(u64(earlier), i)) }
   prove every i in k..4 { not has_bit(u64(earlier), i) }
   joins_items(numbers, base, subset, 0, u64(earlier), k)
-  skips_bits(numbers, base, subset, k + 1, 4)
-  skips_bits(numbers, base, u64(earlier), k, 4)
 }
 
 spec fn Speller.has_line(self, end: Int, text: [u8]) -> Bool {
@@ -175,10 +172,6 @@ proof fn marks_word(numbers: [Int], subset: [u64], at: Int, previous: u64, inner
 
   spec shifted = (inner <<% 1) | (previous >> 63)
   claim are_marks(numbers, subset, at, subset[at] & ~inner, shifted & ~inner, 0)
-
-  prove every k in 0..64 {
-    has_bit(shifted, k) == if k == 0 { has_bit(previous, 63) } else { has_bit(inner, k - 1) }
-  }
 }
 
 proof fn spells_list(numbers: [Int], subset: [u64]) {

@@ -134,9 +134,7 @@ proof fn leads_upward(walk: Walk, low: Int, high: Int) {
   decreases high
   claim leads(walk.links, walk.waiting[low], walk.waiting[high])
 
-  if low == high {
-    routes.leads_to_itself(walk.links, walk.waiting[low])
-  } else {
+  if low < high {
     leads_upward(walk, low, high - 1)
     routes.leads_through(walk.links, walk.waiting[low], walk.waiting[high - 1], walk.waiting[high])
   }
@@ -151,7 +149,6 @@ proof fn are_a_pivot(walk: Walk) {
   } by {
     top = walk.waiting.size - 1
     leads_upward(walk, walk.marks[walk.here.passage] - 1, i)
-    leads_upward(walk, i, top)
     routes.leads_through(walk.links, walk.waiting[i], walk.waiting[top], walk.here.passage)
   }
 }
@@ -167,9 +164,10 @@ proof fn joins_last_visit(walk: Walk) {
   before = walk.path[walk.path.size - 1].passage
   (low, height, top) = (walk.here.lowest - 1, walk.marks[passage] - 1, waiting[waiting.size - 1])
   leads_upward(walk, walk.marks[before] - 1, height)
-  routes.leads_through(links, before, passage, waiting[low])
 
   leads_upward(walk, low, height - 1)
+
+  // The top leads to this passage, and so down to `low`, and from there up to the visit before.
   routes.leads_through(links, top, passage, waiting[low])
   routes.leads_through(links, top, waiting[low], waiting[height - 1])
   routes.leads_through(links, top, waiting[height - 1], before)
