@@ -338,10 +338,21 @@ inline fn Fours.spell(
 // Adds a spelled list to a line that has `column` characters so far, and ends the line. It goes on
 // to more lines if it's too long.
 pub inline fn add_wrapped(edit out: List<u8>, column: Size, spelled: [u8]) {
+  proved require spelled.size >= padding
+
+  // No list is cut short: wrapping it changes only its white space.
+  claim ink(out) == ink(old out) + ink(spelled[..spelled.size - padding])
+
   var rest = spelled, room = max(line_width - column, 0)
   while rest.size - padding > room {
+    invariant rest.size >= padding and 0 <= room <= line_width
+    invariant ink(out) + ink(rest[..rest.size - padding])
+      == ink(old out) + ink(spelled[..spelled.size - padding])
+
     size = last_space(rest, room)
+    proof ink_splits(rest[..rest.size - padding], size)
     add_start(edit out, rest, size)
+    prove ink(line_break.bytes).is_empty()
     out.extend(line_break)
     rest = rest[size..]
     room = line_width - indent
@@ -351,7 +362,12 @@ pub inline fn add_wrapped(edit out: List<u8>, column: Size, spelled: [u8]) {
   out.push('\n')
 }
 
+spec fn ink(text: [u8]) -> [u8] { text.filter(byte => byte != ' ' and byte != '\n') }
+
 inline fn add_start(edit out: List<u8>, text: [u8], size: Size) {
+  proved require size <= padding
+  claim out == old out + text[..size]
+
   end = out.size + size
   out.extend(text[..padding])
   out.truncate(end)
@@ -359,6 +375,8 @@ inline fn add_start(edit out: List<u8>, text: [u8], size: Size) {
 
 // Returns the last space in `spelled[..=limit]`, which begins with one.
 inline fn last_space(spelled: [u8], limit: Size) -> Size {
+  claim result <= limit
+
   if limit >= 7 {
     // Of a list's bytes, only a space has none of the bits 0x1c.
     others = (spelled.load_le64(limit - 7) & 0x1c1c_1c1c_1c1c_1c1c) + 0x7f7f_7f7f_7f7f_7f7f

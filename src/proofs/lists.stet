@@ -183,3 +183,8 @@ proof fn spells_list(numbers: [Int], subset: [u64]) {
   spells_ranges(numbers, subset, numbers.size)
   ranges.has_a_range(numbers, subset, numbers.size)
 }
+
+proof fn ink_splits(text: [u8], at: Int) {
+  require 0 <= at <= text.size
+  claim ink(text) == ink(text[..at]) + ink(text[at..])
+}
