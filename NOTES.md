@@ -23,6 +23,8 @@
 5. Renumbering the passages never changes the findings.
 6. A book that can't be read as I wrote it is refused, with the lines at fault. No passage or
    choice is dropped.
+7. Every choice of a book goes to one of its passages. Its numbers and its endings are in ascending
+   order, with none twice, and a list names exactly the numbers that it stands for.
 
 ## Other rules
 - A loop is a largest set of passages that all lead to each other, or one passage with a choice back

@@ -65,17 +65,46 @@ never loop back.
 
 ## What's proved, and what's tested
 
-**Proved,** for calls that return: setting a bit changes no other, testing a bit reads that bit,
-merging two rows gives exactly their union, and clearing a row leaves no bit set.
+The proofs begin once the lines of a book have been read, and end at the text of each list. They
+cover calls that return. None rules out a panic or running out of memory, which stop the command
+with an error, and only the analysis (`Findings.of`) is proved to end. src/routes.stet and
+src/mistakes.stet define the words below, and `stet prove --list-claims` lists every claim.
 
-**Only tested:** all that's built on those, including Warshall's algorithm itself, the order of its
-pivots, and turning a row into a list of endings.
-- The closure, the findings and the printed endings are compared with plain searches on random
-  books, and the first two on every book of three passages. test/full_size.py compares the built
-  program's report with its own searches, at 5,000 passages and once at 50,000.
-- All that the command prints is compared with a plain version (src/plain.tests), on real, messy and
-  damaged books.
-- Renumbering a random book leaves its findings the same, and an ending that's open after a choice
-  is open from the passage that offers it.
-- Reading a book loses no passage or choice, and each kind of fault is refused.
-- The mistakes found in a generated book are exactly those planted.
+**Proved**
+- **The book.** Every choice goes to one of its passages. Its numbers and endings are in ascending
+  order, with none twice. Linking and sorting the passages that were read keeps each one, with its
+  marks, and with its choices in order and going to the numbers that they name.
+- **The closure.** A passage's row says that it leads to another exactly when a plain search
+  (`routes.search`) gets there. Passages share a pivot exactly when they lead to each other, a pivot
+  comes after all that it leads to, and a free row has no bits set.
+- **The findings.** They have every unreachable passage, inescapable loop, entrance to such a loop,
+  dead end and passage that leads only to those, and no other. `check` exits with 0 only if a reader
+  can reach every passage and finish from each, and with 1 only if not. So a book in which a reader
+  can get stuck never passes.
+- **The endings.** A passage's open endings are exactly those that it leads to, and one that's open
+  after a choice is open from the passage that offers it.
+- **Renumbering.** If two books differ only in their passages' numbers and order, their findings
+  are the same, passage for passage.
+- **The lists.** A choice is classed as `the same` exactly when it keeps all of its passage's
+  endings and there are some, and as `NO ENDING` exactly when it has none. Each list of endings,
+  fresh or kept, names exactly the open ones, or after `the same except` the lost ones. Any list's
+  items and ranges cover just the numbers that it was given, and wrapping changes only its white
+  space.
+
+**Only tested**
+- Reading the lines: what each one means, its caption, and which faults are reported. So is that a
+  book with no fault is never refused. Each kind of fault has a test, and reading a random book
+  loses no passage or choice.
+- Putting the report together: that each passage and choice has its line, with the right caption,
+  words and list, that each kind of mistake is under its heading, where a list's lines break, and
+  the options. All that the command prints is compared with a plain version (src/plain.tests), on
+  real, messy and damaged books.
+- That nothing panics. test/full_size.py compares the built program's report with its own searches,
+  on books of many shapes, from 5,000 to 50,000 passages.
+- That the mistakes found in a generated book are exactly those planted.
+
+The closure, the findings and the printed endings are also compared with plain searches on random
+books, and the first two on every book of three passages. That checks the claims' definitions too.
+
+**Checked at run time:** indexes and arithmetic, that rows have the same width when they're merged,
+and that a book's start is one of its passages.
