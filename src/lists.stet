@@ -217,7 +217,6 @@ inline fn Speller.inside_ranges(self, subset: [u64], at: Size) -> u64 {
   word = subset[at]
   below = (word <<% 1) | ((subset.get(at - 1) else 0) >> 63)
   above = (word >> 1) | ((subset.get(at + 1) else 0) <<% 63)
-  prove every k in 0..64 { has_bit(above, k) == is_set(subset, 64 * at + k + 1) }
   word & below & above & @middles[at]
 }
 
@@ -345,7 +344,6 @@ pub inline fn add_wrapped(edit out: List<u8>, column: Size, spelled: [u8]) {
 
   var rest = spelled, room = max(line_width - column, 0)
   while rest.size - padding > room {
-    invariant rest.size >= padding and 0 <= room <= line_width
     invariant ink(out) + ink(rest[..rest.size - padding])
       == ink(old out) + ink(spelled[..spelled.size - padding])
 

@@ -46,7 +46,7 @@ pub proof fn Pivots.are_in_order(self, from: Int, to: Int) {
   claim if leads(@links, from, to) { @of_passage[to] <= @of_passage[from] }
 
   if leads(@links, from, to) { never_rises(self, from, to) }
-  if leads(@links, to, from) { never_rises(self, to, from) }
+  if leads(@links, to, from) { never_rises(self, to, from) }  // With both, the pivots are equal.
   if @of_passage[from] == @of_passage[to] {
     routes.leads_through(@links, from, @heads[@of_passage[from]], to)
   }

@@ -165,12 +165,10 @@ proof fn joins_last_visit(walk: Walk) {
   (low, height, top) = (walk.here.lowest - 1, walk.marks[passage] - 1, waiting[waiting.size - 1])
   leads_upward(walk, walk.marks[before] - 1, height)
 
-  leads_upward(walk, low, height - 1)
-
-  // The top leads to this passage, and so down to `low`, and from there up to the visit before.
-  routes.leads_through(links, top, passage, waiting[low])
+  routes.leads_through(links, top, passage, waiting[low])  // The top leads down through here,
+  leads_upward(walk, low, height - 1)                      // and back up the stack,
   routes.leads_through(links, top, waiting[low], waiting[height - 1])
-  routes.leads_through(links, top, waiting[height - 1], before)
+  routes.leads_through(links, top, waiting[height - 1], before)  // and so to the visit before.
 }
 
 proof fn never_rises(pivots: Pivots, from: Int, to: Int) {
