@@ -119,6 +119,17 @@ test "the other faults have their own messages" with scenarios {
   })
 }
 
+test "a chapter that was saved with a byte-order mark keeps its first passage" with scenarios {
+  first = "\u{feff}== 1\n@start\n-> 2\n-> 3\n== 2\n@ending\n== 3 The Pit\n"
+  second = "\u{feff}== 4 The Attic\n-> 2\n"
+  with_tool(() => {
+    result = run_command("check - --brief", input: first + second)
+    expect result.stdout.lines().last()
+      == "Found 1 unreachable passage, 0 inescapable loops and 1 dead end."
+    expect result.exit_code == 1
+  })
+}
+
 test "a generated book can be checked" with scenarios {
   with_tool(() => {
     generated = run_command("generate --passages 30 --seed 7")
