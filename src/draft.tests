@@ -37,6 +37,28 @@ test "a choice indented by a word processor isn't taken for prose" {
   expect parse("== 1\n@start\n\u{a0}\u{2003}-> 1") == parse("== 1\n@start\n-> 1")
 }
 
+// Returns every character that Unicode gives this property.
+fn chars_with(property: Str) -> List<Char> {
+  var chars = List<Char>()
+  for range in (unicode.property_ranges(property) else panic("no such property")).chunks(2) {
+    for code in range[0]..=range[1] { chars.push(Char.of(u32(code)) else panic("a surrogate")) }
+  }
+
+  chars
+}
+
+test "no character that an author can't see changes the line that it begins" {
+  lines = ["== 1 A", "@start", "Prose", "-> 2 Go", "== 2", "@ending"]
+  book = parse(lines.join("\n"))
+  for unseen in chars_with(each("White_Space", "Default_Ignorable_Code_Point")) {
+    if unseen == '\n' { continue }
+
+    for indent in ["{unseen}", " {unseen}\t{unseen}{unseen}"] {
+      expect parse(lines.map(line => "{indent}{line}").join("\n")) == book
+    }
+  }
+}
+
 test "a number that isn't plain digits is refused" {
   number = each("", "x", "-1", "+1", "1.", "1: Go", "9223372036854775808")
   expect faults_of("== 1\n@start\n{each("==", "->")} {number}") == [(3, :bad_number)]
