@@ -36,8 +36,10 @@
   with all of them, as `FILE:LINE: MESSAGE`, and gets no report.
 - A passage's number is any whole number from 0 to 2^63 - 1, and 007 is 7. Passages are reported in
   order of their numbers, or in the order of the `--passage` options.
-- Spaces around a line are ignored. Bytes that aren't UTF-8, and control characters in a title or a
-  choice, are shown as U+FFFD, and a tab as a space.
+- Spaces around a line are ignored. So are invisible characters before it, such as a byte-order
+  mark, a zero-width space or a direction mark.
+- Bytes that aren't UTF-8, and control characters in a title or a choice, are shown as U+FFFD, and a
+  tab as a space.
 - A generated book has at least 20 passages. It always has three unreachable passages, two
   inescapable loops and a dead end.
 - There's no limit on a book's size but memory, up to 2^32 - 1 passages.

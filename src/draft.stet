@@ -59,7 +59,6 @@ pub fn parse(text: [u8]) -> Book {
   draft.finish()
 }
 
-const byte_order_mark = "\u{feff}"
 const passage_mark = "== \0".bytes.load_le32(0)
 const choice_mark = "-> \0".bytes.load_le32(0)
 const mark_size = 3
@@ -68,12 +67,6 @@ const ending_line = "@ending\n"
 // Every piece of the text but the last has to end with a line feed.
 pub simd fn Draft.add_lines(edit self, text: [u8]) {
   var at: Size = 0, line = @next_line
-
-  // A file that has been through two editors may begin with two marks.
-  for _ in 0..2 {
-    if line == 1 and text[at..].starts_with(byte_order_mark) { at += byte_order_mark.size }
-  }
-
   while at < text.size {
     if @add_usual_line(line, text[at..]) is some(size) {
       at += size
@@ -117,7 +110,7 @@ inline fn Draft.add_usual_line(edit self, line: Int, rest: [u8]) -> Size? {
 
 fn Draft.add_any_line(edit self, line: Int, bytes: [u8]) {
   var rest = bytes
-  while rest.decode_char(0) is some((first, size)) and first.is_space() { rest = rest[size..] }
+  while rest.decode_char(0) is some((first, size)) and is_indent(first) { rest = rest[size..] }
   if rest.is_empty() or rest[0] is not '=' | '-' | '@' { return }
 
   // Bytes that aren't UTF-8 can only spoil the words, since a number has to be digits.
@@ -125,6 +118,10 @@ fn Draft.add_any_line(edit self, line: Int, bytes: [u8]) {
     @faults.push(Fault { line, reason })
   }
 }
+
+// Editors leave invisible characters before a line, such as a byte-order mark where two files were
+// joined, or a direction mark in right-to-left text.
+fn is_indent(char: Char) -> Bool { char.is_space() or unicode.is_default_ignorable(char) }
 
 fn Draft.add_trimmed_line(edit self, line: Int, text: Str) {
   if text.strip_prefix("==") is some(rest) {

@@ -22,8 +22,10 @@ type Draft { passages: List<Passage> = [], start: (Int, Int)? = none }  // a lin
 // Returns what `gamebook check book` does, if the file has these bytes.
 pub fn check(bytes: [u8]) -> Outcome {
   var draft = Draft {}, faults = List<(Int, Reason)>()
-  for index, line in bytes.utf8_lossy().trim_prefix("\u{feff}").lines() {
-    draft.add_line(index + 1, unicode.trim(line)) catch reason { faults.push((index + 1, reason)) }
+  for index, line in bytes.utf8_lossy().lines() {
+    (_, text) =
+      unicode.split_prefix_where(line, c => c.is_space() or unicode.is_default_ignorable(c))
+    draft.add_line(index + 1, unicode.trim(text)) catch reason { faults.push((index + 1, reason)) }
   }
 
   passages = draft.passages.sorted_by(passage => passage.number)

@@ -95,6 +95,10 @@ const odd_words: List<Text> = [
 ]
 
 fn add_line(edit text: List<u8>, mark: Str, number: Int?, tidiness: Int, edit rng: Rng) {
+  if rng.below(tidiness) == 0 {
+    text.extend(["\u{feff}", "\u{200b}", "\u{200f}"][rng.below(3)])
+  }
+
   if rng.below(tidiness) == 0 { text.extend(spaces[rng.below(spaces.size)]) }
   text.extend(mark)
   if number is some(value) {
