@@ -130,6 +130,14 @@ test "a chapter that was saved with a byte-order mark keeps its first passage" w
   })
 }
 
+test "a choice after a word processor's line break isn't passed over" with scenarios {
+  with_tool(() => {
+    write_file("draft", "== 1\n@start\n-> 2 Go home\u{2028}-> 9 Jump\n== 2\n@ending\n")
+    result = run_command("check draft")
+    expect result.exit_code == 2 and result.stderr.starts_with("draft:3: ")
+  })
+}
+
 test "a generated book can be checked" with scenarios {
   with_tool(() => {
     generated = run_command("generate --passages 30 --seed 7")
