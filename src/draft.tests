@@ -109,3 +109,29 @@ test "a text gives the same book in any pieces" (count: Count, seed: u32, piece_
 
   expect draft.finish() == whole
 }
+
+// The text is either refused, or has all that the original has, apart from captions.
+fn expect_nothing_is_dropped(text: [u8], original: Str) {
+  expected = parse(original)
+  book = parse(text) catch _ { return }
+  expect (book.numbers, book.start) == (expected.numbers, expected.start)
+  expect (book.links, book.endings) == (expected.links, expected.endings)
+}
+
+// Unicode says that each of these ends a line.
+const other_breaks: List<Text> = ["\r", "\u{b}", "\u{c}", "\u{85}", "\u{2028}", "\u{2029}"]
+
+test "nothing is dropped, whatever ends a line" (count: Count, seed: u32, place: u16, pad: u8) {
+  sketch = Sketch.new(count, seed)
+  original = sketch.text(sketch.any_numbers(seed)).replace("prose", "e".repeat(pad))
+  var lines = original.lines().map(line => "{line}\n")
+  edit line = lines[place % lines.size]
+  line = line.replace("\n", "{each(other_breaks)}{each("", " \u{200b}")}")
+  expect_nothing_is_dropped(lines.join(""), original)
+}
+
+test "those breaks can still be used in prose, in captions and before a line" {
+  other = each(other_breaks)
+  text = "{other}== 1 A{other}B\n@start{other}\nC{other}D -> E{other}- F\n{other}-> 1 G{other}H"
+  expect parse(text).links == Links.of([[0]])
+}
