@@ -38,6 +38,8 @@
   order of their numbers, or in the order of the `--passage` options.
 - Spaces around a line are ignored. So are invisible characters before it, such as a byte-order
   mark, a zero-width space or a direction mark.
+- A line ends with LF or CR LF. It's a fault if `==`, `->`, `@start` or `@ending` comes straight
+  after another kind of break inside a line: a lone CR, VT, FF, U+0085, U+2028 or U+2029.
 - Bytes that aren't UTF-8, and control characters in a title or a choice, are shown as U+FFFD, and a
   tab as a space.
 - A generated book has at least 20 passages. It always has three unreachable passages, two

@@ -54,6 +54,7 @@ pub fn Book.position_of(self, number: Int) -> Size? {
 pub type Reason =
   | bad_number
   | unknown_mark
+  | other_break
   | outside_passage
   | repeated_number(number: Int, first_line: Int)
   | missing_target(number: Int)
@@ -69,6 +70,7 @@ pub fn Reason.message(self) -> Text {
   match self {
     :bad_number => "expected a passage's number, in digits, and then a space or the end of the line"
     :unknown_mark => "expected @start or @ending, alone on its line"
+    :other_break => "a mark here follows a line break that isn't LF or CR LF: type the break again"
     :outside_passage => "this comes before the first passage"
     :repeated_number(number, first_line) => "passage {number} already began on line {first_line}"
     :missing_target(number) => "this choice goes to passage {number}, which isn't in the book"

@@ -11,6 +11,7 @@ import ./book { Book, Fault, Reason, Unreadable, ascends }
 import ./captions { Captions }
 import ./directory { Directory, puts_in_order }
 import ./links { Links, never_falls }
+import ./marks
 import ./scanning { tidy_window }
 
 // In `Draft.targets`, this stands for the next of `Draft.large_targets`.
@@ -73,15 +74,14 @@ pub simd fn Draft.add_lines(edit self, text: [u8]) {
       line += 1
     } else if text[at] is ' ' | '\t' | '\r' {
       at += 1
-    } else if scanning.may_be_marked(text[at]) {
+    } else if scanning.skip_prose(text, at) is some((next, lines)) {
+      at = next
+      line += lines
+    } else {
       end = at + text[at..].find_or_end('\n')
       @add_any_line(line, text[at..end])
       at = end + 1
       line += 1
-    } else {
-      (next, lines) = scanning.skip_prose(text, at)
-      at = next
-      line += lines
     }
   }
 
@@ -109,19 +109,12 @@ inline fn Draft.add_usual_line(edit self, line: Int, rest: [u8]) -> Size? {
 }
 
 fn Draft.add_any_line(edit self, line: Int, bytes: [u8]) {
-  var rest = bytes
-  while rest.decode_char(0) is some((first, size)) and is_indent(first) { rest = rest[size..] }
-  if rest.is_empty() or rest[0] is not '=' | '-' | '@' { return }
-
   // Bytes that aren't UTF-8 can only spoil the words, since a number has to be digits.
-  @add_trimmed_line(line, unicode.trim(rest.utf8_lossy())) catch reason {
-    @faults.push(Fault { line, reason })
-  }
+  decoded = bytes.utf8_lossy()
+  text = unicode.trim(marks.without_indent(decoded))
+  marks.check_none_is_hidden(text) catch reason { @faults.push(Fault { line, reason }) }
+  @add_trimmed_line(line, text) catch reason { @faults.push(Fault { line, reason }) }
 }
-
-// Editors leave invisible characters before a line, such as a byte-order mark where two files were
-// joined, or a direction mark in right-to-left text.
-fn is_indent(char: Char) -> Bool { char.is_space() or unicode.is_default_ignorable(char) }
 
 fn Draft.add_trimmed_line(edit self, line: Int, text: Str) {
   if text.strip_prefix("==") is some(rest) {

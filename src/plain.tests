@@ -23,9 +23,9 @@ type Draft { passages: List<Passage> = [], start: (Int, Int)? = none }  // a lin
 pub fn check(bytes: [u8]) -> Outcome {
   var draft = Draft {}, faults = List<(Int, Reason)>()
   for index, line in bytes.utf8_lossy().lines() {
-    (_, text) =
-      unicode.split_prefix_where(line, c => c.is_space() or unicode.is_default_ignorable(c))
-    draft.add_line(index + 1, unicode.trim(text)) catch reason { faults.push((index + 1, reason)) }
+    text = trimmed(line)
+    if has_mark_after_break(text) { faults.push((index + 1, :other_break)) }
+    draft.add_line(index + 1, text) catch reason { faults.push((index + 1, reason)) }
   }
 
   passages = draft.passages.sorted_by(passage => passage.number)
@@ -55,6 +55,24 @@ pub fn check(bytes: [u8]) -> Outcome {
 
   targets = passages.map(passage => passage.choices.map(choice => find(positions, choice.number)))
   report(passages, targets, find(positions, start))
+}
+
+fn trimmed(line: Str) -> Str {
+  (_, rest) = unicode.split_prefix_where(line, c => c.is_space() or unicode.is_default_ignorable(c))
+  unicode.trim(rest)
+}
+
+fn has_mark(text: Str) -> Bool {
+  ["==", "->", "@start", "@ending"].any(mark => trimmed(text).starts_with(mark))
+}
+
+fn has_mark_after_break(text: Str) -> Bool {
+  var lines = "{text}"
+  for other in ["\r", "\u{b}", "\u{c}", "\u{85}", "\u{2028}", "\u{2029}"] {
+    lines = lines.replace(other, "\n")
+  }
+
+  lines.split('\n').list()[1..].any(line => has_mark(line))
 }
 
 fn find(positions: Map<Int, Size>, number: Int) -> Size {

@@ -4,35 +4,63 @@ import masks
 
 pub const block = 64
 
-// Returns whether a line that begins with this byte may be anything but prose.
-pub inline fn may_be_marked(first: u8) -> Bool {
-  first is '=' | '-' | '@' or (first <= ' ' and first != '\n') or first >= 128
-}
+// Every mark has one of these bytes, and little prose does.
+inline fn is_mark_byte(byte: u8) -> Bool { byte is '=' | '>' | '@' }
 
-// Passes over the line at `from`, and any that follow it and are plainly prose or empty. Returns
-// where the next line begins, which may be past the end, and the number of lines passed.
-pub inline fn skip_prose(text: [u8], from: Size) -> (Size, Size) {
-  var at = from, lines: Size = 0, previous_feeds: u64 = 0
+// Passes over whole lines, up to the first that may have a mark anywhere in it. Returns where that
+// one begins, and the number of lines passed, if there were any.
+pub inline fn skip_prose(text: [u8], from: Size) -> (Size, Size)? {
+  // No line that's passed over has a mark, even in its middle.
+  claim if result is some((end, _)) {
+    from < end <= text.size
+      and text[end - 1] == '\n'
+      and every i in from..end { text[i] is not '=' | '>' | '@' }
+  }
+
+  var at = from, next = from, lines: Size = 0
   while at + block <= text.size {
+    invariant from <= next <= at
+      and (next == from or (next <= text.size and text[next - 1] == '\n'))
+    invariant every i in from..at { i < text.size and not is_mark_byte(text[i]) }
+
     bytes = block_at(text, at)
     text.prefetch(at + 8 * block)
-    feeds = masks.bitmask_x64(k => bytes[k] == '\n')
-    line_starts = (feeds <<% 1) | (previous_feeds >> 63)
+    stops = masks.bitmask_x64(k => is_mark_byte(bytes[k]))
+    feeds = masks.bitmask_x64(k => bytes[k] == '\n') & (stops ^ (stops -% 1))
+    spec first_stop = masks.first_set_bit(stops)
+    prove every k in 0..64 { has_bit(stops ^ (stops -% 1), k) == (k <= first_stop) }
+    prove every i in at..at + first_stop { not is_mark_byte(text[i]) } by {
+      prove not has_bit(stops, i - at)
+    }
 
-    // The bytes from 'A' to 127 take one signed comparison, and nearly all prose begins with one.
-    stops = line_starts & ~feeds & masks.bitmask_x64(k => i8.wrap(bytes[k]) < i8('A'))
-    if stops != 0 {
-      passed = feeds & (stops ^ (stops - 1))
-      return (at + masks.first_set_bit(stops), lines + passed.count_ones())
+    if feeds != 0 {
+      spec last = 63 - feeds.leading_zeros()
+      prove has_bit(feeds, last)
+      prove text[at + last] == '\n' and last < first_stop
+      next = at + block - feeds.leading_zeros()
     }
 
     lines += feeds.count_ones()
-    previous_feeds = feeds
+    if stops != 0 {
+      return if next > from { (next, lines) } else { none }
+    }
+
     at += block
   }
 
-  if previous_feeds >> 63 == 1 { return (at, lines) }
-  (at + text[at..].find_or_end('\n') + 1, lines + 1)
+  while at < text.size and not is_mark_byte(text[at]) {
+    invariant from <= next <= at
+      and (next == from or (next <= text.size and text[next - 1] == '\n'))
+    invariant every i in from..at { i < text.size and not is_mark_byte(text[i]) }
+
+    at += 1
+    if text[at - 1] == '\n' {
+      next = at
+      lines += 1
+    }
+  }
+
+  if next > from { (next, lines) } else { none }
 }
 
 // A line's number and words, such as "12 The Gate". It has up to seven digits with no leading zero,
@@ -73,6 +101,8 @@ pub inline fn tidy(rest: [u8]) -> Tidy? {
 }
 
 pub inline fn block_at(text: [u8], at: Size) -> [u8; block] {
+  claim every k in 0..block { result[k] == text[at + k] }
+
   var bytes = [u8(0); block]
   for k in 0..block { bytes[k] = text[at + k] }
   bytes

@@ -24,13 +24,24 @@ test "only digits make a number, and only printable bytes make words" {
   }
 }
 
-test "no line that may be marked is skipped, wherever it falls in a block" {
+test "no line that has a mark is skipped, wherever it falls in a block" {
   for size in 0..140 {
-    for code in 0..256 {
-      if not may_be_marked(u8(code)) { continue }
+    for mark in ["==", "->", "@"] {
+      for (indent, after) in [(0, 0), (0, 100), (3, 100), (70, 0), (70, 100)] {
+        text = "a\n\n{"a".repeat(size)}\n{"a".repeat(indent)}{mark}{"\n".repeat(after)}"
+        expect skip_prose(text, 0) == (size + 4, 3)
+      }
+    }
+  }
+}
 
-      text = concat(["a\n\n{"a".repeat(size)}\n", [u8(code)], "\n".repeat(100)])
-      expect skip_prose(text, 0) == (size + 4, 3)
+test "a line with no mark's byte is skipped, unless it has no line feed" {
+  for code in 0..256 {
+    byte = u8(code)
+    if byte is '=' | '>' | '@' | '\n' { continue }
+
+    for size in [1, 63, 64, 130] {
+      expect skip_prose(concat([List.filled(size, byte), "\n", [byte]]), 0) == (size + 1, 1)
     }
   }
 }
