@@ -139,6 +139,15 @@ test "a choice after a word processor's line break isn't passed over" with scena
   })
 }
 
+test "a choice that's indented in Windows-1252 isn't passed over" with scenarios {
+  no_break_space = [u8(0xa0)]
+  with_tool(() => {
+    write_file("draft", concat(["== 1\n@start\n@ending\n", no_break_space, "-> 9 Jump\n"]))
+    result = run_command("check draft")
+    expect result.exit_code == 2 and result.stderr.starts_with("draft:4: ")
+  })
+}
+
 test "a generated book can be checked" with scenarios {
   with_tool(() => {
     generated = run_command("generate --passages 30 --seed 7")
