@@ -135,3 +135,40 @@ test "those breaks can still be used in prose, in captions and before a line" {
   text = "{other}== 1 A{other}B\n@start{other}\nC{other}D -> E{other}- F\n{other}-> 1 G{other}H"
   expect parse(text).links == Links.of([[0]])
 }
+
+const small_book = "== 1\n@start\n-> 2\n-> 1\n== 2\n@ending\n== 3\n-> 2\n"
+
+test "nothing is dropped for a byte that can't be shown, wherever it is" {
+  for code in 0..256 {
+    byte = u8(code)
+    if byte.is_space() or byte is '!'..='~' { continue }
+
+    for at in 0..=small_book.size {
+      expect_nothing_is_dropped(concat([small_book[..at], [byte], small_book[at..]]), small_book)
+    }
+  }
+}
+
+test "nothing is dropped for an invisible character, wherever it is" {
+  unseen = each("\u{ad}", "\u{200b}", "\u{200f}", "\u{2060}", "\u{feff}", "\u{9b}", "\u{fffd}")
+  for at in 0..=small_book.size {
+    expect_nothing_is_dropped("{small_book[..at]}{unseen}{small_book[at..]}", small_book)
+  }
+}
+
+test "nothing is dropped from lines that are in UTF-16" (count: Count, seed: u32, place: u16) {
+  sketch = Sketch.new(count, seed)
+  original = sketch.text(sketch.any_numbers(seed))
+  lines = original.split_inclusive('\n').list()
+  first = place % lines.size
+  is_big_endian = each(false, true)
+  wide = lines[first..].join("").bytes
+    .flat_map(byte => if is_big_endian { [0, byte] } else { [byte, 0] })
+  expect_nothing_is_dropped(concat([lines[..first].join(""), wide]), original)
+}
+
+test "bytes that aren't UTF-8 can still be used in prose and in captions" {
+  quote = [u8(0x93)]
+  text = concat(["== 1 ", quote, "\n@start\n", quote, "A -> B\n", quote, "@home\n-> 1 ", quote])
+  expect parse(text).links == Links.of([[0]])
+}
