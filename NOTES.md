@@ -40,6 +40,8 @@
   mark, a zero-width space or a direction mark.
 - A line ends with LF or CR LF. It's a fault if `==`, `->`, `@start` or `@ending` comes straight
   after another kind of break inside a line: a lone CR, VT, FF, U+0085, U+2028 or U+2029.
+- It's a fault too if a line would begin with one of those but for control characters, other
+  characters that can't be shown, or bytes that aren't UTF-8. So a book in UTF-16 is refused.
 - Bytes that aren't UTF-8, and control characters in a title or a choice, are shown as U+FFFD, and a
   tab as a space.
 - A generated book has at least 20 passages. It always has three unreachable passages, two

@@ -54,6 +54,7 @@ pub fn Book.position_of(self, number: Int) -> Size? {
 pub type Reason =
   | bad_number
   | unknown_mark
+  | garbled_mark
   | other_break
   | outside_passage
   | repeated_number(number: Int, first_line: Int)
@@ -70,6 +71,7 @@ pub fn Reason.message(self) -> Text {
   match self {
     :bad_number => "expected a passage's number, in digits, and then a space or the end of the line"
     :unknown_mark => "expected @start or @ending, alone on its line"
+    :garbled_mark => "this mark has hidden characters in or before it: retype it, and save as UTF-8"
     :other_break => "a mark here follows a line break that isn't LF or CR LF: type the break again"
     :outside_passage => "this comes before the first passage"
     :repeated_number(number, first_line) => "passage {number} already began on line {first_line}"

@@ -109,7 +109,6 @@ inline fn Draft.add_usual_line(edit self, line: Int, rest: [u8]) -> Size? {
 }
 
 fn Draft.add_any_line(edit self, line: Int, bytes: [u8]) {
-  // Bytes that aren't UTF-8 can only spoil the words, since a number has to be digits.
   decoded = bytes.utf8_lossy()
   text = unicode.trim(marks.without_indent(decoded))
   marks.check_none_is_hidden(text) catch reason { @faults.push(Fault { line, reason }) }

@@ -141,7 +141,7 @@ const small_book = "== 1\n@start\n-> 2\n-> 1\n== 2\n@ending\n== 3\n-> 2\n"
 test "nothing is dropped for a byte that can't be shown, wherever it is" {
   for code in 0..256 {
     byte = u8(code)
-    if byte.is_space() or byte is '!'..='~' { continue }
+    if byte is '\t' | '\n' | ' '..='~' { continue }
 
     for at in 0..=small_book.size {
       expect_nothing_is_dropped(concat([small_book[..at], [byte], small_book[at..]]), small_book)

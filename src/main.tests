@@ -108,7 +108,7 @@ test "a book that can't be read exits with 2" with scenarios {
 
 test "the other faults have their own messages" with scenarios {
   with_tool(() => {
-    write_file("draft", "-> 1\n== 1\n@start\n@start\n@end\n-> two\n== 1\nGo\r-> 1\n")
+    write_file("draft", "-> 1\n== 1\n@start\n@start\n@end\n-> two\n== 1\nGo\r-> 1\n-\0> 1\n")
     expect run_command("check draft").stderr.lines() == [
       "draft:1: this comes before the first passage",
       "draft:4: the book already has a @start, on line 3",
@@ -116,6 +116,7 @@ test "the other faults have their own messages" with scenarios {
       "draft:6: expected a passage's number, in digits, and then a space or the end of the line",
       "draft:7: passage 1 already began on line 2",
       "draft:8: a mark here follows a line break that isn't LF or CR LF: type the break again",
+      "draft:9: this mark has hidden characters in or before it: retype it, and save as UTF-8",
     ]
   })
 }

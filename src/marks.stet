@@ -13,8 +13,10 @@ pub fn without_indent(line: Str) -> Str {
 // Fails if a line, without its indent, has a mark that would be passed over.
 pub fn check_none_is_hidden(text: Str) fails Reason {
   for piece in unicode.split_where(text, is_other_break)[1..] {
-    if is_marked(without_indent(piece)) { fail Reason.other_break }
+    if looks_marked(piece) { fail Reason.other_break }
   }
+
+  if not is_marked(text) and looks_marked(text) { fail Reason.garbled_mark }
 }
 
 // Editors don't agree on whether these end a line, so it's for the author to say.
@@ -23,3 +25,18 @@ fn is_other_break(char: Char) -> Bool {
 }
 
 fn is_marked(text: Str) -> Bool { marks.any(mark => text.starts_with(mark)) }
+
+fn looks_marked(text: Str) -> Bool {
+  var shown = ""
+  for char in text.chars {
+    if is_shown(char) { shown.push_char(char) }
+  }
+
+  is_marked(without_indent(shown))
+}
+
+// U+FFFD stands for bytes that aren't UTF-8, which may be a space in the author's encoding.
+fn is_shown(char: Char) -> Bool {
+  if char.is_space() { return not is_other_break(char) }
+  unicode.is_printable(char) and not unicode.is_default_ignorable(char) and char != '\u{fffd}'
+}

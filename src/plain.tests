@@ -24,7 +24,7 @@ pub fn check(bytes: [u8]) -> Outcome {
   var draft = Draft {}, faults = List<(Int, Reason)>()
   for index, line in bytes.utf8_lossy().lines() {
     text = trimmed(line)
-    if has_mark_after_break(text) { faults.push((index + 1, :other_break)) }
+    if hidden_mark(text) is some(reason) { faults.push((index + 1, reason)) }
     draft.add_line(index + 1, text) catch reason { faults.push((index + 1, reason)) }
   }
 
@@ -66,13 +66,20 @@ fn has_mark(text: Str) -> Bool {
   ["==", "->", "@start", "@ending"].any(mark => trimmed(text).starts_with(mark))
 }
 
-fn has_mark_after_break(text: Str) -> Bool {
-  var lines = "{text}"
-  for other in ["\r", "\u{b}", "\u{c}", "\u{85}", "\u{2028}", "\u{2029}"] {
-    lines = lines.replace(other, "\n")
+fn hidden_mark(text: Str) -> Reason? {
+  var shown = ""
+  for c in text.chars {
+    if c is '\r' | '\u{b}' | '\u{c}' | '\u{85}' | '\u{2028}' | '\u{2029}' {
+      shown.push('\n')
+    } else if c.is_space() {
+      shown.push(' ')
+    } else if unicode.is_printable(c) and not unicode.is_default_ignorable(c) and c != '\u{fffd}' {
+      shown.push_char(c)
+    }
   }
 
-  lines.split('\n').list()[1..].any(line => has_mark(line))
+  if shown.split('\n').list()[1..].any(line => has_mark(line)) { return :other_break }
+  if has_mark(shown.replace("\n", "")) and not has_mark(text) { :garbled_mark } else { none }
 }
 
 fn find(positions: Map<Int, Size>, number: Int) -> Size {

@@ -125,7 +125,7 @@ fn add_words(edit text: List<u8>, tidiness: Int, edit rng: Rng) {
 // Changes a few bytes of a book's text, which often makes faults.
 pub fn damage(edit text: [u8], seed: u32) {
   var rng = random.new(seed)
-  replacements = "0123456789\n\n\n\r@=-> x".bytes
+  replacements = "0123456789\n\n\n\r\0@=-> x".bytes
   for _ in 0..rng.between(1, 1 + text.size / 50) {
     text[rng.below(text.size)] = replacements[rng.below(replacements.size)]
   }
