@@ -1,6 +1,10 @@
 # Notes
 
 ## Open questions
+- **Should a line that's nearly a mark be refused?** `→ 9` (from autocorrect), `--> 9`, `=> 9` and
+  `= 9` are prose. So is a `==` in the middle of a line, as when a file with no last line feed is
+  joined to the next. That choice or passage is left out with no warning, and the book may pass.
+  Refusing such lines would catch it, but would refuse some real prose too.
 - **Can an ending offer choices,** such as "read the epilogue"? The spec doesn't say. It can, and
   they count like any others. So an ending that offers "start again" keeps every ending open that
   the start does.

@@ -27,6 +27,9 @@ read, and 3 if output was lost.
 `@start` marks the one passage where readers begin, and `@ending` marks an ending. A line that
 doesn't begin with `==`, `->` or `@` is prose, and is ignored. Passages can come in any order.
 
+Save the book as UTF-8, with LF or CR LF line endings. If another encoding or another kind of line
+break hides a mark, the book is refused, and the line is named.
+
 ## Reading the report
 
 The mistakes come first, and the last line counts them. In between is each passage that offers a
@@ -65,36 +68,36 @@ never loop back.
 
 ## What's proved, and what's tested
 
-The proofs begin once the lines of a book have been read, and end at the text of each list. They
-cover calls that return. None rules out a panic or running out of memory, which stop the command
-with an error, and only the analysis (`Findings.of`) is proved to end. src/routes.stet and
-src/mistakes.stet define the words below, and `stet prove --list-claims` lists every claim.
+The proofs begin once the lines of a book have been read, and end at the text of each list. So all
+that they say is about the book as it was read: they wouldn't notice a choice that was taken for
+prose. None rules out a panic or running out of memory, which stop the command with an error, and
+only the analysis (`Findings.of`) is proved to end. src/routes.stet and src/mistakes.stet define the
+words below, and `stet prove --list-claims` lists every claim.
 
 **Proved**
 - **The book.** Every choice goes to one of its passages. Its numbers and endings are in ascending
-  order, with none twice. Linking and sorting the passages that were read keeps each one, with its
-  marks, and with its choices in order and going to the numbers that they name.
-- **The closure.** A passage's row says that it leads to another exactly when a plain search
-  (`routes.search`) gets there. Passages share a pivot exactly when they lead to each other, a pivot
-  comes after all that it leads to, and a free row has no bits set.
+  order, with none twice. Linking and sorting the passages keeps each one, with its marks, and with
+  its choices in order and going to the numbers that they name.
+- **The routes.** One passage is said to lead to another exactly when a plain search
+  (`routes.search`) gets there.
 - **The findings.** They have every unreachable passage, inescapable loop, entrance to such a loop,
   dead end and passage that leads only to those, and no other. `check` exits with 0 only if a reader
-  can reach every passage and finish from each, and with 1 only if not. So a book in which a reader
-  can get stuck never passes.
+  can reach every passage and finish from each, and with 1 only if not.
 - **The endings.** A passage's open endings are exactly those that it leads to, and one that's open
   after a choice is open from the passage that offers it.
 - **Renumbering.** If two books differ only in their passages' numbers and order, their findings
   are the same, passage for passage.
 - **The lists.** A choice is classed as `the same` exactly when it keeps all of its passage's
-  endings and there are some, and as `NO ENDING` exactly when it has none. Each list of endings,
-  fresh or kept, names exactly the open ones, or after `the same except` the lost ones. Any list's
-  items and ranges cover just the numbers that it was given, and wrapping changes only its white
-  space.
+  endings and there are some, and as `NO ENDING` exactly when it has none. Each list of endings
+  names exactly the open ones, or after `the same except` the lost ones. Any list's items and ranges
+  cover just the numbers that it was given, and wrapping changes only its white space.
 
 **Only tested**
-- Reading the lines: what each one means, its caption, and which faults are reported. So is that a
-  book with no fault is never refused. Each kind of fault has a test, and reading a random book
-  loses no passage or choice.
+- Reading the lines: what each one means, its caption, which faults are reported, and that a book
+  with no fault is never refused. Each kind of fault has a test. A random book loses no passage or
+  choice, and one with invisible characters, odd line breaks or another encoding loses none unless
+  it's refused. The one part that's proved is that the quick pass over prose skips no line with a
+  `=`, `>` or `@` in it.
 - Putting the report together: that each passage and choice has its line, with the right caption,
   words and list, that each kind of mistake is under its heading, where a list's lines break, and
   the options. All that the command prints is compared with a plain version (src/plain.tests), on
