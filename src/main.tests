@@ -149,6 +149,47 @@ test "a choice that's indented in Windows-1252 isn't passed over" with scenarios
   })
 }
 
+fn refusal(faults: [Str]) -> CommandResult {
+  CommandResult { exit_code: 2, stderr: faults.map(fault => "-:{fault}\n").join("") }
+}
+
+const near_mark = "this looks like a choice or a passage: begin a line with -> or ==, or reword it"
+
+test "a choice or passage that's nearly right isn't passed over" with scenarios {
+  line = each(
+    "→ 9 Jump",
+    "--> 9 Jump",
+    "=> 9 Jump",
+    "It’s a long way down, and the rope that you brought is nowhere near long enough. To jump -> 9",
+    "-> 2 Climb down, or jump =>9",
+    "The door shuts.== 3 The Cave",
+    "  = 3 The Cave",
+  )
+
+  // The shortcuts aren't taken near the end of a text.
+  prose = each("", "You hang up your coat, and put the kettle on.\n".repeat(4))
+  book = "== 1 The Ledge\n@start\n-> 2 Climb down\n{line}\n== 2 Home\n{prose}@ending\n"
+  with_tool(() => expect run_command("check -", input: book) == refusal(["4: {near_mark}"]))
+}
+
+test "other dashes, signs and arrows are still prose" with scenarios {
+  book = "== 1 The Ledge ==\n@start\n- 3 coins\n> 3 knocks\n— 3 o’clock, he says.\nSKILL = 7\n"
+    + "--- 2 ---\nNorth → the river\nOr turn to 9.\n-> 2 Roll >= 7\n== 2 Home\n@ending\n"
+  report = """
+    2 passages, 1 choice and 1 ending. Readers start at 1.
+
+    Endings still open from each passage, and after each of its choices:
+    1 "The Ledge ==": can end at 2
+      -> 2 "Roll >= 7": the same
+
+    No mistakes found.
+    """
+
+  with_tool(() => {
+    expect run_command("check -", input: book) == CommandResult { stdout: "{report}\n" }
+  })
+}
+
 test "a generated book can be checked" with scenarios {
   with_tool(() => {
     generated = run_command("generate --passages 30 --seed 7")
