@@ -172,3 +172,49 @@ test "bytes that aren't UTF-8 can still be used in prose and in captions" {
   text = concat(["== 1 ", quote, "\n@start\n", quote, "A -> B\n", quote, "@home\n-> 1 ", quote])
   expect parse(text).links == Links.of([[0]])
 }
+
+// Puts the words in prose, a title and a choice, and before the first passage.
+fn expect_near_mark_everywhere(words: Str, prose_after: Size) {
+  end = "\n".repeat(prose_after)
+  expect faults_of("{words}\n== 1\n@start{end}") == [(1, :near_mark)]
+  for mark in ["", "== 2 ", "-> 1 "] {
+    expect faults_of("== 1\n@start\n{mark}{words}{end}") == [(3, :near_mark)]
+  }
+}
+
+test "any arrow or == before a digit is refused, with any white space" {
+  for gap in ["", " ", " \t ", "\u{a0}", "\u{202f}\u{2003}"] {
+    for sign in ["→", "⇒", "==", "-{gap}>", "={gap}>", "–{gap}>", "—{gap}>"] {
+      for digit in 0..10 { expect_near_mark_everywhere("w{sign}{gap}{digit}", 200) }
+    }
+  }
+}
+
+test "a near mark is refused wherever it falls in a block" {
+  sign = each("→", "⇒", "->", "==")
+  for size in 1..200 {
+    for prose_after in [0, 1, 200] {
+      expect_near_mark_everywhere("{"w".repeat(size)}{sign}9", prose_after)
+    }
+  }
+}
+
+test "a line is named once for near marks, and not if its mark or number is refused" {
+  expect faults_of("== 1\n@start\n= 2 → 3 == 4") == [(3, :near_mark)]
+  expect faults_of("== 1\n@start\n{each("-> x → 3", "=== 3", "==> 3")}") == [(3, :bad_number)]
+  expect faults_of("== 1\n@start\n@ending → 3") == [(3, :unknown_mark)]
+  expect faults_of("== 1\n@start\n\0-> 3") == [(3, :garbled_mark)]
+  expect faults_of("== 1\n@start\nGo\r-> 3") == [(3, :other_break)]
+}
+
+test "a passage or a choice with a near mark in its words still counts" {
+  expect faults_of("-> 1 → 1\n== 1 → 1\n@start\n-> 1\n-> 2 → 1\n== 1 → 1") == [
+    (1, :outside_passage),
+    (1, :near_mark),
+    (2, :near_mark),
+    (5, :near_mark),
+    (5, :missing_target(2)),
+    (6, :near_mark),
+    (6, :repeated_number(1, 2)),
+  ]
+}

@@ -233,6 +233,10 @@ test "a damaged book gets the plain version's faults" (count: Count, seed: u32) 
   with_tool(() => expect_same_as_plain(text))
 }
 
+test "a jumble of signs and digits gets the plain version's faults" (seed: u32) with scenarios {
+  with_tool(() => expect_same_as_plain(sketches.jumbled_text(seed)))
+}
+
 test "lines that are longer than a read" with scenarios {
   words = "w".repeat(150_000)
   with_tool(() => expect_same_as_plain("== 1 {words}\n{words}\n@start\n-> 1 {words}"))

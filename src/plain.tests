@@ -24,8 +24,12 @@ pub fn check(bytes: [u8]) -> Outcome {
   var draft = Draft {}, faults = List<(Int, Reason)>()
   for index, line in bytes.utf8_lossy().lines() {
     text = trimmed(line)
-    if hidden_mark(text) is some(reason) { faults.push((index + 1, reason)) }
-    draft.add_line(index + 1, text) catch reason { faults.push((index + 1, reason)) }
+    var reasons = List<Reason>()
+    if hidden_mark(text) is some(reason) { reasons.push(reason) }
+    draft.add_line(index + 1, text) catch reason { reasons.push(reason) }
+    is_refused = reasons.any(r => r is :bad_number | :unknown_mark | :garbled_mark | :other_break)
+    if has_near_mark(text) and not is_refused { reasons.push(:near_mark) }
+    for reason in reasons { faults.push((index + 1, reason)) }
   }
 
   passages = draft.passages.sorted_by(passage => passage.number)
@@ -81,6 +85,25 @@ fn hidden_mark(text: Str) -> Reason? {
   if shown.split('\n').list()[1..].any(line => has_mark(line)) { return :other_break }
   if has_mark(shown.replace("\n", "")) and not has_mark(text) { :garbled_mark } else { none }
 }
+
+fn has_near_mark(text: Str) -> Bool {
+  for (at, char) in unicode.char_indices(text) {
+    rest = text[at + char.utf8_size()..]
+    after = match char {
+      '→' | '⇒' => some(rest)
+      '-' if at == 0 and rest.starts_with(">") => none
+      '=' if at > 0 and rest.starts_with("=") => some(rest[1..])
+      '-' | '=' | '–' | '—' => unicode.trim(rest).strip_prefix(">")
+      else => none
+    }
+
+    if after is some(words) and begins_with_digit(words) { return true }
+  }
+
+  text.starts_with("=") and begins_with_digit(text[1..])
+}
+
+fn begins_with_digit(text: Str) -> Bool { unicode.trim(text).get(0) is some('0'..='9') }
 
 fn find(positions: Map<Int, Size>, number: Int) -> Size {
   positions.get(number) else panic("the book has no faults")

@@ -10,11 +10,17 @@ inline fn is_mark_byte(byte: u8) -> Bool { byte is '=' | '>' | '@' }
 // Passes over whole lines, up to the first that may have a mark anywhere in it. Returns where that
 // one begins, and the number of lines passed, if there were any.
 pub inline fn skip_prose(text: [u8], from: Size) -> (Size, Size)? {
-  // No line that's passed over has a mark, even in its middle.
+  // No line that's passed over has a mark or an arrow, even in its middle.
   claim if result is some((end, _)) {
     from < end <= text.size
       and text[end - 1] == '\n'
       and every i in from..end { text[i] is not '=' | '>' | '@' }
+  }
+
+  claim if result is some((end, _)) {
+    every i in from..end {
+      not text[i..].starts_with("→") and not text[i..].starts_with("⇒")
+    }
   }
 
   var at = from, next = from, lines: Size = 0

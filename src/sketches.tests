@@ -122,6 +122,29 @@ fn add_words(edit text: List<u8>, tidiness: Int, edit rng: Rng) {
   }
 }
 
+const signs: List<Text> = ["-", "=", ">", "→", "⇒", "–", "—", "->", "==", "←", "⇐", "@", "@start"]
+const gaps: List<Text> = [" ", " ", "\t", "\r", "\u{a0}", "\u{202f}", "\u{200b}"]
+const fillers: List<Text> = ["0", "1", "2", "9", "٣", ".", "w"]
+
+// Returns lines that are jumbles of signs, white space and digits, in prose, titles and choices.
+pub fn jumbled_text(seed: u32) -> Text {
+  var rng = random.new(seed), text = ""
+  for _ in 0..100 {
+    text.add(["", "", "", "== {rng.below(30)} ", "-> {rng.below(30)} "][rng.below(5)])
+    if rng.chance(0.3) { text.add("w".repeat(rng.below(140))) }
+    for _ in 0..rng.below(4) {
+      for pieces in [signs, signs, fillers] {
+        if rng.chance(0.7) { text.add(pieces[rng.below(pieces.size)]) }
+        if rng.chance(0.3) { text.add(gaps[rng.below(gaps.size)]) }
+      }
+    }
+
+    text.push('\n')
+  }
+
+  text
+}
+
 // Changes a few bytes of a book's text, which often makes faults.
 pub fn damage(edit text: [u8], seed: u32) {
   var rng = random.new(seed)
