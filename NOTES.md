@@ -1,10 +1,6 @@
 # Notes
 
 ## Open questions
-- **Should a line that's nearly a mark be refused?** `→ 9` (from autocorrect), `--> 9`, `=> 9` and
-  `= 9` are prose. So is a `==` in the middle of a line, as when a file with no last line feed is
-  joined to the next. That choice or passage is left out with no warning, and the book may pass.
-  Refusing such lines would catch it, but would refuse some real prose too.
 - **Can an ending offer choices,** such as "read the epilogue"? The spec doesn't say. It can, and
   they count like any others. So an ending that offers "start again" keeps every ending open that
   the start does.
@@ -29,6 +25,8 @@
    choice is dropped.
 7. Every choice of a book goes to one of its passages. Its numbers and its endings are in ascending
    order, with none twice, and a list names exactly the numbers that it stands for.
+8. A book with a line that looks like a lost choice or passage, by README.md's rule, never gets a
+   report, wherever the line is and however long it is.
 
 ## Other rules
 - A loop is a largest set of passages that all lead to each other, or one passage with a choice back
@@ -46,6 +44,11 @@
   after another kind of break inside a line: a lone CR, VT, FF, U+0085, U+2028 or U+2029.
 - It's a fault too if a line would begin with one of those but for control characters, other
   characters that can't be shown, or bytes that aren't UTF-8. So a book in UTF-16 is refused.
+- A line is told once at most that it looks like a choice or a passage, and not at all if it's
+  refused for a bad number, an unknown or hidden mark, or another kind of break. A passage or choice
+  with such words still counts while the other faults are looked for.
+- White space in that rule is all that Unicode calls so. A zero-width space isn't, and nor is a byte
+  that isn't UTF-8.
 - Bytes that aren't UTF-8, and control characters in a title or a choice, are shown as U+FFFD, and a
   tab as a space.
 - A generated book has at least 20 passages. It always has three unreachable passages, two

@@ -27,6 +27,19 @@ read, and 3 if output was lost.
 `@start` marks the one passage where readers begin, and `@ending` marks an ending. A line that
 doesn't begin with `==`, `->` or `@` is prose, and is ignored. Passages can come in any order.
 
+A line that looks like a lost choice or passage gets the book refused, whether it's prose, a title
+or a choice, and even before the first passage. That's a line with one of these, and then a digit
+from 0 to 9, with or without white space between (no-break spaces included):
+
+- An arrow, anywhere but as the `->` that begins the line. An arrow is `→`, `⇒`, or a `>` that
+  follows `-`, `=`, `–` or `—`, again with or without white space between.
+- `==`, anywhere but as the mark that begins the line.
+- A single `=` that begins the line.
+
+So `Gold 5 -> 3` and `If SKILL == 7` have to be reworded, while `- 3 coins`, `> 3 knocks`,
+`Roll >= 7`, `SKILL = 7` and `North → the river` are prose. A choice that's written any other way,
+such as "turn to 9", is still prose too, and you get no warning.
+
 Save the book as UTF-8, with LF or CR LF line endings. If another encoding or another kind of line
 break hides a mark, the book is refused, and the line is named.
 
@@ -96,8 +109,9 @@ words below, and `stet prove --list-claims` lists every claim.
 - Reading the lines: what each one means, its caption, which faults are reported, and that a book
   with no fault is never refused. Each kind of fault has a test. A random book loses no passage or
   choice, and one with invisible characters, odd line breaks or another encoding loses none unless
-  it's refused. The one part that's proved is that the quick pass over prose skips no line with a
-  `=`, `>` or `@` in it.
+  it's refused. Each form of a lost choice or passage is tried in prose, titles and choices. The one
+  part that's proved is that the quick pass over prose skips no line with a `=`, `>`, `@`, `→` or
+  `⇒` in it.
 - Putting the report together: that each passage and choice has its line, with the right caption,
   words and list, that each kind of mistake is under its heading, where a list's lines break, and
   the options. All that the command prints is compared with a plain version (src/plain.tests), on

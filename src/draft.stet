@@ -5,7 +5,7 @@
 //     @ending               marks an ending
 //     -> 31 Climb over      is a choice, with a passage's number and optional words
 //
-// Any other line is prose, and is ignored.
+// Any other line is prose, and is ignored unless src/marks.stet finds something like a mark in it.
 import unicode
 import ./book { Book, Fault, Reason, Unreadable, ascends }
 import ./captions { Captions }
@@ -97,6 +97,11 @@ inline fn Draft.add_usual_line(edit self, line: Int, rest: [u8]) -> Size? {
   if mark == passage_mark or (mark == choice_mark and not @numbers.is_empty()) {
     window = rest[mark_size..mark_size + tidy_window]
     tidy = try scanning.tidy(window)
+    if tidy.has_sign {
+      words = window[tidy.digit_count..tidy.size].utf8() else panic("a tidy line is ASCII")
+      if marks.has_sign_before_digit(words) { return none }
+    }
+
     if mark == passage_mark { @begin_passage(tidy.number) } else { @targets.push(tidy.number) }
     @captions.add_tidy(line, tidy, window)
     return mark_size + tidy.next_line
@@ -111,8 +116,15 @@ inline fn Draft.add_usual_line(edit self, line: Int, rest: [u8]) -> Size? {
 fn Draft.add_any_line(edit self, line: Int, bytes: [u8]) {
   decoded = bytes.utf8_lossy()
   text = unicode.trim(marks.without_indent(decoded))
+  earlier = @faults.size
   marks.check_none_is_hidden(text) catch reason { @faults.push(Fault { line, reason }) }
   @add_trimmed_line(line, text) catch reason { @faults.push(Fault { line, reason }) }
+  is_miswritten = @faults[earlier..].any(
+    fault => fault.reason is :bad_number | :unknown_mark | :garbled_mark | :other_break
+  )
+  if not is_miswritten and marks.has_near_mark(text) {
+    @faults.push(Fault { line, reason: :near_mark })
+  }
 }
 
 fn Draft.add_trimmed_line(edit self, line: Int, text: Str) {

@@ -1,4 +1,5 @@
-// Finds a mark that begins a line on the author's screen, but doesn't begin one in the file.
+// Finds a mark that would be passed over: one that begins a line on the author's screen but not in
+// the file, or one that's only nearly right.
 import unicode
 import ./book { Reason }
 
@@ -39,4 +40,35 @@ fn looks_marked(text: Str) -> Bool {
 fn is_shown(char: Char) -> Bool {
   if char.is_space() { return not is_other_break(char) }
   unicode.is_printable(char) and not unicode.is_default_ignorable(char) and char != '\u{fffd}'
+}
+
+// Whether a line, without its indent, looks like a choice or a passage other than by its own mark.
+pub fn has_near_mark(text: Str) -> Bool {
+  after_single_equals(text) is not none
+    or has_sign_before_digit(text.strip_prefix("==") else text.trim_prefix("->"))
+}
+
+const digits = ascii_set("0123456789")
+
+// Returns "3 The Cave" for "= 3 The Cave".
+fn after_single_equals(text: Str) -> Str? {
+  rest = unicode.trim(try text.strip_prefix("="))
+  if rest.skip(0, digits) > 0 { rest } else { none }
+}
+
+// Whether a digit follows an arrow or a "==", with or without white space between.
+pub fn has_sign_before_digit(words: Str) -> Bool {
+  var rest = words
+  while rest.find_in(digits) is some(at) {
+    if ends_with_sign(unicode.trim(rest[..at])) { return true }
+    rest = rest[rest.skip(at, digits)..]
+  }
+
+  false
+}
+
+fn ends_with_sign(text: Str) -> Bool {
+  shaft = unicode.trim(text.strip_suffix(">") else "")
+  ["==", "→", "⇒"].any(sign => text.ends_with(sign))
+    or ["-", "=", "–", "—"].any(dash => shaft.ends_with(dash))
 }

@@ -4,8 +4,13 @@ import masks
 
 pub const block = 64
 
-// Every mark has one of these bytes, and little prose does.
-inline fn is_mark_byte(byte: u8) -> Bool { byte is '=' | '>' | '@' }
+// Every mark or near mark has one of these bytes, or an arrow such as →, and little prose does.
+// Arrows are told by their first two bytes, since curly quotes and dashes have the same first.
+inline fn is_stop(byte: u8, next: u8) -> Bool {
+  byte is '=' | '>' | '@' or (byte == 0xe2 and next is 0x86 | 0x87)
+}
+
+inline fn stops_at(text: [u8], at: Size) -> Bool { is_stop(text[at], text.get(at + 1) else 0) }
 
 // Passes over whole lines, up to the first that may have a mark anywhere in it. Returns where that
 // one begins, and the number of lines passed, if there were any.
@@ -24,18 +29,19 @@ pub inline fn skip_prose(text: [u8], from: Size) -> (Size, Size)? {
   }
 
   var at = from, next = from, lines: Size = 0
-  while at + block <= text.size {
+  while at + block < text.size {
     invariant from <= next <= at
       and (next == from or (next <= text.size and text[next - 1] == '\n'))
-    invariant every i in from..at { i < text.size and not is_mark_byte(text[i]) }
+    invariant every i in from..at { i < text.size and not stops_at(text, i) }
 
     bytes = block_at(text, at)
+    following = block_at(text, at + 1)
     text.prefetch(at + 8 * block)
-    stops = masks.bitmask_x64(k => is_mark_byte(bytes[k]))
+    stops = masks.bitmask_x64(k => is_stop(bytes[k], following[k]))
     feeds = masks.bitmask_x64(k => bytes[k] == '\n') & (stops ^ (stops -% 1))
     spec first_stop = masks.first_set_bit(stops)
     prove every k in 0..64 { has_bit(stops ^ (stops -% 1), k) == (k <= first_stop) }
-    prove every i in at..at + first_stop { not is_mark_byte(text[i]) } by {
+    prove every i in at..at + first_stop { not stops_at(text, i) } by {
       prove not has_bit(stops, i - at)
     }
 
@@ -54,10 +60,10 @@ pub inline fn skip_prose(text: [u8], from: Size) -> (Size, Size)? {
     at += block
   }
 
-  while at < text.size and not is_mark_byte(text[at]) {
+  while at < text.size and not stops_at(text, at) {
     invariant from <= next <= at
       and (next == from or (next <= text.size and text[next - 1] == '\n'))
-    invariant every i in from..at { i < text.size and not is_mark_byte(text[i]) }
+    invariant every i in from..at { i < text.size and not stops_at(text, i) }
 
     at += 1
     if text[at - 1] == '\n' {
@@ -70,8 +76,15 @@ pub inline fn skip_prose(text: [u8], from: Size) -> (Size, Size)? {
 }
 
 // A line's number and words, such as "12 The Gate". It has up to seven digits with no leading zero,
-// and perhaps one space and some printable ASCII. `size` leaves out the line's ending.
-pub data Tidy { number: u32, digit_count: DigitCount, size: TidySize, next_line: Size }
+// and perhaps one space and some printable ASCII. `size` leaves out the line's ending, and
+// `has_sign` says whether there's a = or a > in it, as there is in any near mark in ASCII.
+pub data Tidy {
+  number: u32,
+  digit_count: DigitCount,
+  size: TidySize,
+  next_line: Size,
+  has_sign: Bool,
+}
 
 pub type DigitCount = Int where 1 <= it <= 7
 pub type TidySize = Int where 0 <= it < 2 * block
@@ -83,8 +96,12 @@ pub const tidy_window = 2 * block + 8
 pub inline fn tidy(rest: [u8]) -> Tidy? {
   require rest.size == tidy_window
 
-  var size = printable_count(block_at(rest, 0))
-  if size == block { size += printable_count(block_at(rest, block)) }
+  var size = printable_count(block_at(rest, 0)), signless = signless_count(block_at(rest, 0))
+  if size == block {
+    size += printable_count(block_at(rest, block))
+    if signless == block { signless += signless_count(block_at(rest, block)) }
+  }
+
   if size == 2 * block { return none }
 
   var next_line = size + 1
@@ -103,7 +120,8 @@ pub inline fn tidy(rest: [u8]) -> Tidy? {
     }
   }
 
-  Tidy { number: decimal(values <<% (64 - 8 * digit_count)), digit_count, size, next_line }
+  number = decimal(values <<% (64 - 8 * digit_count))
+  Tidy { number, digit_count, size, next_line, has_sign: signless < size }
 }
 
 pub inline fn block_at(text: [u8], at: Size) -> [u8; block] {
@@ -119,6 +137,10 @@ inline fn printable_count(bytes: [u8; block]) -> Int {
 
   // Adding 1 makes 127 negative, like the bytes above it.
   masks.first_set_bit(masks.bitmask_x64(k => i8.wrap(bytes[k] +% 1) <= i8(' ')))
+}
+
+inline fn signless_count(bytes: [u8; block]) -> Int {
+  masks.first_set_bit(masks.bitmask_x64(k => bytes[k] is '=' | '>'))
 }
 
 // Each byte is a digit's value, and the lowest byte has the first. This joins them in pairs, then

@@ -3,9 +3,9 @@ fn tidy_of(line: [u8]) -> Tidy? {
 }
 
 test "the usual forms are tidy" {
-  expect tidy_of("0") == Tidy { number: 0, digit_count: 1, size: 1, next_line: 2 }
+  expect tidy_of("0") == Tidy { number: 0, digit_count: 1, size: 1, next_line: 2, has_sign: false }
   expect tidy_of("9876543 Go on\r")
-    == Tidy { number: 9_876_543, digit_count: 7, size: 13, next_line: 15 }
+    == Tidy { number: 9_876_543, digit_count: 7, size: 13, next_line: 15, has_sign: false }
   for size in 3..128 { expect tidy_of("1 {"w".repeat(size - 2)}")?.size == size }
 }
 
@@ -24,9 +24,17 @@ test "only digits make a number, and only printable bytes make words" {
   }
 }
 
+test "a sign is noticed anywhere in the words, and not after them" {
+  sign = each("=", ">")
+  for size in 0..125 {
+    expect tidy_of("1 {"w".repeat(size)}{sign}")?.has_sign == true
+    expect tidy_of("1 w{"w".repeat(size)}\n{sign}")?.has_sign == false
+  }
+}
+
 test "no line that has a mark is skipped, wherever it falls in a block" {
   for size in 0..140 {
-    for mark in ["==", "->", "@"] {
+    for mark in ["==", "->", "@", "→", "⇒"] {
       for (indent, after) in [(0, 0), (0, 100), (3, 100), (70, 0), (70, 100)] {
         text = "a\n\n{"a".repeat(size)}\n{"a".repeat(indent)}{mark}{"\n".repeat(after)}"
         expect skip_prose(text, 0) == (size + 4, 3)

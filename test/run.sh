@@ -26,6 +26,16 @@ printf '== 1\n@start\n-> 1\n' > endless
 expect_exit 1 "$PROGRAM" check - < endless
 expect_text out 'Loop of 1'
 
+# A near mark is found at the end of a line of 20 MB, which is full of signs, spaces and digits.
+for mark in '' '== 3 ' '-> 2 '; do
+  for sign in '→' '->'; do
+    { cat sound; printf %s "$mark"; yes '>=  7   ' | head -n 2500000 | tr -d '\n'; } > long
+    printf '%s 9\n' "$sign" >> long
+    expect_exit 2 "$PROGRAM" check long
+    expect_text err 'long:6: this looks like a choice or a passage'
+  done
+done
+
 expect_exit 2 "$PROGRAM" check missing
 expect_text err 'no such file or folder'
 
