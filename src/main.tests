@@ -190,6 +190,21 @@ test "other dashes, signs and arrows are still prose" with scenarios {
   })
 }
 
+test "a mistyped header doesn't get good lines blamed" with scenarios {
+  bad_number = "expected a passage's number, in digits, and then a space or the end of the line"
+  with_tool(() => {
+    dotted = "== 1. The Ledge\n@start\n-> 2 Climb down\n== 2 Home\n-> 1 Go again\n@ending\n"
+    expect run_command("check -", input: dotted) == refusal(["1: {bad_number}"])
+
+    expect run_command("check -", input: dotted.replace("2 Climb down", "9 Jump"))
+      == refusal(["1: {bad_number}", "3: this choice goes to passage 9, which isn't in the book"])
+
+    single = "= 1 The Ledge\n@start\n-> 2 Climb down\n== 2 Home\n@start\n@ending\n"
+    expect run_command("check -", input: single)
+      == refusal(["1: {near_mark}", "5: the book already has a @start, on line 2"])
+  })
+}
+
 test "a generated book can be checked" with scenarios {
   with_tool(() => {
     generated = run_command("generate --passages 30 --seed 7")
