@@ -1,6 +1,6 @@
 import ./sketches { Count, Sketch }
 
-fn faults_of(text: Str) -> List<(Int?, Reason)> {
+fn faults_of(text: [u8]) -> List<(Int?, Reason)> {
   _ = parse(text) catch unreadable {
     return unreadable.faults.map(fault => (fault.line, fault.reason))
   }
@@ -217,4 +217,58 @@ test "a passage or a choice with a near mark in its words still counts" {
     (6, :near_mark),
     (6, :repeated_number(1, 2)),
   ]
+}
+
+const decimal_digits = ascii_set("0123456789")
+
+test "one mistyped header gets its line named, and no other" (count: Count, seed: u32, place: u8) {
+  text = Sketch.new(count, seed).messy_text(seed)
+  _ = parse(text) catch _ { return }
+  var lines = text.split('\n').map(line => copy line)
+  headers = List.filled_by(lines.size, at => at).filter(at => lines[at].contains("=="))
+  at = headers[each(0, place % headers.size)]
+
+  header = lines[at]
+  mark = header.find('=') else panic("a header has a mark")
+  number_end =
+    header.skip(header.find_in(decimal_digits) else panic("and a number"), decimal_digits)
+  for slip in [".", "a", "Z", "é"] {
+    lines[at] = concat([header[..number_end], slip, header[number_end..]])
+    expect faults_of(lines.join("\n".bytes)) == [(at + 1, :bad_number)]
+  }
+
+  lines[at] = concat([header[..mark], header[mark + 1..]])
+  expect faults_of(lines.join("\n".bytes)) == [(at + 1, :near_mark)]
+}
+
+test "the marks and choices under a refused header are checked like any others" {
+  header = each("==", "== x", "== #2", "=== 2", "== 9223372036854775808")
+  expect faults_of("-> 1\n{header}\n@start\n@ending\n-> 0\n-> 2\n-> 1\n@start\n== 1\n== 1") == [
+    (1, :outside_passage),
+    (2, :bad_number),
+    (5, :missing_target(0)),
+    (6, :missing_target(2)),
+    (8, :second_start(3)),
+    (10, :repeated_number(1, 9)),
+  ]
+}
+
+test "a refused header stands for the digits that it begins with, and repeats no number" {
+  (header, reason) = each(
+    ("== 2a", Reason.bad_number),
+    ("==002.5", :bad_number),
+    ("==\u{a0}2", :bad_number),
+    ("=2", :near_mark),
+    ("=\u{a0}2.", :near_mark),
+  )
+
+  expect faults_of("{header}\n@start\n-> 2\n-> 25") == [(1, reason), (4, :missing_target(25))]
+  expect faults_of("{header}\n@start\n== 2\n{header}\n== 2")
+    == [(1, reason), (4, reason), (5, :repeated_number(2, 3))]
+}
+
+test "an arrow or a bad choice doesn't begin a passage" {
+  (line, reason) = each(("=> 2", Reason.near_mark), ("A == 2", :near_mark), ("-> 2.", :bad_number))
+  expect faults_of("{line}\n@ending\n== 1\n@start\n-> 2")
+    == [(1, reason), (2, :outside_passage), (5, :missing_target(2))]
 }

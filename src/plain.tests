@@ -17,7 +17,14 @@ type Passage {
   choices: List<Choice> = [],
 }
 
-type Draft { passages: List<Passage> = [], start: (Int, Int)? = none }  // a line and a number
+type Draft {
+  passages: List<Passage> = [],
+  start: (Int, Int)? = none,  // a line and a number
+  excused: Set<Int> = Set(),  // the numbers that refused headers begin with
+}
+
+// The number of a passage whose header is refused.
+const no_number = -1
 
 // Returns what `gamebook check book` does, if the file has these bytes.
 pub fn check(bytes: [u8]) -> Outcome {
@@ -36,13 +43,13 @@ pub fn check(bytes: [u8]) -> Outcome {
   var positions = Map<Int, Size>()
   for at, passage in passages {
     first = positions.get_or_insert(passage.number, at)
-    if first != at {
+    if first != at and passage.number != no_number {
       faults.push((passage.line, :repeated_number(passage.number, passages[first].line)))
     }
   }
 
   for choice in passages.flat_map(passage => passage.choices) {
-    if not positions.has(choice.number) {
+    if not positions.has(choice.number) and not draft.excused.has(choice.number) {
       faults.push((choice.line, :missing_target(choice.number)))
     }
   }
@@ -111,8 +118,14 @@ fn find(positions: Map<Int, Size>, number: Int) -> Size {
 
 fn Draft.add_line(edit self, line: Int, text: Str) {
   if text.strip_prefix("==") is some(rest) {
-    (number, title) = numbered(rest)
+    (number, title) = numbered(rest) catch reason {
+      @add_refused(line, rest)
+      fail reason
+    }
+
     @passages.push(Passage { line, number, title })
+  } else if text.starts_with("=") and begins_with_digit(text[1..]) {
+    @add_refused(line, text[1..])
   } else if text.strip_prefix("->") is some(rest) {
     (number, words) = numbered(rest)
     @current().choices.push(Choice { line, number, words })
@@ -125,6 +138,12 @@ fn Draft.add_line(edit self, line: Int, text: Str) {
   } else if text.starts_with("@") {
     fail Reason.unknown_mark
   }
+}
+
+fn Draft.add_refused(edit self, line: Int, rest: Str) {
+  @passages.push(Passage { line, number: no_number, title: "" })
+  (digits, _) = unicode.split_prefix_where(unicode.trim(rest), c => c is '0'..='9')
+  if digits.parse_digits(10) is some(number) { @excused.add(number) }
 }
 
 fn Draft.current(self) -> edit Passage fails Reason {
