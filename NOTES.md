@@ -27,6 +27,8 @@
    order, with none twice, and a list names exactly the numbers that it stands for.
 8. A book with a line that looks like a lost choice or passage, by README.md's rule, never gets a
    report, wherever the line is and however long it is.
+9. A dot or a letter straight after the number in one header of a readable book gets that line
+   named, and no other.
 
 ## Other rules
 - A loop is a largest set of passages that all lead to each other, or one passage with a choice back
@@ -36,6 +38,10 @@
 - A choice to a passage that isn't in the book, a repeated number, an unknown `@` mark, a choice or
   mark before the first passage, and a missing or second `@start` are faults. The book is refused
   with all of them, as `FILE:LINE: MESSAGE`, and gets no report.
+- A header that's refused for its number, or for its single `=`, still begins a passage while the
+  other faults are looked for, so its marks and choices are checked like any others. If its number
+  begins with digits, after any white space, choices to that number aren't called missing. It never
+  makes a number count as repeated.
 - A passage's number is any whole number from 0 to 2^63 - 1, and 007 is 7. Passages are reported in
   order of their numbers, or in the order of the `--passage` options.
 - Spaces around a line are ignored. So are invisible characters before it, such as a byte-order

@@ -109,9 +109,9 @@ words below, and `stet prove --list-claims` lists every claim.
 - Reading the lines: what each one means, its caption, which faults are reported, and that a book
   with no fault is never refused. Each kind of fault has a test. A random book loses no passage or
   choice, and one with invisible characters, odd line breaks or another encoding loses none unless
-  it's refused. Each form of a lost choice or passage is tried in prose, titles and choices. The one
-  part that's proved is that the quick pass over prose skips no line with a `=`, `>`, `@`, `→` or
-  `⇒` in it.
+  it's refused. Each form of a lost choice or passage is tried in prose, titles and choices, and a
+  random book with one mistyped header gets that line alone named. The one part that's proved is
+  that the quick pass over prose skips no line with a `=`, `>`, `@`, `→` or `⇒` in it.
 - Putting the report together: that each passage and choice has its line, with the right caption,
   words and list, that each kind of mistake is under its heading, where a list's lines break, and
   the options. All that the command prints is compared with a plain version (src/plain.tests), on

@@ -17,10 +17,13 @@ import ./scanning { tidy_window }
 // In `Draft.targets`, this stands for the next of `Draft.large_targets`.
 const large = u32.max_value()
 
-type Start { line: Int, passage: Size }
+type Start { line: Int, passage: Size? }
 
 // A book so far, with its passages in the text's order. A choice can name a passage that comes
 // later, so `targets` has numbers in place of positions.
+//
+// A refused header leaves only the number that it begins with, if any. No book will be made, so its
+// marks and choices are just kept for checking, with those of the passage before if there is one.
 pub type Draft {
   numbers: List<Int> = [],
   caption_places: List<Size> = [],
@@ -31,13 +34,14 @@ pub type Draft {
   start: Start? = none,
   captions: Captions,
   faults: List<Fault> = [],
+  refused_headers: List<Int?> = [],
   next_line: Int = 1,
 }
   claim every number in @numbers { number >= 0 }
   claim @choice_starts.size == @numbers.size and never_falls(@choice_starts)
   claim every start in @choice_starts { start <= @targets.size }
-  // No choice comes before the first passage.
-  claim (@choice_starts.first() else @targets.size) == 0
+  // No choice comes before the first passage, unless it's under a refused header.
+  claim (@choice_starts.first() else @targets.size) == 0 or not @refused_headers.is_empty()
   claim ascends(@endings) and every ending in @endings { ending < @numbers.size }
 
 // A list that grows leaves its old memory behind, and each page that's touched takes time, while
@@ -129,22 +133,28 @@ fn Draft.add_any_line(edit self, line: Int, bytes: [u8]) {
 
 fn Draft.add_trimmed_line(edit self, line: Int, text: Str) {
   if text.strip_prefix("==") is some(rest) {
-    (number, title) = numbered(rest)
+    (number, title) = numbered(rest) catch reason {
+      @refused_headers.push(marks.leading_number(rest))
+      fail reason
+    }
+
     @begin_passage(number)
     @captions.add(line, number, title)
+  } else if marks.after_single_equals(text) is some(rest) {
+    @refused_headers.push(marks.leading_number(rest))  // The caller refuses it as a near mark.
   } else if text.strip_prefix("->") is some(rest) {
     (number, words) = numbered(rest)
-    _ = @current_passage()
+    @check_is_in_passage()
     if number >= large { @large_targets.push(number) }
     @targets.push(u32(min(number, large)))
     @captions.add(line, number, words)
   } else if text == "@ending" {
-    _ = @current_passage()
-    @mark_ending()
+    @check_is_in_passage()
+    if not @numbers.is_empty() { @mark_ending() }
   } else if text == "@start" {
-    passage = @current_passage()
+    @check_is_in_passage()
     if @start is some(first) { fail Reason.second_start(first.line) }
-    @start = Start { line, passage }
+    @start = Start { line, passage: Size.of(@numbers.size - 1) }
   } else if text.starts_with("@") {
     fail Reason.unknown_mark
   }
@@ -163,9 +173,8 @@ inline fn Draft.mark_ending(edit self) {
   if @endings.last() != passage { @endings.push(passage) }
 }
 
-fn Draft.current_passage(self) -> Size fails Reason {
-  if @numbers.is_empty() { fail Reason.outside_passage }
-  @numbers.size - 1
+fn Draft.check_is_in_passage(self) fails Reason {
+  if @numbers.is_empty() and @refused_headers.is_empty() { fail Reason.outside_passage }
 }
 
 const blank = ascii_set(" \t")
@@ -190,18 +199,19 @@ pub fn Draft.finish(take self) -> Book {
   if order.size < @numbers.size
       or not missing.is_empty()
       or not @faults.is_empty()
+      or not @refused_headers.is_empty()
       or @start is none {
     fail Unreadable { faults: @all_faults(directory, missing) }
   }
 
-  start = @start else panic("a book with no start has a fault")
+  start = @start?.passage else panic("a book with no start has a fault")
   Draft { numbers, choice_starts, targets, endings, captions, caption_places, .. } = take self
   var starts = choice_starts
   starts.push(targets.size)
   links = Links(starts, targets)
   proof has_every_index(order, numbers)
   if numbers.is_sorted() {
-    return Book(numbers, links, endings, start.passage, captions, caption_places)
+    return Book(numbers, links, endings, start, captions, caption_places)
   }
 
   moves = inverse(order)
@@ -209,7 +219,7 @@ pub fn Draft.finish(take self) -> Book {
     order.map(passage => numbers[passage]),
     links.reordered(order, moves),
     moved(endings, moves),
-    moves[start.passage],
+    moves[start],
     captions,
     order.map(passage => caption_places[passage]),
   )
@@ -313,7 +323,10 @@ fn Draft.all_faults(self, directory: Directory, missing: [Missing]) -> List<Faul
     }
   }
 
+  refused_numbers = Set.of(@refused_headers.filter_map(number => number))
   for item in missing {
+    if refused_numbers.has(item.number) { continue }
+
     passages_before = @choice_starts.partition_point(start => start <= item.choice)
     line = lines[passages_before + item.choice]
     faults.push(Fault { line, reason: :missing_target(item.number) })

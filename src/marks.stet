@@ -51,9 +51,15 @@ pub fn has_near_mark(text: Str) -> Bool {
 const digits = ascii_set("0123456789")
 
 // Returns "3 The Cave" for "= 3 The Cave".
-fn after_single_equals(text: Str) -> Str? {
+pub fn after_single_equals(text: Str) -> Str? {
   rest = unicode.trim(try text.strip_prefix("="))
   if rest.skip(0, digits) > 0 { rest } else { none }
+}
+
+// Returns 3 for " 3. The Cave".
+pub fn leading_number(text: Str) -> Int? {
+  trimmed = unicode.trim(text)
+  trimmed[..trimmed.skip(0, digits)].parse_digits(10)
 }
 
 // Whether a digit follows an arrow or a "==", with or without white space between.
