@@ -1,16 +1,7 @@
 # Notes
 
 ## Open questions
-- **Can an ending offer choices,** such as "read the epilogue"? The spec doesn't say. It can, and
-  they count like any others. So an ending that offers "start again" keeps every ending open that
-  the start does.
-- **Is a loop a mistake if no reader can get into it?** It's reported, since it becomes a trap as
-  soon as the author links it up.
-- **How freely may Warshall's algorithm be arranged?** The spec names it, and the tuning ticket asks
-  for speed. It still merges each pivot's row into every row that has its bit, and a row has a bit
-  for every destination. But a depth-first walk (Tarjan's) first orders the pivots, and gives one
-  row to passages that lead to each other, which is also what sorts them into loops. The whole
-  table of rows is never held at once.
+None.
 
 ## Rules that must always hold
 1. One passage is said to lead to another exactly when a plain search along the choices gets there.
@@ -32,8 +23,10 @@
 
 ## Other rules
 - A loop is a largest set of passages that all lead to each other, or one passage with a choice back
-  to itself. One whose only way out is into another loop or a dead end is inescapable too.
+  to itself. One whose only way out is into another loop or a dead end is inescapable too. A loop
+  is reported even if no reader can enter it.
 - A passage with no choices and no `@ending` is a dead end, which is a mistake, and not an ending.
+- An ending may offer choices, and they count like any others.
 - An ending is open from itself. Unreachable passages have their endings listed like any others.
 - A choice to a passage that isn't in the book, a repeated number, an unknown `@` mark, a choice or
   mark before the first passage, and a missing or second `@start` are faults. The book is refused
