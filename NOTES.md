@@ -20,6 +20,11 @@ None.
    report, wherever the line is and however long it is.
 9. A dot or a letter straight after the number in one header of a readable book gets that line
    named, and no other.
+10. A goal gets a route exactly when a plain search that keeps out of the avoided passages gets
+    there. The route is made of the book's choices, and none is shorter.
+11. Apart from the first passage and the goal's own, a passage is listed as on every route exactly
+    when avoiding it too would leave none.
+12. Renumbering or reordering the passages never changes which choices a route takes.
 
 ## Other rules
 - A loop is a largest set of passages that all lead to each other, or one passage with a choice back
@@ -50,6 +55,11 @@ None.
   that isn't UTF-8.
 - Bytes that aren't UTF-8, and control characters in a title or a choice, are shown as U+FFFD, and a
   tab as a space.
+- A loop keeps the name of its lowest passage even if that one is avoided, and a route may still
+  arrive at another. A route that begins in a loop has reached it.
+- If several of `route`'s numbers aren't in the book, only one is named: the first `--to`, or else
+  the `--from`, or else the first `--avoid`.
+- A closed pipe, as after `| head`, isn't lost output: any command then ends quietly with 141.
 - A generated book has at least 20 passages. It always has three unreachable passages, two
   inescapable loops and a dead end.
 - There's no limit on a book's size but memory, up to 2^32 - 1 passages.
