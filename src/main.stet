@@ -54,18 +54,27 @@ fn check(file: cli.FileOrDash, options: CheckOptions) -> u8 {
   claim if result == 0 { last Draft.finish returned book and is_sound(book) }
   claim if result == mistakes_found { last Draft.finish returned book and not is_sound(book) }
 
-  draft = read_draft(file) catch e { return io.report(bad_input, "gamebook: {e}") }
-  book = draft.finish() catch unreadable { return refuse(file.text(), unreadable) }
-  listing = listing_for(book, options) catch missing {
-    return io.report(bad_input, "gamebook: the book has no passage {missing.number}")
-  }
-
+  book = read_book(file) else return bad_input
+  listing = listing_for(book, options) catch missing { return refuse_number(missing) }
   findings = Findings.of(book)
   io.with_stdout(add => report.write(findings, listing, add)) catch e {
     return io.report(output_lost, "gamebook: the report is incomplete: {e}")
   }
 
   if findings.has_mistakes() { mistakes_found } else { 0 }
+}
+
+// Returns none, once it has said why, if the book can't be read.
+fn read_book(file: cli.FileOrDash) -> Book? {
+  draft = read_draft(file) catch e {
+    _ = io.report(bad_input, "gamebook: {e}")
+    return none
+  }
+
+  draft.finish() catch unreadable {
+    print_faults(file.text(), unreadable)
+    return none
+  }
 }
 
 // Most of a book is prose, so it's read in pieces, and never held whole.
@@ -86,17 +95,23 @@ fn read_draft(file: cli.FileOrDash) -> Draft {
 
 type NoSuchPassage { number: Int }
 
+fn find_passage(book: Book, number: Int) -> Size {
+  book.position_of(number) else fail NoSuchPassage { number }
+}
+
+fn refuse_number(missing: NoSuchPassage) -> u8 {
+  io.report(bad_input, "gamebook: the book has no passage {missing.number}")
+}
+
 fn listing_for(book: Book, options: CheckOptions) -> report.Listing {
   if options.passages.is_empty() and not options.brief { return :all_with_choices }
-  :only(options.passages.map(number => book.position_of(number) else fail NoSuchPassage { number }))
+  :only(options.passages.map(number => find_passage(book, number)))
 }
 
 // Prints each fault as FILE:LINE: MESSAGE, which editors can jump to.
-fn refuse(name: Str, unreadable: Unreadable) -> u8 {
+fn print_faults(name: Str, unreadable: Unreadable) {
   for fault in unreadable.faults {
     place = if fault.line is some(line) { "{name}:{line}" } else { "{name}" }
     Log.line(system.unquoted_line("{place}: {fault.reason.message()}"))
   }
-
-  bad_input
 }
