@@ -24,6 +24,24 @@ pub fn Sketch.new(count: Count, seed: u32) -> Sketch {
   Sketch { targets, is_ending, start: rng.below(count) }
 }
 
+// In this kind most passages can be reached, often by several routes that are as short.
+pub fn Sketch.braided(count: Count, seed: u32) -> Sketch {
+  var sketch = Sketch.new(count, seed), rng = random.new(Int(seed) + 1)
+  for from, edit choices in sketch.targets {
+    if rng.chance(0.05) { continue }
+
+    for _ in 0..rng.between(1, 2) { choices.push(min(from + rng.between(1, 3), count - 1)) }
+    rng.shuffle(edit choices)
+  }
+
+  Sketch { ..sketch, start: 0 }
+}
+
+// Returns up to `most` of the passages, perhaps with repeats.
+pub fn Sketch.some_passages(self, most: Size, edit rng: Rng) -> List<Size> {
+  List.filled_by(rng.between(0, most), _ => Size(rng.below(@targets.size)))
+}
+
 // Returns a different number for each passage, in no order and with gaps.
 pub fn Sketch.any_numbers(self, seed: u32) -> List<Int> {
   var rng = random.new(seed), numbers = List.filled_by(@targets.size * 5 / 4, i => i)
