@@ -6,23 +6,34 @@ import ./book { Book, Unreadable }
 import ./draft { Draft }
 import ./findings { Findings }
 import ./generator
+import ./goals
 import ./mistakes { is_sound }
 import ./report
+import ./route_report
+import ./shortest { Shortest }
 
 const mistakes_found: u8 = 1
+const route_missing: u8 = 1
 const bad_input: u8 = 2
 const output_lost: u8 = 3
 
-// Finds a gamebook's unreachable passages and inescapable loops, and lists the endings that are
-// still open after every choice.
+// Finds a gamebook's unreachable passages and inescapable loops, lists the endings that are
+// still open after every choice, and shows the route to each ending and each trap.
 type Command =
   | check(book: cli.FileOrDash, CheckOptions)  // report on a book, or on standard input for -
+  | route(book: cli.FileOrDash, RouteOptions)  // show the shortest route to each ending and trap
   | generate(GenerateOptions)  // print a made-up book, with a few mistakes planted in it
 
 data CheckOptions {
   brief: Bool,          // report only the mistakes
   passages: List<Int>,  // list the choices of only this passage
 } where not brief or passages.is_empty(), "--brief lists no choices, so it can't go with --passage"
+
+data RouteOptions {
+  to: List<Int>,     // show the route to this passage instead
+  from: Int?,        // begin at this passage, and not at the start
+  avoid: List<Int>,  // keep out of this passage
+}
 
 data GenerateOptions {
   passages: generator.PassageCount = 5000,  // how many passages it has
@@ -33,10 +44,15 @@ Command is cli.Cli
 GenerateOptions is cli.Cli
 CheckOptions is cli.Cli { brief as "-b --brief", passages as "-p --passage NUMBER" }
 
+RouteOptions is cli.Cli {
+  to as "--to NUMBER", from as "--from NUMBER", avoid as "--avoid NUMBER"
+}
+
 fn main() -> u8 {
   command = cli.read<Command>("gamebook") catch e { return cli.report(e) }
   match command {
     :check(file, options) => check(file, options)
+    :route(file, options) => route(file, options)
     :generate(options) => generate(options)
   }
 }
@@ -62,6 +78,19 @@ fn check(file: cli.FileOrDash, options: CheckOptions) -> u8 {
   }
 
   if findings.has_mistakes() { mistakes_found } else { 0 }
+}
+
+fn route(file: cli.FileOrDash, options: RouteOptions) -> u8 {
+  book = read_book(file) else return bad_input
+  trip = trip_for(book, options) catch missing { return refuse_number(missing) }
+  findings = Findings.of(book)
+  all_goals = goals.of(findings, trip.wanted)
+  routes = Shortest(book.links, trip.origin, trip.is_avoided)
+  io.with_stdout(add => route_report.write(findings, routes, all_goals, add)) catch e {
+    return io.report(output_lost, "gamebook: the routes are incomplete: {e}")
+  }
+
+  if all_goals.all(goal => routes.reaches(goal.passages)) { 0 } else { route_missing }
 }
 
 // Returns none, once it has said why, if the book can't be read.
@@ -106,6 +135,18 @@ fn refuse_number(missing: NoSuchPassage) -> u8 {
 fn listing_for(book: Book, options: CheckOptions) -> report.Listing {
   if options.passages.is_empty() and not options.brief { return :all_with_choices }
   :only(options.passages.map(number => find_passage(book, number)))
+}
+
+// The options of `route`, with passages in place of their numbers.
+data Trip { wanted: List<Size>, origin: Size, is_avoided: List<Bool> }
+
+fn trip_for(book: Book, options: RouteOptions) -> Trip {
+  wanted = options.to.map(number => find_passage(book, number))
+  origin = if options.from is some(number) { find_passage(book, number) } else { book.start }
+  var is_avoided = List.filled(book.numbers.size, false)
+  for number in options.avoid { is_avoided[find_passage(book, number)] = true }
+
+  Trip { wanted, origin, is_avoided }
 }
 
 // Prints each fault as FILE:LINE: MESSAGE, which editors can jump to.

@@ -43,7 +43,7 @@ pub fn write<E>(findings: Findings, listing: Listing, add: fn([u8]) fails E) {
   add(out)
 }
 
-fn flush<E>(edit out: List<u8>, add: fn([u8]) fails E) {
+pub fn flush<E>(edit out: List<u8>, add: fn([u8]) fails E) {
   if out.size < write_size { return }
 
   size = out.size.round_down(write_size)
@@ -123,7 +123,7 @@ const an_ending = " (an ending)"
 const can_end_at = ": can end at"
 const only = ": only"
 const the_same_except = ": the same except"
-const no_ending = ": NO ENDING\n"
+pub const no_ending = ": NO ENDING\n"
 
 // Finishes a passage's line, which has `width` characters so far.
 inline fn Entries.add_open_endings(edit self, edit out: List<u8>, width: Size, passage: Size) {

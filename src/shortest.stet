@@ -10,6 +10,7 @@ data Arrival { passage: Size, previous: Size, pick: Size }
 // Passages are searched in the order of their arrivals, and their choices in the order written. So
 // the better a passage's best route is, the earlier its arrival.
 pub type Shortest {
+  pub readonly origin: Size,
   arrivals: List<Arrival>,  // The first is at the origin.
   arrival_at: List<Size?>,  // for each passage
 }
@@ -35,7 +36,11 @@ pub fn Shortest.new(links: Links, origin: Size, is_avoided: [Bool]) -> Shortest 
     next += 1
   }
 
-  Shortest { arrivals, arrival_at }
+  Shortest { origin, arrivals, arrival_at }
+}
+
+pub fn Shortest.reaches(self, goal: [Size]) -> Bool {
+  goal.any(passage => @arrival_at[passage] is not none)
 }
 
 // Returns the best route to any of these passages.

@@ -42,9 +42,12 @@ expect_text err 'no such file or folder'
 if [ -w /dev/full ]; then
   expect_exit 3 sh -c '"$PROGRAM" check sound > /dev/full'
   expect_text err 'the report is incomplete'
+  expect_exit 3 sh -c '"$PROGRAM" route sound > /dev/full'
+  expect_text err 'the routes are incomplete'
   expect_exit 3 sh -c '"$PROGRAM" generate > /dev/full'
   expect_text err 'the book is incomplete'
 fi
 
 expect_exit 0 "$PROGRAM" --help
 expect_text out usage
+expect_text out 'route BOOK'
