@@ -62,4 +62,5 @@ None.
 - A closed pipe, as after `| head`, isn't lost output: any command then ends quietly with 141.
 - A generated book has at least 20 passages. It always has three unreachable passages, two
   inescapable loops and a dead end.
-- There's no limit on a book's size but memory, up to 2^32 - 1 passages.
+- There's no limit on a book's size but memory, up to 2^32 - 1 passages. For `route` it's 2^30
+  passages and as many choices, which is all that the graph library holds.

@@ -3,6 +3,7 @@ import cli
 import io
 import system
 import ./book { Book, Unreadable }
+import ./bottlenecks { Bottlenecks }
 import ./draft { Draft }
 import ./findings { Findings }
 import ./generator
@@ -86,7 +87,8 @@ fn route(file: cli.FileOrDash, options: RouteOptions) -> u8 {
   findings = Findings.of(book)
   all_goals = goals.of(findings, trip.wanted)
   routes = Shortest(book.links, trip.origin, trip.is_avoided)
-  io.with_stdout(add => route_report.write(findings, routes, all_goals, add)) catch e {
+  bottlenecks = Bottlenecks(book.links, trip.origin, trip.is_avoided)
+  io.with_stdout(add => route_report.write(findings, routes, bottlenecks, all_goals, add)) catch e {
     return io.report(output_lost, "gamebook: the routes are incomplete: {e}")
   }
 

@@ -286,10 +286,12 @@ test "the goals are the endings, then the loops, then the dead ends" with scenar
       1 "The Harbor" -> 2 "Row out to the rock"
       2 "The Rock" -> 4 "Climb the stairs"
       4 "The Lamp Room" -> 10 "If you roll a 4 or more"
+      every route passes through 2, 4
 
     To ending 11 "The Bonfire": 2 choices
       1 "The Harbor" -> 3 "Take the cliff path"
       3 "The Cliff Path" -> 11 "Build a bonfire"
+      every route passes through 3
 
     To ending 12 "Morning": 1 choice
       1 "The Harbor" -> 12 "Go back to bed"
@@ -298,10 +300,12 @@ test "the goals are the endings, then the loops, then the dead ends" with scenar
       1 "The Harbor" -> 3 "Take the cliff path"
       3 "The Cliff Path" -> 6 "Follow the track": NO ENDING
       6 "The Marsh" -> 7 "Wade on": NO ENDING
+      every route passes through 3, 6
 
     To dead end 5 "The Cellar": 2 choices
       1 "The Harbor" -> 2 "Row out to the rock"
       2 "The Rock" -> 5 "Lift the hatch": NO ENDING
+      every route passes through 2
     """)
 }
 
@@ -318,6 +322,7 @@ test "goals come in the order given, and a tie goes to the earlier choice" with 
       40 "West Hall" -> 30 "Up"
       30 -> 70
       70 "The Yard" -> 5 "Home"
+      every route passes through 70
 
     To 50 "The Gate": 0 choices
 
@@ -329,6 +334,7 @@ test "goals come in the order given, and a tie goes to the earlier choice" with 
       40 "West Hall" -> 30 "Up"
       30 -> 70
       70 "The Yard" -> 5 "Home"
+      every route passes through 70
     """)
 }
 
@@ -345,6 +351,7 @@ test "a route keeps out of an avoided passage" with scenarios {
       4 "The Shelf" -> 5 "Take the can"
       5 "The Yard" -> 6 "Go in"
       6 "The Stairs" -> 7 "Climb"
+      every route passes through 3-6
 
     To ending 8 "Tea": NO ROUTE
     """)
@@ -376,6 +383,7 @@ test "a loop is reached at any of its passages" with scenarios {
       2 "Bank" -> 9 "Wade": NO ENDING
       9 "Mire" -> 5 "On": NO ENDING
       5 "Pool" -> 7 "Sink": NO ENDING
+      every route passes through 5, 9
 
     To dead end 8 "Lost Page": NO ROUTE
     """)
@@ -388,6 +396,7 @@ test "avoiding passages changes neither the goals nor NO ENDING" with scenarios 
     To the loop with 5 "Pool": 2 choices
       1 "Fork" -> 3 "Right": NO ENDING
       3 "Ridge" -> 6 "Slide": NO ENDING
+      every route passes through 3
 
     To the loop with 7 "Depths": NO ROUTE
 
@@ -404,6 +413,7 @@ test "a route may begin anywhere, and go on through an ending" with scenarios {
       4 "Cut Scene" -> 3 "Lie down"
       3 "Sleep" -> 1 "Play again"
       1 "Dawn" -> 2 "Set out"
+      every route passes through 1, 3
 
     To 4 "Cut Scene": 0 choices
 

@@ -178,7 +178,7 @@ fn add_section(edit out: List<u8>, heading: Str, book: Book, passages: [Size]) {
   add_list(edit out, " ", book, passages)
 }
 
-fn add_list(edit out: List<u8>, label: Str, book: Book, passages: [Size]) {
+pub fn add_list(edit out: List<u8>, label: Str, book: Book, passages: [Size]) {
   proved require ascends(passages)
 
   lists.add_all(edit out, label, passages.map(at => book.numbers[at]))

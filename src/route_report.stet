@@ -1,13 +1,20 @@
 // Puts the route to each goal into words.
 import ./book { Book }
+import ./bottlenecks { Bottlenecks }
 import ./findings { Findings }
 import ./goals { Goal }
-import ./report { flush, no_ending }
+import ./report { add_list, flush, no_ending }
 import ./shortest { Shortest }
 
 // Passes the entries to `add` in pieces.
-pub fn write<E>(findings: Findings, routes: Shortest, goals: [Goal], add: fn([u8]) fails E) {
-  entries = Entries { findings, routes, choice_places: choice_places(findings.book) }
+pub fn write<E>(
+  findings: Findings,
+  routes: Shortest,
+  bottlenecks: Bottlenecks,
+  goals: [Goal],
+  add: fn([u8]) fails E,
+) {
+  entries = Entries { findings, routes, bottlenecks, choice_places: choice_places(findings.book) }
   var out = List<u8>()
   for index, goal in goals {
     if index > 0 { out.push('\n') }
@@ -18,7 +25,12 @@ pub fn write<E>(findings: Findings, routes: Shortest, goals: [Goal], add: fn([u8
   add(out)
 }
 
-type Entries { findings: read Findings, routes: read Shortest, choice_places: List<Size> }
+type Entries {
+  findings: read Findings,
+  routes: read Shortest,
+  bottlenecks: read Bottlenecks,
+  choice_places: List<Size>,
+}
 
 // Returns the place of each choice's caption. Finding one means passing those before it in its
 // passage, which would be slow to do for each route through a passage that has thousands.
@@ -47,6 +59,11 @@ fn Entries.add(self, edit out: List<u8>, goal: Goal) {
   out.extend(": {route.size.with_noun("choice")}\n")
   var at = @routes.origin
   for pick in route { at = @add_step(edit out, at, pick) }
+
+  passages = @bottlenecks.before(goal.passages)
+  if not passages.is_empty() {
+    add_list(edit out, "  every route passes through", book, passages)
+  }
 }
 
 // Adds the line for one choice, and returns the passage that it goes to.

@@ -38,3 +38,22 @@ pub fn best_route(targets: [List<Size>], from: Size, avoided: [Size], goal: [Siz
 
   picks
 }
+
+// Returns each passage, other than the first and the goal's own, whose loss would leave no route.
+pub fn on_every_route(
+  targets: [List<Size>],
+  from: Size,
+  avoided: [Size],
+  goal: [Size],
+) -> List<Size> {
+  if not has_route(targets, from, avoided, goal) { return [] }
+
+  List.filled_by(targets.size, at => Size(at)).filter(at => {
+    at != from and not goal.has(at) and not has_route(targets, from, avoided + [at], goal)
+  })
+}
+
+fn has_route(targets: [List<Size>], from: Size, avoided: [Size], goal: [Size]) -> Bool {
+  reached = reached_without(targets, from, avoided)
+  goal.any(at => reached[at])
+}
