@@ -21,8 +21,8 @@ test "a loop with two ways in needs only what they share" {
   expect bottlenecks([[1], [2, 3], [4], [5], [5], [4]], 0, []).before([4, 5]) == [1]
 }
 
-test "the bottlenecks are those of plain searches" (count: Count, seed: u32, is_braided: Bool) {
-  sketch = if is_braided { Sketch.braided(count, seed) } else { Sketch.new(count, seed) }
+test "the bottlenecks are those of plain searches" (count: Count, seed: u32) {
+  sketch = Sketch.of_either_kind(count, seed)
   var rng = random.new(seed)
   avoided = sketch.some_passages(3, edit rng)
   found = bottlenecks(sketch.targets, sketch.start, avoided)

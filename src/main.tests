@@ -449,3 +449,60 @@ test "route refuses a book just as check does" with scenarios {
     expect result.exit_code == 2 and result == run_command("check {file}", input: "-> 1\n")
   })
 }
+
+fn any_trip(sketch: Sketch, seed: u32) -> plain.Trip {
+  var rng = random.new(seed)
+  to = if rng.chance(0.5) { sketch.some_passages(4, edit rng) } else { [] }
+  from = sketch.some_passages(1, edit rng).first()
+  plain.Trip { to, from, avoid: sketch.some_passages(2, edit rng) }
+}
+
+fn options_for(trip: plain.Trip, numbers: [Int]) -> Text {
+  var options = if trip.from is some(at) { "--from {numbers[at]}" } else { "" }
+  for at in trip.to { options.add(" --to {numbers[at]}") }
+  for at in trip.avoid { options.add(" --avoid {numbers[at]}") }
+  options
+}
+
+test "a messy book gets the plain version's routes" (count: Count, seed: u32) with scenarios {
+  sketch = Sketch.of_either_kind(count, seed)
+  (text, trip) = (sketch.messy_text(seed), any_trip(sketch, seed))
+
+  // A book that's refused is refused whatever the options' numbers are.
+  numbers = draft.parse(text).numbers catch _ { List.filled(count, 0) }
+  with_tool(() => {
+    write_file("book", text)
+    result = run_command("route book {options_for(trip, numbers)}")
+    expected = plain.route(text, trip)
+    expect (result.stdout, result.stderr) == (expected.stdout, expected.stderr)
+    expect result.exit_code == expected.exit_code
+  })
+}
+
+// Returns each goal's steps, without their numbers. A choice's words say which one it is.
+fn choices_taken(sketch: Sketch, trip: plain.Trip, seed: u32) -> List<List<Text>> {
+  numbers = sketch.any_numbers(seed)
+  var passages = List<Text>(), rng = random.new(seed)
+  for at, choices in sketch.targets {
+    var text = "== {numbers[at]}\n"
+    if at == sketch.start { text.add("@start\n") }
+    if sketch.is_ending[at] { text.add("@ending\n") }
+    for pick, to in choices { text.add("-> {numbers[to]} Choice {pick} of {at}\n") }
+    passages.push(text)
+  }
+
+  rng.shuffle(edit passages)
+  result = run_command("route - {options_for(trip, numbers)}", input: passages.join(""))
+  expect result.stderr == ""
+  entries = result.stdout.split_text("\n\n").map(entry => {
+    entry.lines().filter_map(line => line.cut('"').1.map(words => "{words}"))
+  })
+
+  if trip.to.is_empty() { entries.sorted() } else { entries }
+}
+
+test "renumbering and reordering change no route" (count: Count, seed: u32) with scenarios {
+  sketch = Sketch.of_either_kind(count, seed)
+  trip = any_trip(sketch, seed)
+  with_tool(() => expect choices_taken(sketch, trip, seed) == choices_taken(sketch, trip, ~seed))
+}

@@ -1,5 +1,5 @@
-// The check command, written plainly and with no thought for speed. The tests compare all that the
-// real one prints with this. It shares nothing with the program but the words of a fault.
+// The check and route commands, written plainly and with no thought for speed. The tests compare
+// all that the real ones print with this. It shares nothing with them but the words of a fault.
 import printf
 import unicode
 import ./book { Reason }
@@ -27,7 +27,17 @@ type Draft {
 const no_number = -1
 
 // Returns what `gamebook check book` does, if the file has these bytes.
-pub fn check(bytes: [u8]) -> Outcome {
+pub fn check(bytes: [u8]) -> Outcome { with_book(bytes, report) }
+
+// The options of `route`, as positions among the book's passages in order of their numbers.
+pub data Trip { to: List<Size>, from: Size?, avoid: List<Size> }
+
+// Returns what `gamebook route book` does.
+pub fn route(bytes: [u8], trip: Trip) -> Outcome {
+  with_book(bytes, (passages, targets, start) => routes(passages, targets, start, trip))
+}
+
+fn with_book(bytes: [u8], command: fn([Passage], [List<Size>], Size) -> Outcome) -> Outcome {
   var draft = Draft {}, faults = List<(Int, Reason)>()
   for index, line in bytes.utf8_lossy().lines() {
     text = trimmed(line)
@@ -65,7 +75,7 @@ pub fn check(bytes: [u8]) -> Outcome {
   if not faults.is_empty() { return Outcome { exit_code: 2, stderr } }
 
   targets = passages.map(passage => passage.choices.map(choice => find(positions, choice.number)))
-  report(passages, targets, find(positions, start))
+  command(passages, targets, find(positions, start))
 }
 
 fn trimmed(line: Str) -> Str {
@@ -218,6 +228,47 @@ fn report(passages: [Passage], targets: [List<Size>], start: Size) -> Outcome {
   out.add("\nFound {unreachable.size.with_noun("unreachable passage")}, ")
   out.add("{loops.size.with_noun("inescapable loop")} and ")
   Outcome { exit_code: 1, stdout: "{out}{dead_ends.size.with_noun("dead end")}.\n" }
+}
+
+fn routes(passages: [Passage], targets: [List<Size>], start: Size, trip: Trip) -> Outcome {
+  all = List.filled_by(passages.size, at => Size(at))
+  leads = all.map(from => search.reached_from(targets, from))
+  stuck = all.filter(at => not all.any(to => leads[at][to] and passages[to].is_ending))
+  var goals = List<(Text, List<Size>)>()
+  for at in trip.to { goals.push(("To", [at])) }
+  if trip.to.is_empty() {
+    for at in all.filter(at => passages[at].is_ending) { goals.push(("To ending", [at])) }
+    for at in stuck.filter(at => targets[at].any(to => leads[to][at])) {
+      goals.push_unique(("To the loop with", all.filter(to => leads[at][to] and leads[to][at])))
+    }
+
+    for at in stuck.filter(at => targets[at].is_empty()) { goals.push(("To dead end", [at])) }
+  }
+
+  from = trip.from else start
+  var entries = List<Text>(), exit_code = 0
+  for (heading, goal) in goals {
+    name = "{heading} {caption(passages[goal[0]].number, passages[goal[0]].title)}"
+    picks = search.best_route(targets, from, trip.avoid, goal) else {
+      entries.push("{name}: NO ROUTE\n")
+      exit_code = 1
+      continue
+    }
+
+    var entry = "{name}: {picks.size.with_noun("choice")}\n", at = from
+    for pick in picks {
+      (here, choice) = (passages[at], passages[at].choices[pick])
+      at = targets[at][pick]
+      entry.add("  {caption(here.number, here.title)} -> {caption(choice.number, choice.words)}")
+      entry.add(if stuck.has(at) { ": NO ENDING\n" } else { "\n" })
+    }
+
+    needed = numbers(passages, search.on_every_route(targets, from, trip.avoid, goal))
+    if not needed.is_empty() { entry.add(list("  every route passes through", needed)) }
+    entries.push(entry)
+  }
+
+  Outcome { exit_code, stdout: entries.join("\n") }
 }
 
 fn numbers(passages: [Passage], positions: [Size]) -> List<Int> {

@@ -22,8 +22,8 @@ test "an avoided passage can't be a route's first or last" {
   expect shortest([[1], []], 0, [0]).route_to([0]) is none
 }
 
-test "the routes are those of plain searches" (count: Count, seed: u32, is_braided: Bool) {
-  sketch = if is_braided { Sketch.braided(count, seed) } else { Sketch.new(count, seed) }
+test "the routes are those of plain searches" (count: Count, seed: u32) {
+  sketch = Sketch.of_either_kind(count, seed)
   var rng = random.new(seed)
   avoided = sketch.some_passages(3, edit rng)
   routes = shortest(sketch.targets, sketch.start, avoided)

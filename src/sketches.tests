@@ -37,6 +37,10 @@ pub fn Sketch.braided(count: Count, seed: u32) -> Sketch {
   Sketch { ..sketch, start: 0 }
 }
 
+pub fn Sketch.of_either_kind(count: Count, seed: u32) -> Sketch {
+  if seed % 2 == 0 { Sketch.braided(count, seed) } else { Sketch.new(count, seed) }
+}
+
 // Returns up to `most` of the passages, perhaps with repeats.
 pub fn Sketch.some_passages(self, most: Size, edit rng: Rng) -> List<Size> {
   List.filled_by(rng.between(0, most), _ => Size(rng.below(@targets.size)))
