@@ -1,6 +1,7 @@
 // Finds the passages that are on every route to a goal. They're its dominators, so one tree serves
 // for all of the goals.
 import graph { Dominators, Graph }
+import ./book { ascends }
 import ./links { Links }
 
 pub type Bottlenecks { origin: Size, dominators: Dominators }
@@ -20,6 +21,8 @@ pub fn Bottlenecks.new(links: Links, origin: Size, is_avoided: [Bool]) -> Bottle
 // Returns them in ascending order, without the origin or the goal's own passages. A goal that has
 // no route has none.
 pub fn Bottlenecks.before(self, goal: [Size]) -> List<Size> {
+  claim ascends(result)
+
   if goal.has(@origin) { return [] }
 
   // A passage is on every route if it comes before each of the goal's that can be reached.
@@ -29,13 +32,13 @@ pub fn Bottlenecks.before(self, goal: [Size]) -> List<Size> {
     while not @dominators.dominates(last, other) { last = @previous(last) }
   }
 
-  var passages = List<Size>()
+  var passages = Set<Size>()
   while last != @origin {
-    passages.push(last)
+    passages.add(last)
     last = @previous(last)
   }
 
-  passages.sorted()
+  passages.keys().sorted()
 }
 
 fn Bottlenecks.previous(self, passage: Size) -> Size {
