@@ -1,11 +1,14 @@
-// Renumbering the passages never changes the findings. A book keeps its passages in order of their
-// numbers, so all that new numbers can do is move them. This module is only a proof.
+// Renumbering the passages never changes the findings, or the choices that a route takes. A book
+// keeps its passages in order of their numbers, so all that new numbers can do is move them. This
+// module is only a proof.
+import ./best_routes { arrives, end_of, is_best, target_of }
 import ./bits { is_set }
 import ./book { Book }
 import ./findings { Findings }
 import ./loops { Loop }
 import ./mistakes { are_together, is_dead_end, is_entrance, is_stuck, is_trapped }
 import ./routes { leads, offers }
+import ./shortest { Shortest }
 
 // `after` is `before`, with each passage p moved to `moves[p]`. `backs` moves them back.
 pub spec fn is_renumbered(before: Book, after: Book, moves: [Size], backs: [Size]) -> Bool {
@@ -153,4 +156,50 @@ proof fn share_a_loop(book: Book, first: Int, second: Int, other: Int) {
   claim are_together(book, first, other) == are_together(book, second, other)
 
   if are_together(book, first, other) { routes.leads_through(book.links, second, first, other) }
+}
+
+// `after` is the same search as `before`, with each passage p moved to `moves[p]`. A passage keeps
+// its choices in their order.
+pub spec fn is_moved_search(before: Shortest, after: Shortest, moves: [Size]) -> Bool {
+  moves.size == before.is_avoided.size
+    and moves.get(before.origin) == after.origin
+    and every at, moved in moves {
+      after.is_avoided.get(moved) == before.is_avoided[at] and every pick: Size {
+        target_of(after.links, moved, pick) == moved_to(moves, target_of(before.links, at, pick))
+      }
+    }
+}
+
+spec fn moved_to(moves: [Size], passage: Int?) -> Int? { Int(try moves.get(try passage)) }
+
+// The two answers are what `Shortest.route_to` is proved to return.
+pub proof fn changes_no_route(
+  before: Shortest,
+  after: Shortest,
+  moves: [Size],
+  goal: [Size],
+  moved_goal: [Size],
+  answer: List<Size>?,
+  moved_answer: List<Size>?,
+) {
+  require is_moved_search(before, after, moves), is_moved(goal, moved_goal, moves)
+  require is_best(before.links, before.origin, before.is_avoided, goal, answer)
+  require is_best(after.links, after.origin, after.is_avoided, moved_goal, moved_answer)
+  claim answer == moved_answer
+
+  prove every route: List<Size> {
+    arrives(before.links, before.origin, before.is_avoided, route, goal)
+      == arrives(after.links, after.origin, after.is_avoided, route, moved_goal)
+  } by {
+    keeps_end(before, after, moves, route)
+  }
+}
+
+proof fn keeps_end(before: Shortest, after: Shortest, moves: [Size], route: [Size]) {
+  require is_moved_search(before, after, moves)
+  decreases route.size
+  claim end_of(after.links, after.origin, after.is_avoided, route)
+    == moved_to(moves, end_of(before.links, before.origin, before.is_avoided, route))
+
+  if route.size > 0 { keeps_end(before, after, moves, route[..route.size - 1]) }
 }
