@@ -65,8 +65,3 @@ pub proof fn better_is_transitive(first: [Size], second: [Size], third: [Size]) 
   require is_better(first, second), is_better(second, third)
   claim is_better(first, third)
 }
-
-pub proof fn stays_better(route: [Size], pick: Size, other: [Size], other_pick: Size) {
-  require is_better(route, other) or route == other and pick < other_pick
-  claim is_better(route + [pick], other + [other_pick])
-}

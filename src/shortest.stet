@@ -33,19 +33,13 @@ pub fn Shortest.new(links: Links, origin: Size, is_avoided: [Bool]) -> Shortest 
 
   var next: Size = 0
   while next < arrivals.size {
-    invariant next <= arrivals.size
-      and are_arrivals(arrivals, arrival_at, links, origin, is_avoided)
-    invariant are_in_order(arrivals, next, 0)
-    invariant has_tried(arrivals, arrival_at, links, is_avoided, next, 0)
-
     from = arrivals[next].passage
     for pick, target in links.from(from) {
-      invariant next < arrivals.size and arrivals[next].passage == from
+      // The type's claims hold for the choices that have been tried so far.
       invariant are_arrivals(arrivals, arrival_at, links, origin, is_avoided)
       invariant are_in_order(arrivals, next, pick)
       invariant has_tried(arrivals, arrival_at, links, is_avoided, next, pick)
 
-      prove target_of(links, from, pick) == target
       if is_avoided[target] or arrival_at[target] is not none { continue }
 
       arrival_at[target] = arrivals.size

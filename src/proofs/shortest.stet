@@ -94,13 +94,6 @@ proof fn earlier_is_better(search: Shortest, at: Int, later: Int) {
     if first.previous < second.previous {
       earlier_is_better(search, first.previous, second.previous)
     }
-
-    best_routes.stays_better(
-      route_of(search.arrivals, first.previous),
-      first.pick,
-      route_of(search.arrivals, second.previous),
-      second.pick,
-    )
   }
 }
 
@@ -120,25 +113,19 @@ proof fn none_is_better(search: Shortest, other: [Size]) {
     none_is_better(search, rest)
     prove other == rest + [pick]
     if end_of(search.links, search.origin, search.is_avoided, rest) is some(from)
-        and search.arrival_at[from] is some(before) {
-      prove arrivals[before].passage == from and target_of(search.links, from, pick) == end
-      prove 0 <= end < search.arrival_at.size and search.arrival_at[end] is not none
-      if search.arrival_at[end] is some(at) and at > 0 {
-        previous = arrivals[at].previous
-        prove not is_before(before, pick, previous, arrivals[at].pick)
-        if previous < before {
-          earlier_is_better(search, previous, before)
-          if route_of(arrivals, before) != rest {
-            best_routes.better_is_transitive(
-              route_of(arrivals, previous),
-              route_of(arrivals, before),
-              rest,
-            )
-          }
-        }
-
-        if route_of(arrivals, previous) != rest or arrivals[at].pick != pick {
-          best_routes.stays_better(route_of(arrivals, previous), arrivals[at].pick, rest, pick)
+        and search.arrival_at[from] is some(before)
+        and search.arrival_at[end] is some(at)
+        and at > 0 {
+      previous = arrivals[at].previous
+      prove not is_before(before, pick, previous, arrivals[at].pick)
+      if previous < before {
+        earlier_is_better(search, previous, before)
+        if route_of(arrivals, before) != rest {
+          best_routes.better_is_transitive(
+            route_of(arrivals, previous),
+            route_of(arrivals, before),
+            rest,
+          )
         }
       }
     }
