@@ -1,12 +1,14 @@
 # gamebook
 
-Finds a gamebook's unreachable passages, inescapable loops and dead ends, and lists the endings that
-are still open after every choice. Every choice counts as available, whatever the dice might say.
+Finds a gamebook's unreachable passages, inescapable loops and dead ends, lists the endings that are
+still open after every choice, and shows the route to each ending and each trap. Every choice counts
+as available, whatever the dice might say.
 
     stet build -o tmp/gamebook
     tmp/gamebook check books/lighthouse.txt               # the whole report
     tmp/gamebook check books/lighthouse.txt --brief       # only the mistakes
     tmp/gamebook check books/lighthouse.txt --passage 3   # the mistakes, and one passage's choices
+    tmp/gamebook route books/lighthouse.txt               # how to get to each ending and trap
     tmp/gamebook generate --passages 5000 --seed 7 | tmp/gamebook check - --brief
 
 `generate` prints a made-up book, which begins with a list of the mistakes planted in it. `check`
@@ -56,6 +58,32 @@ choice:
 A choice can only close endings off, so its line is relative to its passage's: `the same`,
 `the same except 10`, `only 11` or `NO ENDING`. No list is ever cut short.
 
+## Finding routes
+
+    gamebook route BOOK [--to N]... [--from N] [--avoid N]...
+
+`route` reads a book as `check` does, and prints an entry for each goal:
+
+    To the loop with 7 "The Reeds": 3 choices
+      1 "The Harbor" -> 3 "Take the cliff path"
+      3 "The Cliff Path" -> 6 "Follow the track": NO ENDING
+      6 "The Marsh" -> 7 "Wade on": NO ENDING
+      every route passes through 3, 6
+
+- The goals are the `--to` passages, in the order given. With no `--to`, they're every ending, then
+  every inescapable loop, then every dead end, each kind by ascending number. A loop is named by its
+  lowest passage, and is reached on arriving at any of them.
+- A route begins at the start, or at `--from`. It has no `--avoid` passage in it, even as its first
+  or last, and may go on through an ending. A goal that has none gets `NO ROUTE`.
+- The route shown has the fewest choices. Between equals, it's the one whose choice is written
+  earlier in the passage where they part.
+- The last line lists the passages that a reader can't skip, by any route however long, other than
+  the first and the goal's own. It's left out if there are none.
+- The goals and the `NO ENDING` marks are those of the whole book, whatever is avoided.
+
+It exits with 0 if every goal has a route and 1 if not, whatever mistakes the book has. It exits
+with 2 and 3 as `check` does, and a number that isn't in the book is a 2.
+
 ## How it works
 
 Each passage has a row of bits for the passages that it leads to. src/closure.stet fills the rows by
@@ -79,13 +107,17 @@ one core, since starting threads cost about as much as they saved.
 of a book's size, if most passages have many endings of their own, or if choices jump far ahead and
 never loop back.
 
+`route` begins with the same analysis. Then one breadth-first search (src/shortest.stet) gives the
+routes to all of the goals, and one dominator tree (src/bottlenecks.stet) gives the passages that
+can't be skipped. The generated book of 50,000 passages takes about 50 ms.
+
 ## What's proved, and what's tested
 
 The proofs begin once the lines of a book have been read, and end at the text of each list. So all
 that they say is about the book as it was read: they wouldn't notice a choice that was taken for
 prose. None rules out a panic or running out of memory, which stop the command with an error, and
-only the analysis (`Findings.of`) is proved to end. src/routes.stet and src/mistakes.stet define the
-words below, and `stet prove --list-claims` lists every claim.
+only the analysis (`Findings.of`) is proved to end. src/routes.stet, src/mistakes.stet and
+src/best_routes.stet define the words below, and `stet prove --list-claims` lists every claim.
 
 **Proved**
 - **The book.** Every choice goes to one of its passages. Its numbers and endings are in ascending
@@ -98,8 +130,11 @@ words below, and `stet prove --list-claims` lists every claim.
   can reach every passage and finish from each, and with 1 only if not.
 - **The endings.** A passage's open endings are exactly those that it leads to, and one that's open
   after a choice is open from the passage that offers it.
+- **The best route.** The search finds a route to a goal exactly when some series of choices gets
+  there and keeps out of the avoided passages. That route is such a series, none is shorter, and
+  none as short takes an earlier choice where they part. Printing it is only tested.
 - **Renumbering.** If two books differ only in their passages' numbers and order, their findings
-  are the same, passage for passage.
+  are the same, passage for passage, and the search takes the same choices to the same goal.
 - **The lists.** A choice is classed as `the same` exactly when it keeps all of its passage's
   endings and there are some, and as `NO ENDING` exactly when it has none. Each list of endings
   names exactly the open ones, or after `the same except` the lost ones. Any list's items and ranges
@@ -116,12 +151,18 @@ words below, and `stet prove --list-claims` lists every claim.
   words and list, that each kind of mistake is under its heading, where a list's lines break, and
   the options. All that the command prints is compared with a plain version (src/plain.tests), on
   real, messy and damaged books.
+- Which passages are on every route. They come from the graph library's dominators, which have no
+  such proof. They're compared with avoiding each passage in turn, on random books and on every book
+  of four passages in which no choice is repeated or goes to its own passage.
+- The rest of `route`: its options, its goals and their order, each entry's lines and `NO ENDING`
+  marks, and its exit code. All that it prints is compared with the plain version on messy books.
 - That nothing panics. test/full_size.py compares the built program's report with its own searches,
-  on books of many shapes, from 5,000 to 50,000 passages.
+  on books of many shapes, from 5,000 to 50,000 passages. test/long_routes.py tries `route` on
+  books of 50,000 to 500,000.
 - That the mistakes found in a generated book are exactly those planted.
 
 The closure, the findings and the printed endings are also compared with plain searches on random
 books, and the first two on every book of three passages. That checks the claims' definitions too.
 
 **Checked at run time:** indexes and arithmetic, that rows have the same width when they're merged,
-and that a book's start is one of its passages.
+that a book's start and a route's beginning are among its passages, and that no goal is empty.
