@@ -1,7 +1,12 @@
 # Notes
 
 ## Open questions
-None.
+- How should the report show unreachable passages that no head leads to? If two of them offer each
+  other and nothing else offers either, as 947 and 3714 do in the generated book, neither is a head.
+  A line for each head would leave them out, against rule 2. So they, and whatever only they lead
+  to, get one more line after the heads': `In or behind a loop with no way in: 947, 3714`. The line
+  is there only if a book has such passages. Its wording is the programmer's, and it doesn't say
+  which of them to link again.
 
 ## Rules that must always hold
 1. One passage is said to lead to another exactly when a plain search along the choices gets there.
@@ -25,6 +30,10 @@ None.
 11. Apart from the first passage and the goal's own, a passage is listed as on every route exactly
     when avoiding it too would leave none.
 12. Renumbering or reordering the passages never changes which choices a route takes.
+13. A head is an unreachable passage that no other passage offers a choice to. A passage is listed
+    behind a head exactly when it's another unreachable passage, and a plain search from that head
+    gets there.
+14. Renumbering the passages never changes which are heads, or which are behind each.
 
 ## Other rules
 - A loop is a largest set of passages that all lead to each other, or one passage with a choice back
