@@ -187,7 +187,19 @@ fn report(passages: [Passage], targets: [List<Size>], start: Size) -> Outcome {
 
   var out = "{all.size.with_noun("passage")}, {targets.flatten().size.with_noun("choice")} and "
   out.add("{endings.size.with_noun("ending")}. Readers start at {passages[start].number}.\n")
-  out.add(section("Passages that no reader can reach", numbers(passages, unreachable)))
+  if not unreachable.is_empty() { out.add("\nPassages that no reader can reach:\n") }
+  var untold = copy unreachable
+  for head in unreachable.filter(at => all.all(from => from == at or not targets[from].has(at))) {
+    behind = unreachable.filter(at => at != head and leads[head][at])
+    label = "  {passages[head].number}{if behind.is_empty() { "" } else { ", and behind it" }}"
+    out.add(list(label, numbers(passages, behind)))
+    untold.retain(at => at != head and not behind.has(at))
+  }
+
+  if not untold.is_empty() {
+    out.add(list("  In or behind a loop with no way in:", numbers(passages, untold)))
+  }
+
   if not loops.is_empty() { out.add("\nLoops with no way out to an ending:\n") }
   for trap in loops {
     out.add(list("  Loop of", numbers(passages, trap)))

@@ -1,9 +1,10 @@
 // Puts the findings into words. A long list is shortened by ranges and wrapped, but never cut off.
 import ./bits
 import ./book { Book, ascends }
+import ./cut_off { CutOff }
 import ./ending_lists { EndingLists }
 import ./findings { Findings }
-import ./lists
+import ./lists { Speller }
 import ./open_endings { OpenEndings }
 import ./routes { offers }
 
@@ -20,7 +21,7 @@ pub fn write<E>(findings: Findings, listing: Listing, add: fn([u8]) fails E) {
   book = findings.book
   var out = List<u8>(), entries = Entries.new(findings)
   out.reserve(2 * write_size)
-  add_mistakes(edit out, findings)
+  add_mistakes(edit out, findings, add)
   match listing {
     :all_with_choices => {
       if not book.links.targets.is_empty() { out.extend(entries_heading) }
@@ -52,14 +53,14 @@ pub fn flush<E>(edit out: List<u8>, add: fn([u8]) fails E) {
 }
 
 // Adds the book's size, and a section for each kind of mistake that it has.
-fn add_mistakes(edit out: List<u8>, findings: Findings) {
+fn add_mistakes<E>(edit out: List<u8>, findings: Findings, add: fn([u8]) fails E) {
   book = findings.book
   passages = book.numbers.size.with_noun("passage")
   choices = book.links.targets.size.with_noun("choice")
   endings = book.endings.size.with_noun("ending")
   out.extend("{passages}, {choices} and {endings}. Readers start at {book.numbers[book.start]}.\n")
 
-  add_section(edit out, "Passages that no reader can reach", book, findings.unreachable)
+  if not findings.unreachable.is_empty() { add_unreachable(edit out, CutOff.of(findings), add) }
   if not findings.loops.is_empty() { out.extend("\nLoops with no way out to an ending:\n") }
   for trap in findings.loops {
     add_list(edit out, "  Loop of", book, trap.passages)
@@ -70,6 +71,36 @@ fn add_mistakes(edit out: List<u8>, findings: Findings) {
 
   add_section(edit out, "Dead ends, with no choice and no @ending", book, findings.dead_ends)
   add_section(edit out, "Passages that lead only to loops and dead ends", book, findings.doomed)
+}
+
+// A passage is listed for each head that it's behind, so this section can be far longer than the
+// book, and is written as it goes.
+fn add_unreachable<E>(edit out: List<u8>, cut_off: CutOff, add: fn([u8]) fails E) {
+  out.extend("\nPassages that no reader can reach:\n")
+  var speller = Speller.new(cut_off.passages.map(at => cut_off.book.numbers[at]))
+  for head in cut_off.heads {
+    add_head(edit out, edit speller, cut_off, head)
+    flush(edit out, add)
+  }
+
+  // No head's line has these, and the author has to be told of every unreachable passage.
+  headless = cut_off.headless()
+  if not headless.is_empty() {
+    add_list(edit out, "  In or behind a loop with no way in:", cut_off.book, headless)
+  }
+}
+
+fn add_head(edit out: List<u8>, edit speller: Speller, cut_off: CutOff, head: Size) {
+  number = cut_off.book.numbers[cut_off.passages[head]]
+  behind = cut_off.behind(head) else {
+    out.extend("  {number}\n")
+    return
+  }
+
+  label = "  {number}, and behind it"
+  out.extend(label)
+  size = speller.spell(behind)
+  lists.add_wrapped(edit out, label.size, speller.line[..size])
 }
 
 // What's kept from one passage's entry to the next.

@@ -68,8 +68,12 @@ def expected_findings(targets, start, endings):
             loops.append(onward & search(sources, [here]))
             looping |= loops[-1]
 
+    unreachable = set(targets) - search(targets, [start])
+    heads = sorted(here for here in unreachable if set(sources[here]) <= {here})
     return {
-        "unreachable": set(targets) - search(targets, [start]),
+        "unreachable": unreachable,
+        "heads": [(head, search(targets, [head]) & unreachable - {head}) for head in heads],
+        "headless": unreachable - search(targets, heads),
         "loops": loops,
         "dead ends": {here for here in stuck if not targets[here]},
         "doomed": {here for here in stuck - looping if targets[here]},
@@ -99,8 +103,12 @@ def reported_findings(report):
         after = before - numbers(words) if words.startswith("the same") else numbers(words)
         choices.append((int(re.search(r"\d+", label)[0]), after))
 
+    cut_off = section("no reader can reach:")
+    heads = re.findall(r"^  (\d+)(?:, and behind it (.+))?$", cut_off, re.MULTILINE)
     return {
-        "unreachable": numbers(section("no reader can reach:")),
+        "unreachable": numbers(cut_off),
+        "heads": [(int(head), numbers(behind)) for head, behind in heads],
+        "headless": numbers(cut_off.partition("no way in:")[2]),
         "loops": [numbers(words) for words in re.findall(r"Loop of (.*)", report)],
         "dead ends": numbers(section("no @ending:")),
         "doomed": numbers(section("only to loops and dead ends:")),
@@ -123,6 +131,11 @@ assert len(targets) == SIZE
 found = check("generated", generated)
 key = [numbers(line) for line in generated.splitlines()[1:5]]
 assert key == [found["unreachable"], *sorted(found["loops"], key=len)[::-1], found["dead ends"]]
+
+# Without one choice, a head and 69 passages behind it are cut off.
+severed = {**targets, 3360: [target for target in targets[3360] if target != 4267]}
+found = check("one choice deleted", write_book(severed, start, endings))
+assert len(dict(found["heads"])[4267]) == 69
 
 rng = random.Random(1)
 new = dict(zip(targets, rng.sample(range(10 * SIZE), SIZE)))
