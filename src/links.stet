@@ -29,16 +29,29 @@ pub fn Links.new(take starts: List<Size>, take targets: List<u32>) -> Links {
 
 pub fn Links.of(lists: [List<Size>]) -> Links {
   require lists.all(list => list.all(target => target < lists.size))
+  claim result.passage_count() == lists.size
+  claim every from, list in lists { holds(result.starts, result.targets, from, list) }
 
   var starts: List<Size> = [0], targets = List<u32>()
-  for list in lists {
+  for done, list in lists {
     invariant every target in targets { target < lists.size }
+    invariant starts.size == done + 1 and is_division(starts, targets.size)
+    invariant every from in 0..done { holds(starts, targets, from, lists[from]) }
 
     for target in list { targets.push(u32(target)) }
     starts.push(targets.size)
   }
 
   Links { starts, targets }
+}
+
+// The choices of `from` go to just the passages in the list, in its order.
+pub spec fn holds(starts: [Size], targets: [u32], from: Int, list: [Size]) -> Bool {
+  0 <= from < starts.size - 1
+    and starts[from + 1] == starts[from] + list.size <= targets.size
+    and every choice in starts[from]..starts[from + 1] {
+      targets[choice] == list[choice - starts[from]]
+    }
 }
 
 pub fn Links.passage_count(self) -> Size { @starts.size - 1 }

@@ -4,6 +4,23 @@ import ./routes { leads, offers }
 
 pub spec fn is_unreachable(book: Book, at: Int) -> Bool { not leads(book.links, book.start, at) }
 
+// A cut-off part of the book begins here.
+pub spec fn is_head(book: Book, at: Int) -> Bool {
+  is_unreachable(book, at)
+    and every from in 0..book.numbers.size { from == at or not offers(book.links, from, at) }
+}
+
+pub spec fn is_behind(book: Book, head: Int, at: Int) -> Bool {
+  at != head and is_unreachable(book, at) and leads(book.links, head, at)
+}
+
+// It's unreachable, and neither a head nor behind one.
+pub spec fn is_headless(book: Book, at: Int) -> Bool {
+  is_unreachable(book, at) and every head in 0..book.numbers.size {
+    not (is_head(book, head) and leads(book.links, head, at))
+  }
+}
+
 // A reader who's here can never finish.
 pub spec fn is_stuck(book: Book, at: Int) -> Bool {
   every ending in book.endings { not leads(book.links, at, ending) }

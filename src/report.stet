@@ -4,7 +4,7 @@ import ./book { Book, ascends }
 import ./cut_off { CutOff }
 import ./ending_lists { EndingLists }
 import ./findings { Findings }
-import ./lists { Speller }
+import ./lists { Speller, names }
 import ./open_endings { OpenEndings }
 import ./routes { offers }
 
@@ -79,6 +79,8 @@ fn add_unreachable<E>(edit out: List<u8>, cut_off: CutOff, add: fn([u8]) fails E
   out.extend("\nPassages that no reader can reach:\n")
   var speller = Speller.new(cut_off.passages.map(at => cut_off.book.numbers[at]))
   for head in cut_off.heads {
+    invariant speller.numbers == cut_off.passages.map(at => cut_off.book.numbers[at])
+
     add_head(edit out, edit speller, cut_off, head)
     flush(edit out, add)
   }
@@ -91,6 +93,18 @@ fn add_unreachable<E>(edit out: List<u8>, cut_off: CutOff, add: fn([u8]) fails E
 }
 
 fn add_head(edit out: List<u8>, edit speller: Speller, cut_off: CutOff, head: Size) {
+  proved require cut_off.heads.has(head)
+  proved require speller.numbers == cut_off.passages.map(at => cut_off.book.numbers[at])
+  spec numbers = old speller.numbers
+  claim speller.numbers == numbers
+
+  // The line has a list if anything is behind the head, and it names exactly those passages.
+  claim lists.add_wrapped.calls.size
+    == Int(any i in 0..numbers.size { cut_off.has_behind(head, i) })
+  claim before lists.add_wrapped(_, _, text) {
+    names(text, numbers, i => cut_off.has_behind(head, i))
+  }
+
   number = cut_off.book.numbers[cut_off.passages[head]]
   behind = cut_off.behind(head) else {
     out.extend("  {number}\n")

@@ -1,0 +1,174 @@
+// Why a search among the unreachable passages finds what a search of the whole book would.
+part of cut_off
+
+// `among` has just the choices that go from one of the passages to another, by their indexes.
+spec fn are_links_among(among: Links, links: Links, passages: [Size]) -> Bool {
+  among.starts.size == passages.size + 1 and every i, from in passages {
+    every j, to in passages { offers(among, i, j) == (i != j and offers(links, from, to)) }
+  }
+}
+
+spec fn are_others_offered(list: [Size], links: Links, passages: [Size], from: Int) -> Bool {
+  every j, to in passages { list.has(j) == (to != from and offers(links, from, to)) }
+}
+
+proof fn holds_offers(among: Links, from: Int, list: [Size]) {
+  require holds(among.starts, among.targets, from, list)
+  claim every to in 0..among.starts.size - 1 { offers(among, from, to) == list.has(to) }
+
+  prove every pick, to in list { among.targets[among.starts[from] + pick] == to }
+}
+
+spec fn is_unoffered(links: Links, at: Int) -> Bool {
+  every from in 0..links.starts.size - 1 { not offers(links, from, at) }
+}
+
+proof fn heads_are_unoffered(book: Book, passages: [Size], among: Links) {
+  require lists(passages, book.numbers.size, at => is_unreachable(book, at))
+  require are_links_among(among, book.links, passages)
+  claim every i, at in passages { is_head(book, at) == is_unoffered(among, i) } by {
+    prove every from in 0..book.numbers.size {
+      if offers(book.links, from, at) { passages.has(from) }
+    } by {
+      if not is_unreachable(book, from) {
+        routes.leads_one_further(book.links, book.start, from, at)
+      }
+    }
+  }
+}
+
+spec fn is_beyond(links: Links, origins: [Size], at: Int) -> Bool {
+  0 <= at < links.starts.size - 1
+    and any origin in origins { leads_after_choice(links, origin, at) }
+}
+
+// The row has all that `from` offers.
+spec fn is_searched(links: Links, row: [u64], from: Int) -> Bool {
+  every to in 0..links.starts.size - 1 {
+    if offers(links, from, to) { is_set(row, to) }
+  }
+}
+
+proof fn goes_further(links: Links, origins: [Size], from: Size) {
+  require origins.has(from) or is_beyond(links, origins, from)
+  claim every to in 0..links.starts.size - 1 {
+    if offers(links, from, to) { is_beyond(links, origins, to) }
+  } by {
+    routes.leads_to_itself(links, to)
+    prove every next in 0..links.starts.size - 1 {
+      if leads(links, next, from) { leads(links, next, to) }
+    } by {
+      routes.leads_one_further(links, next, from, to)
+    }
+  }
+}
+
+proof fn misses_nothing(links: Links, origins: [Size], row: [u64]) {
+  require every at in 0..links.starts.size - 1 {
+    if origins.has(at) or is_set(row, at) { is_searched(links, row, at) }
+  }
+
+  claim every at in 0..links.starts.size - 1 {
+    if is_beyond(links, origins, at) { is_set(row, at) }
+  } by {
+    prove every next in 0..links.starts.size - 1 {
+      if is_set(row, next) and leads(links, next, at) { is_set(row, at) }
+    } by {
+      routes.stays_inside(links, next, at, other => is_set(row, other))
+    }
+  }
+}
+
+proof fn route_is_in_book(cut_off: CutOff, from: Int, to: Int) {
+  require 0 <= from < cut_off.passages.size, 0 <= to < cut_off.passages.size
+  require leads(cut_off.links, from, to)
+  claim leads(cut_off.book.links, cut_off.passages[from], cut_off.passages[to])
+
+  (whole, passages) = (cut_off.book.links, cut_off.passages)
+  routes.leads_to_itself(whole, passages[from])
+  prove every i, a in passages {
+    every j, b in passages {
+      if leads(whole, passages[from], a) and offers(cut_off.links, i, j) {
+        leads(whole, passages[from], b)
+      }
+    }
+  } by {
+    routes.leads_one_further(whole, passages[from], a, b)
+  }
+
+  routes.stays_inside(cut_off.links, from, to, i => {
+    passages.get(i) is some(at) and leads(whole, passages[from], at)
+  })
+}
+
+// A route that comes to a reachable passage never gets back to an unreachable one.
+proof fn route_is_cut_off(cut_off: CutOff, from: Int, to: Int) {
+  require 0 <= from < cut_off.passages.size, 0 <= to < cut_off.passages.size
+  require leads(cut_off.book.links, cut_off.passages[from], cut_off.passages[to])
+  claim leads(cut_off.links, from, to)
+
+  book = cut_off.book
+  routes.leads_to_itself(cut_off.links, from)
+  prove every a in 0..book.numbers.size {
+    every b in 0..book.numbers.size {
+      if is_on_the_way(cut_off, from, a) and offers(book.links, a, b) {
+        is_on_the_way(cut_off, from, b)
+      }
+    }
+  } by {
+    if not is_unreachable(book, a) {
+      routes.leads_one_further(book.links, book.start, a, b)
+    } else {
+      prove every i, at in cut_off.passages {
+        every j, next in cut_off.passages {
+          if at == a and next == b { leads(cut_off.links, from, j) }
+        }
+      } by {
+        if i != j { routes.leads_one_further(cut_off.links, from, i, j) }
+      }
+    }
+  }
+
+  routes.stays_inside(book.links, cut_off.passages[from], cut_off.passages[to], at => {
+    is_on_the_way(cut_off, from, at)
+  })
+}
+
+// `at` is reachable, or `from` leads to it among the unreachable passages.
+spec fn is_on_the_way(cut_off: CutOff, from: Int, at: Int) -> Bool {
+  every i, other in cut_off.passages {
+    if other == at { leads(cut_off.links, from, i) }
+  }
+}
+
+proof fn beyond_is_behind(cut_off: CutOff, head: Size) {
+  require cut_off.heads.has(head)
+  claim every i in 0..cut_off.passages.size {
+    leads_after_choice(cut_off.links, head, i) == cut_off.has_behind(head, i)
+  } by {
+    if cut_off.has_behind(head, i) {
+      route_is_cut_off(cut_off, head, i)
+      routes.has_first_choice(cut_off.links, head, i)
+    } else {
+      prove every next in 0..cut_off.passages.size {
+        if offers(cut_off.links, head, next) and leads(cut_off.links, next, i) {
+          cut_off.has_behind(head, i)
+        }
+      } by {
+        routes.stays_inside(cut_off.links, next, i, at => at != head)
+        routes.leads_by_choice(cut_off.links, head, next)
+        routes.leads_through(cut_off.links, head, next, i)
+        route_is_in_book(cut_off, head, i)
+      }
+    }
+  }
+}
+
+proof fn headless_has_no_head(cut_off: CutOff) {
+  claim every index, at in cut_off.passages {
+    is_headless(cut_off.book, at)
+      == not any head in cut_off.heads { head == index or cut_off.has_behind(head, index) }
+  } by {
+    routes.leads_to_itself(cut_off.book.links, at)
+  }
+}
