@@ -1,12 +1,14 @@
-// Renumbering the passages never changes the findings, or the choices that a route takes. A book
-// keeps its passages in order of their numbers, so all that new numbers can do is move them. This
-// module is only a proof.
+// Renumbering the passages never changes the findings, the heads and what's behind them, or the
+// choices that a route takes. A book keeps its passages in order of their numbers, so all that new
+// numbers can do is move them. This module is only a proof.
 import ./best_routes { arrives, end_of, is_best, target_of }
 import ./bits { is_set }
 import ./book { Book }
 import ./findings { Findings }
 import ./loops { Loop }
-import ./mistakes { are_together, is_dead_end, is_entrance, is_stuck, is_trapped }
+import ./mistakes {
+  are_together, is_behind, is_dead_end, is_entrance, is_head, is_headless, is_stuck, is_trapped,
+}
 import ./routes { leads, offers }
 import ./shortest { Shortest }
 
@@ -156,6 +158,34 @@ proof fn share_a_loop(book: Book, first: Int, second: Int, other: Int) {
   claim are_together(book, first, other) == are_together(book, second, other)
 
   if are_together(book, first, other) { routes.leads_through(book.links, second, first, other) }
+}
+
+// `CutOff` is proved to give just the passages that these words describe.
+pub proof fn changes_no_head(before: Book, after: Book, moves: [Size], backs: [Size]) {
+  require is_renumbered(before, after, moves, backs)
+  claim every at, moved in moves { is_head(before, at) == is_head(after, moved) }
+  claim every head, moved_head in moves {
+    every at, moved in moves {
+      is_behind(before, head, at) == is_behind(after, moved_head, moved)
+    }
+  }
+
+  claim every at, moved in moves { is_headless(before, at) == is_headless(after, moved) } by {
+    keeps_headless(before, after, moves, backs, at)
+    keeps_headless(after, before, backs, moves, moved)
+  }
+
+  keeps_routes(before, after, moves, backs)
+}
+
+proof fn keeps_headless(before: Book, after: Book, moves: [Size], backs: [Size], at: Int) {
+  require is_renumbered(before, after, moves, backs), 0 <= at < moves.size
+  claim if is_headless(before, at) { is_headless(after, moves[at]) }
+
+  keeps_routes(before, after, moves, backs)
+  prove every moved, head in backs {
+    if is_head(after, moved) { is_head(before, head) }
+  }
 }
 
 // `after` is the same search as `before`, with each passage p moved to `moves[p]`. A passage keeps
