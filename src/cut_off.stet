@@ -44,9 +44,7 @@ pub fn CutOff.behind(self, head: Size) -> List<u64>? {
   proof beyond_is_behind(self, head)
   if @links.from(head).is_empty() { return none }
 
-  prove offers(@links, head, @links.from(head)[0])
   proof routes.leads_to_itself(@links, @links.from(head)[0])
-  prove @has_behind(head, @links.from(head)[0])
   beyond(@links, [head])
 }
 
@@ -82,7 +80,6 @@ pub fn CutOff.headless(self) -> List<Size> {
   proof headless_has_no_head(self)
   var found = List<Size>()
   for index, at in @passages {
-    invariant ascends(found)
     invariant every other in found { @passages[..index].has(other) and is_headless(@book, other) }
     invariant every i in 0..index {
       if is_headless(@book, @passages[i]) { found.has(@passages[i]) }
@@ -106,14 +103,7 @@ fn links_among(links: Links, passages: [Size]) -> Links {
     choices.push(others_offered(links, passages, from))
   }
 
-  among = Links.of(choices)
-  prove every i, list in choices {
-    every j in 0..passages.size { offers(among, i, j) == list.has(j) }
-  } by {
-    holds_offers(among, i, list)
-  }
-
-  among
+  Links.of(choices)
 }
 
 // Returns the indexes of the other passages in the list that `from` has a choice to.
@@ -149,13 +139,7 @@ fn unoffered(links: Links) -> List<Size> {
     is_offered[to] = true
   }
 
-  prove every choice, to in links.targets { not is_unoffered(links, to) } by {
-    prove offers(links, links.source_of(choice), to)
-  }
-
   for at in 0..is_offered.size {
-    invariant lists(found, at, earlier => is_unoffered(links, earlier))
-
     if not is_offered[at] { found.push(at) }
   }
 
@@ -182,11 +166,6 @@ fn beyond(links: Links, origins: [Size]) -> List<u64> {
     from = pending.remove(pending.size - 1)
     proof goes_further(links, origins, from)
     for done, to in links.from(from) {
-      invariant every at: Int {
-        if is_set(row, at) { is_beyond(links, origins, at) }
-      }
-
-      invariant every at in pending { origins.has(at) or is_set(row, at) }
       invariant every at in 0..links.passage_count() {
         if origins.has(at) or is_set(row, at) {
           at == from or pending.has(at) or is_searched(links, row, at)

@@ -33,10 +33,8 @@ pub fn Links.of(lists: [List<Size>]) -> Links {
   claim every from, list in lists { holds(result.starts, result.targets, from, list) }
 
   var starts: List<Size> = [0], targets = List<u32>()
-  for done, list in lists {
+  for list in lists {
     invariant every target in targets { target < lists.size }
-    invariant starts.size == done + 1 and is_division(starts, targets.size)
-    invariant every from in 0..done { holds(starts, targets, from, lists[from]) }
 
     for target in list { targets.push(u32(target)) }
     starts.push(targets.size)

@@ -172,7 +172,7 @@ pub proof fn changes_no_head(before: Book, after: Book, moves: [Size], backs: [S
 
   claim every at, moved in moves { is_headless(before, at) == is_headless(after, moved) } by {
     keeps_headless(before, after, moves, backs, at)
-    keeps_headless(after, before, backs, moves, moved)
+    keeps_headless(after, before, backs, moves, moved)  // The way back is a renumbering too.
   }
 
   keeps_routes(before, after, moves, backs)

@@ -79,8 +79,6 @@ fn add_unreachable<E>(edit out: List<u8>, cut_off: CutOff, add: fn([u8]) fails E
   out.extend("\nPassages that no reader can reach:\n")
   var speller = Speller.new(cut_off.passages.map(at => cut_off.book.numbers[at]))
   for head in cut_off.heads {
-    invariant speller.numbers == cut_off.passages.map(at => cut_off.book.numbers[at])
-
     add_head(edit out, edit speller, cut_off, head)
     flush(edit out, add)
   }

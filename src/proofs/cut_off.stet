@@ -12,13 +12,6 @@ spec fn are_others_offered(list: [Size], links: Links, passages: [Size], from: I
   every j, to in passages { list.has(j) == (to != from and offers(links, from, to)) }
 }
 
-proof fn holds_offers(among: Links, from: Int, list: [Size]) {
-  require holds(among.starts, among.targets, from, list)
-  claim every to in 0..among.starts.size - 1 { offers(among, from, to) == list.has(to) }
-
-  prove every pick, to in list { among.targets[among.starts[from] + pick] == to }
-}
-
 spec fn is_unoffered(links: Links, at: Int) -> Bool {
   every from in 0..links.starts.size - 1 { not offers(links, from, at) }
 }
@@ -54,7 +47,6 @@ proof fn goes_further(links: Links, origins: [Size], from: Size) {
   claim every to in 0..links.starts.size - 1 {
     if offers(links, from, to) { is_beyond(links, origins, to) }
   } by {
-    routes.leads_to_itself(links, to)
     prove every next in 0..links.starts.size - 1 {
       if leads(links, next, from) { leads(links, next, to) }
     } by {
@@ -85,7 +77,6 @@ proof fn route_is_in_book(cut_off: CutOff, from: Int, to: Int) {
   claim leads(cut_off.book.links, cut_off.passages[from], cut_off.passages[to])
 
   (whole, passages) = (cut_off.book.links, cut_off.passages)
-  routes.leads_to_itself(whole, passages[from])
   prove every i, a in passages {
     every j, b in passages {
       if leads(whole, passages[from], a) and offers(cut_off.links, i, j) {
@@ -123,8 +114,6 @@ proof fn route_is_cut_off(cut_off: CutOff, from: Int, to: Int) {
         every j, next in cut_off.passages {
           if at == a and next == b { leads(cut_off.links, from, j) }
         }
-      } by {
-        if i != j { routes.leads_one_further(cut_off.links, from, i, j) }
       }
     }
   }
