@@ -168,3 +168,24 @@ funnel = {here: [0, here + 1] if here + 1 < SIZE else [0] for here in range(1, S
 check("all go to one ending", write_book({0: [], **funnel}, 1, {0}))
 
 check("ten times the size", run("generate", "--passages", str(10 * SIZE), code=0))
+
+
+def check_heads(name, cut_off, lines):
+    report = run("check", "-", "--brief", text=write_book({0: [], **cut_off}, 0, {0}), code=1)
+    assert report.split("\n\n")[1].splitlines()[1:] == lines, f"{name}: the heads are wrong"
+
+
+chain = {here: [here + 1] for here in range(SIZE, 2 * SIZE)}
+check_heads(
+    "every head leads to one long route",
+    {**{head: [SIZE + head] for head in range(1, SIZE - 1)}, **chain, 2 * SIZE: [0]},
+    [f"  {head}, and behind it {SIZE + head}-{2 * SIZE}" for head in range(1, SIZE - 1)],
+)
+
+# These lines take many writes.
+odd = range(1, 10 * SIZE, 2)
+check_heads(
+    "every other passage is a head",
+    {**{head: [head + 1] for head in odd}, **{head + 1: [0] for head in odd}},
+    [f"  {head}, and behind it {head + 1}" for head in odd],
+)
