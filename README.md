@@ -47,8 +47,22 @@ break hides a mark, the book is refused, and the line is named.
 
 ## Reading the report
 
-The mistakes come first, and the last line counts them. In between is each passage that offers a
-choice:
+The mistakes come first, and the last line counts them. Unreachable passages are shown by where each
+cut-off part of the book begins:
+
+    Passages that no reader can reach:
+      9
+      20, and behind it 4, 21-23
+      In or behind a loop with no way in: 30-32
+
+- A head is an unreachable passage that no other passage offers a choice to, though it may offer one
+  to itself. Each head has a line, by ascending number.
+- Behind a head are the other unreachable passages that it leads to, even through an ending. Linking
+  the head again mends them all. A passage that's behind several heads is listed for each.
+- Passages that offer each other in a loop aren't heads, even if nothing else leads to them. So if
+  there are unreachable passages that no head leads to, one more line lists them all.
+
+After the mistakes comes each passage that offers a choice:
 
     3 "The Cliff Path": can end at 10-12
       -> 11 "Build a bonfire": only 11
@@ -107,6 +121,10 @@ one core, since starting threads cost about as much as they saved.
 of a book's size, if most passages have many endings of their own, or if choices jump far ahead and
 never loop back.
 
+What's behind a head is found by a search among the unreachable passages alone (src/cut_off.stet),
+as its line is written. That's slow only if many heads share a large part: 2,500 heads that all lead
+to the same 2,500 passages take about 60 ms, and ten times as many of each take 5 s.
+
 `route` begins with the same analysis. Then one breadth-first search (src/shortest.stet) gives the
 routes to all of the goals, and one dominator tree (src/bottlenecks.stet) gives the passages that
 can't be skipped. The generated book of 50,000 passages takes about 50 ms.
@@ -128,13 +146,18 @@ src/best_routes.stet define the words below, and `stet prove --list-claims` list
 - **The findings.** They have every unreachable passage, inescapable loop, entrance to such a loop,
   dead end and passage that leads only to those, and no other. `check` exits with 0 only if a reader
   can reach every passage and finish from each, and with 1 only if not.
+- **The heads.** The heads that are found are exactly the book's, in ascending order. A head's list
+  names exactly the other unreachable passages that it leads to, and is left out only if there are
+  none. The passages found for the `no way in` line are exactly the unreachable ones that remain.
+  Printing a line for each head, with its number, and printing that last line are only tested.
 - **The endings.** A passage's open endings are exactly those that it leads to, and one that's open
   after a choice is open from the passage that offers it.
 - **The best route.** The search finds a route to a goal exactly when some series of choices gets
   there and keeps out of the avoided passages. That route is such a series, none is shorter, and
   none as short takes an earlier choice where they part. Printing it is only tested.
 - **Renumbering.** If two books differ only in their passages' numbers and order, their findings
-  are the same, passage for passage, and the search takes the same choices to the same goal.
+  are the same, passage for passage, and so are their heads and what's behind each. The search takes
+  the same choices to the same goal.
 - **The lists.** A choice is classed as `the same` exactly when it keeps all of its passage's
   endings and there are some, and as `NO ENDING` exactly when it has none. Each list of endings
   names exactly the open ones, or after `the same except` the lost ones. Any list's items and ranges
@@ -151,6 +174,7 @@ src/best_routes.stet define the words below, and `stet prove --list-claims` list
   words and list, that each kind of mistake is under its heading, where a list's lines break, and
   the options. All that the command prints is compared with a plain version (src/plain.tests), on
   real, messy and damaged books.
+- That each passage on the `no way in` line is in or behind such a loop, on random books.
 - Which passages are on every route. They come from the graph library's dominators, which have no
   such proof. They're compared with avoiding each passage in turn, on random books and on every book
   of four passages in which no choice is repeated or goes to its own passage.
@@ -161,8 +185,9 @@ src/best_routes.stet define the words below, and `stet prove --list-claims` list
   books of 50,000 to 500,000.
 - That the mistakes found in a generated book are exactly those planted.
 
-The closure, the findings and the printed endings are also compared with plain searches on random
-books, and the first two on every book of three passages. That checks the claims' definitions too.
+The closure, the findings, the heads and the printed endings are also compared with plain searches
+on random books, and the first two on every book of three passages. That checks the claims'
+definitions too.
 
 **Checked at run time:** indexes and arithmetic, that rows have the same width when they're merged,
 that a book's start and a route's beginning are among its passages, and that no goal is empty.
