@@ -179,7 +179,8 @@ chain = {here: [here + 1] for here in range(SIZE, 2 * SIZE)}
 check_heads(
     "every head leads to one long route",
     {**{head: [SIZE + head] for head in range(1, SIZE - 1)}, **chain, 2 * SIZE: [0]},
-    [f"  {head}, and behind it {SIZE + head}-{2 * SIZE}" for head in range(1, SIZE - 1)],
+    [f"  {head}, and behind it {SIZE + head}-{2 * SIZE}" for head in range(1, SIZE - 1)]
+    + [f"  {SIZE}, and behind it {SIZE + 1}-{2 * SIZE}"],
 )
 
 # These lines take many writes.
