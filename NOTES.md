@@ -2,9 +2,9 @@
 
 ## Open questions
 - How should the report show unreachable passages that no head leads to? If two of them offer each
-  other and nothing else offers either, as 947 and 3714 do in the generated book, neither is a head.
+  other and nothing else offers either, as 761 and 3714 do in the generated book, neither is a head.
   A line for each head would leave them out, against rule 2. So they, and whatever only they lead
-  to, get one more line after the heads': `In or behind a loop with no way in: 947, 3714`. The line
+  to, get one more line after the heads': `In or behind a loop with no way in: 761, 3714`. The line
   is there only if a book has such passages. Its wording is the programmer's, and it doesn't say
   which of them to link again.
 
