@@ -131,17 +131,18 @@ can't be skipped. The generated book of 50,000 passages takes about 50 ms.
 
 ## What's proved, and what's tested
 
-The proofs begin once the lines of a book have been read, and end at the text of each list. So all
-that they say is about the book as it was read: they wouldn't notice a choice that was taken for
-prose. None rules out a panic or running out of memory, which stop the command with an error, and
-only the analysis (`Findings.of`) is proved to end. src/routes.stet, src/mistakes.stet and
-src/best_routes.stet define the words below, and `stet prove --list-claims` lists every claim.
+The proofs are about the book as it was read, so they wouldn't notice a choice or a mark that was
+taken for prose. They cover what's found in it and how a list is written, but putting those together
+into what's printed is only tested. No proof rules out a panic or running out of memory, which stop
+the command with an error. Working out the findings and the endings is proved to finish, but the
+searches for heads and routes aren't. src/routes.stet, src/mistakes.stet and src/best_routes.stet
+define the words below, and `stet prove --list-claims` lists every claim.
 
 **Proved**
 - **The book.** Every choice goes to one of its passages. Its numbers and endings are in ascending
   order, with none twice. Linking and sorting the passages keeps each one, with its marks, and with
   its choices in order and going to the numbers that they name.
-- **The routes.** One passage is said to lead to another exactly when a plain search
+- **What leads where.** One passage is said to lead to another exactly when a plain search
   (`routes.search`) gets there.
 - **The findings.** They have every unreachable passage, inescapable loop, entrance to such a loop,
   dead end and passage that leads only to those, and no other. `check` exits with 0 only if a reader
@@ -149,31 +150,32 @@ src/best_routes.stet define the words below, and `stet prove --list-claims` list
 - **The heads.** The heads that are found are exactly the book's, in ascending order. A head's list
   names exactly the other unreachable passages that it leads to, and is left out only if there are
   none. The passages found for the `no way in` line are exactly the unreachable ones that remain.
-  Printing a line for each head, with its number, and printing that last line are only tested.
 - **The endings.** A passage's open endings are exactly those that it leads to, and one that's open
-  after a choice is open from the passage that offers it.
+  after a choice is open from the passage that offers it. A choice is classed as `NO ENDING` exactly
+  when it leaves none open, and otherwise as `the same` exactly when it keeps all of its passage's.
 - **The best route.** The search finds a route to a goal exactly when some series of choices gets
   there and keeps out of the avoided passages. That route is such a series, none is shorter, and
-  none as short takes an earlier choice where they part. Printing it is only tested.
+  none as short takes an earlier choice where they part.
 - **Renumbering.** If two books differ only in their passages' numbers and order, their findings
-  are the same, passage for passage, and so are their heads and what's behind each. The search takes
-  the same choices to the same goal.
-- **The lists.** A choice is classed as `the same` exactly when it keeps all of its passage's
-  endings and there are some, and as `NO ENDING` exactly when it has none. Each list of endings
-  names exactly the open ones, or after `the same except` the lost ones. Any list's items and ranges
-  cover just the numbers that it was given, and wrapping changes only its white space.
+  are the same, passage for passage, and so are their heads and what's behind each. The best route
+  to a goal takes the same choices in both.
+- **The lists.** Each list of endings names exactly the open ones, or after `the same except` the
+  lost ones. Any list's items and ranges cover just the numbers that it was given. Wrapping a long
+  list changes only its white space. Keeping each number whole on its line is only tested.
 
 **Only tested**
-- Reading the lines: what each one means, its caption, which faults are reported, and that a book
-  with no fault is never refused. Each kind of fault has a test. A random book loses no passage or
-  choice, and one with invisible characters, odd line breaks or another encoding loses none unless
-  it's refused. Each form of a lost choice or passage is tried in prose, titles and choices, and a
-  random book with one mistyped header gets that line alone named. The one part that's proved is
-  that the quick pass over prose skips no line with a `=`, `>`, `@`, `→` or `⇒` in it.
-- Putting the report together: that each passage and choice has its line, with the right caption,
-  words and list, that each kind of mistake is under its heading, where a list's lines break, and
-  the options. All that the command prints is compared with a plain version (src/plain.tests), on
-  real, messy and damaged books.
+- Reading the lines: what each one means, its title or words, which faults are reported, and that a
+  book with no fault is never refused. The one part that's proved is that the quick pass over prose
+  skips no line with a `=`, `>`, `@`, `→` or `⇒` in it.
+  - Each kind of fault has a test. Each form of a lost choice or passage is tried in prose, titles
+    and choices, and a random book with one mistyped header gets that line alone named.
+  - A random book loses no passage or choice. A book with an invisible character, an odd line break,
+    a single stray byte or lines in UTF-16 loses none unless it's refused. Other encodings can still
+    hide an arrow or an `@ending` without warning, as REVIEWS.md shows.
+- Putting the report together: that each head, passage and choice has its line, with the right
+  number, words and list, that the `no way in` line and each kind of mistake show the passages that
+  were found, the counts on the first and last lines, and the options. All that the command prints
+  is compared with a plain version of it (src/plain.tests), on real, messy and damaged books.
 - That each passage on the `no way in` line is in or behind such a loop, on random books.
 - Which passages are on every route. They come from the graph library's dominators, which have no
   such proof. They're compared with avoiding each passage in turn, on random books and on every book
