@@ -60,3 +60,53 @@ README.md or NOTES.md allows each of these.
   read through a link or a slow pipe, and a report piped back in.
 - Odd options and file names, control characters in captions, full or closed output, and 200,000
   faults sent to a slow reader.
+
+## 2027-01-06, a second review, at 1b5fe63
+
+This one looked where the first didn't, and found no new kind of bug. The code hasn't changed, so
+bugs 1 and 2 are still there, and each has one more case.
+
+### Bugs 1 and 2 also happen in ISO-2022-JP, whose bytes are all valid UTF-8
+
+    printf '== 1\n@start\n-> 2\n\033$B"*\033(B 9\n== 2\n@ending\n' | tmp/main check -
+    printf '== 1\n@start\n-> 2\n-> 3\n== 2\n@ending\n== 3\n\033$B!!\033(B@ending\n-> 1 Again\n' |
+      tmp/main check -
+
+The first book's line 4 is `→ 9`, and the second's line 8 is `@ending` after a full-width space.
+
+- **Right answer:** refuse each book, name that line and exit with 2, for the reasons given above.
+- **It did:** print `No mistakes found.` and exit with 0 for both, and count `1 ending` in the
+  second, which has two.
+
+### More known gaps, for the owner to decide
+Neither README.md nor NOTES.md rules these out. The first two can let a broken book pass.
+
+- **Only a choice's first number counts.** As line 4 of bug 1's book, `-> 2 or 9` gets
+  `No mistakes found.` So does `-> 1 200 Go`, with a space for the thousands, which goes to 1.
+- **Escaped and look-alike marks are prose.** That's `-\> 9` and `\@ending`, as in Markdown,
+  `-&gt; 9`, a full-width `＠ending`, and `@ending` after U+FFFC or U+2800, which can look blank.
+  Each passes without a word in bug 1's or bug 2's book.
+- **Some bad headers still get good lines blamed.** If a foreword with no last line feed is joined
+  to a book, as `Foreword.== 1`, that line is rightly named. But its `@start` and choices then "come
+  before the first passage", 1 "isn't in the book", and "no passage is marked @start". A control
+  character before `== 1` does the same, and `=== 1` gets the choices to 1 called missing.
+- **Direction marks in titles and choices are shown as U+FFFD,** as control characters are. That
+  includes the U+200F that's common in Hebrew and Arabic.
+- **One message can puzzle.** `-> 2 Go` with a no-break space after the 2, and a number past
+  2^63 - 1, both get "expected a passage's number, in digits, and then a space", which they seem to
+  have.
+
+### What was tried, with nothing wrong
+- 680 random books of 447 to 9,000 passages, on the plain, `--no-avx512` and `--dev` builds, against
+  a new checker in Python. It compared all of `check`'s report, both exit codes, and a few of
+  `route`'s entries from each book, with `--from` and `--avoid`. Most sizes were around powers of
+  two, some books' numbers crossed 10^6, 10^7 or 2^32, and some captions were around 255 bytes long
+  or 255 lines apart.
+- Every Unicode character, in 16 places in and around a mark or an arrow, and in a choice's words.
+- A book that was renamed over, deleted or rewritten while it was read. A read error partway, a
+  terminal, a named pipe, pipes that don't block, and input or output that stalled for two minutes.
+- Signals while reading and writing, a limit on the output's size, and closed or full standard
+  error. No interrupted run exited with 0 or 1.
+- The planted mistakes of 1,500 generated books, with seeds from -2^63 to 2^63 - 1.
+- At 50,000 passages: numbers spaced to collide in a hash table, a loop with 25,000 entrances,
+  49,999 loops, and 50,000 options. Each took under 0.2 s.
