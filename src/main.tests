@@ -362,6 +362,23 @@ test "a mistyped header doesn't get good lines blamed" with scenarios {
   })
 }
 
+const not_utf8 = "this isn't UTF-8: save the book as UTF-8"
+
+test "another encoding doesn't hide a lost choice or an ending" with scenarios {
+  line = each(
+    concat([[u8(0x96)], "> 9 Jump"]),            // –> in Windows-1252
+    concat([[u8(0x81), 0xa8], " 9"]),            // → in Shift JIS
+    concat([[u8(0x81), 0x40], "@ending"]),       // a full-width space in Shift JIS
+    concat(["\u{1b}$B\"*\u{1b}(B", " 9 Jump"]),  // the same two in ISO-2022-JP
+    concat(["\u{1b}$B!!\u{1b}(B", "@ending"]),
+  )
+
+  book = concat(["== 1 The Ledge\n@start\n-> 2 Climb down\n", line, "\n== 2 Home\n@ending\n"])
+  with_tool(() => {
+    expect run_command("{each("check", "route")} -", input: book) == refusal(["4: {not_utf8}"])
+  })
+}
+
 test "a generated book can be checked" with scenarios {
   with_tool(() => {
     generated = run_command("generate --passages 30 --seed 7")
