@@ -52,6 +52,7 @@ pub fn Book.position_of(self, number: Int) -> Size? {
 }
 
 pub type Reason =
+  | not_utf8
   | bad_number
   | unknown_mark
   | garbled_mark
@@ -70,6 +71,7 @@ pub data Unreadable { faults: List<Fault> }
 
 pub fn Reason.message(self) -> Text {
   match self {
+    :not_utf8 => "this isn't UTF-8: save the book as UTF-8"
     :bad_number => "expected a passage's number, in digits, and then a space or the end of the line"
     :unknown_mark => "expected @start or @ending, alone on its line"
     :garbled_mark => "this mark has hidden characters in or before it: retype it, and save as UTF-8"

@@ -1,7 +1,13 @@
 import ./sketches { Count, Sketch }
 
 fn faults_of(text: [u8]) -> List<(Int?, Reason)> {
-  _ = parse(text) catch unreadable {
+  var draft = Draft.new()
+  draft.add_lines(text)
+  faults_in(draft)
+}
+
+fn faults_in(take draft: Draft) -> List<(Int?, Reason)> {
+  _ = draft.finish() catch unreadable {
     return unreadable.faults.map(fault => (fault.line, fault.reason))
   }
 
@@ -167,9 +173,39 @@ test "nothing is dropped from lines that are in UTF-16" (count: Count, seed: u32
   expect_nothing_is_dropped(concat([lines[..first].join(""), wide]), original)
 }
 
-test "bytes that aren't UTF-8 can still be used in prose and in captions" {
-  quote = [u8(0x93)]
-  text = concat(["== 1 ", quote, "\n@start\n", quote, "A -> B\n", quote, "@home\n-> 1 ", quote])
+test "another encoding is refused at its line, wherever it is" {
+  foreign = each(sketches.foreign_bytes)
+  text = "A foreword\n== 1 A title\n@start\n{"w".repeat(140)}\n -> 1 Go\n-> 1\r\n@ending\n"
+    + "w".repeat(140)
+  for at in 0..=text.size {
+    expect faults_of(concat([text[..at], foreign, text[at..]]))
+      == [(text[..at].count("\n") + 1, :not_utf8)]
+  }
+}
+
+test "only the first line in another encoding is named" (
+  count: Count,
+  seed: u32,
+  places: [u16; 2],
+) {
+  var text = Sketch.new(count, seed).text(List.filled_by(count, at => at)).into_bytes()
+  sketches.damage(edit text, seed)
+  var lines = text.split('\n').map(line => copy line)
+  spoiled = places.map(place => place % lines.size)
+  foreign = each(sketches.foreign_bytes)
+  for at in spoiled { lines[at].extend(foreign) }
+
+  var draft = Draft.new()
+  for piece in lines.map(line => concat([line, "\n"])).chunks(each(1, 7, lines.size)) {
+    draft.add_lines(piece.flatten())
+  }
+
+  expect faults_in(draft) == [(min(spoiled[0], spoiled[1]) + 1, :not_utf8)]
+}
+
+test "U+FFFD, and ESC without a $ straight after it, can be used in prose and in captions" {
+  odd = each("\u{fffd}", "\u{1b}", "$\u{1b}", "\u{1b} $", "\u{1b}(B", "\u{10ffff}")
+  text = "== 1 {odd}\n$\n@start\n{odd}A -> B\n{odd}@home\n-> 1 {odd}"
   expect parse(text).links == Links.of([[0]])
 }
 

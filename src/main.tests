@@ -422,6 +422,12 @@ test "a damaged book gets the plain version's faults" (count: Count, seed: u32) 
   with_tool(() => expect_same_as_plain(text))
 }
 
+test "stray bytes get the plain version's fault" (count: Count, seed: u32) with scenarios {
+  var text = Sketch.new(count, seed).messy_text(seed), rng = random.new(seed)
+  for _ in 0..rng.between(1, 3) { text[rng.below(text.size)] = u8(rng.between(128, 255)) }
+  with_tool(() => expect_same_as_plain(text))
+}
+
 test "a jumble of signs and digits gets the plain version's faults" (seed: u32) with scenarios {
   with_tool(() => expect_same_as_plain(sketches.jumbled_text(seed)))
 }

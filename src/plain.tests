@@ -38,6 +38,12 @@ pub fn route(bytes: [u8], trip: Trip) -> Outcome {
 }
 
 fn with_book(bytes: [u8], command: fn([Passage], [List<Size>], Size) -> Outcome) -> Outcome {
+  for index, line in bytes.split('\n').list() {
+    if line.utf8() is none or line.contains("\u{1b}$") {
+      return Outcome { exit_code: 2, stderr: "book:{index + 1}: {Reason.not_utf8.message()}\n" }
+    }
+  }
+
   var draft = Draft {}, faults = List<(Int, Reason)>()
   for index, line in bytes.utf8_lossy().lines() {
     text = trimmed(line)

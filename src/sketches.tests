@@ -69,7 +69,7 @@ pub fn Sketch.text(self, numbers: [Int]) -> Text {
 }
 
 // Writes the book as a careless author or an odd editor might. The numbers may be huge or padded,
-// and the words may be long, or hold any bytes. About one line in `tidiness` has each oddity.
+// and the words may be long, or have odd characters. About one line in `tidiness` has each oddity.
 pub fn Sketch.messy_text(self, seed: u32) -> List<u8> {
   var rng = random.new(seed), text = List<u8>()
   tidiness = [2, 10, 100][rng.below(3)]
@@ -111,6 +111,7 @@ const odd_words: List<Text> = [
   "\u{7f}",
   "é",
   "\u{202e}",
+  "\u{fffd}",
   "🙂",
   "\"",
   "1",
@@ -139,7 +140,7 @@ fn add_line(edit text: List<u8>, mark: Str, number: Int?, tidiness: Int, edit rn
 fn add_words(edit text: List<u8>, tidiness: Int, edit rng: Rng) {
   for _ in 0..2 {
     if rng.below(tidiness) == 0 { text.extend(odd_words[rng.below(odd_words.size)]) }
-    if rng.below(4 * tidiness) == 0 { text.push(u8(rng.between(128, 255))) }
+    if rng.below(4 * tidiness) == 0 { text.extend("{Char(u8(rng.between(128, 255)))}") }
     text.extend("w".repeat(rng.below(if rng.below(tidiness) == 0 { 160 } else { 25 })))
   }
 }
@@ -167,11 +168,25 @@ pub fn jumbled_text(seed: u32) -> Text {
   text
 }
 
-// Changes a few bytes of a book's text, which often makes faults.
+// Changes a few of a book's ASCII characters, which often makes faults. The text is still UTF-8, or
+// that fault would hide the others.
 pub fn damage(edit text: [u8], seed: u32) {
   var rng = random.new(seed)
   replacements = "0123456789\n\n\n\r\0@=-> x".bytes
   for _ in 0..rng.between(1, 1 + text.size / 50) {
-    text[rng.below(text.size)] = replacements[rng.below(replacements.size)]
+    edit byte = text[rng.below(text.size)]
+    if byte < 128 { byte = replacements[rng.below(replacements.size)] }
   }
 }
+
+// Wherever one of these is put in a UTF-8 book, its line is in another encoding.
+pub const foreign_bytes: List<List<u8>> = [
+  [0x96],                    // continues nothing
+  [0xe9],                    // is cut short
+  [0xf0, 0x9f, 0x99],        // is cut short later
+  [0xc0, 0x80],              // is longer than it need be
+  [0xed, 0xa0, 0x80],        // is a surrogate
+  [0xf4, 0x90, 0x80, 0x80],  // is past U+10FFFF
+  [0xff, 0xfe],              // is UTF-16's byte-order mark
+  [0x1b, '$'],               // is ISO-2022-JP's escape
+]
