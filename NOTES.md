@@ -34,6 +34,8 @@
     behind a head exactly when it's another unreachable passage, and a plain search from that head
     gets there.
 14. Renumbering the passages never changes which are heads, or which are behind each.
+15. A book with bytes that aren't UTF-8, or ESC followed by `$`, on any line, never gets a report.
+    No other book is refused for its encoding.
 
 ## Other rules
 - A loop is a largest set of passages that all lead to each other, or one passage with a choice back
@@ -56,14 +58,12 @@
 - A line ends with LF or CR LF. It's a fault if `==`, `->`, `@start` or `@ending` comes straight
   after another kind of break inside a line: a lone CR, VT, FF, U+0085, U+2028 or U+2029.
 - It's a fault too if a line would begin with one of those but for control characters, other
-  characters that can't be shown, or bytes that aren't UTF-8. So a book in UTF-16 is refused.
+  characters that can't be shown, or U+FFFD.
 - A line is told once at most that it looks like a choice or a passage, and not at all if it's
   refused for a bad number, an unknown or hidden mark, or another kind of break. A passage or choice
   with such words still counts while the other faults are looked for.
-- White space in that rule is all that Unicode calls so. A zero-width space isn't, and nor is a byte
-  that isn't UTF-8.
-- Bytes that aren't UTF-8, and control characters in a title or a choice, are shown as U+FFFD, and a
-  tab as a space.
+- White space in that rule is all that Unicode calls so. A zero-width space isn't.
+- Control characters in a title or a choice are shown as U+FFFD, and a tab as a space.
 - A loop keeps the name of its lowest passage even if that one is avoided, and a route may still
   arrive at another. A route that begins in a loop has reached it.
 - If several of `route`'s numbers aren't in the book, only one is named: the first `--to`, or else

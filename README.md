@@ -42,8 +42,14 @@ So `Gold 5 -> 3` and `If SKILL == 7` have to be reworded, while `- 3 coins`, `> 
 `Roll >= 7`, `SKILL = 7` and `North → the river` are prose. A choice that's written any other way,
 such as "turn to 9", is still prose too, and you get no warning.
 
-Save the book as UTF-8, with LF or CR LF line endings. If another encoding or another kind of line
-break hides a mark, the book is refused, and the line is named.
+Save the book as UTF-8, with LF or CR LF line endings. If another kind of line break hides a mark,
+the book is refused, and the line is named.
+
+A book is refused if it has, anywhere, bytes that aren't UTF-8, or ESC followed by `$`, as
+ISO-2022-JP does. Only the first such line is named, and no other fault. A properly encoded U+FFFD
+is fine. The rule goes by the bytes alone, so text in another encoding that happens to pass it, as
+UTF-7 and HZ do, is read as UTF-8, and an arrow or a mark in it can be missed. UTF-16 that passes is
+still refused, for the hidden characters in its marks.
 
 ## Reading the report
 
@@ -170,8 +176,9 @@ define the words below, and `stet prove --list-claims` lists every claim.
   - Each kind of fault has a test. Each form of a lost choice or passage is tried in prose, titles
     and choices, and a random book with one mistyped header gets that line alone named.
   - A random book loses no passage or choice. A book with an invisible character, an odd line break,
-    a single stray byte or lines in UTF-16 loses none unless it's refused. Other encodings can still
-    hide an arrow or an `@ending` without warning, as REVIEWS.md shows.
+    a single stray byte or lines in UTF-16 loses none unless it's refused.
+  - Each kind of sequence that isn't UTF-8 is tried at every place in a book, and gets its line
+    named. test/encodings_refused.py tries books in eight real encodings on the built program.
 - Putting the report together: that each head, passage and choice has its line, with the right
   number, words and list, that the `no way in` line and each kind of mistake show the passages that
   were found, the counts on the first and last lines, and the options. All that the command prints

@@ -10,6 +10,7 @@ import unicode
 import ./book { Book, Fault, Reason, Unreadable, ascends }
 import ./captions { Captions }
 import ./directory { Directory, puts_in_order }
+import ./encoding
 import ./links { Links, never_falls }
 import ./marks
 import ./scanning { tidy_window }
@@ -35,6 +36,7 @@ pub type Draft {
   captions: Captions,
   faults: List<Fault> = [],
   refused_headers: List<Int?> = [],
+  foreign_line: Int? = none,  // the first that isn't UTF-8
   next_line: Int = 1,
 }
   claim every number in @numbers { number >= 0 }
@@ -71,6 +73,16 @@ const ending_line = "@ending\n"
 
 // Every piece of the text but the last has to end with a line feed.
 pub simd fn Draft.add_lines(edit self, text: [u8]) {
+  // Another encoding is noticed wherever it is, and never forgotten.
+  claim (@foreign_line is none) == ((old @foreign_line) is none and not encoding.is_foreign(text))
+
+  if @foreign_line is not none { return }
+
+  if encoding.find_foreign(text) is some(place) {
+    @foreign_line = @next_line + text[..place].count(byte => byte == '\n')
+    return
+  }
+
   var at: Size = 0, line = @next_line
   while at < text.size {
     if @add_usual_line(line, text[at..]) is some(size) {
@@ -118,7 +130,7 @@ inline fn Draft.add_usual_line(edit self, line: Int, rest: [u8]) -> Size? {
 }
 
 fn Draft.add_any_line(edit self, line: Int, bytes: [u8]) {
-  decoded = bytes.utf8_lossy()
+  decoded = bytes.utf8() else panic("the encoding was checked")
   text = unicode.trim(marks.without_indent(decoded))
   earlier = @faults.size
   marks.check_none_is_hidden(text) catch reason { @faults.push(Fault { line, reason }) }
@@ -187,10 +199,16 @@ fn numbered(text: Str) -> (Int, Str) {
   (number, trimmed[end..].trim_start())
 }
 
-// Fails with all of the text's faults, in order, so that an author can mend them in one go.
+// Fails with all of the text's faults, in order, so that an author can mend them in one go. But
+// another encoding is named alone, since it may be the cause of the rest.
 pub fn Draft.finish(take self) -> Book {
   // Linking the passages and putting them in order loses and changes nothing, whatever the numbers.
   claim if succeeds { (old self).is_kept_in(result) }
+  claim if succeeds { (old self).foreign_line is none }
+
+  if @foreign_line is some(line) {
+    fail Unreadable { faults: [Fault { line, reason: :not_utf8 }] }
+  }
 
   spec draft = self
   directory = Directory.of(@numbers)

@@ -36,7 +36,7 @@ fn looks_marked(text: Str) -> Bool {
   is_marked(without_indent(shown))
 }
 
-// U+FFFD stands for bytes that aren't UTF-8, which may be a space in the author's encoding.
+// A conversion leaves U+FFFD for a character that it can't read, which may have been a space.
 fn is_shown(char: Char) -> Bool {
   if char.is_space() { return not is_other_break(char) }
   unicode.is_printable(char) and not unicode.is_default_ignorable(char) and char != '\u{fffd}'
