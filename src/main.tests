@@ -379,6 +379,16 @@ test "another encoding doesn't hide a lost choice or an ending" with scenarios {
   })
 }
 
+test "an @ending that shares its line isn't passed over" with scenarios {
+  (pit, line) = each(("== 3 The Pit @ending", 5), ("== 3\nYou die. @ending", 6))
+  prose = each("", "You hang up your coat, and put the kettle on.\n".repeat(4))
+  book = "== 1\n@start\n-> 2\n-> 3\n{pit}\n-> 1 Start again\n== 2 Home\n{prose}@ending\n"
+  with_tool(() => {
+    expect run_command("{each("check", "route")} -", input: book)
+      == refusal(["{line}: @ending has to be alone on its line"])
+  })
+}
+
 test "a generated book can be checked" with scenarios {
   with_tool(() => {
     generated = run_command("generate --passages 30 --seed 7")
