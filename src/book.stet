@@ -58,6 +58,7 @@ pub type Reason =
   | garbled_mark
   | other_break
   | near_mark
+  | ending_not_alone
   | outside_passage
   | repeated_number(number: Int, first_line: Int)
   | missing_target(number: Int)
@@ -77,6 +78,7 @@ pub fn Reason.message(self) -> Text {
     :garbled_mark => "this mark has hidden characters in or before it: retype it, and save as UTF-8"
     :other_break => "a mark here follows a line break that isn't LF or CR LF: type the break again"
     :near_mark => "this looks like a choice or a passage: begin a line with -> or ==, or reword it"
+    :ending_not_alone => "@ending has to be alone on its line"
     :outside_passage => "this comes before the first passage"
     :repeated_number(number, first_line) => "passage {number} already began on line {first_line}"
     :missing_target(number) => "this choice goes to passage {number}, which isn't in the book"

@@ -210,18 +210,20 @@ test "U+FFFD, and ESC without a $ straight after it, can be used in prose and in
 }
 
 // Puts the words in prose, a title and a choice, and before the first passage.
-fn expect_near_mark_everywhere(words: Str, prose_after: Size) {
+fn expect_refused_everywhere(words: Str, prose_after: Size, reason: Reason) {
   end = "\n".repeat(prose_after)
-  expect faults_of("{words}\n== 1\n@start{end}") == [(1, :near_mark)]
+  expect faults_of("{words}\n== 1\n@start{end}") == [(1, reason)]
   for mark in ["", "== 2 ", "-> 1 "] {
-    expect faults_of("== 1\n@start\n{mark}{words}{end}") == [(3, :near_mark)]
+    expect faults_of("== 1\n@start\n{mark}{words}{end}") == [(3, reason)]
   }
 }
 
 test "any arrow or == before a digit is refused, with any white space" {
   for gap in ["", " ", " \t ", "\u{a0}", "\u{202f}\u{2003}"] {
     for sign in ["→", "⇒", "==", "-{gap}>", "={gap}>", "–{gap}>", "—{gap}>"] {
-      for digit in 0..10 { expect_near_mark_everywhere("w{sign}{gap}{digit}", 200) }
+      for digit in 0..10 {
+        expect_refused_everywhere("w{sign}{gap}{digit}", 200, :near_mark)
+      }
     }
   }
 }
@@ -230,7 +232,7 @@ test "a near mark is refused wherever it falls in a block" {
   sign = each("→", "⇒", "->", "==")
   for size in 1..200 {
     for prose_after in [0, 1, 200] {
-      expect_near_mark_everywhere("{"w".repeat(size)}{sign}9", prose_after)
+      expect_refused_everywhere("{"w".repeat(size)}{sign}9", prose_after, :near_mark)
     }
   }
 }
@@ -251,6 +253,53 @@ test "a passage or a choice with a near mark in its words still counts" {
     (5, :near_mark),
     (5, :missing_target(2)),
     (6, :near_mark),
+    (6, :repeated_number(1, 2)),
+  ]
+}
+
+test "an @ending among other words is refused, wherever it falls in a block" {
+  (filler, after) = (each("w", "é"), each("", "s", " and @ending"))
+  for size in 1..200 {
+    for prose_after in [0, 200] {
+      expect_refused_everywhere(
+        "{filler.repeat(size)}@ending{after}",
+        prose_after,
+        :ending_not_alone,
+      )
+    }
+  }
+}
+
+test "words that are only like @ending aren't refused" {
+  words = each("ending", "@endin", "@ ending", "@Ending", "＠ending", "@start", "me@home")
+  text = "A {words}\n== 1 {words}\n@start\nA {words}\n-> 1 {words}{"\n".repeat(each(0, 200))}"
+  expect parse(text).links == Links.of([[0]]) and parse(text).endings.is_empty()
+}
+
+test "a line that's miswritten in another way isn't told about its @ending too" {
+  (line, reason) = each(
+    ("== 2. @ending", Reason.bad_number),
+    ("-> @ending", :bad_number),
+    ("@start @ending", :unknown_mark),
+    ("@ending @ending", :unknown_mark),
+    ("\0@ending", :garbled_mark),
+    ("You die.\r@ending", :other_break),
+    ("You die. @ending → 1", :near_mark),
+    ("= 2 @ending", :near_mark),
+  )
+
+  expect faults_of("== 1\n@start\n{line}") == [(3, reason)]
+}
+
+test "a passage or a choice with @ending in its words still counts" {
+  text = "-> 1 @ending\n== 1 @ending\n@start\n-> 1\n-> 2 @ending\n== 1 @ending"
+  expect faults_of(text + "\n".repeat(each(0, 200))) == [
+    (1, :outside_passage),
+    (1, :ending_not_alone),
+    (2, :ending_not_alone),
+    (5, :ending_not_alone),
+    (5, :missing_target(2)),
+    (6, :ending_not_alone),
     (6, :repeated_number(1, 2)),
   ]
 }

@@ -52,6 +52,10 @@ fn with_book(bytes: [u8], command: fn([Passage], [List<Size>], Size) -> Outcome)
     draft.add_line(index + 1, text) catch reason { reasons.push(reason) }
     is_refused = reasons.any(r => r is :bad_number | :unknown_mark | :garbled_mark | :other_break)
     if has_near_mark(text) and not is_refused { reasons.push(:near_mark) }
+    if text.contains("@ending") and text != "@ending" and reasons.all(r => r is :outside_passage) {
+      reasons.push(:ending_not_alone)
+    }
+
     for reason in reasons { faults.push((index + 1, reason)) }
   }
 

@@ -145,7 +145,10 @@ fn add_words(edit text: List<u8>, tidiness: Int, edit rng: Rng) {
   }
 }
 
-const signs: List<Text> = ["-", "=", ">", "→", "⇒", "–", "—", "->", "==", "←", "⇐", "@", "@start"]
+const signs: List<Text> = [
+  "-", "=", ">", "→", "⇒", "–", "—", "->", "==", "←", "⇐", "@", "@start", "@ending",
+]
+
 const gaps: List<Text> = [" ", " ", "\t", "\r", "\u{a0}", "\u{202f}", "\u{200b}"]
 const fillers: List<Text> = ["0", "1", "2", "9", "٣", ".", "w"]
 
