@@ -36,6 +36,7 @@
 14. Renumbering the passages never changes which are heads, or which are behind each.
 15. A book with bytes that aren't UTF-8, or ESC followed by `$`, on any line, never gets a report.
     No other book is refused for its encoding.
+16. A book with `@ending` in prose, a title or a choice's words, on any line, never gets a report.
 
 ## Other rules
 - A loop is a largest set of passages that all lead to each other, or one passage with a choice back
@@ -63,6 +64,10 @@
   refused for a bad number, an unknown or hidden mark, or another kind of break. A passage or choice
   with such words still counts while the other faults are looked for.
 - White space in that rule is all that Unicode calls so. A zero-width space isn't.
+- `@ending` among other words is refused even inside a longer word, as in `me@endings`. A line
+  is told so once at most, and not at all if it's refused for a bad number, an unknown or hidden
+  mark, another kind of break, or looking like a choice or a passage. Its passage or choice still
+  counts while the other faults are looked for.
 - Control characters in a title or a choice are shown as U+FFFD, and a tab as a space.
 - A loop keeps the name of its lowest passage even if that one is avoided, and a route may still
   arrive at another. A route that begins in a loop has reached it.

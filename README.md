@@ -42,6 +42,9 @@ So `Gold 5 -> 3` and `If SKILL == 7` have to be reworded, while `- 3 coins`, `> 
 `Roll >= 7`, `SKILL = 7` and `North → the river` are prose. A choice that's written any other way,
 such as "turn to 9", is still prose too, and you get no warning.
 
+`@ending` has to be alone on its line. Anywhere in prose, a title or a choice's words, even before
+the first passage, it gets the book refused.
+
 Save the book as UTF-8, with LF or CR LF line endings. If another kind of line break hides a mark,
 the book is refused, and the line is named.
 

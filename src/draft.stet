@@ -5,7 +5,8 @@
 //     @ending               marks an ending
 //     -> 31 Climb over      is a choice, with a passage's number and optional words
 //
-// Any other line is prose, and is ignored unless src/marks.stet finds something like a mark in it.
+// Any other line is prose, and is ignored unless it has something like a mark in it
+// (src/marks.stet).
 import unicode
 import ./book { Book, Fault, Reason, Unreadable, ascends }
 import ./captions { Captions }
@@ -115,7 +116,7 @@ inline fn Draft.add_usual_line(edit self, line: Int, rest: [u8]) -> Size? {
     tidy = try scanning.tidy(window)
     if tidy.has_sign {
       words = window[tidy.digit_count..tidy.size].utf8() else panic("a tidy line is ASCII")
-      if marks.has_sign_before_digit(words) { return none }
+      if marks.has_sign_before_digit(words) or words.contains("@ending") { return none }
     }
 
     if mark == passage_mark { @begin_passage(tidy.number) } else { @targets.push(tidy.number) }
@@ -138,8 +139,12 @@ fn Draft.add_any_line(edit self, line: Int, bytes: [u8]) {
   is_miswritten = @faults[earlier..].any(
     fault => fault.reason is :bad_number | :unknown_mark | :garbled_mark | :other_break
   )
-  if not is_miswritten and marks.has_near_mark(text) {
+  if is_miswritten { return }
+
+  if marks.has_near_mark(text) {
     @faults.push(Fault { line, reason: :near_mark })
+  } else if text != "@ending" and text.contains("@ending") {
+    @faults.push(Fault { line, reason: :ending_not_alone })
   }
 }
 

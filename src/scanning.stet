@@ -77,7 +77,7 @@ pub inline fn skip_prose(text: [u8], from: Size) -> (Size, Size)? {
 
 // A line's number and words, such as "12 The Gate". It has up to seven digits with no leading zero,
 // and perhaps one space and some printable ASCII. `size` leaves out the line's ending, and
-// `has_sign` says whether there's a = or a > in it, as there is in any near mark in ASCII.
+// `has_sign` says whether there's a =, > or @ in it, as there is in any misplaced mark in ASCII.
 pub data Tidy {
   number: u32,
   digit_count: DigitCount,
@@ -140,7 +140,7 @@ inline fn printable_count(bytes: [u8; block]) -> Int {
 }
 
 inline fn signless_count(bytes: [u8; block]) -> Int {
-  masks.first_set_bit(masks.bitmask_x64(k => bytes[k] is '=' | '>'))
+  masks.first_set_bit(masks.bitmask_x64(k => bytes[k] is '=' | '>' | '@'))
 }
 
 // Each byte is a digit's value, and the lowest byte has the first. This joins them in pairs, then

@@ -25,7 +25,7 @@ test "only digits make a number, and only printable bytes make words" {
 }
 
 test "a sign is noticed anywhere in the words, and not after them" {
-  sign = each("=", ">")
+  sign = each("=", ">", "@")
   for size in 0..125 {
     expect tidy_of("1 {"w".repeat(size)}{sign}")?.has_sign == true
     expect tidy_of("1 w{"w".repeat(size)}\n{sign}")?.has_sign == false
