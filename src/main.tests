@@ -389,6 +389,27 @@ test "an @ending that shares its line isn't passed over" with scenarios {
   })
 }
 
+test "direction marks are printed as written" with scenarios {
+  book = "== 1 שער\u{200f}!\n@start\nA smudge: \u{fffd}\n"
+    + "-> 2 A\u{200e}B\u{61c}C\u{202e}D\n== 2\n@ending\n"
+  (title, choice) = ("1 \"שער\u{200f}!\"", "2 \"A\u{200e}B\u{61c}C\u{fffd}D\"")
+  report = """
+    2 passages, 1 choice and 1 ending. Readers start at 1.
+
+    Endings still open from each passage, and after each of its choices:
+    {title}: can end at 2
+      -> {choice}: the same
+
+    No mistakes found.
+    """
+
+  with_tool(() => {
+    expect run_command("check -", input: book) == CommandResult { stdout: "{report}\n" }
+    expect run_command("route -", input: book)
+      == CommandResult { stdout: "To ending 2: 1 choice\n  {title} -> {choice}\n" }
+  })
+}
+
 test "a generated book can be checked" with scenarios {
   with_tool(() => {
     generated = run_command("generate --passages 30 --seed 7")
