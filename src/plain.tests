@@ -1,6 +1,5 @@
 // The check and route commands, written plainly and with no thought for speed. The tests compare
 // all that the real ones print with this. It shares nothing with them but the words of a fault.
-import printf
 import unicode
 import ./book { Reason }
 import ./search
@@ -308,7 +307,14 @@ fn outlook(label: Str, before: [Int], after: [Int]) -> Text {
 
 fn caption(number: Int, words: Str) -> Text {
   if words.is_empty() { return "{number}" }
-  "{number} \"{printf.replace_control_chars(words.replace("\t", " "))}\""
+
+  var shown = ""
+  for c in words.replace("\t", " ").chars {
+    is_kept = not c.is_unsafe_to_print() or Int(c) is 0x200e | 0x200f | 0x61c
+    shown.push_char(if is_kept { c } else { '\u{fffd}' })
+  }
+
+  "{number} \"{shown}\""
 }
 
 fn section(heading: Str, members: [Int]) -> Text {

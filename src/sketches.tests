@@ -110,6 +110,9 @@ const odd_words: List<Text> = [
   "\u{1b}",
   "\u{7f}",
   "é",
+  "\u{200e}",
+  "\u{200f}",
+  "\u{61c}",
   "\u{202e}",
   "\u{fffd}",
   "🙂",
