@@ -68,7 +68,9 @@
   is told so once at most, and not at all if it's refused for a bad number, an unknown or hidden
   mark, another kind of break, or looking like a choice or a passage. Its passage or choice still
   counts while the other faults are looked for.
-- Control characters in a title or a choice are shown as U+FFFD, and a tab as a space.
+- In a title or a choice, the direction marks U+200E, U+200F and U+061C are printed as written, and
+  a tab as a space. Control characters, line breaks, and the characters that embed, override or
+  isolate a direction are shown as U+FFFD.
 - A loop keeps the name of its lowest passage even if that one is avoided, and a route may still
   arrive at another. A route that begins in a loop has reached it.
 - If several of `route`'s numbers aren't in the book, only one is named: the first `--to`, or else

@@ -4,7 +4,6 @@
 // Most have a header of two bytes: the size, and the number of lines since the caption before. If
 // those don't fit, or the caption isn't ASCII, the header is `long_mark` and three 64-bit numbers:
 // the size, the lines and the width.
-import printf
 import ./scanning { Tidy, block, tidy_window }
 
 const long_mark = 255
@@ -25,15 +24,26 @@ pub fn Captions.new(capacity: Size) -> Captions {
 // Returns the place of the next caption to be added.
 pub inline fn Captions.end(self) -> Size { @bytes.size }
 
-// The words come from the book, so they mustn't be able to control the terminal.
 pub fn Captions.add(edit self, line: Int, number: Int, words: Str) {
   var text = "{number}"
   if not words.is_empty() {
-    text.add(" \"{printf.replace_control_chars(words.replace("\t", " "))}\"")
+    text.add(" \"")
+    for char in words.chars { text.push_char(shown(char)) }
+    text.push('"')
   }
 
   @add_header(line, text.size, text.char_count())
   @bytes.extend(text)
+}
+
+// The words come from the book, so they mustn't be able to control the terminal. But Hebrew and
+// Arabic need the three direction marks, which act only as unseen letters.
+fn shown(char: Char) -> Char {
+  match char {
+    '\t' => ' '
+    '\u{200e}' | '\u{200f}' | '\u{61c}' => char
+    else => if char.is_unsafe_to_print() { '\u{fffd}' } else { char }
+  }
 }
 
 // Does what `add` does, for the tidy number and words that `window` begins with.
