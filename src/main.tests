@@ -410,6 +410,16 @@ test "direction marks are printed as written" with scenarios {
   })
 }
 
+test "a number that looks right is refused with the reason" with scenarios {
+  (rest, message) = each(
+    ("2\u{a0}Go", "there's an unusual space beside this number: retype it as an ordinary space"),
+    ("9223372036854775808 Too Far", "this number is too large: the largest is 9223372036854775807"),
+  )
+
+  book = "== 1\n@start\n{each("->", "==")} {rest}\n== 2\n@ending\n"
+  with_tool(() => expect run_command("check -", input: book) == refusal(["3: {message}"]))
+}
+
 test "a generated book can be checked" with scenarios {
   with_tool(() => {
     generated = run_command("generate --passages 30 --seed 7")
