@@ -54,6 +54,8 @@ pub fn Book.position_of(self, number: Int) -> Size? {
 pub type Reason =
   | not_utf8
   | bad_number
+  | unusual_space
+  | number_too_large
   | unknown_mark
   | garbled_mark
   | other_break
@@ -74,6 +76,8 @@ pub fn Reason.message(self) -> Text {
   match self {
     :not_utf8 => "this isn't UTF-8: save the book as UTF-8"
     :bad_number => "expected a passage's number, in digits, and then a space or the end of the line"
+    :unusual_space => "there's an unusual space beside this number: retype it as an ordinary space"
+    :number_too_large => "this number is too large: the largest is {Int.max_value()}"
     :unknown_mark => "expected @start or @ending, alone on its line"
     :garbled_mark => "this mark has hidden characters in or before it: retype it, and save as UTF-8"
     :other_break => "a mark here follows a line break that isn't LF or CR LF: type the break again"

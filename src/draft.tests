@@ -66,8 +66,51 @@ test "no character that an author can't see changes the line that it begins" {
 }
 
 test "a number that isn't plain digits is refused" {
-  number = each("", "x", "-1", "+1", "1.", "1: Go", "9223372036854775808")
+  number = each("", "x", "-1", "+1", "1.", "1: Go")
   expect faults_of("== 1\n@start\n{each("==", "->")} {number}") == [(3, :bad_number)]
+}
+
+test "an unusual space is blamed exactly when an ordinary one would mend the number" {
+  start = "== 1\n@start\n{each("==", "->")}"
+  for space in sketches.unusual_spaces.chars {
+    for rest in ["_2", " _ 2 Go", " 2_Go", "_2__Go_on", " 1_200", " 2_→ 3", " 2_@ending"] {
+      expect faults_of(start + rest.replace("_", "{space}")) == [(3, :unusual_space)]
+    }
+
+    for rest in [
+      "_",
+      "_x",
+      " 2._Go",
+      " 2x Go_on",
+      "_9223372036854775808",
+      " 9223372036854775808_A",
+    ] {
+      expect faults_of(start + rest.replace("_", "{space}")) == [(3, :bad_number)]
+    }
+  }
+
+  for other in "\u{85}\u{180e}\u{200b}\u{200f}\u{2028}\u{2029}\u{feff}".chars {
+    expect faults_of("{start} 2{other}Go") == [(3, :bad_number)]
+  }
+}
+
+test "a number is called too large exactly when its size alone is wrong" (excess: u64) {
+  start = "== 1\n@start\n{each("==", "->")} "
+  number = "{each("", "000")}{i128(Int.max_value()) + 1 + i128(excess)}{each("", "0".repeat(200))}"
+  for words in ["", " Go", "\tGo\u{a0}on", " → 3", " @ending"] {
+    expect faults_of("{start}{number}{words}") == [(3, :number_too_large)]
+  }
+
+  for miswritten in ["{number}.", "{number}x Go", "-{number}", "+{number}"] {
+    expect faults_of(start + miswritten) == [(3, :bad_number)]
+  }
+}
+
+test "the largest number is accepted, with any zeros before it, and the next isn't" {
+  zeros = each("", "0".repeat(30))
+  expect faults_of("== {zeros}9223372036854775807\n@start\n-> {zeros}9223372036854775807") == []
+  expect faults_of("== {zeros}9223372036854775808\n@start\n-> {zeros}9223372036854775808")
+    == [(1, :number_too_large), (3, :number_too_large)]
 }
 
 test "each other fault" {
@@ -327,10 +370,12 @@ test "one mistyped header gets its line named, and no other" (count: Count, seed
 }
 
 test "the marks and choices under a refused header are checked like any others" {
-  header = each("==", "== x", "== #2", "=== 2", "== 9223372036854775808")
+  too_large = "== 9223372036854775808"
+  header = each("==", "== x", "== #2", "=== 2", too_large)
+  reason = if header == too_large { Reason.number_too_large } else { :bad_number }
   expect faults_of("-> 1\n{header}\n@start\n@ending\n-> 0\n-> 2\n-> 1\n@start\n== 1\n== 1") == [
     (1, :outside_passage),
-    (2, :bad_number),
+    (2, reason),
     (5, :missing_target(0)),
     (6, :missing_target(2)),
     (8, :second_start(3)),
@@ -342,7 +387,7 @@ test "a refused header stands for the digits that it begins with, and repeats no
   (header, reason) = each(
     ("== 2a", Reason.bad_number),
     ("==002.5", :bad_number),
-    ("==\u{a0}2", :bad_number),
+    ("==\u{a0}2", :unusual_space),
     ("=2", :near_mark),
     ("=\u{a0}2.", :near_mark),
   )

@@ -3,6 +3,7 @@
 import unicode
 import ./book { Reason }
 import ./search
+import ./sketches
 
 pub data Outcome { exit_code: Int, stdout: Text = "", stderr: Text = "" }
 
@@ -49,7 +50,7 @@ fn with_book(bytes: [u8], command: fn([Passage], [List<Size>], Size) -> Outcome)
     var reasons = List<Reason>()
     if hidden_mark(text) is some(reason) { reasons.push(reason) }
     draft.add_line(index + 1, text) catch reason { reasons.push(reason) }
-    is_refused = reasons.any(r => r is :bad_number | :unknown_mark | :garbled_mark | :other_break)
+    is_refused = reasons.any(r => r is not :outside_passage)
     if has_near_mark(text) and not is_refused { reasons.push(:near_mark) }
     if text.contains("@ending") and text != "@ending" and reasons.all(r => r is :outside_passage) {
       reasons.push(:ending_not_alone)
@@ -175,9 +176,20 @@ const blank = ascii_set(" \t")
 fn numbered(text: Str) -> (Int, Str) {
   trimmed = text.trim_start()
   end = trimmed.find_in(blank) else trimmed.size
-  number = trimmed[..end].parse_digits(10) else fail Reason.bad_number
+  number = trimmed[..end].parse_digits(10) else fail number_fault(text)
   (number, trimmed[end..].trim_start())
 }
+
+fn number_fault(text: Str) -> Reason {
+  var retyped = copy text
+  for space in sketches.unusual_spaces.chars { retyped = retyped.replace("{space}", " ") }
+  if first_word(retyped).parse_digits(10) is not none { return :unusual_space }
+
+  word = first_word(text)
+  if word != "" and word.bytes.all(c => c.is_digit()) { :number_too_large } else { :bad_number }
+}
+
+fn first_word(text: Str) -> Str { text.trim_start().cut(' ').0.cut('\t').0 }
 
 fn report(passages: [Passage], targets: [List<Size>], start: Size) -> Outcome {
   all = List.filled_by(passages.size, at => Size(at))

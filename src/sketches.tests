@@ -103,6 +103,10 @@ pub fn Sketch.messy_text(self, seed: u32) -> List<u8> {
 
 const spaces: List<Text> = ["", " ", "  ", "\t", "\r", "\u{b}", "\u{c}", "\u{a0}", "\u{2003}"]
 
+// Unicode's category Zs, but for the ordinary space.
+pub const unusual_spaces: Text = "\u{a0}\u{1680}\u{2000}\u{2001}\u{2002}\u{2003}\u{2004}\u{2005}"
+  + "\u{2006}\u{2007}\u{2008}\u{2009}\u{200a}\u{202f}\u{205f}\u{3000}"
+
 const odd_words: List<Text> = [
   " ",
   "\t",
