@@ -54,6 +54,9 @@
   makes a number count as repeated.
 - A passage's number is any whole number from 0 to 2^63 - 1, and 007 is 7. Passages are reported in
   order of their numbers, or in the order of the `--passage` options.
+- A bad number is blamed on an unusual space if it would be accepted with ordinary spaces in place
+  of its line's Unicode spaces (category Zs), and is called too large if its size alone is wrong.
+  Any other gets the general message, as does one with both of those faults.
 - Spaces around a line are ignored. So are invisible characters before it, such as a byte-order
   mark, a zero-width space or a direction mark.
 - A line ends with LF or CR LF. It's a fault if `==`, `->`, `@start` or `@ending` comes straight

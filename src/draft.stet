@@ -136,16 +136,18 @@ fn Draft.add_any_line(edit self, line: Int, bytes: [u8]) {
   earlier = @faults.size
   marks.check_none_is_hidden(text) catch reason { @faults.push(Fault { line, reason }) }
   @add_trimmed_line(line, text) catch reason { @faults.push(Fault { line, reason }) }
-  is_miswritten = @faults[earlier..].any(
-    fault => fault.reason is :bad_number | :unknown_mark | :garbled_mark | :other_break
-  )
-  if is_miswritten { return }
+  if @faults[earlier..].any(fault => is_miswritten(fault.reason)) { return }
 
   if marks.has_near_mark(text) {
     @faults.push(Fault { line, reason: :near_mark })
   } else if text != "@ending" and text.contains("@ending") {
     @faults.push(Fault { line, reason: :ending_not_alone })
   }
+}
+
+fn is_miswritten(reason: Reason) -> Bool {
+  reason is :bad_number | :unusual_space | :number_too_large
+    or reason is :unknown_mark | :garbled_mark | :other_break
 }
 
 fn Draft.add_trimmed_line(edit self, line: Int, text: Str) {
@@ -198,10 +200,24 @@ const blank = ascii_set(" \t")
 
 // Splits " 12 The Gate" into 12 and "The Gate".
 fn numbered(text: Str) -> (Int, Str) {
+  (word, rest) = split_first_word(text)
+  number = word.parse_digits(10) else fail number_fault(text)
+  (number, rest)
+}
+
+fn split_first_word(text: Str) -> (Str, Str) {
   trimmed = text.trim_start()
   end = trimmed.find_in(blank) else trimmed.size
-  number = trimmed[..end].parse_digits(10) else fail Reason.bad_number
-  (number, trimmed[end..].trim_start())
+  (trimmed[..end], trimmed[end..].trim_start())
+}
+
+// Says why `numbered` refuses this text.
+fn number_fault(text: Str) -> Reason {
+  word = split_first_word(text).0
+  if not word.is_empty() and word.bytes.all(byte => byte.is_digit()) { return :number_too_large }
+
+  retyped = unicode.split_where(text, char => unicode.category(char) is :space_separator).join(" ")
+  if split_first_word(retyped).0.parse_digits(10) is none { :bad_number } else { :unusual_space }
 }
 
 // Fails with all of the text's faults, in order, so that an author can mend them in one go. But
