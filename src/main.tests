@@ -227,13 +227,14 @@ test "the start isn't a head" with scenarios {
     """)
 }
 
-test "unreachable passages that no head leads to are still listed" with scenarios {
+test "a loop with no way in has an entry, with what's behind it" with scenarios {
   ring = "== 5\n-> 6\n== 6\n-> 5\n-> 7\n== 7\n-> 8\n== 8\n-> 2\n"
   expect_report(ring, "--brief", 1, """
     6 passages, 6 choices and 1 ending. Readers start at 1.
 
     Passages that no reader can reach:
-      In or behind a loop with no way in: 5-8
+      Loop with no way in: 5, 6
+        and behind it 7, 8
 
     Found 4 unreachable passages, 0 inescapable loops and 0 dead ends.
     """)
@@ -243,9 +244,72 @@ test "unreachable passages that no head leads to are still listed" with scenario
 
     Passages that no reader can reach:
       9, and behind it 8
-      In or behind a loop with no way in: 5-7
+      Loop with no way in: 5, 6
+        and behind it 7, 8
 
     Found 5 unreachable passages, 0 inescapable loops and 0 dead ends.
+    """)
+}
+
+test "such loops come by their lowest numbers, and one that's entered has no entry" with scenarios {
+  passages = "== 4\n-> 2\n== 5\n-> 6\n== 6\n-> 5\n-> 2\n== 7\n-> 50\n== 50\n-> 7\n-> 2\n"
+    + "== 40\n-> 4\n== 30\n-> 31\n== 31\n-> 32\n== 32\n-> 30\n-> 33\n== 33\n-> 4\n-> 5\n"
+  expect_report(passages, "--brief", 1, """
+    12 passages, 15 choices and 1 ending. Readers start at 1.
+
+    Passages that no reader can reach:
+      40, and behind it 4
+      Loop with no way in: 7, 50
+      Loop with no way in: 30-32
+        and behind it 4-6, 33
+
+    Found 10 unreachable passages, 0 inescapable loops and 0 dead ends.
+    """)
+}
+
+test "a passage that's behind two such loops is listed for each" with scenarios {
+  book = "== 1\n@start\n@ending\n== 2\n-> 3\n== 3\n-> 2\n-> 8\n== 4\n-> 5\n== 5\n-> 4\n-> 8\n"
+    + "== 8\n-> 8\n== 9\n-> 9\n-> 1\n"
+  report = """
+    7 passages, 9 choices and 1 ending. Readers start at 1.
+
+    Passages that no reader can reach:
+      9
+      Loop with no way in: 2, 3
+        and behind it 8
+      Loop with no way in: 4, 5
+        and behind it 8
+
+    Loops with no way out to an ending:
+      Loop of 2, 3
+      Loop of 4, 5
+      Loop of 8
+        entered from 3, 5
+
+    Found 6 unreachable passages, 3 inescapable loops and 0 dead ends.
+    """
+
+  with_tool(() => {
+    expect run_command("check - --brief", input: book)
+      == CommandResult { exit_code: 1, stdout: "{report}\n" }
+  })
+}
+
+test "both of a loop's lists are wrapped" with scenarios {
+  var passages = "== 500\n"
+  for number in 1001..=1029 by 2 { passages.add("-> {number}\n== {number}\n") }
+  passages.add("-> 500\n")
+  for number in 2001..=2029 by 2 { passages.add("-> {number}\n== {number}\n") }
+  expect_report("{passages}-> 2\n", "--brief", 1, """
+    33 passages, 33 choices and 1 ending. Readers start at 1.
+
+    Passages that no reader can reach:
+      Loop with no way in: 500, 1001, 1003, 1005, 1007, 1009, 1011, 1013, 1015, 1017, 1019, 1021, 1023,
+          1025, 1027, 1029
+        and behind it 2001, 2003, 2005, 2007, 2009, 2011, 2013, 2015, 2017, 2019, 2021, 2023, 2025,
+          2027, 2029
+
+    Found 31 unreachable passages, 0 inescapable loops and 0 dead ends.
     """)
 }
 
