@@ -209,16 +209,22 @@ fn report(passages: [Passage], targets: [List<Size>], start: Size) -> Outcome {
   var out = "{all.size.with_noun("passage")}, {targets.flatten().size.with_noun("choice")} and "
   out.add("{endings.size.with_noun("ending")}. Readers start at {passages[start].number}.\n")
   if not unreachable.is_empty() { out.add("\nPassages that no reader can reach:\n") }
-  var untold = copy unreachable
   for head in unreachable.filter(at => all.all(from => from == at or not targets[from].has(at))) {
     behind = unreachable.filter(at => at != head and leads[head][at])
     label = "  {passages[head].number}{if behind.is_empty() { "" } else { ", and behind it" }}"
     out.add(list(label, numbers(passages, behind)))
-    untold.retain(at => at != head and not behind.has(at))
   }
 
-  if not untold.is_empty() {
-    out.add(list("  In or behind a loop with no way in:", numbers(passages, untold)))
+  for first in unreachable {
+    ring = all.filter(at => leads[first][at] and leads[at][first])
+    if ring.size < 2 or ring[0] != first { continue }
+    if all.any(from => not ring.has(from) and targets[from].any(to => ring.has(to))) { continue }
+
+    out.add(list("  Loop with no way in:", numbers(passages, ring)))
+    behind = unreachable.filter(at => not ring.has(at) and leads[first][at])
+    if not behind.is_empty() {
+      out.add(list("    and behind it", numbers(passages, behind)))
+    }
   }
 
   if not loops.is_empty() { out.add("\nLoops with no way out to an ending:\n") }

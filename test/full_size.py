@@ -70,10 +70,16 @@ def expected_findings(targets, start, endings):
 
     unreachable = set(targets) - search(targets, [start])
     heads = sorted(here for here in unreachable if set(sources[here]) <= {here})
+    shut_loops, told = [], search(targets, heads)
+    for here in sorted(unreachable):
+        if here not in told and (ring := search(sources, [here])) <= search(targets, [here]):
+            shut_loops.append((ring, search(targets, ring) & unreachable - ring))
+            told |= search(targets, ring)
+
     return {
         "unreachable": unreachable,
         "heads": [(head, search(targets, [head]) & unreachable - {head}) for head in heads],
-        "headless": unreachable - search(targets, heads),
+        "loops with no way in": shut_loops,
         "loops": loops,
         "dead ends": {here for here in stuck if not targets[here]},
         "doomed": {here for here in stuck - looping if targets[here]},
@@ -105,10 +111,11 @@ def reported_findings(report):
 
     cut_off = section("no reader can reach:")
     heads = re.findall(r"^  (\d+)(?:, and behind it (.+))?$", cut_off, re.MULTILINE)
+    shut_loops = re.findall(r"no way in: (.+)(?:\n    and behind it (.+))?", cut_off)
     return {
         "unreachable": numbers(cut_off),
         "heads": [(int(head), numbers(behind)) for head, behind in heads],
-        "headless": numbers(cut_off.partition("no way in:")[2]),
+        "loops with no way in": [(numbers(ring), numbers(behind)) for ring, behind in shut_loops],
         "loops": [numbers(words) for words in re.findall(r"Loop of (.*)", report)],
         "dead ends": numbers(section("no @ending:")),
         "doomed": numbers(section("only to loops and dead ends:")),
@@ -136,6 +143,11 @@ assert key == [found["unreachable"], *sorted(found["loops"], key=len)[::-1], fou
 severed = {**targets, 3360: [target for target in targets[3360] if target != 4267]}
 found = check("one choice deleted", write_book(severed, start, endings))
 assert len(dict(found["heads"])[4267]) == 69
+
+# Without another, the part that's cut off begins on a loop of five.
+severed = {**targets, 4178: [target for target in targets[4178] if target != 1789]}
+found = check("a choice into a loop deleted", write_book(severed, start, endings))
+assert [len(ring) for ring, _ in found["loops with no way in"] if 1789 in ring] == [5]
 
 rng = random.Random(1)
 new = dict(zip(targets, rng.sample(range(10 * SIZE), SIZE)))
@@ -170,13 +182,13 @@ check("all go to one ending", write_book({0: [], **funnel}, 1, {0}))
 check("ten times the size", run("generate", "--passages", str(10 * SIZE), code=0))
 
 
-def check_heads(name, cut_off, lines):
+def check_cut_off(name, cut_off, lines):
     report = run("check", "-", "--brief", text=write_book({0: [], **cut_off}, 0, {0}), code=1)
-    assert report.split("\n\n")[1].splitlines()[1:] == lines, f"{name}: the heads are wrong"
+    assert report.split("\n\n")[1].splitlines()[1:] == lines, f"{name}: the lines are wrong"
 
 
 chain = {here: [here + 1] for here in range(SIZE, 2 * SIZE)}
-check_heads(
+check_cut_off(
     "every head leads to one long route",
     {**{head: [SIZE + head] for head in range(1, SIZE - 1)}, **chain, 2 * SIZE: [0]},
     [f"  {head}, and behind it {SIZE + head}-{2 * SIZE}" for head in range(1, SIZE - 1)]
@@ -185,8 +197,18 @@ check_heads(
 
 # These lines take many writes.
 odd = range(1, 10 * SIZE, 2)
-check_heads(
+check_cut_off(
     "every other passage is a head",
     {**{head: [head + 1] for head in odd}, **{head + 1: [0] for head in odd}},
     [f"  {head}, and behind it {head + 1}" for head in odd],
+)
+
+firsts = range(1, 10 * SIZE, 3)
+check_cut_off(
+    "thousands of loops have no way in",
+    {at + k: to for at in firsts for k, to in enumerate([[at + 1], [at, at + 2], [0]])},
+    [
+        line for at in firsts
+        for line in [f"  Loop with no way in: {at}, {at + 1}", f"    and behind it {at + 2}"]
+    ],
 )
