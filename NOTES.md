@@ -1,12 +1,7 @@
 # Notes
 
 ## Open questions
-- How should the report show unreachable passages that no head leads to? If two of them offer each
-  other and nothing else offers either, as 761 and 3714 do in the generated book, neither is a head.
-  A line for each head would leave them out, against rule 2. So they, and whatever only they lead
-  to, get one more line after the heads': `In or behind a loop with no way in: 761, 3714`. The line
-  is there only if a book has such passages. Its wording is the programmer's, and it doesn't say
-  which of them to link again.
+None.
 
 ## Rules that must always hold
 1. One passage is said to lead to another exactly when a plain search along the choices gets there.
@@ -37,6 +32,9 @@
 15. A book with bytes that aren't UTF-8, or ESC followed by `$`, on any line, never gets a report.
     No other book is refused for its encoding.
 16. A book with `@ending` in prose, a title or a choice's words, on any line, never gets a report.
+17. Every unreachable passage is listed as a head, in a loop with no way in, or behind one of those.
+    No reachable passage is.
+18. Renumbering the passages never changes the loops with no way in, or what's behind each.
 
 ## Other rules
 - A loop is a largest set of passages that all lead to each other, or one passage with a choice back

@@ -62,14 +62,17 @@ cut-off part of the book begins:
     Passages that no reader can reach:
       9
       20, and behind it 4, 21-23
-      In or behind a loop with no way in: 30-32
+      Loop with no way in: 30-32
+        and behind it 4, 33
 
 - A head is an unreachable passage that no other passage offers a choice to, though it may offer one
   to itself. Each head has a line, by ascending number.
 - Behind a head are the other unreachable passages that it leads to, even through an ending. Linking
   the head again mends them all. A passage that's behind several heads is listed for each.
-- Passages that offer each other in a loop aren't heads, even if nothing else leads to them. So if
-  there are unreachable passages that no head leads to, one more line lists them all.
+- A loop with no way in is an unreachable loop of two or more passages that no passage outside it
+  offers a choice into. Each has an entry after the heads, by its lowest number.
+- Behind such a loop are the unreachable passages outside it that it leads to, even those that are
+  also behind a head or another such loop. Linking any passage of the loop again mends them all.
 
 After the mistakes comes each passage that offers a choice:
 

@@ -26,6 +26,14 @@ pub inline fn set(edit row: [u64], bit: Size) {
   row[bit / word_bits] |= u64(1) << (bit % word_bits)
 }
 
+pub inline fn unset(edit row: [u64], bit: Size) {
+  claim every other in 0..row.size * word_bits {
+    is_set(row, other) == (other != bit and is_set(old row, other))
+  }
+
+  row[bit / word_bits] &= ~(u64(1) << (bit % word_bits))
+}
+
 // Returns a row with room for `bit_count` bits, in which just these are set.
 pub fn row_of(members: [Size], bit_count: Size) -> List<u64> {
   claim every bit: Int {

@@ -6,7 +6,10 @@ import ./bits { is_set, word_bits }
 import ./book { Book, ascends }
 import ./findings { Findings }
 import ./links { Links, holds }
-import ./mistakes { is_behind, is_head, is_headless, is_unreachable, lists }
+import ./mistakes {
+  are_together, is_behind, is_behind_loop, is_head, is_shut_in, is_unreachable, lists,
+}
+import ./pivots { Pivots }
 import ./routes { leads, leads_after_choice, offers }
 
 // Here an unreachable passage is known by its index in `passages`, and a set of them is a row. No
@@ -54,38 +57,67 @@ pub spec fn CutOff.has_behind(self, head: Int, index: Int) -> Bool {
     and is_behind(@book, from, at)
 }
 
-// Returns the unreachable passages that no head leads to, by their positions in the book. Each is
-// on a loop that no choice enters, or behind one.
-pub fn CutOff.headless(self) -> List<Size> {
-  claim lists(result, @book.numbers.size, at => is_headless(@book, at))
-
-  // No unreachable passage is left out of the report.
+// Returns the passages of each loop with no way in.
+pub fn CutOff.shut_loops(self) -> List<List<Size>> {
+  // Every such loop is here, once and whole, in order of their lowest passages, and no other.
+  claim every ring in result { @is_shut_loop(ring) }
   claim every index, at in @passages {
-    result.has(at) or any head in @heads { head == index or @has_behind(head, index) }
+    is_shut_in(@book, at) == any ring in result { ring.has(index) }
   }
 
-  has_head = beyond(@links, @heads)
-  is_a_head = bits.row_of(@heads, @passages.size)
-  prove every index in 0..@passages.size {
-    (is_set(has_head, index) or is_set(is_a_head, index))
-      == any head in @heads { head == index or @has_behind(head, index) }
-  } by {
-    prove every head in @heads {
-      leads_after_choice(@links, head, index) == @has_behind(head, index)
-    } by {
-      beyond_is_behind(self, head)
+  claim are_by_lowest(result)
+
+  pivots = Pivots.of(@links)
+  unentered_loops(pivots)
+}
+
+pub spec fn CutOff.is_shut_loop(self, ring: [Size]) -> Bool {
+  ring.first() is some(first)
+    and @passages.get(first) is some(member)
+    and is_shut_in(@book, member)
+    and lists(ring, @passages.size, i => {
+      @passages.get(i) is some(at) and are_together(@book, member, at)
+    })
+}
+
+spec fn are_by_lowest(rings: [List<Size>]) -> Bool {
+  every j in 0..rings.size {
+    every i in 0..j {
+      rings[i].first() is some(a) and rings[j].first() is some(b) and a < b
     }
   }
+}
 
-  proof headless_has_no_head(self)
-  var found = List<Size>()
-  for index, at in @passages {
-    invariant every other in found { @passages[..index].has(other) and is_headless(@book, other) }
-    invariant every i in 0..index {
-      if is_headless(@book, @passages[i]) { found.has(@passages[i]) }
-    }
+// Returns none if there's nothing behind this loop.
+pub fn CutOff.behind_loop(self, ring: [Size]) -> List<u64>? {
+  proved require @is_shut_loop(ring)
+  claim match result {
+    some(row) => row.size == @passages.size.ceil_div(word_bits)
+      and not bits.is_empty(row)
+      and every i: Int { is_set(row, i) == @has_behind_loop(ring[0], i) }
+    none => every i in 0..@passages.size { not @has_behind_loop(ring[0], i) }
+  }
 
-    if not bits.has(has_head, index) and not bits.has(is_a_head, index) { found.push(at) }
+  var row = beyond(@links, [ring[0]])
+  for member in ring { bits.unset(edit row, member) }
+
+  if row.all(word => word == 0) { none } else { row }
+}
+
+pub spec fn CutOff.has_behind_loop(self, member: Int, index: Int) -> Bool {
+  @passages.get(member) is some(from)
+    and @passages.get(index) is some(at)
+    and is_behind_loop(@book, from, at)
+}
+
+// Returns the passages of each pivot that has two or more, and no entrance.
+fn unentered_loops(pivots: Pivots) -> List<List<Size>> {
+  var members = List.filled(pivots.count(), List<Size>()), found = List<List<Size>>()
+  for at, pivot in pivots.of_passage { members[pivot].push(at) }
+
+  for at, pivot in pivots.of_passage {
+    ring = members[pivot]
+    if ring.size > 1 and ring[0] == at and not pivots.entrances.has_any(pivot) { found.push(ring) }
   }
 
   found

@@ -2,26 +2,32 @@ import ./draft
 import ./search
 import ./sketches { Count, Sketch }
 
-// Each head with what's behind it, and the headless passages, all by their positions in a sketch.
-type Parts { heads: List<(Size, List<Size>)>, headless: List<Size> }
+// Each head and each loop with no way in, with what's behind it, by their positions in a sketch.
+type Parts { heads: List<(Size, List<Size>)>, loops: List<(List<Size>, List<Size>)> }
 
 fn parts_of(sketch: Sketch, numbers: [Int]) -> Parts {
   book = draft.parse(sketch.text(numbers))
   findings = Findings.of(book)
   cut_off = CutOff.of(findings)
   in_sketch = book.numbers.map(number => Size(numbers.find(number) else panic("no such number")))
-  indexes = List.filled_by(cut_off.passages.size, index => Size(index))
-  heads = cut_off.heads.map(head => {
-    var behind = List<Size>()
-    if cut_off.behind(head) is some(row) {
-      behind = indexes.filter(i => bits.has(row, i)).map(i => in_sketch[cut_off.passages[i]])
-      expect not behind.is_empty()
-    }
-
-    (in_sketch[cut_off.passages[head]], behind.sorted())
+  positions = cut_off.passages.map(at => in_sketch[at])
+  heads = cut_off.heads.map(head => (positions[head], members(cut_off.behind(head), positions)))
+  loops = cut_off.shut_loops().map(ring => {
+    (ring.map(i => positions[i]).sorted(), members(cut_off.behind_loop(ring), positions))
   })
 
-  Parts { heads: heads.sorted(), headless: cut_off.headless().map(at => in_sketch[at]).sorted() }
+  Parts { heads: heads.sorted(), loops: loops.sorted() }
+}
+
+fn members(behind: List<u64>?, positions: [Size]) -> List<Size> {
+  row = behind else return []
+  var found = List<Size>()
+  for index, position in positions {
+    if bits.has(row, index) { found.push(position) }
+  }
+
+  expect not found.is_empty()
+  found.sorted()
 }
 
 fn parts_in_order(sketch: Sketch) -> Parts {
@@ -34,9 +40,19 @@ fn model(sketch: Sketch) -> Parts {
   leads = all.map(from => search.reached_from(sketch.targets, from))
   unreachable = all.filter(at => not leads[sketch.start][at])
   heads = unreachable.filter(at => all.all(from => from == at or not sketch.targets[from].has(at)))
+  var rings = List<List<Size>>()
+  for member in unreachable {
+    ring = all.filter(at => leads[member][at] and leads[at][member])
+    has_way_in =
+      all.any(from => not ring.has(from) and sketch.targets[from].any(to => ring.has(to)))
+    if ring.size >= 2 and not has_way_in { rings.push_unique(ring) }
+  }
+
   Parts {
     heads: heads.map(head => (head, unreachable.filter(at => at != head and leads[head][at]))),
-    headless: unreachable.filter(at => not heads.any(head => leads[head][at])),
+    loops: rings.map(ring => {
+      (ring, unreachable.filter(at => not ring.has(at) and ring.any(from => leads[from][at])))
+    }),
   }
 }
 
@@ -62,19 +78,17 @@ test "every book of a start and three other passages" {
   }
 }
 
-test "renumbering changes no head, and nothing behind one" (count: Count, seed: u32, order: u32) {
+test "renumbering changes none of the parts" (count: Count, seed: u32, order: u32) {
   sketch = Sketch.new(count, seed)
   expect parts_of(sketch, sketch.any_numbers(order)) == parts_in_order(sketch)
 }
 
-test "a headless passage is in or behind a loop with no way in" (count: Count, seed: u32) {
+test "every unreachable passage is in a part, and no other is" (count: Count, seed: u32) {
   sketch = Sketch.new(count, seed)
-  all = List.filled_by(count, at => Size(at))
-  leads = all.map(from => search.reached_from(sketch.targets, from))
-  shut_in = all.filter(at => {
-    sources = all.filter(from => leads[from][at])
-    sources.size > 1 and sources.all(from => leads[at][from])
-  })
-
-  for at in parts_in_order(sketch).headless { expect shut_in.any(from => leads[from][at]) }
+  parts = parts_in_order(sketch)
+  told = parts.heads.flat_map(((head, behind)) => [head] + behind)
+    + parts.loops.flat_map(((ring, behind)) => ring + behind)
+  for at, is_reached in search.reached_from(sketch.targets, sketch.start) {
+    expect told.has(at) == not is_reached
+  }
 }

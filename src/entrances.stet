@@ -55,6 +55,12 @@ pub inline fn Entrances.add(edit self, pivot: Size, source: u32) {
   @chains = proof_only(@chains + [[source] + @chains[previous]])
 }
 
+pub fn Entrances.has_any(self, pivot: Size) -> Bool {
+  claim result == not @into(pivot).is_empty()
+
+  @lasts[pivot] != no_entrance
+}
+
 pub inline fn Entrances.sources(self, pivot: Size) -> Sources {
   claim result.remaining() == @into(pivot)
 

@@ -14,11 +14,16 @@ pub spec fn is_behind(book: Book, head: Int, at: Int) -> Bool {
   at != head and is_unreachable(book, at) and leads(book.links, head, at)
 }
 
-// It's unreachable, and neither a head nor behind one.
-pub spec fn is_headless(book: Book, at: Int) -> Bool {
-  is_unreachable(book, at) and every head in 0..book.numbers.size {
-    not (is_head(book, head) and leads(book.links, head, at))
-  }
+// It's on an unreachable loop of two or more passages, which has no way in.
+pub spec fn is_shut_in(book: Book, at: Int) -> Bool {
+  is_unreachable(book, at)
+    and (any other in 0..book.numbers.size { other != at and are_together(book, at, other) })
+    and every from in 0..book.numbers.size { not is_entrance(book, at, from) }
+}
+
+// `at` is behind the loop that `member` is on.
+pub spec fn is_behind_loop(book: Book, member: Int, at: Int) -> Bool {
+  is_unreachable(book, at) and leads(book.links, member, at) and not are_together(book, member, at)
 }
 
 // A reader who's here can never finish.

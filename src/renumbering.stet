@@ -7,7 +7,7 @@ import ./book { Book }
 import ./findings { Findings }
 import ./loops { Loop }
 import ./mistakes {
-  are_together, is_behind, is_dead_end, is_entrance, is_head, is_headless, is_stuck, is_trapped,
+  are_together, is_behind, is_dead_end, is_entrance, is_head, is_stuck, is_trapped,
 }
 import ./routes { leads, offers }
 import ./shortest { Shortest }
@@ -170,22 +170,7 @@ pub proof fn changes_no_head(before: Book, after: Book, moves: [Size], backs: [S
     }
   }
 
-  claim every at, moved in moves { is_headless(before, at) == is_headless(after, moved) } by {
-    keeps_headless(before, after, moves, backs, at)
-    keeps_headless(after, before, backs, moves, moved)  // The way back is a renumbering too.
-  }
-
   keeps_routes(before, after, moves, backs)
-}
-
-proof fn keeps_headless(before: Book, after: Book, moves: [Size], backs: [Size], at: Int) {
-  require is_renumbered(before, after, moves, backs), 0 <= at < moves.size
-  claim if is_headless(before, at) { is_headless(after, moves[at]) }
-
-  keeps_routes(before, after, moves, backs)
-  prove every moved, head in backs {
-    if is_head(after, moved) { is_head(before, head) }
-  }
 }
 
 // `after` is the same search as `before`, with each passage p moved to `moves[p]`. A passage keeps

@@ -73,8 +73,8 @@ fn add_mistakes<E>(edit out: List<u8>, findings: Findings, add: fn([u8]) fails E
   add_section(edit out, "Passages that lead only to loops and dead ends", book, findings.doomed)
 }
 
-// A passage is listed for each head that it's behind, so this section can be far longer than the
-// book, and is written as it goes.
+// A passage is listed for each head or loop that it's behind, so this section can be far longer
+// than the book, and is written as it goes.
 fn add_unreachable<E>(edit out: List<u8>, cut_off: CutOff, add: fn([u8]) fails E) {
   out.extend("\nPassages that no reader can reach:\n")
   var speller = Speller.new(cut_off.passages.map(at => cut_off.book.numbers[at]))
@@ -83,10 +83,11 @@ fn add_unreachable<E>(edit out: List<u8>, cut_off: CutOff, add: fn([u8]) fails E
     flush(edit out, add)
   }
 
-  // No head's line has these, and the author has to be told of every unreachable passage.
-  headless = cut_off.headless()
-  if not headless.is_empty() {
-    add_list(edit out, "  In or behind a loop with no way in:", cut_off.book, headless)
+  for ring in cut_off.shut_loops() {
+    passages = ring.map(index => cut_off.passages[index])
+    add_list(edit out, "  Loop with no way in:", cut_off.book, passages)
+    add_behind_loop(edit out, edit speller, cut_off, ring)
+    flush(edit out, add)
   }
 }
 
@@ -110,6 +111,26 @@ fn add_head(edit out: List<u8>, edit speller: Speller, cut_off: CutOff, head: Si
   }
 
   label = "  {number}, and behind it"
+  out.extend(label)
+  size = speller.spell(behind)
+  lists.add_wrapped(edit out, label.size, speller.line[..size])
+}
+
+fn add_behind_loop(edit out: List<u8>, edit speller: Speller, cut_off: CutOff, ring: [Size]) {
+  proved require cut_off.is_shut_loop(ring)
+  proved require speller.numbers == cut_off.passages.map(at => cut_off.book.numbers[at])
+  spec numbers = old speller.numbers
+  claim speller.numbers == numbers
+
+  // There's a list if anything is behind the loop, and it names exactly those passages.
+  claim lists.add_wrapped.calls.size
+    == Int(any i in 0..numbers.size { cut_off.has_behind_loop(ring[0], i) })
+  claim before lists.add_wrapped(_, _, text) {
+    names(text, numbers, i => cut_off.has_behind_loop(ring[0], i))
+  }
+
+  behind = cut_off.behind_loop(ring) else return
+  label = "    and behind it"
   out.extend(label)
   size = speller.spell(behind)
   lists.add_wrapped(edit out, label.size, speller.line[..size])

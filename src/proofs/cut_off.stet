@@ -152,12 +152,3 @@ proof fn beyond_is_behind(cut_off: CutOff, head: Size) {
     }
   }
 }
-
-proof fn headless_has_no_head(cut_off: CutOff) {
-  claim every index, at in cut_off.passages {
-    is_headless(cut_off.book, at)
-      == not any head in cut_off.heads { head == index or cut_off.has_behind(head, index) }
-  } by {
-    routes.leads_to_itself(cut_off.book.links, at)
-  }
-}
