@@ -68,7 +68,10 @@ pub fn CutOff.shut_loops(self) -> List<List<Size>> {
   claim are_by_lowest(result)
 
   pivots = Pivots.of(@links)
-  unentered_loops(pivots)
+  rings = unentered_loops(pivots)
+  proof pivots_are_loops(self, pivots)
+  proof unentered_is_shut_in(self, pivots)
+  rings
 }
 
 pub spec fn CutOff.is_shut_loop(self, ring: [Size]) -> Bool {
@@ -99,8 +102,18 @@ pub fn CutOff.behind_loop(self, ring: [Size]) -> List<u64>? {
   }
 
   var row = beyond(@links, [ring[0]])
-  for member in ring { bits.unset(edit row, member) }
+  spec found = row
+  for done, member in ring {
+    invariant row.size == found.size
+    invariant every i: Int {
+      is_set(row, i) == (is_set(found, i) and every k in 0..done { ring[k] != i })
+    }
 
+    bits.unset(edit row, member)
+  }
+
+  proof beyond_is_behind_loop(self, ring)
+  proof bits.counts_none(row)
   if row.all(word => word == 0) { none } else { row }
 }
 
@@ -112,15 +125,35 @@ pub spec fn CutOff.has_behind_loop(self, member: Int, index: Int) -> Bool {
 
 // Returns the passages of each pivot that has two or more, and no entrance.
 fn unentered_loops(pivots: Pivots) -> List<List<Size>> {
-  var members = List.filled(pivots.count(), List<Size>()), found = List<List<Size>>()
-  for at, pivot in pivots.of_passage { members[pivot].push(at) }
+  claim are_unentered_loops(result, pivots, pivots.of_passage.size)
 
+  members = members_of(pivots)
+  var found = List<List<Size>>()
   for at, pivot in pivots.of_passage {
+    invariant are_unentered_loops(found, pivots, at)
+
     ring = members[pivot]
+    prove ring.has(at)
     if ring.size > 1 and ring[0] == at and not pivots.entrances.has_any(pivot) { found.push(ring) }
   }
 
   found
+}
+
+// Returns the passages of each pivot.
+fn members_of(pivots: Pivots) -> List<List<Size>> {
+  claim result.size == pivots.count()
+  claim every pivot, ring in result { has_members(ring, pivots, pivot, pivots.of_passage.size) }
+
+  var members = List.filled(pivots.count(), List<Size>())
+  for at, pivot in pivots.of_passage {
+    invariant members.size == pivots.count()
+    invariant every other, ring in members { has_members(ring, pivots, other, at) }
+
+    members[pivot].push(at)
+  }
+
+  members
 }
 
 fn links_among(links: Links, passages: [Size]) -> Links {

@@ -152,3 +152,147 @@ proof fn beyond_is_behind(cut_off: CutOff, head: Size) {
     }
   }
 }
+
+// The list has those of the first `count` passages that have this pivot.
+spec fn has_members(ring: [Size], pivots: Pivots, pivot: Int, count: Int) -> Bool {
+  lists(ring, count, at => pivots.of_passage.get(at) == pivot)
+}
+
+// The passage shares its pivot with another, and that pivot has no entrance.
+spec fn is_unentered(pivots: Pivots, at: Int) -> Bool {
+  pivots.of_passage.get(at) is some(pivot)
+    and pivots.entrances.into(pivot).is_empty()
+    and any other, its_pivot in pivots.of_passage { other != at and its_pivot == pivot }
+}
+
+// These are the pivots of the unentered passages among the first `count`.
+spec fn are_unentered_loops(rings: [List<Size>], pivots: Pivots, count: Int) -> Bool {
+  are_by_lowest(rings)
+    and (every ring in rings {
+      ring.first() is some(first)
+        and first < count
+        and is_unentered(pivots, first)
+        and has_members(ring, pivots, pivots.of_passage[first], pivots.of_passage.size)
+    })
+    and every at in 0..count {
+      if is_unentered(pivots, at) {
+        any ring in rings { ring.has(at) }
+      }
+    }
+}
+
+proof fn routes_agree(cut_off: CutOff) {
+  claim every i, from in cut_off.passages {
+    every j, to in cut_off.passages {
+      leads(cut_off.links, i, j) == leads(cut_off.book.links, from, to)
+    }
+  } by {
+    if leads(cut_off.links, i, j) { route_is_in_book(cut_off, i, j) }
+    if leads(cut_off.book.links, from, to) { route_is_cut_off(cut_off, i, j) }
+  }
+}
+
+proof fn pivots_are_loops(cut_off: CutOff, pivots: Pivots) {
+  require pivots.links == cut_off.links
+  claim every i, first in cut_off.passages {
+    every j, second in cut_off.passages {
+      (pivots.of_passage[i] == pivots.of_passage[j]) == are_together(cut_off.book, first, second)
+    }
+  } by {
+    pivots.are_in_order(i, j)
+  }
+
+  routes_agree(cut_off)
+}
+
+proof fn unentered_is_shut_in(cut_off: CutOff, pivots: Pivots) {
+  require pivots.links == cut_off.links
+  claim every i, at in cut_off.passages {
+    is_unentered(pivots, i) == is_shut_in(cut_off.book, at)
+  } by {
+    if is_unentered(pivots, i) { has_no_way_in(cut_off, pivots, i) }
+    if is_shut_in(cut_off.book, at) { has_no_entrance(cut_off, pivots, i) }
+  }
+}
+
+proof fn has_no_way_in(cut_off: CutOff, pivots: Pivots, index: Int) {
+  require pivots.links == cut_off.links, is_unentered(pivots, index)
+  claim is_shut_in(cut_off.book, cut_off.passages[index])
+
+  (book, member) = (cut_off.book, cut_off.passages[index])
+  pivots_are_loops(cut_off, pivots)
+  sources_are_cut_off(cut_off, index)
+  prove every from in 0..book.numbers.size {
+    every to in 0..book.numbers.size {
+      if offers(book.links, from, to) and are_together(book, member, to) {
+        are_together(book, member, from)
+      }
+    }
+  } by {
+    routes.leads_by_choice(book.links, from, to)
+    routes.leads_through(book.links, from, to, member)
+    prove cut_off.passages.has(from) and cut_off.passages.has(to)
+  }
+}
+
+proof fn has_no_entrance(cut_off: CutOff, pivots: Pivots, index: Int) {
+  require pivots.links == cut_off.links, 0 <= index < cut_off.passages.size
+  require is_shut_in(cut_off.book, cut_off.passages[index])
+  claim is_unentered(pivots, index)
+
+  pivot = pivots.of_passage[index]
+  pivots_are_loops(cut_off, pivots)
+  sources_are_cut_off(cut_off, index)
+  if pivots.entrances.into(pivot).first() is some(source) {
+    routes.leads_through(cut_off.links, source, pivots.heads[pivot], index)
+    route_is_in_book(cut_off, source, index)
+    only_members_lead_in(cut_off.book, cut_off.passages[index], cut_off.passages[source])
+  }
+}
+
+// Whatever leads to an unreachable passage is unreachable too.
+proof fn sources_are_cut_off(cut_off: CutOff, index: Int) {
+  require 0 <= index < cut_off.passages.size
+
+  spec book = cut_off.book
+  claim every from in 0..book.numbers.size {
+    if leads(book.links, from, cut_off.passages[index]) { cut_off.passages.has(from) }
+  } by {
+    if not is_unreachable(book, from) {
+      routes.leads_through(book.links, book.start, from, cut_off.passages[index])
+    }
+  }
+}
+
+proof fn only_members_lead_in(book: Book, member: Int, from: Int) {
+  require is_shut_in(book, member), leads(book.links, from, member)
+  claim are_together(book, member, from)
+
+  routes.leads_to_itself(book.links, member)
+  if not are_together(book, member, from) {
+    routes.stays_inside(book.links, from, member, at => not are_together(book, member, at))
+  }
+}
+
+proof fn beyond_is_behind_loop(cut_off: CutOff, ring: [Size]) {
+  require cut_off.is_shut_loop(ring)
+  claim every i in 0..cut_off.passages.size {
+    cut_off.has_behind_loop(ring[0], i)
+      == (leads_after_choice(cut_off.links, ring[0], i) and not ring.has(i))
+  } by {
+    if cut_off.has_behind_loop(ring[0], i) {
+      routes.has_first_choice(cut_off.links, ring[0], i)
+    } else {
+      prove every next in 0..cut_off.passages.size {
+        if offers(cut_off.links, ring[0], next) and leads(cut_off.links, next, i) {
+          leads(cut_off.links, ring[0], i)
+        }
+      } by {
+        routes.leads_by_choice(cut_off.links, ring[0], next)
+        routes.leads_through(cut_off.links, ring[0], next, i)
+      }
+    }
+  }
+
+  routes_agree(cut_off)
+}
