@@ -7,7 +7,7 @@ import ./book { Book, ascends }
 import ./findings { Findings }
 import ./links { Links, holds }
 import ./mistakes {
-  are_together, is_behind, is_behind_loop, is_head, is_shut_in, is_unreachable, lists,
+  are_together, is_behind, is_behind_loop, is_entrance, is_head, is_shut_in, is_unreachable, lists,
 }
 import ./pivots { Pivots }
 import ./routes { leads, leads_after_choice, offers }
@@ -67,6 +67,11 @@ pub fn CutOff.shut_loops(self) -> List<List<Size>> {
 
   claim are_by_lowest(result)
 
+  // No unreachable passage is left out of the report.
+  claim every index in 0..@passages.size { @is_listed(result, index) } by {
+    leaves_none_out(self, result, index)
+  }
+
   pivots = Pivots.of(@links)
   rings = unentered_loops(pivots)
   proof pivots_are_loops(self, pivots)
@@ -81,6 +86,12 @@ pub spec fn CutOff.is_shut_loop(self, ring: [Size]) -> Bool {
     and lists(ring, @passages.size, i => {
       @passages.get(i) is some(at) and are_together(@book, member, at)
     })
+}
+
+spec fn CutOff.is_listed(self, rings: [List<Size>], index: Int) -> Bool {
+  (any head in @heads { head == index or @has_behind(head, index) }) or any ring in rings {
+    ring.has(index) or (ring.first() is some(first) and @has_behind_loop(first, index))
+  }
 }
 
 spec fn are_by_lowest(rings: [List<Size>]) -> Bool {

@@ -296,3 +296,73 @@ proof fn beyond_is_behind_loop(cut_off: CutOff, ring: [Size]) {
 
   routes_agree(cut_off)
 }
+
+proof fn leaves_none_out(cut_off: CutOff, rings: [List<Size>], index: Int) {
+  require 0 <= index < cut_off.passages.size
+  require every ring in rings { cut_off.is_shut_loop(ring) }
+  require every i, at in cut_off.passages {
+    is_shut_in(cut_off.book, at) == any ring in rings { ring.has(i) }
+  }
+
+  claim cut_off.is_listed(rings, index)
+
+  (book, passage) = (cut_off.book, cut_off.passages[index])
+  has_an_origin(book, passage)
+  prove every i, origin in cut_off.passages {
+    every ring in rings {
+      if ring.has(i) and leads(book.links, origin, passage) { cut_off.is_listed(rings, index) }
+    }
+  } by {
+    routes.leads_through(book.links, cut_off.passages[ring[0]], origin, passage)
+  }
+}
+
+// A passage that's neither a head nor shut in has an entrance, which fewer passages lead to.
+proof fn has_an_origin(book: Book, at: Int) {
+  require 0 <= at < book.numbers.size, is_unreachable(book, at)
+  decreases source_count(book, at, book.numbers.size)
+  claim any origin in 0..book.numbers.size { is_origin_of(book, origin, at) }
+
+  (links, count) = (book.links, book.numbers.size)
+  routes.leads_to_itself(links, at)
+  prove every from in 0..count {
+    if is_entrance(book, at, from) {
+      any origin in 0..count { is_origin_of(book, origin, at) }
+    }
+  } by {
+    entrance_leads_in(book, at, from)
+    prove every source in 0..count {
+      if leads(links, source, from) { leads(links, source, at) }
+    } by {
+      routes.leads_through(links, source, from, at)
+    }
+
+    has_an_origin(book, from)
+  }
+}
+
+spec fn is_origin_of(book: Book, origin: Int, at: Int) -> Bool {
+  leads(book.links, origin, at) and (is_head(book, origin) or is_shut_in(book, origin))
+}
+
+proof fn entrance_leads_in(book: Book, member: Int, from: Int) {
+  require is_entrance(book, member, from)
+  claim leads(book.links, from, member)
+
+  prove every to in 0..book.numbers.size {
+    if offers(book.links, from, to) and leads(book.links, to, member) {
+      leads(book.links, from, member)
+    }
+  } by {
+    routes.leads_by_choice(book.links, from, to)
+    routes.leads_through(book.links, from, to, member)
+  }
+}
+
+// How many of the first `count` passages lead to `to`.
+spec fn source_count(book: Book, to: Int, count: Int) -> Int {
+  claim result >= 0
+
+  if count <= 0 { return 0 }
+  source_count(book, to, count - 1) + Int(leads(book.links, count - 1, to))
+}
