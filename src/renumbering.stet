@@ -1,13 +1,14 @@
-// Renumbering the passages never changes the findings, the heads and what's behind them, or the
-// choices that a route takes. A book keeps its passages in order of their numbers, so all that new
-// numbers can do is move them. This module is only a proof.
+// Renumbering the passages never changes the findings, where each cut-off part begins and what's
+// behind it, or the choices that a route takes. A book keeps its passages in order of their
+// numbers, so all that new numbers can do is move them. This module is only a proof.
 import ./best_routes { arrives, end_of, is_best, target_of }
 import ./bits { is_set }
 import ./book { Book }
 import ./findings { Findings }
 import ./loops { Loop }
 import ./mistakes {
-  are_together, is_behind, is_dead_end, is_entrance, is_head, is_stuck, is_trapped,
+  are_together, is_behind, is_behind_loop, is_dead_end, is_entrance, is_head, is_shut_in, is_stuck,
+  is_trapped,
 }
 import ./routes { leads, offers }
 import ./shortest { Shortest }
@@ -171,6 +172,33 @@ pub proof fn changes_no_head(before: Book, after: Book, moves: [Size], backs: [S
   }
 
   keeps_routes(before, after, moves, backs)
+}
+
+pub proof fn changes_no_shut_loop(before: Book, after: Book, moves: [Size], backs: [Size]) {
+  require is_renumbered(before, after, moves, backs)
+  claim every at, moved in moves { is_shut_in(before, at) == is_shut_in(after, moved) } by {
+    keeps_shut_in(before, after, moves, backs, at)
+    keeps_shut_in(after, before, backs, moves, moved)  // The way back is a renumbering too.
+  }
+
+  claim every member, moved_member in moves {
+    every at, moved in moves {
+      are_together(before, member, at) == are_together(after, moved_member, moved)
+        and is_behind_loop(before, member, at) == is_behind_loop(after, moved_member, moved)
+    }
+  }
+
+  keeps_routes(before, after, moves, backs)
+}
+
+proof fn keeps_shut_in(before: Book, after: Book, moves: [Size], backs: [Size], at: Int) {
+  require is_renumbered(before, after, moves, backs), 0 <= at < moves.size
+  claim if is_shut_in(before, at) { is_shut_in(after, moves[at]) }
+
+  keeps_routes(before, after, moves, backs)
+  prove every moved, from in backs {
+    if is_entrance(after, moves[at], moved) { is_entrance(before, at, from) }
+  }
 }
 
 // `after` is the same search as `before`, with each passage p moved to `moves[p]`. A passage keeps
