@@ -115,7 +115,6 @@ pub fn CutOff.behind_loop(self, ring: [Size]) -> List<u64>? {
   var row = beyond(@links, [ring[0]])
   spec found = row
   for done, member in ring {
-    invariant row.size == found.size
     invariant every i: Int {
       is_set(row, i) == (is_set(found, i) and every k in 0..done { ring[k] != i })
     }
@@ -124,7 +123,6 @@ pub fn CutOff.behind_loop(self, ring: [Size]) -> List<u64>? {
   }
 
   proof beyond_is_behind_loop(self, ring)
-  proof bits.counts_none(row)
   if row.all(word => word == 0) { none } else { row }
 }
 
@@ -144,7 +142,6 @@ fn unentered_loops(pivots: Pivots) -> List<List<Size>> {
     invariant are_unentered_loops(found, pivots, at)
 
     ring = members[pivot]
-    prove ring.has(at)
     if ring.size > 1 and ring[0] == at and not pivots.entrances.has_any(pivot) { found.push(ring) }
   }
 
@@ -158,7 +155,6 @@ fn members_of(pivots: Pivots) -> List<List<Size>> {
 
   var members = List.filled(pivots.count(), List<Size>())
   for at, pivot in pivots.of_passage {
-    invariant members.size == pivots.count()
     invariant every other, ring in members { has_members(ring, pivots, other, at) }
 
     members[pivot].push(at)
@@ -229,12 +225,14 @@ fn beyond(links: Links, origins: [Size]) -> List<u64> {
 
   var row = List.filled(links.passage_count().ceil_div(word_bits), u64(0)), pending = copy origins
   while not pending.is_empty() {
-    // The search has found nothing wrong, and has dropped no choice.
+    // The search has found nothing wrong.
     invariant every at: Int {
       if is_set(row, at) { is_beyond(links, origins, at) }
     }
 
     invariant every at in pending { origins.has(at) or is_set(row, at) }
+
+    // It has dropped no choice.
     invariant every at in 0..links.passage_count() {
       if origins.has(at) or is_set(row, at) { pending.has(at) or is_searched(links, row, at) }
     }

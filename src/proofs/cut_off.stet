@@ -229,8 +229,6 @@ proof fn has_no_way_in(cut_off: CutOff, pivots: Pivots, index: Int) {
       }
     }
   } by {
-    routes.leads_by_choice(book.links, from, to)
-    routes.leads_through(book.links, from, to, member)
     prove cut_off.passages.has(from) and cut_off.passages.has(to)
   }
 }
@@ -268,7 +266,6 @@ proof fn only_members_lead_in(book: Book, member: Int, from: Int) {
   require is_shut_in(book, member), leads(book.links, from, member)
   claim are_together(book, member, from)
 
-  routes.leads_to_itself(book.links, member)
   if not are_together(book, member, from) {
     routes.stays_inside(book.links, from, member, at => not are_together(book, member, at))
   }
@@ -288,7 +285,6 @@ proof fn beyond_is_behind_loop(cut_off: CutOff, ring: [Size]) {
           leads(cut_off.links, ring[0], i)
         }
       } by {
-        routes.leads_by_choice(cut_off.links, ring[0], next)
         routes.leads_through(cut_off.links, ring[0], next, i)
       }
     }
@@ -330,7 +326,6 @@ proof fn has_an_origin(book: Book, at: Int) {
       any origin in 0..count { is_origin_of(book, origin, at) }
     }
   } by {
-    entrance_leads_in(book, at, from)
     prove every source in 0..count {
       if leads(links, source, from) { leads(links, source, at) }
     } by {
@@ -343,20 +338,6 @@ proof fn has_an_origin(book: Book, at: Int) {
 
 spec fn is_origin_of(book: Book, origin: Int, at: Int) -> Bool {
   leads(book.links, origin, at) and (is_head(book, origin) or is_shut_in(book, origin))
-}
-
-proof fn entrance_leads_in(book: Book, member: Int, from: Int) {
-  require is_entrance(book, member, from)
-  claim leads(book.links, from, member)
-
-  prove every to in 0..book.numbers.size {
-    if offers(book.links, from, to) and leads(book.links, to, member) {
-      leads(book.links, from, member)
-    }
-  } by {
-    routes.leads_by_choice(book.links, from, to)
-    routes.leads_through(book.links, from, to, member)
-  }
 }
 
 // How many of the first `count` passages lead to `to`.
