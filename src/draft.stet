@@ -216,7 +216,11 @@ fn number_fault(text: Str) -> Reason {
   word = split_first_word(text).0
   if not word.is_empty() and word.bytes.all(byte => byte.is_digit()) { return :number_too_large }
 
-  retyped = unicode.split_where(text, char => unicode.category(char) is :space_separator).join(" ")
+  var retyped = ""
+  for char in text.chars {
+    retyped.push_char(if unicode.category(char) is :space_separator { ' ' } else { char })
+  }
+
   if split_first_word(retyped).0.parse_digits(10) is none { :bad_number } else { :unusual_space }
 }
 

@@ -36,6 +36,17 @@ for mark in '' '== 3 ' '-> 2 '; do
   done
 done
 
+# Checks the message for a line that's $1, then $2 2,500,000 times, and then $3.
+expect_long_fault() {
+  { cat sound; printf %s "$1"; yes "$2" | head -n 2500000 | tr -d '\n'; echo "$3"; } > long
+  expect_exit 2 "$PROGRAM" check long
+  expect_text err "long:6: $4"
+}
+
+expect_long_fault '-> 2 ' '@endin  ' '@ending' '@ending has to be alone on its line'
+expect_long_fault '== ' '99999999' ' Far' 'this number is too large'
+expect_long_fault '->' "$(printf '      \302\240')" '2 Go' "there's an unusual space"
+
 expect_exit 2 "$PROGRAM" check missing
 expect_text err 'no such file or folder'
 
