@@ -45,6 +45,9 @@ such as "turn to 9", is still prose too, and you get no warning.
 `@ending` has to be alone on its line. Anywhere in prose, a title or a choice's words, even before
 the first passage, it gets the book refused.
 
+Only a choice's first number counts, so `-> 2 or 9` goes only to 2, and `-> 1 200` to 1. Look-alike
+arrows and marks, such as `➔ 9`, `-\> 9`, `＝＝ 3` and `＠ending`, are prose, and you get no warning.
+
 Save the book as UTF-8, with LF or CR LF line endings. If another kind of line break hides a mark,
 the book is refused, and the line is named.
 
@@ -133,9 +136,10 @@ one core, since starting threads cost about as much as they saved.
 of a book's size, if most passages have many endings of their own, or if choices jump far ahead and
 never loop back.
 
-What's behind a head is found by a search among the unreachable passages alone (src/cut_off.stet),
-as its line is written. That's slow only if many heads share a large part: 2,500 heads that all lead
-to the same 2,500 passages take about 60 ms, and ten times as many of each take 5 s.
+What's behind a head or a loop with no way in is found by a search among the unreachable passages
+alone (src/cut_off.stet), as its entry is written. That's slow only if many of them share a large
+part: 2,500 heads that all lead to the same 2,500 passages take about 60 ms, and ten times as many
+of each take 5 s.
 
 `route` begins with the same analysis. Then one breadth-first search (src/shortest.stet) gives the
 routes to all of the goals, and one dominator tree (src/bottlenecks.stet) gives the passages that
@@ -147,8 +151,8 @@ The proofs are about the book as it was read, so they wouldn't notice a choice o
 taken for prose. They cover what's found in it and how a list is written, but putting those together
 into what's printed is only tested. No proof rules out a panic or running out of memory, which stop
 the command with an error. Working out the findings and the endings is proved to finish, but the
-searches for heads and routes aren't. src/routes.stet, src/mistakes.stet and src/best_routes.stet
-define the words below, and `stet prove --list-claims` lists every claim.
+searches for cut-off parts and routes aren't. src/routes.stet, src/mistakes.stet and
+src/best_routes.stet define the words below, and `stet prove --list-claims` lists every claim.
 
 **Proved**
 - **The book.** Every choice goes to one of its passages. Its numbers and endings are in ascending
@@ -161,7 +165,11 @@ define the words below, and `stet prove --list-claims` lists every claim.
   can reach every passage and finish from each, and with 1 only if not.
 - **The heads.** The heads that are found are exactly the book's, in ascending order. A head's list
   names exactly the other unreachable passages that it leads to, and is left out only if there are
-  none. The passages found for the `no way in` line are exactly the unreachable ones that remain.
+  none.
+- **The loops with no way in.** Those that are found are exactly the book's, each once and whole, by
+  lowest number. The list behind one names exactly the unreachable passages outside it that it leads
+  to, and is left out only if there are none. Every unreachable passage is found as a head, in such
+  a loop or behind one of those, and no reachable passage is.
 - **The endings.** A passage's open endings are exactly those that it leads to, and one that's open
   after a choice is open from the passage that offers it. A choice is classed as `NO ENDING` exactly
   when it leaves none open, and otherwise as `the same` exactly when it keeps all of its passage's.
@@ -169,27 +177,29 @@ define the words below, and `stet prove --list-claims` lists every claim.
   there and keeps out of the avoided passages. That route is such a series, none is shorter, and
   none as short takes an earlier choice where they part.
 - **Renumbering.** If two books differ only in their passages' numbers and order, their findings
-  are the same, passage for passage, and so are their heads and what's behind each. The best route
-  to a goal takes the same choices in both.
+  are the same, passage for passage, and so are their heads, their loops with no way in and what's
+  behind each. The best route to a goal takes the same choices in both.
 - **The lists.** Each list of endings names exactly the open ones, or after `the same except` the
   lost ones. Any list's items and ranges cover just the numbers that it was given. Wrapping a long
   list changes only its white space. Keeping each number whole on its line is only tested.
 
 **Only tested**
 - Reading the lines: what each one means, its title or words, which faults are reported, and that a
-  book with no fault is never refused. The one part that's proved is that the quick pass over prose
-  skips no line with a `=`, `>`, `@`, `→` or `⇒` in it.
+  book with no fault is never refused. Two parts are proved. The quick pass over prose skips no line
+  with a `=`, `>`, `@`, `→` or `⇒` in it. And once a piece of text that isn't UTF-8, or has ESC and
+  `$`, has been added, no book is made. Cutting a file into those pieces is only tested.
   - Each kind of fault has a test. Each form of a lost choice or passage is tried in prose, titles
     and choices, and a random book with one mistyped header gets that line alone named.
+  - An `@ending` that shares its line is tried in those places too, and before the first passage.
   - A random book loses no passage or choice. A book with an invisible character, an odd line break,
     a single stray byte or lines in UTF-16 loses none unless it's refused.
   - Each kind of sequence that isn't UTF-8 is tried at every place in a book, and gets its line
     named. test/encodings_refused.py tries books in eight real encodings on the built program.
 - Putting the report together: that each head, passage and choice has its line, with the right
-  number, words and list, that the `no way in` line and each kind of mistake show the passages that
-  were found, the counts on the first and last lines, and the options. All that the command prints
-  is compared with a plain version of it (src/plain.tests), on real, messy and damaged books.
-- That each passage on the `no way in` line is in or behind such a loop, on random books.
+  number, words and list, that each loop with no way in and each kind of mistake show the passages
+  that were found, the counts on the first and last lines, and the options. All that the command
+  prints is compared with a plain version of it (src/plain.tests), on real, messy and damaged books.
+- How a title or a choice's words are shown, for every Unicode character.
 - Which passages are on every route. They come from the graph library's dominators, which have no
   such proof. They're compared with avoiding each passage in turn, on random books and on every book
   of four passages in which no choice is repeated or goes to its own passage.
@@ -200,8 +210,8 @@ define the words below, and `stet prove --list-claims` lists every claim.
   books of 50,000 to 500,000.
 - That the mistakes found in a generated book are exactly those planted.
 
-The closure, the findings, the heads and the printed endings are also compared with plain searches
-on random books, and the first two on every book of three passages. That checks the claims'
+The closure, the findings, the cut-off parts and the printed endings are also compared with plain
+searches on random books, and the first two on every book of three passages. That checks the claims'
 definitions too.
 
 **Checked at run time:** indexes and arithmetic, that rows have the same width when they're merged,

@@ -110,3 +110,8 @@ Neither README.md nor NOTES.md rules these out. The first two can let a broken b
 - The planted mistakes of 1,500 generated books, with seeds from -2^63 to 2^63 - 1.
 - At 50,000 passages: numbers spaced to collide in a hash table, a loop with 25,000 entrances,
   49,999 loops, and 50,000 options. Each took under 0.2 s.
+
+## Since those reviews
+
+Bugs 1 and 2 are fixed, in ISO-2022-JP too. So are four of the gaps: a cut-off part that begins on a
+loop, an `@ending` that shares its line, direction marks, and the puzzling message. The others stay.

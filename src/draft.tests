@@ -347,6 +347,11 @@ test "a passage or a choice with @ending in its words still counts" {
   ]
 }
 
+test "only a choice's first number counts, and look-alike arrows and marks are prose" {
+  book = parse("== 1\n@start\n-> 1 or 9\n-> 1 200\n➔ 9\n-\\> 9\n＝＝ 3\n＠ending")
+  expect book.links == Links.of([[0, 0]]) and book.endings.is_empty()
+}
+
 const decimal_digits = ascii_set("0123456789")
 
 test "one mistyped header gets its line named, and no other" (count: Count, seed: u32, place: u8) {
