@@ -1,40 +1,32 @@
 # Notes
 
-## Open questions
-None.
-
 ## Rules that must always hold
 1. One passage is said to lead to another exactly when a plain search along the choices gets there.
    Every choice counts, and a passage leads to itself.
-2. I'm told of every passage that no reader can reach, and of no other.
+2. I'm told of every passage that no reader can reach, and of no other: as a head, in a loop with no
+   way in, or behind one of those. A head is an unreachable passage that no other passage offers a
+   choice to. A passage is listed behind a head exactly when it's another unreachable passage, and a
+   plain search from that head gets there.
 3. I'm told of every loop with no way out to an ending, and of no other. A book in which a reader
    can get stuck never passes.
 4. The endings listed after a choice are exactly those that it can lead to, and each of them is
    open from the passage that offers the choice.
-5. Renumbering the passages never changes the findings.
-6. A book that can't be read as I wrote it is refused, with the lines at fault. No passage or
-   choice is dropped.
+5. Renumbering the passages never changes the findings, which include the heads, the loops with no
+   way in and what's behind each. Neither renumbering nor reordering them changes which choices a
+   route takes.
+6. A book that can't be read as I wrote it is refused, with the lines at fault, and no passage or
+   choice is dropped. So a book never gets a report if any line, wherever it is and however long:
+   - looks like a lost choice or passage, by README.md's rule,
+   - has `@ending` in prose, a title or a choice's words, or
+   - has bytes that aren't UTF-8, or ESC followed by `$`. No other book is refused for its encoding.
 7. Every choice of a book goes to one of its passages. Its numbers and its endings are in ascending
    order, with none twice, and a list names exactly the numbers that it stands for.
-8. A book with a line that looks like a lost choice or passage, by README.md's rule, never gets a
-   report, wherever the line is and however long it is.
-9. A dot or a letter straight after the number in one header of a readable book gets that line
+8. A dot or a letter straight after the number in one header of a readable book gets that line
    named, and no other.
-10. A goal gets a route exactly when a plain search that keeps out of the avoided passages gets
-    there. The route is made of the book's choices, and none is shorter.
-11. Apart from the first passage and the goal's own, a passage is listed as on every route exactly
+9. A goal gets a route exactly when a plain search that keeps out of the avoided passages gets
+   there. The route is made of the book's choices, and none is shorter.
+10. Apart from the first passage and the goal's own, a passage is listed as on every route exactly
     when avoiding it too would leave none.
-12. Renumbering or reordering the passages never changes which choices a route takes.
-13. A head is an unreachable passage that no other passage offers a choice to. A passage is listed
-    behind a head exactly when it's another unreachable passage, and a plain search from that head
-    gets there.
-14. Renumbering the passages never changes which are heads, or which are behind each.
-15. A book with bytes that aren't UTF-8, or ESC followed by `$`, on any line, never gets a report.
-    No other book is refused for its encoding.
-16. A book with `@ending` in prose, a title or a choice's words, on any line, never gets a report.
-17. Every unreachable passage is listed as a head, in a loop with no way in, or behind one of those.
-    No reachable passage is.
-18. Renumbering the passages never changes the loops with no way in, or what's behind each.
 
 ## Other rules
 - A loop is a largest set of passages that all lead to each other, or one passage with a choice back
@@ -61,14 +53,13 @@ None.
   after another kind of break inside a line: a lone CR, VT, FF, U+0085, U+2028 or U+2029.
 - It's a fault too if a line would begin with one of those but for control characters, other
   characters that can't be shown, or U+FFFD.
-- A line is told once at most that it looks like a choice or a passage, and not at all if it's
-  refused for a bad number, an unknown or hidden mark, or another kind of break. A passage or choice
-  with such words still counts while the other faults are looked for.
-- White space in that rule is all that Unicode calls so. A zero-width space isn't.
-- `@ending` among other words is refused even inside a longer word, as in `me@endings`. A line
-  is told so once at most, and not at all if it's refused for a bad number, an unknown or hidden
-  mark, another kind of break, or looking like a choice or a passage. Its passage or choice still
-  counts while the other faults are looked for.
+- A line is told once at most that it looks like a choice or a passage, or failing that, that its
+  `@ending` isn't alone. It's told neither if it's refused for a bad number, an unknown or hidden
+  mark, or another kind of break. A passage or choice with such words still counts while the other
+  faults are looked for.
+- In README.md's rule on lost choices and passages, white space is all that Unicode calls so. A
+  zero-width space isn't.
+- `@ending` among other words is refused even inside a longer word, as in `me@endings`.
 - In a title or a choice, the direction marks U+200E, U+200F and U+061C are printed as written, and
   a tab as a space. Control characters, line breaks, and the characters that embed, override or
   isolate a direction are shown as U+FFFD.
