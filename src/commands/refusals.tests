@@ -1,0 +1,124 @@
+// What an author is told about a book that can't be read.
+import server/scenarios { CommandResult, run_command, write_file }
+import ../main { with_tool }
+
+test "a book that can't be read exits with 2" with scenarios {
+  with_tool(() => {
+    write_file("draft", "== 1\n-> 2\n")
+    expect run_command("check draft") == CommandResult {
+      exit_code: 2,
+      stderr: "draft:2: this choice goes to passage 2, which isn't in the book\n"
+        + "draft: no passage is marked @start\n",
+    }
+
+    expect run_command("check x")
+      == CommandResult { exit_code: 2, stderr: "gamebook: \"x\": no such file or folder\n" }
+  })
+}
+
+test "the other faults have their own messages" with scenarios {
+  with_tool(() => {
+    write_file("draft", "-> 1\n== 1\n@start\n@start\n@end\n-> two\n== 1\nGo\r-> 1\n-\0> 1\n")
+    expect run_command("check draft").stderr.lines() == [
+      "draft:1: this comes before the first passage",
+      "draft:4: the book already has a @start, on line 3",
+      "draft:5: expected @start or @ending, alone on its line",
+      "draft:6: expected a passage's number, in digits, and then a space or the end of the line",
+      "draft:7: passage 1 already began on line 2",
+      "draft:8: a mark here follows a line break that isn't LF or CR LF: type the break again",
+      "draft:9: this mark has hidden characters in or before it: retype it, and save as UTF-8",
+    ]
+  })
+}
+
+test "a choice after a word processor's line break isn't passed over" with scenarios {
+  with_tool(() => {
+    write_file("draft", "== 1\n@start\n-> 2 Go home\u{2028}-> 9 Jump\n== 2\n@ending\n")
+    result = run_command("check draft")
+    expect result.exit_code == 2 and result.stderr.starts_with("draft:3: ")
+  })
+}
+
+test "a choice that's indented in Windows-1252 isn't passed over" with scenarios {
+  no_break_space = [u8(0xa0)]
+  with_tool(() => {
+    write_file("draft", concat(["== 1\n@start\n@ending\n", no_break_space, "-> 9 Jump\n"]))
+    result = run_command("check draft")
+    expect result.exit_code == 2 and result.stderr.starts_with("draft:4: ")
+  })
+}
+
+fn refusal(faults: [Str]) -> CommandResult {
+  CommandResult { exit_code: 2, stderr: faults.map(fault => "-:{fault}\n").join("") }
+}
+
+const near_mark = "this looks like a choice or a passage: begin a line with -> or ==, or reword it"
+
+test "a choice or passage that's nearly right isn't passed over" with scenarios {
+  line = each(
+    "→ 9 Jump",
+    "--> 9 Jump",
+    "=> 9 Jump",
+    "It’s a long way down, and the rope that you brought is nowhere near long enough. To jump -> 9",
+    "-> 2 Climb down, or jump =>9",
+    "The door shuts.== 3 The Cave",
+    "  = 3 The Cave",
+  )
+
+  // The shortcuts aren't taken near the end of a text.
+  prose = each("", "You hang up your coat, and put the kettle on.\n".repeat(4))
+  book = "== 1 The Ledge\n@start\n-> 2 Climb down\n{line}\n== 2 Home\n{prose}@ending\n"
+  with_tool(() => expect run_command("check -", input: book) == refusal(["4: {near_mark}"]))
+}
+
+test "a mistyped header doesn't get good lines blamed" with scenarios {
+  bad_number = "expected a passage's number, in digits, and then a space or the end of the line"
+  with_tool(() => {
+    dotted = "== 1. The Ledge\n@start\n-> 2 Climb down\n== 2 Home\n-> 1 Go again\n@ending\n"
+    expect run_command("check -", input: dotted) == refusal(["1: {bad_number}"])
+
+    expect run_command("check -", input: dotted.replace("2 Climb down", "9 Jump"))
+      == refusal(["1: {bad_number}", "3: this choice goes to passage 9, which isn't in the book"])
+
+    single = "= 1 The Ledge\n@start\n-> 2 Climb down\n== 2 Home\n@start\n@ending\n"
+    expect run_command("check -", input: single)
+      == refusal(["1: {near_mark}", "5: the book already has a @start, on line 2"])
+  })
+}
+
+const not_utf8 = "this isn't UTF-8: save the book as UTF-8"
+
+test "another encoding doesn't hide a lost choice or an ending" with scenarios {
+  line = each(
+    concat([[u8(0x96)], "> 9 Jump"]),            // –> in Windows-1252
+    concat([[u8(0x81), 0xa8], " 9"]),            // → in Shift JIS
+    concat([[u8(0x81), 0x40], "@ending"]),       // a full-width space in Shift JIS
+    concat(["\u{1b}$B\"*\u{1b}(B", " 9 Jump"]),  // the same two in ISO-2022-JP
+    concat(["\u{1b}$B!!\u{1b}(B", "@ending"]),
+  )
+
+  book = concat(["== 1 The Ledge\n@start\n-> 2 Climb down\n", line, "\n== 2 Home\n@ending\n"])
+  with_tool(() => {
+    expect run_command("{each("check", "route")} -", input: book) == refusal(["4: {not_utf8}"])
+  })
+}
+
+test "an @ending that shares its line isn't passed over" with scenarios {
+  (pit, line) = each(("== 3 The Pit @ending", 5), ("== 3\nYou die. @ending", 6))
+  prose = each("", "You hang up your coat, and put the kettle on.\n".repeat(4))
+  book = "== 1\n@start\n-> 2\n-> 3\n{pit}\n-> 1 Start again\n== 2 Home\n{prose}@ending\n"
+  with_tool(() => {
+    expect run_command("{each("check", "route")} -", input: book)
+      == refusal(["{line}: @ending has to be alone on its line"])
+  })
+}
+
+test "a number that looks right is refused with the reason" with scenarios {
+  (rest, message) = each(
+    ("2\u{a0}Go", "there's an unusual space beside this number: retype it as an ordinary space"),
+    ("9223372036854775808 Too Far", "this number is too large: the largest is 9223372036854775807"),
+  )
+
+  book = "== 1\n@start\n{each("->", "==")} {rest}\n== 2\n@ending\n"
+  with_tool(() => expect run_command("check -", input: book) == refusal(["3: {message}"]))
+}
