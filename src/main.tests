@@ -10,6 +10,18 @@ pub fn with_tool(scene: fn()) {
   })
 }
 
+// Checks all that a command, such as "check --brief", prints for a book. It's run on a file, and
+// again on standard input.
+pub fn expect_output(command: Str, book: [u8], exit_code: Int, lines: Str) {
+  (name, options) = command.cut(' ')
+  with_tool(() => {
+    write_file("book", book)
+    expected = CommandResult { exit_code, stdout: "{lines}\n" }
+    expect run_command("{name} book {options else ""}") == expected
+    expect run_command("{name} - {options else ""}", input: book) == expected
+  })
+}
+
 test "a generated book can be checked" with scenarios {
   with_tool(() => {
     generated = run_command("generate --passages 30 --seed 7")

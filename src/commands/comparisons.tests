@@ -6,44 +6,46 @@ import ../main { lighthouse, with_tool }
 import ../plain
 import ../sketches { Count, Sketch }
 
-fn expect_same_as_plain(text: [u8]) {
-  write_file("book", text)
-  result = run_command("check book")
-  expected = plain.check(text)
-  expect (result.stdout, result.stderr) == (expected.stdout, expected.stderr)
-  expect result.exit_code == expected.exit_code
-}
-
-test "real books get the plain version's report" with scenarios {
+// Runs a command that reads the file "book", which has this text.
+pub fn expect_outcome(command: Str, text: [u8], expected: plain.Outcome) {
   with_tool(() => {
-    expect_same_as_plain(lighthouse)
-    expect_same_as_plain(generator.generate(700, 3))
+    write_file("book", text)
+    result = run_command(command)
+    expect (result.stdout, result.stderr) == (expected.stdout, expected.stderr)
+    expect result.exit_code == expected.exit_code
   })
 }
 
+fn expect_same_as_plain(text: [u8]) { expect_outcome("check book", text, plain.check(text)) }
+
+test "real books get the plain version's report" with scenarios {
+  expect_same_as_plain(lighthouse)
+  expect_same_as_plain(generator.generate(700, 3))
+}
+
 test "a messy book gets the plain version's report" (count: Count, seed: u32) with scenarios {
-  with_tool(() => expect_same_as_plain(Sketch.new(count, seed).messy_text(seed)))
+  expect_same_as_plain(Sketch.new(count, seed).messy_text(seed))
 }
 
 test "a damaged book gets the plain version's faults" (count: Count, seed: u32) with scenarios {
   var text = Sketch.new(count, seed).messy_text(seed)
   sketches.damage(edit text, seed)
-  with_tool(() => expect_same_as_plain(text))
+  expect_same_as_plain(text)
 }
 
 test "stray bytes get the plain version's fault" (count: Count, seed: u32) with scenarios {
   var text = Sketch.new(count, seed).messy_text(seed), rng = random.new(seed)
   for _ in 0..rng.between(1, 3) { text[rng.below(text.size)] = u8(rng.between(128, 255)) }
-  with_tool(() => expect_same_as_plain(text))
+  expect_same_as_plain(text)
 }
 
 test "a jumble of signs and digits gets the plain version's faults" (seed: u32) with scenarios {
-  with_tool(() => expect_same_as_plain(sketches.jumbled_text(seed)))
+  expect_same_as_plain(sketches.jumbled_text(seed))
 }
 
 test "lines that are longer than a read" with scenarios {
   words = "w".repeat(150_000)
-  with_tool(() => expect_same_as_plain("== 1 {words}\n{words}\n@start\n-> 1 {words}"))
+  expect_same_as_plain("== 1 {words}\n{words}\n@start\n-> 1 {words}")
 }
 
 // Nearly every passage here has a long list of its own, and the report takes several writes.
@@ -57,5 +59,5 @@ test "a book that only runs forward gets the plain version's report" with scenar
     }
   }
 
-  with_tool(() => expect_same_as_plain(text))
+  expect_same_as_plain(text)
 }

@@ -2,6 +2,26 @@
 import server/scenarios { CommandResult, run_command, write_file }
 import ../main { with_tool }
 
+const near_mark = "this looks like a choice or a passage: begin a line with -> or ==, or reword it"
+const bad_number = "expected a passage's number, in digits, and then a space or the end of the line"
+const other_break = "a mark here follows a line break that isn't LF or CR LF: type the break again"
+
+// Both commands refuse the book with just these faults, each of which is "LINE: MESSAGE". They're
+// run on a file, and again on standard input.
+fn expect_refusal(book: [u8], faults: [Str]) {
+  with_tool(() => {
+    write_file("book", book)
+    for command in ["check", "route"] {
+      expect run_command("{command} book") == refusal("book", faults)
+      expect run_command("{command} -", input: book) == refusal("-", faults)
+    }
+  })
+}
+
+fn refusal(file: Str, faults: [Str]) -> CommandResult {
+  CommandResult { exit_code: 2, stderr: faults.map(fault => "{file}:{fault}\n").join("") }
+}
+
 test "a book that can't be read exits with 2" with scenarios {
   with_tool(() => {
     write_file("draft", "== 1\n-> 2\n")
@@ -17,42 +37,21 @@ test "a book that can't be read exits with 2" with scenarios {
 }
 
 test "the other faults have their own messages" with scenarios {
-  with_tool(() => {
-    write_file("draft", "-> 1\n== 1\n@start\n@start\n@end\n-> two\n== 1\nGo\r-> 1\n-\0> 1\n")
-    expect run_command("check draft").stderr.lines() == [
-      "draft:1: this comes before the first passage",
-      "draft:4: the book already has a @start, on line 3",
-      "draft:5: expected @start or @ending, alone on its line",
-      "draft:6: expected a passage's number, in digits, and then a space or the end of the line",
-      "draft:7: passage 1 already began on line 2",
-      "draft:8: a mark here follows a line break that isn't LF or CR LF: type the break again",
-      "draft:9: this mark has hidden characters in or before it: retype it, and save as UTF-8",
-    ]
-  })
+  expect_refusal("-> 1\n== 1\n@start\n@start\n@end\n-> two\n== 1\nGo\r-> 1\n-\0> 1\n", [
+    "1: this comes before the first passage",
+    "4: the book already has a @start, on line 3",
+    "5: expected @start or @ending, alone on its line",
+    "6: {bad_number}",
+    "7: passage 1 already began on line 2",
+    "8: {other_break}",
+    "9: this mark has hidden characters in or before it: retype it, and save as UTF-8",
+  ])
 }
 
 test "a choice after a word processor's line break isn't passed over" with scenarios {
-  with_tool(() => {
-    write_file("draft", "== 1\n@start\n-> 2 Go home\u{2028}-> 9 Jump\n== 2\n@ending\n")
-    result = run_command("check draft")
-    expect result.exit_code == 2 and result.stderr.starts_with("draft:3: ")
-  })
+  book = "== 1\n@start\n-> 2 Go home\u{2028}-> 9 Jump\n== 2\n@ending\n"
+  expect_refusal(book, ["3: {other_break}"])
 }
-
-test "a choice that's indented in Windows-1252 isn't passed over" with scenarios {
-  no_break_space = [u8(0xa0)]
-  with_tool(() => {
-    write_file("draft", concat(["== 1\n@start\n@ending\n", no_break_space, "-> 9 Jump\n"]))
-    result = run_command("check draft")
-    expect result.exit_code == 2 and result.stderr.starts_with("draft:4: ")
-  })
-}
-
-fn refusal(faults: [Str]) -> CommandResult {
-  CommandResult { exit_code: 2, stderr: faults.map(fault => "-:{fault}\n").join("") }
-}
-
-const near_mark = "this looks like a choice or a passage: begin a line with -> or ==, or reword it"
 
 test "a choice or passage that's nearly right isn't passed over" with scenarios {
   line = each(
@@ -68,29 +67,25 @@ test "a choice or passage that's nearly right isn't passed over" with scenarios 
   // The shortcuts aren't taken near the end of a text.
   prose = each("", "You hang up your coat, and put the kettle on.\n".repeat(4))
   book = "== 1 The Ledge\n@start\n-> 2 Climb down\n{line}\n== 2 Home\n{prose}@ending\n"
-  with_tool(() => expect run_command("check -", input: book) == refusal(["4: {near_mark}"]))
+  expect_refusal(book, ["4: {near_mark}"])
 }
 
 test "a mistyped header doesn't get good lines blamed" with scenarios {
-  bad_number = "expected a passage's number, in digits, and then a space or the end of the line"
-  with_tool(() => {
-    dotted = "== 1. The Ledge\n@start\n-> 2 Climb down\n== 2 Home\n-> 1 Go again\n@ending\n"
-    expect run_command("check -", input: dotted) == refusal(["1: {bad_number}"])
+  dotted = "== 1. The Ledge\n@start\n-> 2 Climb down\n== 2 Home\n-> 1 Go again\n@ending\n"
+  expect_refusal(dotted, ["1: {bad_number}"])
+  expect_refusal(dotted.replace("2 Climb down", "9 Jump"), [
+    "1: {bad_number}",
+    "3: this choice goes to passage 9, which isn't in the book",
+  ])
 
-    expect run_command("check -", input: dotted.replace("2 Climb down", "9 Jump"))
-      == refusal(["1: {bad_number}", "3: this choice goes to passage 9, which isn't in the book"])
-
-    single = "= 1 The Ledge\n@start\n-> 2 Climb down\n== 2 Home\n@start\n@ending\n"
-    expect run_command("check -", input: single)
-      == refusal(["1: {near_mark}", "5: the book already has a @start, on line 2"])
-  })
+  single = "= 1 The Ledge\n@start\n-> 2 Climb down\n== 2 Home\n@start\n@ending\n"
+  expect_refusal(single, ["1: {near_mark}", "5: the book already has a @start, on line 2"])
 }
-
-const not_utf8 = "this isn't UTF-8: save the book as UTF-8"
 
 test "another encoding doesn't hide a lost choice or an ending" with scenarios {
   line = each(
     concat([[u8(0x96)], "> 9 Jump"]),            // –> in Windows-1252
+    concat([[u8(0xa0)], "-> 9 Jump"]),           // a no-break space in Windows-1252
     concat([[u8(0x81), 0xa8], " 9"]),            // → in Shift JIS
     concat([[u8(0x81), 0x40], "@ending"]),       // a full-width space in Shift JIS
     concat(["\u{1b}$B\"*\u{1b}(B", " 9 Jump"]),  // the same two in ISO-2022-JP
@@ -98,19 +93,14 @@ test "another encoding doesn't hide a lost choice or an ending" with scenarios {
   )
 
   book = concat(["== 1 The Ledge\n@start\n-> 2 Climb down\n", line, "\n== 2 Home\n@ending\n"])
-  with_tool(() => {
-    expect run_command("{each("check", "route")} -", input: book) == refusal(["4: {not_utf8}"])
-  })
+  expect_refusal(book, ["4: this isn't UTF-8: save the book as UTF-8"])
 }
 
 test "an @ending that shares its line isn't passed over" with scenarios {
   (pit, line) = each(("== 3 The Pit @ending", 5), ("== 3\nYou die. @ending", 6))
   prose = each("", "You hang up your coat, and put the kettle on.\n".repeat(4))
   book = "== 1\n@start\n-> 2\n-> 3\n{pit}\n-> 1 Start again\n== 2 Home\n{prose}@ending\n"
-  with_tool(() => {
-    expect run_command("{each("check", "route")} -", input: book)
-      == refusal(["{line}: @ending has to be alone on its line"])
-  })
+  expect_refusal(book, ["{line}: @ending has to be alone on its line"])
 }
 
 test "a number that looks right is refused with the reason" with scenarios {
@@ -120,5 +110,14 @@ test "a number that looks right is refused with the reason" with scenarios {
   )
 
   book = "== 1\n@start\n{each("->", "==")} {rest}\n== 2\n@ending\n"
-  with_tool(() => expect run_command("check -", input: book) == refusal(["3: {message}"]))
+  expect_refusal(book, ["3: {message}"])
+}
+
+test "route refuses a book just as check does" with scenarios {
+  with_tool(() => {
+    write_file("draft", "== 1\n-> 2\n")
+    file = each("draft", "missing", "-")
+    result = run_command("route {file} --to 9", input: "-> 1\n")
+    expect result.exit_code == 2 and result == run_command("check {file}", input: "-> 1\n")
+  })
 }

@@ -1,6 +1,6 @@
 // What `check` prints for a book that it can read.
 import server/scenarios { CommandResult, run_command, write_file }
-import ../main { with_tool }
+import ../main { expect_output, lighthouse, with_tool }
 
 const lighthouse_mistakes = """
   12 passages, 14 choices and 3 endings. Readers start at 1.
@@ -46,27 +46,27 @@ const lighthouse_choices = """
     -> 4 "Hurry upstairs": the same
   """
 
-fn lighthouse_result(choices: Str) -> CommandResult {
+fn lighthouse_report(choices: Str) -> Text {
   heading = "Endings still open from each passage, and after each of its choices:"
   middle = if choices.is_empty() { "" } else { "{heading}\n{choices}\n\n" }
-  CommandResult { exit_code: 1, stdout: "{lighthouse_mistakes}\n\n{middle}{lighthouse_verdict}\n" }
+  "{lighthouse_mistakes}\n\n{middle}{lighthouse_verdict}"
 }
 
 test "a book with mistakes exits with 1" with scenarios {
-  with_tool(() => {
-    expect run_command("check lighthouse.txt") == lighthouse_result(lighthouse_choices)
-  })
+  expect_output("check", lighthouse, 1, lighthouse_report(lighthouse_choices))
 }
 
 test "options shorten the list of choices, and leave the mistakes" with scenarios {
-  with_tool(() => {
-    expect run_command("check lighthouse.txt --brief") == lighthouse_result("")
-    expect run_command("check lighthouse.txt -p 12 --passage 6") == lighthouse_result("""
-      12 "Morning" (an ending): can end at 12
-      6 "The Marsh": NO ENDING
-        -> 7 "Wade on": NO ENDING
-      """)
+  expect_output("check --brief", lighthouse, 1, lighthouse_report(""))
+  expect_output("check -p 12 --passage 6", lighthouse, 1, lighthouse_report("""
+    12 "Morning" (an ending): can end at 12
+    6 "The Marsh": NO ENDING
+      -> 7 "Wade on": NO ENDING
+    """))
+}
 
+test "--passage is refused for a number that isn't in the book, or with --brief" with scenarios {
+  with_tool(() => {
     expect run_command("check lighthouse.txt -p 13")
       == CommandResult { exit_code: 2, stderr: "gamebook: the book has no passage 13\n" }
     expect run_command("check lighthouse.txt --brief -p 1").exit_code == 2
@@ -74,11 +74,11 @@ test "options shorten the list of choices, and leave the mistakes" with scenario
 }
 
 test "a sound book exits with 0" with scenarios {
-  with_tool(() => {
-    expect run_command("check -", input: "== 5\n@start\n@ending") == CommandResult {
-      stdout: "1 passage, 0 choices and 1 ending. Readers start at 5.\n\nNo mistakes found.\n",
-    }
-  })
+  expect_output("check", "== 5\n@start\n@ending", 0, """
+    1 passage, 0 choices and 1 ending. Readers start at 5.
+
+    No mistakes found.
+    """)
 }
 
 test "a chapter that was saved with a byte-order mark keeps its first passage" with scenarios {
@@ -95,7 +95,7 @@ test "a chapter that was saved with a byte-order mark keeps its first passage" w
 test "other dashes, signs and arrows are still prose" with scenarios {
   book = "== 1 The Ledge ==\n@start\n- 3 coins\n> 3 knocks\n— 3 o’clock, he says.\nSKILL = 7\n"
     + "--- 2 ---\nNorth → the river\nOr turn to 9.\n-> 2 Roll >= 7\n== 2 Home\n@ending\n"
-  report = """
+  expect_output("check", book, 0, """
     2 passages, 1 choice and 1 ending. Readers start at 1.
 
     Endings still open from each passage, and after each of its choices:
@@ -103,18 +103,14 @@ test "other dashes, signs and arrows are still prose" with scenarios {
       -> 2 "Roll >= 7": the same
 
     No mistakes found.
-    """
-
-  with_tool(() => {
-    expect run_command("check -", input: book) == CommandResult { stdout: "{report}\n" }
-  })
+    """)
 }
 
 test "direction marks are printed as written" with scenarios {
   book = "== 1 שער\u{200f}!\n@start\nA smudge: \u{fffd}\n"
     + "-> 2 A\u{200e}B\u{61c}C\u{202e}D\n== 2\n@ending\n"
   (title, choice) = ("1 \"שער\u{200f}!\"", "2 \"A\u{200e}B\u{61c}C\u{fffd}D\"")
-  report = """
+  expect_output("check", book, 0, """
     2 passages, 1 choice and 1 ending. Readers start at 1.
 
     Endings still open from each passage, and after each of its choices:
@@ -122,11 +118,7 @@ test "direction marks are printed as written" with scenarios {
       -> {choice}: the same
 
     No mistakes found.
-    """
+    """)
 
-  with_tool(() => {
-    expect run_command("check -", input: book) == CommandResult { stdout: "{report}\n" }
-    expect run_command("route -", input: book)
-      == CommandResult { stdout: "To ending 2: 1 choice\n  {title} -> {choice}\n" }
-  })
+  expect_output("route", book, 0, "To ending 2: 1 choice\n  {title} -> {choice}")
 }

@@ -1,22 +1,14 @@
 // What `route` prints.
 import random
-import server/scenarios { CommandResult, run_command, write_file }
+import server/scenarios { CommandResult, run_command }
+import ./comparisons { expect_outcome }
 import ../draft
-import ../main { lighthouse, with_tool }
+import ../main { expect_output, lighthouse, with_tool }
 import ../plain
 import ../sketches { Count, Sketch }
 
-fn expect_routes(book: [u8], options: Str, exit_code: Int, entries: Str) {
-  with_tool(() => {
-    write_file("book", book)
-    expected = CommandResult { exit_code, stdout: "{entries}\n" }
-    expect run_command("route book {options}") == expected
-    expect run_command("route - {options}", input: book) == expected
-  })
-}
-
 test "the goals are the endings, then the loops, then the dead ends" with scenarios {
-  expect_routes(lighthouse, "", 0, """
+  expect_output("route", lighthouse, 0, """
     To ending 10 "The Light Returns": 3 choices
       1 "The Harbor" -> 2 "Row out to the rock"
       2 "The Rock" -> 4 "Climb the stairs"
@@ -51,7 +43,7 @@ const gate = ""
   + "== 70 The Yard\n-> 5 Home\n== 5 Home\n@ending\n"
 
 test "goals come in the order given, and a tie goes to the earlier choice" with scenarios {
-  expect_routes(gate, "--to 5 --to 50 --to 20 --to 5", 0, """
+  expect_output("route --to 5 --to 50 --to 20 --to 5", gate, 0, """
     To 5 "Home": 4 choices
       50 "The Gate" -> 40 "Left"
       40 "West Hall" -> 30 "Up"
@@ -79,7 +71,7 @@ const shore = "== 1 Shore\n@start\n-> 2 Knock\n-> 3 Sneak round\n"
   + "== 7 Light\n@ending\n== 8 Tea\n@ending\n"
 
 test "a route keeps out of an avoided passage" with scenarios {
-  expect_routes(shore, "--avoid 2", 1, """
+  expect_output("route --avoid 2", shore, 1, """
     To ending 7 "Light": 5 choices
       1 "Shore" -> 3 "Sneak round"
       3 "The Shed" -> 4 "Search"
@@ -93,7 +85,7 @@ test "a route keeps out of an avoided passage" with scenarios {
 }
 
 test "there's no route from an avoided passage, even to itself" with scenarios {
-  expect_routes(shore, "--to 1 --to 7 --avoid 1", 1, """
+  expect_output("route --to 1 --to 7 --avoid 1", shore, 1, """
     To 1 "Shore": NO ROUTE
 
     To 7 "Light": NO ROUTE
@@ -105,7 +97,7 @@ const marsh = "== 1 Fork\n@start\n-> 2 Left\n-> 3 Right\n-> 4 Home\n== 2 Bank\n-
   + "== 5 Pool\n-> 6 On\n-> 7 Sink\n== 7 Depths\n-> 7 Swim\n== 8 Lost Page\n"
 
 test "a loop is reached at any of its passages" with scenarios {
-  expect_routes(marsh, "", 1, """
+  expect_output("route", marsh, 1, """
     To ending 4 "Home": 1 choice
       1 "Fork" -> 4 "Home"
 
@@ -125,7 +117,7 @@ test "a loop is reached at any of its passages" with scenarios {
 }
 
 test "avoiding passages changes neither the goals nor NO ENDING" with scenarios {
-  expect_routes(marsh, "--avoid 4 --avoid 9", 1, """
+  expect_output("route --avoid 4 --avoid 9", marsh, 1, """
     To ending 4 "Home": NO ROUTE
 
     To the loop with 5 "Pool": 2 choices
@@ -143,7 +135,7 @@ const dawn = "== 1 Dawn\n@start\n-> 2 Set out\n== 2 Road\n-> 3 Rest\n"
   + "== 3 Sleep\n@ending\n-> 1 Play again\n== 4 Cut Scene\n-> 3 Lie down\n"
 
 test "a route may begin anywhere, and go on through an ending" with scenarios {
-  expect_routes(dawn, "--from 4 --to 2 --to 4 --to 3", 0, """
+  expect_output("route --from 4 --to 2 --to 4 --to 3", dawn, 0, """
     To 2 "Road": 3 choices
       4 "Cut Scene" -> 3 "Lie down"
       3 "Sleep" -> 1 "Play again"
@@ -158,7 +150,7 @@ test "a route may begin anywhere, and go on through an ending" with scenarios {
 }
 
 test "a route to a loop may begin in it, or avoid the passage that names it" with scenarios {
-  expect_routes(marsh, "--from 9 --avoid 5", 1, """
+  expect_output("route --from 9 --avoid 5", marsh, 1, """
     To ending 4 "Home": NO ROUTE
 
     To the loop with 5 "Pool": 0 choices
@@ -173,15 +165,6 @@ test "route refuses a number that isn't in the book" with scenarios {
   with_tool(() => {
     expect run_command("route - --to 7 {each("--to", "--from", "--avoid")} 99", input: shore)
       == CommandResult { exit_code: 2, stderr: "gamebook: the book has no passage 99\n" }
-  })
-}
-
-test "route refuses a book just as check does" with scenarios {
-  with_tool(() => {
-    write_file("draft", "== 1\n-> 2\n")
-    file = each("draft", "missing", "-")
-    result = run_command("route {file} --to 9", input: "-> 1\n")
-    expect result.exit_code == 2 and result == run_command("check {file}", input: "-> 1\n")
   })
 }
 
@@ -205,13 +188,8 @@ test "a messy book gets the plain version's routes" (count: Count, seed: u32) wi
 
   // A book that's refused is refused whatever the options' numbers are.
   numbers = draft.parse(text).numbers catch _ { List.filled(count, 0) }
-  with_tool(() => {
-    write_file("book", text)
-    result = run_command("route book {options_for(trip, numbers)}")
-    expected = plain.route(text, trip)
-    expect (result.stdout, result.stderr) == (expected.stdout, expected.stderr)
-    expect result.exit_code == expected.exit_code
-  })
+  command = "route book {options_for(trip, numbers)}"
+  expect_outcome(command, text, plain.route(text, trip))
 }
 
 // Returns each goal's steps, without their numbers. A choice's words say which one it is.

@@ -1,25 +1,15 @@
 // How `check` shows the passages that no reader can reach.
-import server/scenarios { CommandResult, run_command, write_file }
-import ../main { with_tool }
+import server/scenarios
+import ../main { expect_output }
 
 const gate_and_home = "== 1 The Gate\n@start\n-> 2 Go in\n== 2 Home\n@ending\n"
-
-// Checks the whole report on a book that has these passages too.
-fn expect_report(passages: Str, options: Str, exit_code: Int, report: Str) {
-  with_tool(() => {
-    write_file("book", gate_and_home + passages)
-    expected = CommandResult { exit_code, stdout: "{report}\n" }
-    expect run_command("check book {options}") == expected
-    expect run_command("check - {options}", input: gate_and_home + passages) == expected
-  })
-}
 
 test "each head has a line, with what's behind it" with scenarios {
   passages = "== 4 The Roof\n-> 2 Slide down\n== 9 The Keeper\n-> 1 Hurry back\n"
     + "== 20 The Attic\n-> 21 Open the trunk\n-> 22 Try the window\n"
     + "== 21 The Trunk\n-> 23 Take the rope\n== 22 The Window\n-> 23 Lean out\n"
     + "== 23 The Ledge\n-> 4 Climb\n"
-  expect_report(passages, "", 1, """
+  expect_output("check", gate_and_home + passages, 1, """
     8 passages, 8 choices and 1 ending. Readers start at 1.
 
     Passages that no reader can reach:
@@ -49,7 +39,7 @@ test "each head has a line, with what's behind it" with scenarios {
 
 test "a passage that's behind two heads is listed for each" with scenarios {
   passages = "== 30\n-> 11\n-> 31\n== 31\n-> 2\n== 10\n-> 11\n-> 11\n== 11\n-> 12\n== 12\n-> 1\n"
-  expect_report(passages, "--brief", 1, """
+  expect_output("check --brief", gate_and_home + passages, 1, """
     7 passages, 8 choices and 1 ending. Readers start at 1.
 
     Passages that no reader can reach:
@@ -61,7 +51,8 @@ test "a passage that's behind two heads is listed for each" with scenarios {
 }
 
 test "heads are never joined into a range" with scenarios {
-  expect_report("== 5 Lost Ending\n@ending\n== 6 Blank\n== 7 Stray\n-> 2\n", "--brief", 1, """
+  passages = "== 5 Lost Ending\n@ending\n== 6 Blank\n== 7 Stray\n-> 2\n"
+  expect_output("check --brief", gate_and_home + passages, 1, """
     5 passages, 2 choices and 2 endings. Readers start at 1.
 
     Passages that no reader can reach:
@@ -79,7 +70,7 @@ test "heads are never joined into a range" with scenarios {
 test "a head may offer itself, and lead on through an ending" with scenarios {
   passages = "== 3 The Wait\n-> 3 Wait again\n-> 5 Give up\n== 5 Asleep\n@ending\n-> 6 Dream\n"
     + "== 6 The Dream\n@ending\n== 8 The Echo\n-> 8 Shout\n"
-  expect_report(passages, "--brief", 1, """
+  expect_output("check --brief", gate_and_home + passages, 1, """
     6 passages, 5 choices and 3 endings. Readers start at 1.
 
     Passages that no reader can reach:
@@ -96,7 +87,7 @@ test "a head may offer itself, and lead on through an ending" with scenarios {
 test "a long list behind a head is wrapped" with scenarios {
   var passages = "== 500\n"
   for number in 1001..=1049 by 2 { passages.add("-> {number}\n== {number}\n") }
-  expect_report("{passages}-> 2\n", "--brief", 1, """
+  expect_output("check --brief", gate_and_home + "{passages}-> 2\n", 1, """
     28 passages, 27 choices and 1 ending. Readers start at 1.
 
     Passages that no reader can reach:
@@ -110,7 +101,7 @@ test "a long list behind a head is wrapped" with scenarios {
 test "heads are shown with --passage too" with scenarios {
   passages = "== 40 The Marsh\n-> 6 Wade on\n-> 2 Go home\n"
     + "== 6 The Reeds\n-> 7 Follow the lantern\n== 7 The Lantern\n-> 6 Turn back\n"
-  expect_report(passages, "--passage 40", 1, """
+  expect_output("check --passage 40", gate_and_home + passages, 1, """
     5 passages, 5 choices and 1 ending. Readers start at 1.
 
     Passages that no reader can reach:
@@ -130,7 +121,7 @@ test "heads are shown with --passage too" with scenarios {
 }
 
 test "the start isn't a head" with scenarios {
-  expect_report("", "--brief", 0, """
+  expect_output("check --brief", gate_and_home, 0, """
     2 passages, 1 choice and 1 ending. Readers start at 1.
 
     No mistakes found.
@@ -139,7 +130,7 @@ test "the start isn't a head" with scenarios {
 
 test "a loop with no way in has an entry, with what's behind it" with scenarios {
   ring = "== 5\n-> 6\n== 6\n-> 5\n-> 7\n== 7\n-> 8\n== 8\n-> 2\n"
-  expect_report(ring, "--brief", 1, """
+  expect_output("check --brief", gate_and_home + ring, 1, """
     6 passages, 6 choices and 1 ending. Readers start at 1.
 
     Passages that no reader can reach:
@@ -149,7 +140,7 @@ test "a loop with no way in has an entry, with what's behind it" with scenarios 
     Found 4 unreachable passages, 0 inescapable loops and 0 dead ends.
     """)
 
-  expect_report("{ring}== 9\n-> 8\n", "--brief", 1, """
+  expect_output("check --brief", gate_and_home + "{ring}== 9\n-> 8\n", 1, """
     7 passages, 7 choices and 1 ending. Readers start at 1.
 
     Passages that no reader can reach:
@@ -164,7 +155,7 @@ test "a loop with no way in has an entry, with what's behind it" with scenarios 
 test "such loops come by their lowest numbers, and one that's entered has no entry" with scenarios {
   passages = "== 4\n-> 2\n== 5\n-> 6\n== 6\n-> 5\n-> 2\n== 7\n-> 50\n== 50\n-> 7\n-> 2\n"
     + "== 40\n-> 4\n== 30\n-> 31\n== 31\n-> 32\n== 32\n-> 30\n-> 33\n== 33\n-> 4\n-> 5\n"
-  expect_report(passages, "--brief", 1, """
+  expect_output("check --brief", gate_and_home + passages, 1, """
     12 passages, 15 choices and 1 ending. Readers start at 1.
 
     Passages that no reader can reach:
@@ -180,7 +171,7 @@ test "such loops come by their lowest numbers, and one that's entered has no ent
 test "a passage that's behind two such loops is listed for each" with scenarios {
   book = "== 1\n@start\n@ending\n== 2\n-> 3\n== 3\n-> 2\n-> 8\n== 4\n-> 5\n== 5\n-> 4\n-> 8\n"
     + "== 8\n-> 8\n== 9\n-> 9\n-> 1\n"
-  report = """
+  expect_output("check --brief", book, 1, """
     7 passages, 9 choices and 1 ending. Readers start at 1.
 
     Passages that no reader can reach:
@@ -197,12 +188,7 @@ test "a passage that's behind two such loops is listed for each" with scenarios 
         entered from 3, 5
 
     Found 6 unreachable passages, 3 inescapable loops and 0 dead ends.
-    """
-
-  with_tool(() => {
-    expect run_command("check - --brief", input: book)
-      == CommandResult { exit_code: 1, stdout: "{report}\n" }
-  })
+    """)
 }
 
 test "both of a loop's lists are wrapped" with scenarios {
@@ -210,7 +196,7 @@ test "both of a loop's lists are wrapped" with scenarios {
   for number in 1001..=1029 by 2 { passages.add("-> {number}\n== {number}\n") }
   passages.add("-> 500\n")
   for number in 2001..=2029 by 2 { passages.add("-> {number}\n== {number}\n") }
-  expect_report("{passages}-> 2\n", "--brief", 1, """
+  expect_output("check --brief", gate_and_home + "{passages}-> 2\n", 1, """
     33 passages, 33 choices and 1 ending. Readers start at 1.
 
     Passages that no reader can reach:
