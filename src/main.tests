@@ -3,6 +3,12 @@ import server/scenarios { CommandResult, run_command, start_command, write_file 
 
 pub const lighthouse: [u8] = embed "../books/lighthouse.txt"
 
+// Its choices close endings off in every way that the report has words for.
+pub const fork = "== 1 The Fork\n@start\n-> 2 Left\n-> 3 Right\n-> 4 Down\n"
+  + "== 2 The Wood\n-> 10\n-> 11\n-> 12\n== 3 The Road\n-> 12\n-> 13\n"
+  + "== 4 The Slope\n-> 5 Slide\n== 5 The Pit\n"
+  + "== 10\n@ending\n== 11 Sleep\n@ending\n-> 10 Dream\n== 12\n@ending\n== 13 Home\n@ending\n"
+
 pub fn with_tool(scene: fn()) {
   scenarios.run(main, autostart: false, () => {
     write_file("lighthouse.txt", lighthouse)
@@ -22,14 +28,25 @@ pub fn expect_output(command: Str, book: [u8], exit_code: Int, lines: Str) {
   })
 }
 
+// The command line is refused, with a message that has these words.
+pub fn expect_bad_usage(command: Str, words: Str) {
+  with_tool(() => {
+    result = run_command(command)
+    expect (result.exit_code, result.stdout) == (2, "") and result.stderr.contains(words)
+  })
+}
+
 test "a generated book can be checked" with scenarios {
   with_tool(() => {
     generated = run_command("generate --passages 30 --seed 7")
     expect generated == CommandResult { stdout: generator.generate(30, 7) }
     expect run_command("check - --brief", input: generated.stdout).stdout
       .ends_with("Found 3 unreachable passages, 2 inescapable loops and 1 dead end.\n")
-    expect run_command("generate --passages 19").exit_code == 2
   })
+}
+
+test "a generated book has at least 20 passages" with scenarios {
+  expect_bad_usage("generate --passages 19", "has to be at least 20")
 }
 
 test "a reader that goes away ends the tool with 141" with scenarios {

@@ -48,6 +48,11 @@ test "the other faults have their own messages" with scenarios {
   ])
 }
 
+test "a leading zero doesn't make a new number" with scenarios {
+  book = "== 1\n@start\n-> 2\n== 2\n@ending\n== 02 Again\n@ending\n"
+  expect_refusal(book, ["6: passage 2 already began on line 4"])
+}
+
 test "a choice after a word processor's line break isn't passed over" with scenarios {
   book = "== 1\n@start\n-> 2 Go home\u{2028}-> 9 Jump\n== 2\n@ending\n"
   expect_refusal(book, ["3: {other_break}"])

@@ -1,6 +1,6 @@
 // What `check` prints for a book that it can read.
 import server/scenarios { CommandResult, run_command, write_file }
-import ../main { expect_output, lighthouse, with_tool }
+import ../main { expect_bad_usage, expect_output, fork, lighthouse, with_tool }
 
 const lighthouse_mistakes = """
   12 passages, 14 choices and 3 endings. Readers start at 1.
@@ -69,8 +69,67 @@ test "--passage is refused for a number that isn't in the book, or with --brief"
   with_tool(() => {
     expect run_command("check lighthouse.txt -p 13")
       == CommandResult { exit_code: 2, stderr: "gamebook: the book has no passage 13\n" }
-    expect run_command("check lighthouse.txt --brief -p 1").exit_code == 2
   })
+
+  expect_bad_usage("check lighthouse.txt --brief -p 1", "--brief lists no choices")
+}
+
+fn fork_report(choices: Str) -> Text {
+  """
+    9 passages, 10 choices and 4 endings. Readers start at 1.
+
+    Dead ends, with no choice and no @ending:
+      5
+
+    Passages that lead only to loops and dead ends:
+      4
+
+    Endings still open from each passage, and after each of its choices:
+    {choices}
+
+    Found 0 unreachable passages, 0 inescapable loops and 1 dead end.
+    """
+}
+
+test "each way to describe a choice" with scenarios {
+  expect_output("check", fork, 1, fork_report("""
+    1 "The Fork": can end at 10-13
+      -> 2 "Left": the same except 13
+      -> 3 "Right": only 12, 13
+      -> 4 "Down": NO ENDING
+    2 "The Wood": can end at 10-12
+      -> 10: only 10
+      -> 11: the same except 12
+      -> 12: only 12
+    3 "The Road": can end at 12, 13
+      -> 12: only 12
+      -> 13: only 13
+    4 "The Slope": NO ENDING
+      -> 5 "Slide": NO ENDING
+    11 "Sleep" (an ending): can end at 10, 11
+      -> 10 "Dream": only 10
+    """))
+}
+
+test "--passage may be repeated, and may name a passage with no choices" with scenarios {
+  expect_output("check -p 13 --passage 5 -p 13", fork, 1, fork_report("""
+    13 "Home" (an ending): can end at 13
+    5 "The Pit": NO ENDING
+    13 "Home" (an ending): can end at 13
+    """))
+}
+
+test "an untidy book gets a tidy report" with scenarios {
+  book = "\u{feff}== 007 The\tGate\r\n  @start\r\n->0\tGo in \r\n\r\n==00\r\n@ending\r\n@ending"
+  expect_output("check", book, 0, """
+    2 passages, 1 choice and 1 ending. Readers start at 7.
+
+    Endings still open from each passage, and after each of its choices:
+    7 "The Gate": can end at 0
+      -> 0 "Go in": the same
+
+    No mistakes found.
+    """)
 }
 
 test "a sound book exits with 0" with scenarios {

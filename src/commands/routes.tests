@@ -3,7 +3,7 @@ import random
 import server/scenarios { CommandResult, run_command }
 import ./comparisons { expect_outcome }
 import ../draft
-import ../main { expect_output, lighthouse, with_tool }
+import ../main { expect_output, fork, lighthouse, with_tool }
 import ../plain
 import ../sketches { Count, Sketch }
 
@@ -166,6 +166,22 @@ test "route refuses a number that isn't in the book" with scenarios {
     expect run_command("route - --to 7 {each("--to", "--from", "--avoid")} 99", input: shore)
       == CommandResult { exit_code: 2, stderr: "gamebook: the book has no passage 99\n" }
   })
+}
+
+test "of several numbers that aren't in the book, a --to is named" with scenarios {
+  with_tool(() => {
+    expect run_command("route - --avoid 97 --from 98 --to 99", input: fork)
+      == CommandResult { exit_code: 2, stderr: "gamebook: the book has no passage 99\n" }
+  })
+}
+
+test "the last --from counts" with scenarios {
+  expect_output("route --from 2 --from 3 --to 13 --to 10", fork, 1, """
+    To 13 "Home": 1 choice
+      3 "The Road" -> 13
+
+    To 10: NO ROUTE
+    """)
 }
 
 fn any_trip(sketch: Sketch, seed: u32) -> plain.Trip {
