@@ -1,6 +1,7 @@
 import random
 import ./rows { max_free_rows }
 import ./search
+import ./sketches
 
 // Every third passage is an ending.
 fn expect_same_as_search(targets: [List<Size>]) {
@@ -39,14 +40,7 @@ fn random_targets(count: Size, choice_count: Size, seed: u32) -> List<List<Size>
 test "no passages" { expect Closure.of(Links.of([]), []).rows().is_empty() }
 
 test "every way to link three passages" {
-  for links in 0..1 << 9 {
-    var targets = List.filled(3, List<Size>())
-    for link in 0..9 {
-      if (links >> link) & 1 == 1 { targets[link / 3].push(link % 3) }
-    }
-
-    expect_same_as_search(targets)
-  }
+  for targets in sketches.ways_to_link_three() { expect_same_as_search(targets) }
 }
 
 type Count = Int where 1 <= it <= 200

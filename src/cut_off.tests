@@ -63,12 +63,8 @@ test "the parts are those of plain searches" (count: Count, seed: u32) {
 
 test "every book of a start and three other passages" {
   to_start = each(0..8)
-  for links in 0..1 << 9 {
-    var targets = List.filled(4, List<Size>())
-    for link in 0..9 {
-      if (links >> link) & 1 == 1 { targets[link / 3].push(link % 3) }
-    }
-
+  for others in sketches.ways_to_link_three() {
+    var targets = others + [List<Size>()]
     for from in 0..3 {
       if (to_start >> from) & 1 == 1 { targets[from].push(3) }
     }

@@ -78,12 +78,7 @@ test "the findings are those of plain searches" (count: Count, seed: u32) {
 test "every book of three passages" {
   endings = each(0..8)
   is_ending = List.filled_by(3, at => (endings >> at) & 1 == 1)
-  for links in 0..1 << 9 {
-    var targets = List.filled(3, List<Size>())
-    for link in 0..9 {
-      if (links >> link) & 1 == 1 { targets[link / 3].push(link % 3) }
-    }
-
+  for targets in sketches.ways_to_link_three() {
     sketch = Sketch { targets, is_ending, start: 1 }
     findings = findings_in_order(sketch)
     expect findings == model(sketch)

@@ -41,6 +41,15 @@ pub fn Sketch.of_either_kind(count: Count, seed: u32) -> Sketch {
   if seed % 2 == 0 { Sketch.braided(count, seed) } else { Sketch.new(count, seed) }
 }
 
+// Returns the targets of every book of three passages in which no choice is repeated. There are
+// nine possible choices, and each bit of `links` says whether a book has one of them.
+pub fn ways_to_link_three() -> List<List<List<Size>>> {
+  all: List<Size> = [0, 1, 2]
+  List.filled_by(1 << 9, links => {
+    all.map(from => all.filter(to => (links >> (3 * from + to)) & 1 == 1))
+  })
+}
+
 // Returns up to `most` of the passages, perhaps with repeats.
 pub fn Sketch.some_passages(self, most: Size, edit rng: Rng) -> List<Size> {
   List.filled_by(rng.between(0, most), _ => Size(rng.below(@targets.size)))
