@@ -1,9 +1,9 @@
 #!/usr/bin/env python3
 # Runs the built program on a large book, with one line in a real encoding other than UTF-8.
-import os
 import subprocess
 
-PROGRAM = os.environ["PROGRAM"]
+from helpers import PROGRAM
+
 LINES = subprocess.check_output([PROGRAM, "generate", "--passages", "50000"]).split(b"\n")
 
 

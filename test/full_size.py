@@ -1,43 +1,12 @@
 #!/usr/bin/env python3
 # Runs the built program on books of 5,000 to 50,000 passages, with its real vector code,
 # and compares every list in each report with what plain searches find.
-import os
 import random
 import re
-import subprocess
 
-PROGRAM = os.environ["PROGRAM"]
+from helpers import numbers, read_book, run, write_book
+
 SIZE = 5000
-
-
-def run(*args, text=None, code):
-    done = subprocess.run([PROGRAM, *args], input=text, capture_output=True, text=True, timeout=30)
-    assert (done.returncode, done.stderr) == (code, ""), (args, done.returncode, done.stderr)
-    return done.stdout
-
-
-def read_book(text):
-    targets, endings = {}, set()
-    for line in text.splitlines():
-        if line.startswith("=="):
-            here = int(line.split()[1])
-            targets[here] = []
-        elif line.startswith("->"):
-            targets[here].append(int(line.split()[1]))
-        elif line == "@start":
-            start = here
-        elif line == "@ending":
-            endings.add(here)
-    return targets, start, endings
-
-
-def write_book(targets, start, endings, prose=()):
-    lines = []
-    for here, choices in targets.items():
-        lines += [f"== {here}"] + ["@start"] * (here == start) + ["@ending"] * (here in endings)
-        lines += prose
-        lines += [f"-> {target}" for target in choices]
-    return "\n".join(lines)
 
 
 def search(targets, origins):
@@ -90,11 +59,6 @@ def expected_findings(targets, start, endings):
     }
 
 
-def numbers(words):
-    ranges = re.findall(r"(\d+)(?:-(\d+))?", words)
-    return {n for low, high in ranges for n in range(int(low), int(high or low) + 1)}
-
-
 def reported_findings(report):
     report = report.replace("\n      ", " ")
 
@@ -132,83 +96,114 @@ def check(name, text):
     return reported
 
 
-generated = run("generate", code=0)
-targets, start, endings = read_book(generated)
-assert len(targets) == SIZE
-found = check("generated", generated)
-key = [numbers(line) for line in generated.splitlines()[1:5]]
-assert key == [found["unreachable"], *sorted(found["loops"], key=len)[::-1], found["dead ends"]]
-
-# Without one choice, a head and 69 passages behind it are cut off.
-severed = {**targets, 3360: [target for target in targets[3360] if target != 4267]}
-found = check("one choice deleted", write_book(severed, start, endings))
-assert len(dict(found["heads"])[4267]) == 69
-
-# Without another, the part that's cut off begins on a loop of five.
-severed = {**targets, 4178: [target for target in targets[4178] if target != 1789]}
-found = check("a choice into a loop deleted", write_book(severed, start, endings))
-assert [len(ring) for ring, _ in found["loops with no way in"] if 1789 in ring] == [5]
-
-rng = random.Random(1)
-new = dict(zip(targets, rng.sample(range(10 * SIZE), SIZE)))
-renumbered = {new[here]: [new[target] for target in choices] for here, choices in targets.items()}
-check("renumbered", write_book(renumbered, new[start], {new[ending] for ending in endings}))
-
-for most_choices in [2, 3, 6]:
-    tangle = {here: rng.sample(range(SIZE), rng.randint(0, most_choices)) for here in range(SIZE)}
-    check(f"up to {most_choices} random choices", write_book(tangle, 0, set(range(0, SIZE, 50))))
-
-order = rng.sample(range(SIZE), SIZE)
-ring = {here: [after] for here, after in zip(order, order[1:] + order[:1])}
-check("one long loop", write_book(ring, order[0], set()))
-check("one long route", write_book({**ring, order[-1]: []}, order[0], {order[-1]}))
-
-# Nearly every passage of this one has a long list of endings of its own.
-forward = {
-    here: [order[rng.randint(at + 1, min(at + 30, SIZE - 1))] for _ in range(3)]
-    for at, here in enumerate(order[:-1])
-}
-paragraphs = ["You walk on. " * 30, "", "“Wait,” she says.", "  - and so on" * 9, ""]
-check("forward", write_book({**forward, order[-1]: []}, order[0], set(order[9::10]), paragraphs))
-
-# A set of these endings takes more than 64 words, and the first passage's list has them all.
-tree = {here: [2 * here, 2 * here + 1] if here < SIZE else [] for here in range(1, 2 * SIZE)}
-check("half endings", write_book(tree, 1, set(range(SIZE, 2 * SIZE))))
-
-# Every row is waiting at once, and most have to give their memory back.
-funnel = {here: [0, here + 1] if here + 1 < SIZE else [0] for here in range(1, SIZE)}
-check("all go to one ending", write_book({0: [], **funnel}, 1, {0}))
-
-check("ten times the size", run("generate", "--passages", str(10 * SIZE), code=0))
-
-
 def check_cut_off(name, cut_off, lines):
     report = run("check", "-", "--brief", text=write_book({0: [], **cut_off}, 0, {0}), code=1)
     assert report.split("\n\n")[1].splitlines()[1:] == lines, f"{name}: the lines are wrong"
 
 
-chain = {here: [here + 1] for here in range(SIZE, 2 * SIZE)}
-check_cut_off(
-    "every head leads to one long route",
-    {**{head: [SIZE + head] for head in range(1, SIZE - 1)}, **chain, 2 * SIZE: [0]},
-    [f"  {head}, and behind it {SIZE + head}-{2 * SIZE}" for head in range(1, SIZE - 1)]
-    + [f"  {SIZE}, and behind it {SIZE + 1}-{2 * SIZE}"],
-)
+def test_generated_books():
+    text = run("generate")
+    assert len(read_book(text)[0]) == SIZE
+    found = check("generated", text)
+    key = [numbers(line) for line in text.splitlines()[1:5]]
+    assert key == [found["unreachable"], *sorted(found["loops"], key=len)[::-1], found["dead ends"]]
 
-# These lines take many writes.
-odd = range(1, 10 * SIZE, 2)
-check_cut_off(
-    "every other passage is a head",
-    {**{head: [head + 1] for head in odd}, **{head + 1: [0] for head in odd}},
-    [f"  {head}, and behind it {head + 1}" for head in odd],
-)
+    check("ten times the size", run("generate", "--passages", 10 * SIZE))
 
-firsts = range(1, 10 * SIZE, 3)
-check_cut_off(
-    "thousands of loops have no way in",
-    {at + k: to for at in firsts for k, to in enumerate([[at + 1], [at, at + 2], [0]])},
-    [
-        line for at in firsts
-        for line in [f"  Loop with no way in: {at}, {at + 1}", f"    and behind it {at + 2}"]
-    ],
-)
+
+def test_one_choice_deleted():
+    targets, start, endings = read_book(run("generate"))
+
+    # Without one choice, a head and 69 passages behind it are cut off.
+    severed = {**targets, 3360: [target for target in targets[3360] if target != 4267]}
+    found = check("one choice deleted", write_book(severed, start, endings))
+    assert len(dict(found["heads"])[4267]) == 69
+
+    # Without another, the part that's cut off begins on a loop of five.
+    severed = {**targets, 4178: [target for target in targets[4178] if target != 1789]}
+    found = check("a choice into a loop deleted", write_book(severed, start, endings))
+    assert [len(ring) for ring, _ in found["loops with no way in"] if 1789 in ring] == [5]
+
+
+def test_renumbered_book(rng):
+    targets, start, endings = read_book(run("generate"))
+    new = dict(zip(targets, rng.sample(range(10 * SIZE), SIZE)))
+    renumbered = {new[here]: [new[to] for to in choices] for here, choices in targets.items()}
+    check("renumbered", write_book(renumbered, new[start], {new[ending] for ending in endings}))
+
+
+def test_random_choices(rng):
+    for most in [2, 3, 6]:
+        tangle = {here: rng.sample(range(SIZE), rng.randint(0, most)) for here in range(SIZE)}
+        check(f"up to {most} random choices", write_book(tangle, 0, set(range(0, SIZE, 50))))
+
+
+def test_long_stories(rng):
+    order = rng.sample(range(SIZE), SIZE)
+    ring = {here: [after] for here, after in zip(order, order[1:] + order[:1])}
+    check("one long loop", write_book(ring, order[0], set()))
+    check("one long route", write_book({**ring, order[-1]: []}, order[0], {order[-1]}))
+
+    # Nearly every passage of this one has a long list of endings of its own.
+    forward = {
+        here: [order[rng.randint(at + 1, min(at + 30, SIZE - 1))] for _ in range(3)]
+        for at, here in enumerate(order[:-1])
+    }
+    prose = ["You walk on. " * 30, "", "“Wait,” she says.", "  - and so on" * 9, ""]
+    check("forward", write_book({**forward, order[-1]: []}, order[0], set(order[9::10]), prose))
+
+
+def test_half_endings():
+    # A set of these endings takes more than 64 words, and the first passage's list has them all.
+    tree = {here: [2 * here, 2 * here + 1] if here < SIZE else [] for here in range(1, 2 * SIZE)}
+    check("half endings", write_book(tree, 1, set(range(SIZE, 2 * SIZE))))
+
+
+def test_all_go_to_one_ending():
+    # Every row is waiting at once, and most have to give their memory back.
+    funnel = {here: [0, here + 1] if here + 1 < SIZE else [0] for here in range(1, SIZE)}
+    check("all go to one ending", write_book({0: [], **funnel}, 1, {0}))
+
+
+def test_many_cut_off_parts():
+    chain = {here: [here + 1] for here in range(SIZE, 2 * SIZE)}
+    check_cut_off(
+        "every head leads to one long route",
+        {**{head: [SIZE + head] for head in range(1, SIZE - 1)}, **chain, 2 * SIZE: [0]},
+        [f"  {head}, and behind it {SIZE + head}-{2 * SIZE}" for head in range(1, SIZE - 1)]
+        + [f"  {SIZE}, and behind it {SIZE + 1}-{2 * SIZE}"],
+    )
+
+    # These lines take many writes.
+    odd = range(1, 10 * SIZE, 2)
+    check_cut_off(
+        "every other passage is a head",
+        {**{head: [head + 1] for head in odd}, **{head + 1: [0] for head in odd}},
+        [f"  {head}, and behind it {head + 1}" for head in odd],
+    )
+
+    firsts = range(1, 10 * SIZE, 3)
+    check_cut_off(
+        "thousands of loops have no way in",
+        {at + k: to for at in firsts for k, to in enumerate([[at + 1], [at, at + 2], [0]])},
+        [
+            line for at in firsts
+            for line in [f"  Loop with no way in: {at}, {at + 1}", f"    and behind it {at + 2}"]
+        ],
+    )
+
+
+def main():
+    rng = random.Random(1)
+    test_generated_books()
+    test_one_choice_deleted()
+    test_renumbered_book(rng)
+    test_random_choices(rng)
+    test_long_stories(rng)
+    test_half_endings()
+    test_all_go_to_one_ending()
+    test_many_cut_off_parts()
+
+
+if __name__ == "__main__":
+    main()

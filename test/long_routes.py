@@ -1,41 +1,19 @@
 #!/usr/bin/env python3
 # Runs the built program's route command on books of 50,000 passages and more. The shapes are those
 # that would be slow if a search were made for each goal, or if it recursed along a route.
-import os
 import re
-import subprocess
 import time
 
-PROGRAM = os.environ["PROGRAM"]
+from helpers import numbers, read_book, run, write_book
+
 SIZE = 50_000
 
 
 def route(text, *options, code=0, seconds=5):
     began = time.monotonic()
-    command = [PROGRAM, "route", "-", *map(str, options)]
-    done = subprocess.run(command, input=text, capture_output=True, text=True, timeout=30)
-    assert (done.returncode, done.stderr) == (code, ""), (options, done.returncode, done.stderr)
+    entries = run("route", "-", *options, text=text, code=code)
     assert time.monotonic() - began < seconds, f"route took over {seconds} s"
-    return done.stdout
-
-
-def write_book(targets, endings):
-    """The start is passage 1."""
-    lines = []
-    for here, choices in targets.items():
-        lines += [f"== {here}"] + ["@start"] * (here == 1) + ["@ending"] * (here in endings)
-        lines += [f"-> {target}" for target in choices]
-    return "\n".join(lines)
-
-
-def read_book(text):
-    targets = {}
-    for mark, number in re.findall(r"^(==|->) (\d+)", text, re.MULTILINE):
-        if mark == "==":
-            choices = targets[int(number)] = []
-        else:
-            choices.append(int(number))
-    return targets
+    return entries
 
 
 def distances(targets, origin, avoided=None):
@@ -48,14 +26,9 @@ def distances(targets, origin, avoided=None):
     return found
 
 
-def numbers(words):
-    ranges = re.findall(r"(\d+)(?:-(\d+))?", words)
-    return {n for low, high in ranges for n in range(int(low), int(high or low) + 1)}
-
-
 def test_generated_book():
-    text = subprocess.check_output([PROGRAM, "generate", "--passages", str(SIZE)], text=True)
-    targets = read_book(text)
+    text = run("generate", "--passages", SIZE)
+    targets, _, _ = read_book(text)
     distance = distances(targets, 1)
     entries = route(text, seconds=1).split("\n\n")
     assert len(entries) == text.count("@ending") + 3
@@ -79,7 +52,7 @@ def steps(stops, mark=""):
 def test_one_long_route():
     # Each passage also has a choice back to the start.
     size = 10 * SIZE
-    book = write_book({**{at: [1, at + 1] for at in range(1, size)}, size: []}, {size})
+    book = write_book({**{at: [1, at + 1] for at in range(1, size)}, size: []}, 1, {size})
     assert route(book) == (
         f"To ending {size}: {size - 1:,} choices\n{steps(range(1, size + 1))}"
         f"  every route passes through 2-{size - 1}\n"
@@ -89,7 +62,7 @@ def test_one_long_route():
 
 def test_one_passage_offers_every_goal():
     goals = range(2, 4 * SIZE)
-    book = write_book({1: goals, **{at: [] for at in goals}}, ())
+    book = write_book({1: goals, **{at: [] for at in goals}}, 1, ())
     entries = [f"To dead end {at}: 1 choice\n  1 -> {at}: NO ENDING\n" for at in goals]
     assert route(book) == "\n".join(entries)
 
@@ -99,13 +72,18 @@ def test_long_way_to_a_long_loop():
     way = {at: [at + 1] + [SIZE + at] * (2 * at >= SIZE) for at in range(1, SIZE + 1)}
     ring = {at: [at + 1] for at in range(SIZE + 1, 2 * SIZE)}
     stops = [*range(1, SIZE // 2 + 1), SIZE + SIZE // 2]
-    assert route(write_book({**way, **ring, 2 * SIZE: [SIZE + 1]}, ())) == (
+    assert route(write_book({**way, **ring, 2 * SIZE: [SIZE + 1]}, 1, ())) == (
         f"To the loop with {SIZE + 1}: {SIZE // 2:,} choices\n{steps(stops, ': NO ENDING')}"
         f"  every route passes through 2-{SIZE // 2}\n"
     )
 
 
-test_generated_book()
-test_one_long_route()
-test_one_passage_offers_every_goal()
-test_long_way_to_a_long_loop()
+def main():
+    test_generated_book()
+    test_one_long_route()
+    test_one_passage_offers_every_goal()
+    test_long_way_to_a_long_loop()
+
+
+if __name__ == "__main__":
+    main()
