@@ -151,7 +151,7 @@ The proofs are about the book as it was read, so they wouldn't notice a choice o
 taken for prose. They cover what's found in it and how a list is written, but putting those together
 into what's printed is only tested. No proof rules out a panic or running out of memory, which stop
 the command with an error. Working out the findings and the endings is proved to finish, but the
-searches for cut-off parts and routes aren't. src/routes.stet, src/mistakes.stet and
+searches for cut-off parts and routes aren't. src/reach.stet, src/mistakes.stet and
 src/best_routes.stet define the words below, and `stet prove --list-claims` lists every claim.
 
 **Proved**
@@ -159,7 +159,7 @@ src/best_routes.stet define the words below, and `stet prove --list-claims` list
   order, with none twice. Linking and sorting the passages keeps each one, with its marks, and with
   its choices in order and going to the numbers that they name.
 - **What leads where.** One passage is said to lead to another exactly when a plain search
-  (`routes.search`) gets there.
+  (`reach.search`) gets there.
 - **The findings.** They have every unreachable passage, inescapable loop, entrance to such a loop,
   dead end and passage that leads only to those, and no other. `check` exits with 0 only if a reader
   can reach every passage and finish from each, and with 1 only if not.

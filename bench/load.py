@@ -1,5 +1,6 @@
 #!/usr/bin/env python3
-# Times builds of gamebook on the tuning load, and checks that they all write the same reports:
+# Times builds of gamebook on the books of README.md's table of speeds, and checks that they all
+# write the same reports:
 #
 #     bench/load.py tmp/old tmp/main
 import hashlib

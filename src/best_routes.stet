@@ -3,7 +3,7 @@
 // A route is a list of picks. Each is the position of a choice among those of the passage that the
 // reader has got to, so a route doesn't depend on how the passages are numbered.
 import ./links { Links }
-import ./routes { is_passage }
+import ./reach { is_passage }
 
 // Where a choice goes, if the passage has that many.
 pub spec fn target_of(links: Links, from: Int, pick: Int) -> Int? {

@@ -10,7 +10,7 @@ part proofs/closure
 import ./bits { is_set, word_bits }
 import ./links { Links }
 import ./pivots { Pivots }
-import ./routes { is_passage, leads, offers }
+import ./reach { is_passage, leads, offers }
 import ./rows { Rows }
 
 // A row begins with a bit for each ending, so that the open endings are a slice of it. A bit for

@@ -7,10 +7,11 @@ import ./book { Book, ascends }
 import ./findings { Findings }
 import ./links { Links, holds }
 import ./mistakes {
-  are_together, is_behind, is_behind_loop, is_entrance, is_head, is_shut_in, is_unreachable, lists,
+  are_together, is_behind, is_behind_loop, is_entrance, is_head, is_shut_in, is_unreachable,
+  has_exactly,
 }
 import ./pivots { Pivots }
-import ./routes { leads, leads_after_choice, offers }
+import ./reach { leads, leads_after_choice, offers }
 
 // Here an unreachable passage is known by its index in `passages`, and a set of them is a row. No
 // other passage leads to one, so the rest of the book is never searched.
@@ -20,9 +21,13 @@ pub type CutOff {
   pub readonly heads: List<Size>,
   links: Links,  // the choices from one of them to another
 }
-  claim lists(@passages, @book.numbers.size, at => is_unreachable(@book, at))
+  claim has_exactly(@passages, @book.numbers.size, at => is_unreachable(@book, at))
   // Every head is here and no other passage, in ascending order.
-  claim lists(@heads, @passages.size, i => @passages.get(i) is some(at) and is_head(@book, at))
+  claim has_exactly(
+    @heads,
+    @passages.size,
+    i => @passages.get(i) is some(at) and is_head(@book, at),
+  )
   claim are_links_among(@links, @book.links, @passages)
 
 pub fn CutOff.of(findings: Findings) -> CutOff {
@@ -47,7 +52,7 @@ pub fn CutOff.behind(self, head: Size) -> List<u64>? {
   proof beyond_is_behind(self, head)
   if @links.from(head).is_empty() { return none }
 
-  proof routes.leads_to_itself(@links, @links.from(head)[0])
+  proof reach.leads_to_itself(@links, @links.from(head)[0])
   beyond(@links, [head])
 }
 
@@ -83,7 +88,7 @@ pub spec fn CutOff.is_shut_loop(self, ring: [Size]) -> Bool {
   ring.first() is some(first)
     and @passages.get(first) is some(member)
     and is_shut_in(@book, member)
-    and lists(ring, @passages.size, i => {
+    and has_exactly(ring, @passages.size, i => {
       @passages.get(i) is some(at) and are_together(@book, member, at)
     })
 }
@@ -200,7 +205,7 @@ fn others_offered(links: Links, passages: [Size], from: Size) -> List<Size> {
 }
 
 fn unoffered(links: Links) -> List<Size> {
-  claim lists(result, links.passage_count(), at => is_unoffered(links, at))
+  claim has_exactly(result, links.passage_count(), at => is_unoffered(links, at))
 
   var is_offered = List.filled(links.passage_count(), false), found = List<Size>()
   for done, to in links.targets {

@@ -34,7 +34,7 @@ fn parts_in_order(sketch: Sketch) -> Parts {
   parts_of(sketch, List.filled_by(sketch.targets.size, at => at))
 }
 
-// The ticket's words, by plain searches of the whole book.
+// README.md's definitions, by plain searches of the whole book.
 fn model(sketch: Sketch) -> Parts {
   all = List.filled_by(sketch.targets.size, at => Size(at))
   leads = all.map(from => search.reached_from(sketch.targets, from))

@@ -3,7 +3,7 @@ import ./bits { is_set }
 import ./book { Book }
 import ./lists { Speller, is_list, names }
 import ./open_endings { OpenEndings }
-import ./routes { leads }
+import ./reach { leads }
 
 // A set's list is kept once it has been spelled this many times, so few are kept for nothing.
 const often = 8

@@ -2,10 +2,12 @@
 import ./book { Book }
 import ./closure { Closure }
 import ./loops { Loop, are_the_loops }
-import ./mistakes { is_dead_end, is_doomed, is_sound, is_stuck, is_trapped, is_unreachable, lists }
+import ./mistakes {
+  is_dead_end, is_doomed, is_sound, is_stuck, is_trapped, is_unreachable, has_exactly,
+}
 import ./open_endings { OpenEndings }
 import ./pivots { Pivots }
-import ./routes { leads, offers }
+import ./reach { leads, offers }
 
 // A passage that leads to no ending is in exactly one of `loops`, `dead_ends` and `doomed`, whether
 // or not a reader can reach it.
@@ -18,9 +20,9 @@ pub type Findings {
   pub readonly open_endings: OpenEndings,  // After a choice, the open endings are its target's.
 }
   // Each list has every passage of its kind and no other, in ascending order.
-  claim lists(@unreachable, @book.numbers.size, at => is_unreachable(@book, at))
-  claim lists(@dead_ends, @book.numbers.size, at => is_dead_end(@book, at))
-  claim lists(@doomed, @book.numbers.size, at => is_doomed(@book, at))
+  claim has_exactly(@unreachable, @book.numbers.size, at => is_unreachable(@book, at))
+  claim has_exactly(@dead_ends, @book.numbers.size, at => is_dead_end(@book, at))
+  claim has_exactly(@doomed, @book.numbers.size, at => is_doomed(@book, at))
   claim are_the_loops(@loops, @book)
   claim @open_endings.links == @book.links and @open_endings.endings == @book.endings
 
@@ -34,10 +36,10 @@ pub fn Findings.of(book: Book) -> Findings {
   var dead_ends = List<Size>(), doomed = List<Size>()
   for at in 0..book.numbers.size {
     // Each list is right for the passages so far.
-    invariant lists(unreachable, at, earlier => is_unreachable(book, earlier))
-    invariant lists(dead_ends, at, earlier => is_dead_end(book, earlier))
-    invariant lists(trapped, at, earlier => is_trapped(book, earlier))
-    invariant lists(doomed, at, earlier => is_doomed(book, earlier))
+    invariant has_exactly(unreachable, at, earlier => is_unreachable(book, earlier))
+    invariant has_exactly(dead_ends, at, earlier => is_dead_end(book, earlier))
+    invariant has_exactly(trapped, at, earlier => is_trapped(book, earlier))
+    invariant has_exactly(doomed, at, earlier => is_doomed(book, earlier))
 
     if not closure.leads(start_row, at) { unreachable.push(at) }
     match fate(book, closure.pivots, open_endings, at) {
@@ -72,7 +74,7 @@ inline fn fate(book: Book, pivots: Pivots, open: OpenEndings, at: Size) -> Fate 
   prove every to in targets {
     (pivots.of_passage[to] == pivots.of_passage[at]) == leads(book.links, to, at)
   } by {
-    routes.leads_by_choice(book.links, at, to)
+    reach.leads_by_choice(book.links, at, to)
     pivots.are_in_order(at, to)
   }
 
@@ -82,7 +84,7 @@ inline fn fate(book: Book, pivots: Pivots, open: OpenEndings, at: Size) -> Fate 
 proof fn dead_end_is_stuck(book: Book, at: Int) {
   require is_dead_end(book, at)
   claim every ending in book.endings { not leads(book.links, at, ending) } by {
-    routes.stays_inside(book.links, at, ending, other => other == at)
+    reach.stays_inside(book.links, at, ending, other => other == at)
   }
 }
 
@@ -108,19 +110,19 @@ pub fn Findings.has_mistakes(self) -> Bool {
 // Each choice of a doomed passage goes to one that's stuck too, and leads to fewer passages.
 pub proof fn doom_has_a_cause(book: Book, at: Int) {
   require 0 <= at < book.numbers.size, is_stuck(book, at)
-  decreases reach(book, at, book.numbers.size)
+  decreases reached_count(book, at, book.numbers.size)
   claim any cause in 0..book.numbers.size {
     leads(book.links, at, cause) and (is_dead_end(book, cause) or is_trapped(book, cause))
   }
 
   (links, count) = (book.links, book.numbers.size)
-  routes.leads_to_itself(links, at)
+  reach.leads_to_itself(links, at)
   if is_doomed(book, at) {
     next = links.targets[links.starts[at]]
     prove every to in 0..count {
       if leads(links, next, to) { leads(links, at, to) }
     } by {
-      routes.leads_through(links, at, next, to)
+      reach.leads_through(links, at, next, to)
     }
 
     doom_has_a_cause(book, next)
@@ -128,12 +130,12 @@ pub proof fn doom_has_a_cause(book: Book, at: Int) {
 }
 
 // How many of the first `count` passages `from` leads to.
-spec fn reach(book: Book, from: Int, count: Int) -> Int {
+spec fn reached_count(book: Book, from: Int, count: Int) -> Int {
   claim result >= 0
 
   if count <= 0 {
     0
   } else {
-    reach(book, from, count - 1) + Int(leads(book.links, from, count - 1))
+    reached_count(book, from, count - 1) + Int(leads(book.links, from, count - 1))
   }
 }

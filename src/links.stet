@@ -27,14 +27,14 @@ pub fn Links.new(take starts: List<Size>, take targets: List<u32>) -> Links {
   Links { starts, targets }
 }
 
-pub fn Links.of(lists: [List<Size>]) -> Links {
-  require lists.all(list => list.all(target => target < lists.size))
-  claim result.passage_count() == lists.size
-  claim every from, list in lists { holds(result.starts, result.targets, from, list) }
+pub fn Links.of(choices: [List<Size>]) -> Links {
+  require choices.all(list => list.all(target => target < choices.size))
+  claim result.passage_count() == choices.size
+  claim every from, list in choices { holds(result.starts, result.targets, from, list) }
 
   var starts: List<Size> = [0], targets = List<u32>()
-  for list in lists {
-    invariant every target in targets { target < lists.size }
+  for list in choices {
+    invariant every target in targets { target < choices.size }
 
     for target in list { targets.push(u32(target)) }
     starts.push(targets.size)

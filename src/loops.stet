@@ -1,9 +1,9 @@
 // Sorts the passages that are on inescapable loops into their loops.
 import ./bits { is_set }
 import ./book { Book, ascends }
-import ./mistakes { are_together, is_entrance, is_trapped, lists }
+import ./mistakes { are_together, is_entrance, is_trapped, has_exactly }
 import ./pivots { Pivots }
-import ./routes { leads, offers }
+import ./reach { leads, offers }
 
 // Passages that all lead to each other, and to no ending. `entrances` are the passages outside the
 // loop that have a choice into it.
@@ -20,13 +20,13 @@ pub spec fn are_the_loops(loops: [Loop], book: Book) -> Bool {
 
 pub spec fn Loop.is_loop_of(self, book: Book) -> Bool {
   @passages.first() is some(first)
-    and lists(@passages, book.numbers.size, at => are_together(book, first, at))
-    and lists(@entrances, book.numbers.size, at => is_entrance(book, first, at))
+    and has_exactly(@passages, book.numbers.size, at => are_together(book, first, at))
+    and has_exactly(@entrances, book.numbers.size, at => is_entrance(book, first, at))
 }
 
 pub fn of(book: Book, pivots: Pivots, trapped: [Size]) -> List<Loop> {
   proved require pivots.links == book.links
-  proved require lists(trapped, book.numbers.size, at => is_trapped(book, at))
+  proved require has_exactly(trapped, book.numbers.size, at => is_trapped(book, at))
   claim are_the_loops(result, book)
 
   var loops = grouped(pivots, trapped)
@@ -107,7 +107,7 @@ spec fn have_same_passages(loops: Map<u32, Loop>, others: Map<u32, Loop>) -> Boo
 
 // The list has the passages that enter the pivot by one of the first `choices` choices.
 spec fn has_entrances(list: [Size], pivots: Pivots, pivot: Int, choices: Int) -> Bool {
-  lists(list, pivots.of_passage.size, at => {
+  has_exactly(list, pivots.of_passage.size, at => {
     0 <= at < pivots.of_passage.size
       and pivots.of_passage[at] != pivot
       and any choice in pivots.links.starts[at]..pivots.links.starts[at + 1] {
@@ -118,7 +118,7 @@ spec fn has_entrances(list: [Size], pivots: Pivots, pivot: Int, choices: Int) ->
 
 proof fn pivot_is_loop(book: Book, pivots: Pivots, pivot: Int, trap: Loop) {
   require pivots.links == book.links, not trap.passages.is_empty()
-  require lists(trap.passages, book.numbers.size, at => pivots.of_passage.get(at) == pivot)
+  require has_exactly(trap.passages, book.numbers.size, at => pivots.of_passage.get(at) == pivot)
   require has_entrances(trap.entrances, pivots, pivot, book.links.targets.size)
   claim trap.is_loop_of(book)
 
@@ -148,8 +148,8 @@ proof fn trap_is_shared(book: Book, at: Int, other: Int) {
 
   links = book.links
   prove every ending in book.endings { not leads(links, other, ending) } by {
-    routes.leads_through(links, at, other, ending)
+    reach.leads_through(links, at, other, ending)
   }
 
-  if at != other { routes.has_first_choice(links, other, at) }
+  if at != other { reach.has_first_choice(links, other, at) }
 }

@@ -1,6 +1,6 @@
 // What each kind of mistake is, in the spec's words. Only claims use these.
 import ./book { Book, ascends }
-import ./routes { leads, offers }
+import ./reach { leads, offers }
 
 pub spec fn is_unreachable(book: Book, at: Int) -> Bool { not leads(book.links, book.start, at) }
 
@@ -62,7 +62,7 @@ pub spec fn is_entrance(book: Book, member: Int, at: Int) -> Bool {
 }
 
 // The list has just those of the first `count` passages that pass the test, in ascending order.
-pub spec fn lists(list: [Size], count: Int, is_wanted: fn(Int) -> Bool) -> Bool {
+pub spec fn has_exactly(list: [Size], count: Int, is_wanted: fn(Int) -> Bool) -> Bool {
   ascends(list) and (every at in list { at < count and is_wanted(at) }) and every at in 0..count {
     if is_wanted(at) { list.has(at) }
   }

@@ -3,7 +3,7 @@
 import ./bits
 import ./closure { Closure, Turns, are_open_endings }
 import ./links { Links }
-import ./routes { leads, offers }
+import ./reach { leads, offers }
 
 // Many passages may share a set, but two sets may also be equal.
 pub type OpenEndings {
@@ -36,8 +36,8 @@ pub proof fn OpenEndings.choice_opens_none(self, from: Int, to: Int, ending: Int
   require offers(@links, from, to), @is_open(to, ending)
   claim @is_open(from, ending)
 
-  routes.leads_by_choice(@links, from, to)
-  routes.leads_through(@links, from, to, ending)
+  reach.leads_by_choice(@links, from, to)
+  reach.leads_through(@links, from, to, ending)
 }
 
 // Gives every pivot its turn, and keeps its endings. Also returns the whole of the start's row.
@@ -132,9 +132,9 @@ proof fn counts_tell_losses(open: OpenEndings, from: Size, to: Size) {
   claim every ending in open.endings { not open.is_lost(to, from, ending) }
   claim (open.sets.sizes[after] == open.sets.sizes[before]) == not open.loses_ending(from, to)
 
-  routes.leads_by_choice(open.links, from, to)
+  reach.leads_by_choice(open.links, from, to)
   prove every ending in open.endings { not open.is_lost(to, from, ending) } by {
-    routes.leads_through(open.links, from, to, ending)
+    reach.leads_through(open.links, from, to, ending)
   }
 
   (part, whole) = (open.sets.words_of(after), open.sets.words_of(before))

@@ -6,7 +6,7 @@ part proofs/pivots
 
 import ./entrances { Entrances }
 import ./links { Links }
-import ./routes { is_passage, leads, offers }
+import ./reach { is_passage, leads, offers }
 
 pub type Pivots {
   pub readonly of_passage: List<u32>,
@@ -48,7 +48,7 @@ pub proof fn Pivots.are_in_order(self, from: Int, to: Int) {
   if leads(@links, from, to) { never_rises(self, from, to) }
   if leads(@links, to, from) { never_rises(self, to, from) }  // With both, the pivots are equal.
   if @of_passage[from] == @of_passage[to] {
-    routes.leads_through(@links, from, @heads[@of_passage[from]], to)
+    reach.leads_through(@links, from, @heads[@of_passage[from]], to)
   }
 }
 
@@ -106,7 +106,7 @@ type Walk {
   claim @has_room()
   claim @has_heights()
   claim @has_marks()
-  claim @waiting_is_a_route()
+  claim @waiting_leads_upward()
   claim @has_heads()
   claim @has_all_entrances()
   claim @has_only_entrances()
@@ -152,8 +152,8 @@ inline fn Walk.go_on(edit self) {
 
   target = @next_target()
   proof {
-    routes.leads_one_further(@links, @waiting[@waiting.size - 1], @here.passage, target)
-    routes.leads_to_itself(@links, target)
+    reach.leads_one_further(@links, @waiting[@waiting.size - 1], @here.passage, target)
+    reach.leads_to_itself(@links, target)
   }
 
   @tops = proof_only(@tops + [@waiting.size])
@@ -172,8 +172,8 @@ inline fn Walk.pass_over(edit self) {
   target = @next_target()
   mark = @marks[target]
   proof {
-    routes.leads_by_choice(@links, @here.passage, target)
-    routes.leads_through(@links, @here.passage, target, @named_by(mark))
+    reach.leads_by_choice(@links, @here.passage, target)
+    reach.leads_through(@links, @here.passage, target, @named_by(mark))
   }
 
   if mark > @waiting.size { @entrances.add(@count - mark, @here.passage) }

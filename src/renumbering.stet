@@ -10,7 +10,7 @@ import ./mistakes {
   are_together, is_behind, is_behind_loop, is_dead_end, is_entrance, is_head, is_shut_in, is_stuck,
   is_trapped,
 }
-import ./routes { leads, offers }
+import ./reach { leads, offers }
 import ./shortest { Shortest }
 
 // `after` is `before`, with each passage p moved to `moves[p]`. `backs` moves them back.
@@ -64,11 +64,11 @@ pub proof fn changes_no_finding(before: Findings, after: Findings, moves: [Size]
     before.open_endings.are_exact(at, ending)
   }
 
-  keeps_routes(before.book, after.book, moves, backs)
+  keeps_reach(before.book, after.book, moves, backs)
   keeps_kinds(before.book, after.book, moves, backs)
 }
 
-proof fn keeps_route(before: Book, after: Book, moves: [Size], backs: [Size], from: Int, to: Int) {
+proof fn still_leads(before: Book, after: Book, moves: [Size], backs: [Size], from: Int, to: Int) {
   require is_renumbered(before, after, moves, backs)
   require 0 <= from < moves.size, 0 <= to < moves.size, leads(before.links, from, to)
   claim leads(after.links, moves[from], moves[to])
@@ -80,15 +80,15 @@ proof fn keeps_route(before: Book, after: Book, moves: [Size], backs: [Size], fr
       }
     }
   } by {
-    routes.leads_one_further(after.links, moves[from], moves[a], moves[b])
+    reach.leads_one_further(after.links, moves[from], moves[a], moves[b])
   }
 
-  routes.stays_inside(before.links, from, to, at => {
+  reach.stays_inside(before.links, from, to, at => {
     moves.get(at) is some(moved) and leads(after.links, moves[from], moved)
   })
 }
 
-proof fn keeps_routes(before: Book, after: Book, moves: [Size], backs: [Size]) {
+proof fn keeps_reach(before: Book, after: Book, moves: [Size], backs: [Size]) {
   require is_renumbered(before, after, moves, backs)
   claim every from, moved_from in moves {
     every to, moved_to in moves {
@@ -96,9 +96,9 @@ proof fn keeps_routes(before: Book, after: Book, moves: [Size], backs: [Size]) {
     }
   } by {
     if leads(before.links, from, to) {
-      keeps_route(before, after, moves, backs, from, to)
+      still_leads(before, after, moves, backs, from, to)
     } else {
-      keeps_route(after, before, backs, moves, moved_from, moved_to)
+      still_leads(after, before, backs, moves, moved_from, moved_to)
     }
   }
 }
@@ -121,7 +121,7 @@ proof fn keeps_kind(before: Book, after: Book, moves: [Size], backs: [Size], at:
   claim if is_dead_end(before, at) { is_dead_end(after, moves[at]) }
   claim if is_trapped(before, at) { is_trapped(after, moves[at]) }
 
-  keeps_routes(before, after, moves, backs)
+  keeps_reach(before, after, moves, backs)
   prove every ending in after.endings {
     is_ending(before, backs[ending])
       and leads(before.links, at, backs[ending]) == leads(after.links, moves[at], ending)
@@ -133,7 +133,7 @@ proof fn keeps_loop(before: Findings, after: Findings, moves: [Size], backs: [Si
   claim has_moved_loop(after.loops, trap, moves)
 
   first = trap.passages[0]
-  keeps_routes(before.book, after.book, moves, backs)
+  keeps_reach(before.book, after.book, moves, backs)
   keeps_kinds(before.book, after.book, moves, backs)
   prove is_trapped(before.book, first) and is_trapped(after.book, moves[first])
   if after.loops.first_where(other => other.passages.has(moves[first])) is some(other) {
@@ -158,7 +158,7 @@ proof fn share_a_loop(book: Book, first: Int, second: Int, other: Int) {
   require are_together(book, first, second)
   claim are_together(book, first, other) == are_together(book, second, other)
 
-  if are_together(book, first, other) { routes.leads_through(book.links, second, first, other) }
+  if are_together(book, first, other) { reach.leads_through(book.links, second, first, other) }
 }
 
 // `CutOff` is proved to give just the passages that these words describe.
@@ -171,7 +171,7 @@ pub proof fn changes_no_head(before: Book, after: Book, moves: [Size], backs: [S
     }
   }
 
-  keeps_routes(before, after, moves, backs)
+  keeps_reach(before, after, moves, backs)
 }
 
 pub proof fn changes_no_shut_loop(before: Book, after: Book, moves: [Size], backs: [Size]) {
@@ -188,14 +188,14 @@ pub proof fn changes_no_shut_loop(before: Book, after: Book, moves: [Size], back
     }
   }
 
-  keeps_routes(before, after, moves, backs)
+  keeps_reach(before, after, moves, backs)
 }
 
 proof fn keeps_shut_in(before: Book, after: Book, moves: [Size], backs: [Size], at: Int) {
   require is_renumbered(before, after, moves, backs), 0 <= at < moves.size
   claim if is_shut_in(before, at) { is_shut_in(after, moves[at]) }
 
-  keeps_routes(before, after, moves, backs)
+  keeps_reach(before, after, moves, backs)
   prove every moved, from in backs {
     if is_entrance(after, moves[at], moved) { is_entrance(before, at, from) }
   }

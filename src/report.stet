@@ -6,7 +6,7 @@ import ./ending_lists { EndingLists }
 import ./findings { Findings }
 import ./lists { Speller, names }
 import ./open_endings { OpenEndings }
-import ./routes { offers }
+import ./reach { offers }
 
 // The report is written in multiples of this size, which suits the cache and the file system.
 const write_size = 128 * 1024

@@ -12,21 +12,21 @@ fn entry(book: Book, passage: Size) -> Text {
 
 // Reads a passage's entry back: its own endings, and then those after each of its choices.
 fn endings_in(entry: Str) -> List<List<Int>> {
-  var lists = List<List<Int>>()
+  var endings = List<List<Int>>()
   for line in entry.replace("\n      ", " ").lines() {
     (_, some(words)) = line.cut_text(": ") else panic("no colon: {line}")
     if words == "NO ENDING" {
-      lists.push([])
+      endings.push([])
     } else if words == "the same" {
-      lists.push(lists[0])
+      endings.push(endings[0])
     } else if words.strip_prefix("the same except") is some(lost) {
-      lists.push(lists[0].filter(ending => not numbers_in(lost).has(ending)))
+      endings.push(endings[0].filter(ending => not numbers_in(lost).has(ending)))
     } else {
-      lists.push(numbers_in(words.trim_prefix("can end at").trim_prefix("only")))
+      endings.push(numbers_in(words.trim_prefix("can end at").trim_prefix("only")))
     }
   }
 
-  lists
+  endings
 }
 
 test "the endings printed are those a plain search finds" (count: Count, seed: u32, order: u32) {

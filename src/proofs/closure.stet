@@ -65,7 +65,7 @@ proof fn head_stands_for(pivots: Pivots, passage: Int, other: Int) {
   claim leads(pivots.links, head, other) == leads(pivots.links, passage, other)
 
   links = pivots.links
-  if leads(links, other, head) { routes.leads_through(links, other, head, passage) }
+  if leads(links, other, head) { reach.leads_through(links, other, head, passage) }
 }
 
 // `to` is in the pivot, or behind one of its choices into an earlier pivot.
@@ -77,7 +77,7 @@ spec fn Closure.is_in_or_behind(self, pivot: Int, to: Int) -> Bool {
   }
 }
 
-proof fn routes_leave_by_entrances(closure: Closure, pivot: Int, to: Int) {
+proof fn leaves_by_entrances(closure: Closure, pivot: Int, to: Int) {
   require 0 <= pivot < closure.pivots.heads.size
   require leads(closure.pivots.links, closure.pivots.heads[pivot], to)
   claim closure.is_in_or_behind(pivot, to)
@@ -93,11 +93,11 @@ proof fn routes_leave_by_entrances(closure: Closure, pivot: Int, to: Int) {
     prove every head in pivots.heads {
       if leads(links, head, a) { leads(links, head, b) }
     } by {
-      routes.leads_one_further(links, head, a, b)
+      reach.leads_one_further(links, head, a, b)
     }
   }
 
-  routes.stays_inside(links, pivots.heads[pivot], to, at => closure.is_in_or_behind(pivot, at))
+  reach.stays_inside(links, pivots.heads[pivot], to, at => closure.is_in_or_behind(pivot, at))
 }
 
 proof fn row_is_complete(closure: Closure, waiting: Rows, pivot: Size, row: [u64]) {
@@ -113,7 +113,7 @@ proof fn row_is_complete(closure: Closure, waiting: Rows, pivot: Size, row: [u64
   head = closure.pivots.heads[pivot]
   prove every bit: Int { is_set(row, bit) == closure.belongs(head, bit) } by {
     if closure.passage_of(bit) is some(to) and closure.belongs(head, bit) {
-      routes_leave_by_entrances(closure, pivot, to)
+      leaves_by_entrances(closure, pivot, to)
     }
   }
 
@@ -148,6 +148,6 @@ proof fn turn_is_merged(closure: Closure, before: Rows, after: Rows, pivot: Size
     }
   } by {
     to = closure.passage_of(bit) else 0
-    routes.leads_through(pivots.links, source, head, to)
+    reach.leads_through(pivots.links, source, head, to)
   }
 }

@@ -17,14 +17,14 @@ spec fn is_unoffered(links: Links, at: Int) -> Bool {
 }
 
 proof fn heads_are_unoffered(book: Book, passages: [Size], among: Links) {
-  require lists(passages, book.numbers.size, at => is_unreachable(book, at))
+  require has_exactly(passages, book.numbers.size, at => is_unreachable(book, at))
   require are_links_among(among, book.links, passages)
   claim every i, at in passages { is_head(book, at) == is_unoffered(among, i) } by {
     prove every from in 0..book.numbers.size {
       if offers(book.links, from, at) { passages.has(from) }
     } by {
       if not is_unreachable(book, from) {
-        routes.leads_one_further(book.links, book.start, from, at)
+        reach.leads_one_further(book.links, book.start, from, at)
       }
     }
   }
@@ -50,7 +50,7 @@ proof fn goes_further(links: Links, origins: [Size], from: Size) {
     prove every next in 0..links.starts.size - 1 {
       if leads(links, next, from) { leads(links, next, to) }
     } by {
-      routes.leads_one_further(links, next, from, to)
+      reach.leads_one_further(links, next, from, to)
     }
   }
 }
@@ -66,12 +66,12 @@ proof fn misses_nothing(links: Links, origins: [Size], row: [u64]) {
     prove every next in 0..links.starts.size - 1 {
       if is_set(row, next) and leads(links, next, at) { is_set(row, at) }
     } by {
-      routes.stays_inside(links, next, at, other => is_set(row, other))
+      reach.stays_inside(links, next, at, other => is_set(row, other))
     }
   }
 }
 
-proof fn route_is_in_book(cut_off: CutOff, from: Int, to: Int) {
+proof fn leads_in_book(cut_off: CutOff, from: Int, to: Int) {
   require 0 <= from < cut_off.passages.size, 0 <= to < cut_off.passages.size
   require leads(cut_off.links, from, to)
   claim leads(cut_off.book.links, cut_off.passages[from], cut_off.passages[to])
@@ -84,22 +84,22 @@ proof fn route_is_in_book(cut_off: CutOff, from: Int, to: Int) {
       }
     }
   } by {
-    routes.leads_one_further(whole, passages[from], a, b)
+    reach.leads_one_further(whole, passages[from], a, b)
   }
 
-  routes.stays_inside(cut_off.links, from, to, i => {
+  reach.stays_inside(cut_off.links, from, to, i => {
     passages.get(i) is some(at) and leads(whole, passages[from], at)
   })
 }
 
 // A route that comes to a reachable passage never gets back to an unreachable one.
-proof fn route_is_cut_off(cut_off: CutOff, from: Int, to: Int) {
+proof fn leads_in_cut_off(cut_off: CutOff, from: Int, to: Int) {
   require 0 <= from < cut_off.passages.size, 0 <= to < cut_off.passages.size
   require leads(cut_off.book.links, cut_off.passages[from], cut_off.passages[to])
   claim leads(cut_off.links, from, to)
 
   book = cut_off.book
-  routes.leads_to_itself(cut_off.links, from)
+  reach.leads_to_itself(cut_off.links, from)
   prove every a in 0..book.numbers.size {
     every b in 0..book.numbers.size {
       if is_on_the_way(cut_off, from, a) and offers(book.links, a, b) {
@@ -108,7 +108,7 @@ proof fn route_is_cut_off(cut_off: CutOff, from: Int, to: Int) {
     }
   } by {
     if not is_unreachable(book, a) {
-      routes.leads_one_further(book.links, book.start, a, b)
+      reach.leads_one_further(book.links, book.start, a, b)
     } else {
       prove every i, at in cut_off.passages {
         every j, next in cut_off.passages {
@@ -118,7 +118,7 @@ proof fn route_is_cut_off(cut_off: CutOff, from: Int, to: Int) {
     }
   }
 
-  routes.stays_inside(book.links, cut_off.passages[from], cut_off.passages[to], at => {
+  reach.stays_inside(book.links, cut_off.passages[from], cut_off.passages[to], at => {
     is_on_the_way(cut_off, from, at)
   })
 }
@@ -136,18 +136,18 @@ proof fn beyond_is_behind(cut_off: CutOff, head: Size) {
     leads_after_choice(cut_off.links, head, i) == cut_off.has_behind(head, i)
   } by {
     if cut_off.has_behind(head, i) {
-      route_is_cut_off(cut_off, head, i)
-      routes.has_first_choice(cut_off.links, head, i)
+      leads_in_cut_off(cut_off, head, i)
+      reach.has_first_choice(cut_off.links, head, i)
     } else {
       prove every next in 0..cut_off.passages.size {
         if offers(cut_off.links, head, next) and leads(cut_off.links, next, i) {
           cut_off.has_behind(head, i)
         }
       } by {
-        routes.stays_inside(cut_off.links, next, i, at => at != head)
-        routes.leads_by_choice(cut_off.links, head, next)
-        routes.leads_through(cut_off.links, head, next, i)
-        route_is_in_book(cut_off, head, i)
+        reach.stays_inside(cut_off.links, next, i, at => at != head)
+        reach.leads_by_choice(cut_off.links, head, next)
+        reach.leads_through(cut_off.links, head, next, i)
+        leads_in_book(cut_off, head, i)
       }
     }
   }
@@ -155,7 +155,7 @@ proof fn beyond_is_behind(cut_off: CutOff, head: Size) {
 
 // The list has those of the first `count` passages that have this pivot.
 spec fn has_members(ring: [Size], pivots: Pivots, pivot: Int, count: Int) -> Bool {
-  lists(ring, count, at => pivots.of_passage.get(at) == pivot)
+  has_exactly(ring, count, at => pivots.of_passage.get(at) == pivot)
 }
 
 // The passage shares its pivot with another, and that pivot has no entrance.
@@ -181,14 +181,14 @@ spec fn are_unentered_loops(rings: [List<Size>], pivots: Pivots, count: Int) -> 
     }
 }
 
-proof fn routes_agree(cut_off: CutOff) {
+proof fn reach_agrees(cut_off: CutOff) {
   claim every i, from in cut_off.passages {
     every j, to in cut_off.passages {
       leads(cut_off.links, i, j) == leads(cut_off.book.links, from, to)
     }
   } by {
-    if leads(cut_off.links, i, j) { route_is_in_book(cut_off, i, j) }
-    if leads(cut_off.book.links, from, to) { route_is_cut_off(cut_off, i, j) }
+    if leads(cut_off.links, i, j) { leads_in_book(cut_off, i, j) }
+    if leads(cut_off.book.links, from, to) { leads_in_cut_off(cut_off, i, j) }
   }
 }
 
@@ -202,7 +202,7 @@ proof fn pivots_are_loops(cut_off: CutOff, pivots: Pivots) {
     pivots.are_in_order(i, j)
   }
 
-  routes_agree(cut_off)
+  reach_agrees(cut_off)
 }
 
 proof fn unentered_is_shut_in(cut_off: CutOff, pivots: Pivots) {
@@ -242,8 +242,8 @@ proof fn has_no_entrance(cut_off: CutOff, pivots: Pivots, index: Int) {
   pivots_are_loops(cut_off, pivots)
   sources_are_cut_off(cut_off, index)
   if pivots.entrances.into(pivot).first() is some(source) {
-    routes.leads_through(cut_off.links, source, pivots.heads[pivot], index)
-    route_is_in_book(cut_off, source, index)
+    reach.leads_through(cut_off.links, source, pivots.heads[pivot], index)
+    leads_in_book(cut_off, source, index)
     only_members_lead_in(cut_off.book, cut_off.passages[index], cut_off.passages[source])
   }
 }
@@ -257,7 +257,7 @@ proof fn sources_are_cut_off(cut_off: CutOff, index: Int) {
     if leads(book.links, from, cut_off.passages[index]) { cut_off.passages.has(from) }
   } by {
     if not is_unreachable(book, from) {
-      routes.leads_through(book.links, book.start, from, cut_off.passages[index])
+      reach.leads_through(book.links, book.start, from, cut_off.passages[index])
     }
   }
 }
@@ -267,7 +267,7 @@ proof fn only_members_lead_in(book: Book, member: Int, from: Int) {
   claim are_together(book, member, from)
 
   if not are_together(book, member, from) {
-    routes.stays_inside(book.links, from, member, at => not are_together(book, member, at))
+    reach.stays_inside(book.links, from, member, at => not are_together(book, member, at))
   }
 }
 
@@ -278,19 +278,19 @@ proof fn beyond_is_behind_loop(cut_off: CutOff, ring: [Size]) {
       == (leads_after_choice(cut_off.links, ring[0], i) and not ring.has(i))
   } by {
     if cut_off.has_behind_loop(ring[0], i) {
-      routes.has_first_choice(cut_off.links, ring[0], i)
+      reach.has_first_choice(cut_off.links, ring[0], i)
     } else {
       prove every next in 0..cut_off.passages.size {
         if offers(cut_off.links, ring[0], next) and leads(cut_off.links, next, i) {
           leads(cut_off.links, ring[0], i)
         }
       } by {
-        routes.leads_through(cut_off.links, ring[0], next, i)
+        reach.leads_through(cut_off.links, ring[0], next, i)
       }
     }
   }
 
-  routes_agree(cut_off)
+  reach_agrees(cut_off)
 }
 
 proof fn leaves_none_out(cut_off: CutOff, rings: [List<Size>], index: Int) {
@@ -309,7 +309,7 @@ proof fn leaves_none_out(cut_off: CutOff, rings: [List<Size>], index: Int) {
       if ring.has(i) and leads(book.links, origin, passage) { cut_off.is_listed(rings, index) }
     }
   } by {
-    routes.leads_through(book.links, cut_off.passages[ring[0]], origin, passage)
+    reach.leads_through(book.links, cut_off.passages[ring[0]], origin, passage)
   }
 }
 
@@ -320,7 +320,7 @@ proof fn has_an_origin(book: Book, at: Int) {
   claim any origin in 0..book.numbers.size { is_origin_of(book, origin, at) }
 
   (links, count) = (book.links, book.numbers.size)
-  routes.leads_to_itself(links, at)
+  reach.leads_to_itself(links, at)
   prove every from in 0..count {
     if is_entrance(book, at, from) {
       any origin in 0..count { is_origin_of(book, origin, at) }
@@ -329,7 +329,7 @@ proof fn has_an_origin(book: Book, at: Int) {
     prove every source in 0..count {
       if leads(links, source, from) { leads(links, source, at) }
     } by {
-      routes.leads_through(links, source, from, at)
+      reach.leads_through(links, source, from, at)
     }
 
     has_an_origin(book, from)

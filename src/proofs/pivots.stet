@@ -43,7 +43,7 @@ spec fn Walk.has_marks(self) -> Bool {
   }
 }
 
-spec fn Walk.waiting_is_a_route(self) -> Bool {
+spec fn Walk.waiting_leads_upward(self) -> Bool {
   every i in 1..@waiting.size { leads(@links, @waiting[i - 1], @waiting[i]) }
 }
 
@@ -136,7 +136,7 @@ proof fn leads_upward(walk: Walk, low: Int, high: Int) {
 
   if low < high {
     leads_upward(walk, low, high - 1)
-    routes.leads_through(walk.links, walk.waiting[low], walk.waiting[high - 1], walk.waiting[high])
+    reach.leads_through(walk.links, walk.waiting[low], walk.waiting[high - 1], walk.waiting[high])
   }
 }
 
@@ -149,7 +149,7 @@ proof fn are_a_pivot(walk: Walk) {
   } by {
     top = walk.waiting.size - 1
     leads_upward(walk, walk.marks[walk.here.passage] - 1, i)
-    routes.leads_through(walk.links, walk.waiting[i], walk.waiting[top], walk.here.passage)
+    reach.leads_through(walk.links, walk.waiting[i], walk.waiting[top], walk.here.passage)
   }
 }
 
@@ -165,17 +165,17 @@ proof fn joins_last_visit(walk: Walk) {
   (low, height, top) = (walk.here.lowest - 1, walk.marks[passage] - 1, waiting[waiting.size - 1])
   leads_upward(walk, walk.marks[before] - 1, height)
 
-  routes.leads_through(links, top, passage, waiting[low])  // The top leads down through here,
-  leads_upward(walk, low, height - 1)                      // and back up the stack,
-  routes.leads_through(links, top, waiting[low], waiting[height - 1])
-  routes.leads_through(links, top, waiting[height - 1], before)  // and so to the visit before.
+  reach.leads_through(links, top, passage, waiting[low])  // The top leads down through here,
+  leads_upward(walk, low, height - 1)                     // and back up the stack,
+  reach.leads_through(links, top, waiting[low], waiting[height - 1])
+  reach.leads_through(links, top, waiting[height - 1], before)  // and so to the visit before.
 }
 
 proof fn never_rises(pivots: Pivots, from: Int, to: Int) {
   require is_passage(pivots.links, from), leads(pivots.links, from, to)
   claim pivots.of_passage.get(to) is some(pivot) and pivot <= pivots.of_passage[from]
 
-  routes.stays_inside(pivots.links, from, to, at => {
+  reach.stays_inside(pivots.links, from, to, at => {
     pivots.of_passage.get(at) is some(pivot) and pivot <= pivots.of_passage[from]
   })
 }

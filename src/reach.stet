@@ -37,11 +37,11 @@ pub proof fn leads_one_further(links: Links, from: Int, last: Int, to: Int) {
   prove every steps: Steps {
     if leads_within(links, from, last, steps.count) { leads(links, from, to) }
   } by {
-    found_route(links, from, to, Steps { count: max(steps.count, 0) + 1 })
+    leads_by_steps(links, from, to, Steps { count: max(steps.count, 0) + 1 })
   }
 }
 
-proof fn found_route(links: Links, from: Int, to: Int, steps: Steps) {
+proof fn leads_by_steps(links: Links, from: Int, to: Int, steps: Steps) {
   require leads_within(links, from, to, steps.count)
   claim leads(links, from, to)
 }
