@@ -29,7 +29,7 @@ type Ending { pivot: u32, bit: u32 }
 // The passage that a bit stands for.
 spec fn Closure.passage_of(self, bit: Int) -> Int? {
   if 0 <= bit < @endings.size { return Int(@endings[bit]) }
-  Int(try @pivots.heads.get(bit - @ending_words * word_bits))
+  Int(try @pivots.roots.get(bit - @ending_words * word_bits))
 }
 
 pub spec fn Closure.is_row_of(self, row: [u64], from: Int) -> Bool {
@@ -83,7 +83,7 @@ pub fn Closure.leads(self, row: [u64], passage: Size) -> Bool {
 
   bit = @bit_of(@pivot_of(passage))
   prove every from: Size { @belongs(from, bit) == leads(@pivots.links, from, passage) } by {
-    head_stands_for(@pivots, passage, from)
+    root_stands_for(@pivots, passage, from)
   }
 
   bit < row.size * word_bits and bits.has(row, bit)

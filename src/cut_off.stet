@@ -7,8 +7,8 @@ import ./book { Book, ascends }
 import ./findings { Findings }
 import ./links { Links, holds }
 import ./mistakes {
-  are_together, is_behind, is_behind_loop, is_entrance, is_head, is_shut_in, is_unreachable,
-  has_exactly,
+  are_together, is_behind, is_behind_loop, is_entrance, is_head, is_on_loop_with_no_way_in,
+  is_unreachable, has_exactly,
 }
 import ./pivots { Pivots }
 import ./reach { leads, leads_after_choice, offers }
@@ -63,11 +63,11 @@ pub spec fn CutOff.has_behind(self, head: Int, index: Int) -> Bool {
 }
 
 // Returns the passages of each loop with no way in.
-pub fn CutOff.shut_loops(self) -> List<List<Size>> {
+pub fn CutOff.loops_with_no_way_in(self) -> List<List<Size>> {
   // Every such loop is here, once and whole, in order of their lowest passages, and no other.
-  claim every ring in result { @is_shut_loop(ring) }
+  claim every members in result { @is_loop_with_no_way_in(members) }
   claim every index, at in @passages {
-    is_shut_in(@book, at) == any ring in result { ring.has(index) }
+    is_on_loop_with_no_way_in(@book, at) == any members in result { members.has(index) }
   }
 
   claim are_by_lowest(result)
@@ -78,56 +78,56 @@ pub fn CutOff.shut_loops(self) -> List<List<Size>> {
   }
 
   pivots = Pivots.of(@links)
-  rings = unentered_loops(pivots)
+  all_loops = pivots_with_no_way_in(pivots)
   proof pivots_are_loops(self, pivots)
-  proof unentered_is_shut_in(self, pivots)
-  rings
+  proof pivots_show_no_way_in(self, pivots)
+  all_loops
 }
 
-pub spec fn CutOff.is_shut_loop(self, ring: [Size]) -> Bool {
-  ring.first() is some(first)
+pub spec fn CutOff.is_loop_with_no_way_in(self, members: [Size]) -> Bool {
+  members.first() is some(first)
     and @passages.get(first) is some(member)
-    and is_shut_in(@book, member)
-    and has_exactly(ring, @passages.size, i => {
+    and is_on_loop_with_no_way_in(@book, member)
+    and has_exactly(members, @passages.size, i => {
       @passages.get(i) is some(at) and are_together(@book, member, at)
     })
 }
 
-spec fn CutOff.is_listed(self, rings: [List<Size>], index: Int) -> Bool {
-  (any head in @heads { head == index or @has_behind(head, index) }) or any ring in rings {
-    ring.has(index) or (ring.first() is some(first) and @has_behind_loop(first, index))
+spec fn CutOff.is_listed(self, all_loops: [List<Size>], index: Int) -> Bool {
+  (any head in @heads { head == index or @has_behind(head, index) }) or any members in all_loops {
+    members.has(index) or (members.first() is some(first) and @has_behind_loop(first, index))
   }
 }
 
-spec fn are_by_lowest(rings: [List<Size>]) -> Bool {
-  every j in 0..rings.size {
+spec fn are_by_lowest(all_loops: [List<Size>]) -> Bool {
+  every j in 0..all_loops.size {
     every i in 0..j {
-      rings[i].first() is some(a) and rings[j].first() is some(b) and a < b
+      all_loops[i].first() is some(a) and all_loops[j].first() is some(b) and a < b
     }
   }
 }
 
 // Returns none if there's nothing behind this loop.
-pub fn CutOff.behind_loop(self, ring: [Size]) -> List<u64>? {
-  proved require @is_shut_loop(ring)
+pub fn CutOff.behind_loop(self, members: [Size]) -> List<u64>? {
+  proved require @is_loop_with_no_way_in(members)
   claim match result {
     some(row) => row.size == @passages.size.ceil_div(word_bits)
       and not bits.is_empty(row)
-      and every i: Int { is_set(row, i) == @has_behind_loop(ring[0], i) }
-    none => every i in 0..@passages.size { not @has_behind_loop(ring[0], i) }
+      and every i: Int { is_set(row, i) == @has_behind_loop(members[0], i) }
+    none => every i in 0..@passages.size { not @has_behind_loop(members[0], i) }
   }
 
-  var row = beyond(@links, [ring[0]])
+  var row = beyond(@links, [members[0]])
   spec found = row
-  for done, member in ring {
+  for done, member in members {
     invariant every i: Int {
-      is_set(row, i) == (is_set(found, i) and every k in 0..done { ring[k] != i })
+      is_set(row, i) == (is_set(found, i) and every k in 0..done { members[k] != i })
     }
 
     bits.unset(edit row, member)
   }
 
-  proof beyond_is_behind_loop(self, ring)
+  proof beyond_is_behind_loop(self, members)
   if row.all(word => word == 0) { none } else { row }
 }
 
@@ -138,16 +138,18 @@ pub spec fn CutOff.has_behind_loop(self, member: Int, index: Int) -> Bool {
 }
 
 // Returns the passages of each pivot that has two or more, and no entrance.
-fn unentered_loops(pivots: Pivots) -> List<List<Size>> {
-  claim are_unentered_loops(result, pivots, pivots.of_passage.size)
+fn pivots_with_no_way_in(pivots: Pivots) -> List<List<Size>> {
+  claim are_pivots_with_no_way_in(result, pivots, pivots.of_passage.size)
 
-  members = members_of(pivots)
+  groups = members_of(pivots)
   var found = List<List<Size>>()
   for at, pivot in pivots.of_passage {
-    invariant are_unentered_loops(found, pivots, at)
+    invariant are_pivots_with_no_way_in(found, pivots, at)
 
-    ring = members[pivot]
-    if ring.size > 1 and ring[0] == at and not pivots.entrances.has_any(pivot) { found.push(ring) }
+    members = groups[pivot]
+    if members.size > 1 and members[0] == at and not pivots.entrances.has_any(pivot) {
+      found.push(members)
+    }
   }
 
   found
@@ -156,16 +158,18 @@ fn unentered_loops(pivots: Pivots) -> List<List<Size>> {
 // Returns the passages of each pivot.
 fn members_of(pivots: Pivots) -> List<List<Size>> {
   claim result.size == pivots.count()
-  claim every pivot, ring in result { has_members(ring, pivots, pivot, pivots.of_passage.size) }
-
-  var members = List.filled(pivots.count(), List<Size>())
-  for at, pivot in pivots.of_passage {
-    invariant every other, ring in members { has_members(ring, pivots, other, at) }
-
-    members[pivot].push(at)
+  claim every pivot, members in result {
+    has_members(members, pivots, pivot, pivots.of_passage.size)
   }
 
-  members
+  var groups = List.filled(pivots.count(), List<Size>())
+  for at, pivot in pivots.of_passage {
+    invariant every other, members in groups { has_members(members, pivots, other, at) }
+
+    groups[pivot].push(at)
+  }
+
+  groups
 }
 
 fn links_among(links: Links, passages: [Size]) -> Links {

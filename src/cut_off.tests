@@ -11,15 +11,16 @@ fn parts_of(sketch: Sketch, numbers: [Int]) -> Parts {
   cut_off = CutOff.of(findings)
   in_sketch = book.numbers.map(number => Size(numbers.find(number) else panic("no such number")))
   positions = cut_off.passages.map(at => in_sketch[at])
-  heads = cut_off.heads.map(head => (positions[head], members(cut_off.behind(head), positions)))
-  loops = cut_off.shut_loops().map(ring => {
-    (ring.map(i => positions[i]).sorted(), members(cut_off.behind_loop(ring), positions))
+  heads =
+    cut_off.heads.map(head => (positions[head], positions_in(cut_off.behind(head), positions)))
+  loops = cut_off.loops_with_no_way_in().map(members => {
+    (members.map(i => positions[i]).sorted(), positions_in(cut_off.behind_loop(members), positions))
   })
 
   Parts { heads: heads.sorted(), loops: loops.sorted() }
 }
 
-fn members(behind: List<u64>?, positions: [Size]) -> List<Size> {
+fn positions_in(behind: List<u64>?, positions: [Size]) -> List<Size> {
   row = behind else return []
   var found = List<Size>()
   for index, position in positions {
@@ -40,18 +41,21 @@ fn model(sketch: Sketch) -> Parts {
   leads = all.map(from => search.reached_from(sketch.targets, from))
   unreachable = all.filter(at => not leads[sketch.start][at])
   heads = unreachable.filter(at => all.all(from => from == at or not sketch.targets[from].has(at)))
-  var rings = List<List<Size>>()
+  var loops = List<List<Size>>()
   for member in unreachable {
-    ring = all.filter(at => leads[member][at] and leads[at][member])
+    members = all.filter(at => leads[member][at] and leads[at][member])
     has_way_in =
-      all.any(from => not ring.has(from) and sketch.targets[from].any(to => ring.has(to)))
-    if ring.size >= 2 and not has_way_in { rings.push_unique(ring) }
+      all.any(from => not members.has(from) and sketch.targets[from].any(to => members.has(to)))
+    if members.size >= 2 and not has_way_in { loops.push_unique(members) }
   }
 
   Parts {
     heads: heads.map(head => (head, unreachable.filter(at => at != head and leads[head][at]))),
-    loops: rings.map(ring => {
-      (ring, unreachable.filter(at => not ring.has(at) and ring.any(from => leads[from][at])))
+    loops: loops.map(members => {
+      (
+        members,
+        unreachable.filter(at => not members.has(at) and members.any(from => leads[from][at])),
+      )
     }),
   }
 }
@@ -83,7 +87,7 @@ test "every unreachable passage is in a part, and no other is" (count: Count, se
   sketch = Sketch.new(count, seed)
   parts = parts_in_order(sketch)
   told = parts.heads.flat_map(((head, behind)) => [head] + behind)
-    + parts.loops.flat_map(((ring, behind)) => ring + behind)
+    + parts.loops.flat_map(((members, behind)) => members + behind)
   for at, is_reached in search.reached_from(sketch.targets, sketch.start) {
     expect told.has(at) == not is_reached
   }

@@ -15,7 +15,7 @@ pub spec fn is_behind(book: Book, head: Int, at: Int) -> Bool {
 }
 
 // It's on an unreachable loop of two or more passages, which has no way in.
-pub spec fn is_shut_in(book: Book, at: Int) -> Bool {
+pub spec fn is_on_loop_with_no_way_in(book: Book, at: Int) -> Bool {
   is_unreachable(book, at)
     and (any other in 0..book.numbers.size { other != at and are_together(book, at, other) })
     and every from in 0..book.numbers.size { not is_entrance(book, at, from) }

@@ -12,13 +12,13 @@ pub type Pivots {
   pub readonly of_passage: List<u32>,
   pub readonly entrances: Entrances,
   pub readonly links: ProofOnly<Links>,
-  pub readonly heads: ProofOnly<List<Size>>,  // one of each pivot's passages
+  pub readonly roots: ProofOnly<List<Size>>,  // for each pivot, a passage that stands for it
 }
-  claim @of_passage.size == @links.passage_count() and @heads.size == @entrances.pivot_count()
-  claim every pivot, head in @heads { @of_passage.get(head) == pivot }
-  // A passage and its pivot's head lead to each other.
+  claim @of_passage.size == @links.passage_count() and @roots.size == @entrances.pivot_count()
+  claim every pivot, root in @roots { @of_passage.get(root) == pivot }
+  // A passage and its pivot's root lead to each other.
   claim every at, pivot in @of_passage {
-    @heads.get(pivot) is some(head) and leads(@links, at, head) and leads(@links, head, at)
+    @roots.get(pivot) is some(root) and leads(@links, at, root) and leads(@links, root, at)
   }
   // A choice stays in its pivot, or is an entrance to an earlier one.
   claim every from, pivot in @of_passage {
@@ -29,9 +29,9 @@ pub type Pivots {
     }
   }
   // An entrance comes from a later pivot, which does lead there.
-  claim every pivot, head in @heads {
+  claim every pivot, root in @roots {
     every source in @entrances.into(pivot) {
-      @of_passage.get(source) is some(later) and later > pivot and leads(@links, source, head)
+      @of_passage.get(source) is some(later) and later > pivot and leads(@links, source, root)
     }
   }
 
@@ -48,7 +48,7 @@ pub proof fn Pivots.are_in_order(self, from: Int, to: Int) {
   if leads(@links, from, to) { never_rises(self, from, to) }
   if leads(@links, to, from) { never_rises(self, to, from) }  // With both, the pivots are equal.
   if @of_passage[from] == @of_passage[to] {
-    reach.leads_through(@links, from, @heads[@of_passage[from]], to)
+    reach.leads_through(@links, from, @roots[@of_passage[from]], to)
   }
 }
 
@@ -56,13 +56,13 @@ pub fn Pivots.of(links: Links) -> Pivots {
   claim result.links == links
 
   var walk = Walk(links)
-  for root in 0..walk.count {
+  for first in 0..walk.count {
     invariant walk.links == links and walk.waiting.is_empty()
-    invariant every at in 0..root { walk.marks[at] != 0 }
+    invariant every at in 0..first { walk.marks[at] != 0 }
 
-    if walk.marks[root] != 0 { continue }
+    if walk.marks[first] != 0 { continue }
 
-    walk.begin(u32(root))
+    walk.begin(u32(first))
     while not walk.waiting.is_empty() {
       decreases (walk.work_left().0, walk.work_left().1, walk.work_left().2)
 
@@ -80,7 +80,7 @@ pub fn Pivots.of(links: Links) -> Pivots {
     of_passage: walk.marks.map(mark => walk.count - mark),
     entrances: take walk.entrances,
     links: proof_only(links),
-    heads: walk.heads,
+    roots: walk.roots,
   }
 }
 
@@ -100,14 +100,14 @@ type Walk {
   entrances: Entrances,
   heights: ProofOnly<List<Size>>,                // where each waiting passage is, counted from 1
   tops: ProofOnly<List<Size>> = proof_only([]),  // how many waited when each of `path` was left
-  heads: ProofOnly<List<Size>> = proof_only([]),
+  roots: ProofOnly<List<Size>> = proof_only([]),
 }
   claim @has_sizes()
   claim @has_room()
   claim @has_heights()
   claim @has_marks()
   claim @waiting_leads_upward()
-  claim @has_heads()
+  claim @has_roots()
   claim @has_all_entrances()
   claim @has_only_entrances()
   claim @has_nested_visits()
@@ -134,14 +134,14 @@ inline fn Walk.new(links: Links) -> Walk {
 
 inline fn Walk.next_target(self) -> u32 { @links.targets[@here.next_choice] }
 
-inline fn Walk.begin(edit self, root: u32) {
-  proved require @waiting.is_empty() and @marks.get(root) == 0
-  claim @follows(old self) and @marks[root] != 0
+inline fn Walk.begin(edit self, first: u32) {
+  proved require @waiting.is_empty() and @marks.get(first) == 0
+  claim @follows(old self) and @marks[first] != 0
 
-  @waiting.push(root)
-  @marks[root] = 1
-  @here = Visit { passage: root, lowest: 1, next_choice: @links.starts[root] }
-  @heights = proof_only(@heights.with_item_at(root, 1))
+  @waiting.push(first)
+  @marks[first] = 1
+  @here = Visit { passage: first, lowest: 1, next_choice: @links.starts[first] }
+  @heights = proof_only(@heights.with_item_at(first, 1))
 }
 
 // Takes the next choice, to a passage that hasn't been seen. The same choice is looked at again
@@ -202,7 +202,7 @@ inline fn Walk.end_pivot(edit self) {
   mark_all(edit @marks, @waiting[first..], @count - u32(@entrances.pivot_count()))
   @waiting.truncate(first)
   @entrances.add_pivot()
-  @heads = proof_only(@heads + [Size(@here.passage)])
+  @roots = proof_only(@roots + [Size(@here.passage)])
   if @path.pop() is some(visit) { @here = visit }
   @tops = proof_only(@tops[..@path.size])
 }

@@ -216,12 +216,14 @@ fn report(passages: [Passage], targets: [List<Size>], start: Size) -> Outcome {
   }
 
   for first in unreachable {
-    ring = all.filter(at => leads[first][at] and leads[at][first])
-    if ring.size < 2 or ring[0] != first { continue }
-    if all.any(from => not ring.has(from) and targets[from].any(to => ring.has(to))) { continue }
+    members = all.filter(at => leads[first][at] and leads[at][first])
+    if members.size < 2 or members[0] != first { continue }
+    if all.any(from => not members.has(from) and targets[from].any(to => members.has(to))) {
+      continue
+    }
 
-    out.add(list("  Loop with no way in:", numbers(passages, ring)))
-    behind = unreachable.filter(at => not ring.has(at) and leads[first][at])
+    out.add(list("  Loop with no way in:", numbers(passages, members)))
+    behind = unreachable.filter(at => not members.has(at) and leads[first][at])
     if not behind.is_empty() {
       out.add(list("    and behind it", numbers(passages, behind)))
     }

@@ -7,8 +7,8 @@ import ./book { Book }
 import ./findings { Findings }
 import ./loops { Loop }
 import ./mistakes {
-  are_together, is_behind, is_behind_loop, is_dead_end, is_entrance, is_head, is_shut_in, is_stuck,
-  is_trapped,
+  are_together, is_behind, is_behind_loop, is_dead_end, is_entrance, is_head,
+  is_on_loop_with_no_way_in, is_stuck, is_trapped,
 }
 import ./reach { leads, offers }
 import ./shortest { Shortest }
@@ -137,16 +137,16 @@ proof fn keeps_loop(before: Findings, after: Findings, moves: [Size], backs: [Si
   keeps_kinds(before.book, after.book, moves, backs)
   prove is_trapped(before.book, first) and is_trapped(after.book, moves[first])
   if after.loops.first_where(other => other.passages.has(moves[first])) is some(other) {
-    head = other.passages[0]
-    prove are_together(after.book, head, moves[first])
+    lowest = other.passages[0]
+    prove are_together(after.book, lowest, moves[first])
     prove every at, moved in moves {
-      are_together(before.book, first, at) == are_together(after.book, head, moved)
+      are_together(before.book, first, at) == are_together(after.book, lowest, moved)
     } by {
-      share_a_loop(after.book, head, moves[first], moved)
+      share_a_loop(after.book, lowest, moves[first], moved)
     }
 
     prove every at, moved in moves {
-      is_entrance(before.book, first, at) == is_entrance(after.book, head, moved)
+      is_entrance(before.book, first, at) == is_entrance(after.book, lowest, moved)
     }
 
     prove is_moved(trap.passages, other.passages, moves)
@@ -174,11 +174,18 @@ pub proof fn changes_no_head(before: Book, after: Book, moves: [Size], backs: [S
   keeps_reach(before, after, moves, backs)
 }
 
-pub proof fn changes_no_shut_loop(before: Book, after: Book, moves: [Size], backs: [Size]) {
+pub proof fn changes_no_loop_with_no_way_in(
+  before: Book,
+  after: Book,
+  moves: [Size],
+  backs: [Size],
+) {
   require is_renumbered(before, after, moves, backs)
-  claim every at, moved in moves { is_shut_in(before, at) == is_shut_in(after, moved) } by {
-    keeps_shut_in(before, after, moves, backs, at)
-    keeps_shut_in(after, before, backs, moves, moved)  // The way back is a renumbering too.
+  claim every at, moved in moves {
+    is_on_loop_with_no_way_in(before, at) == is_on_loop_with_no_way_in(after, moved)
+  } by {
+    keeps_no_way_in(before, after, moves, backs, at)
+    keeps_no_way_in(after, before, backs, moves, moved)  // The way back is a renumbering too.
   }
 
   claim every member, moved_member in moves {
@@ -191,9 +198,9 @@ pub proof fn changes_no_shut_loop(before: Book, after: Book, moves: [Size], back
   keeps_reach(before, after, moves, backs)
 }
 
-proof fn keeps_shut_in(before: Book, after: Book, moves: [Size], backs: [Size], at: Int) {
+proof fn keeps_no_way_in(before: Book, after: Book, moves: [Size], backs: [Size], at: Int) {
   require is_renumbered(before, after, moves, backs), 0 <= at < moves.size
-  claim if is_shut_in(before, at) { is_shut_in(after, moves[at]) }
+  claim if is_on_loop_with_no_way_in(before, at) { is_on_loop_with_no_way_in(after, moves[at]) }
 
   keeps_reach(before, after, moves, backs)
   prove every moved, from in backs {

@@ -83,10 +83,10 @@ fn add_unreachable<E>(edit out: List<u8>, cut_off: CutOff, add: fn([u8]) fails E
     flush(edit out, add)
   }
 
-  for ring in cut_off.shut_loops() {
-    passages = ring.map(index => cut_off.passages[index])
+  for members in cut_off.loops_with_no_way_in() {
+    passages = members.map(index => cut_off.passages[index])
     add_list(edit out, "  Loop with no way in:", cut_off.book, passages)
-    add_behind_loop(edit out, edit speller, cut_off, ring)
+    add_behind_loop(edit out, edit speller, cut_off, members)
     flush(edit out, add)
   }
 }
@@ -116,20 +116,20 @@ fn add_head(edit out: List<u8>, edit speller: Speller, cut_off: CutOff, head: Si
   lists.add_wrapped(edit out, label.size, speller.line[..size])
 }
 
-fn add_behind_loop(edit out: List<u8>, edit speller: Speller, cut_off: CutOff, ring: [Size]) {
-  proved require cut_off.is_shut_loop(ring)
+fn add_behind_loop(edit out: List<u8>, edit speller: Speller, cut_off: CutOff, members: [Size]) {
+  proved require cut_off.is_loop_with_no_way_in(members)
   proved require speller.numbers == cut_off.passages.map(at => cut_off.book.numbers[at])
   spec numbers = old speller.numbers
   claim speller.numbers == numbers
 
   // There's a list if anything is behind the loop, and it names exactly those passages.
   claim lists.add_wrapped.calls.size
-    == Int(any i in 0..numbers.size { cut_off.has_behind_loop(ring[0], i) })
+    == Int(any i in 0..numbers.size { cut_off.has_behind_loop(members[0], i) })
   claim before lists.add_wrapped(_, _, text) {
-    names(text, numbers, i => cut_off.has_behind_loop(ring[0], i))
+    names(text, numbers, i => cut_off.has_behind_loop(members[0], i))
   }
 
-  behind = cut_off.behind_loop(ring) else return
+  behind = cut_off.behind_loop(members) else return
   label = "    and behind it"
   out.extend(label)
   size = speller.spell(behind)

@@ -39,16 +39,16 @@ def expected_findings(targets, start, endings):
 
     unreachable = set(targets) - search(targets, [start])
     heads = sorted(here for here in unreachable if set(sources[here]) <= {here})
-    shut_loops, told = [], search(targets, heads)
+    no_way_in, told = [], search(targets, heads)
     for here in sorted(unreachable):
-        if here not in told and (ring := search(sources, [here])) <= search(targets, [here]):
-            shut_loops.append((ring, search(targets, ring) & unreachable - ring))
-            told |= search(targets, ring)
+        if here not in told and (loop := search(sources, [here])) <= search(targets, [here]):
+            no_way_in.append((loop, search(targets, loop) & unreachable - loop))
+            told |= search(targets, loop)
 
     return {
         "unreachable": unreachable,
         "heads": [(head, search(targets, [head]) & unreachable - {head}) for head in heads],
-        "loops with no way in": shut_loops,
+        "loops with no way in": no_way_in,
         "loops": loops,
         "dead ends": {here for here in stuck if not targets[here]},
         "doomed": {here for here in stuck - looping if targets[here]},
@@ -75,11 +75,11 @@ def reported_findings(report):
 
     cut_off = section("no reader can reach:")
     heads = re.findall(r"^  (\d+)(?:, and behind it (.+))?$", cut_off, re.MULTILINE)
-    shut_loops = re.findall(r"no way in: (.+)(?:\n    and behind it (.+))?", cut_off)
+    no_way_in = re.findall(r"no way in: (.+)(?:\n    and behind it (.+))?", cut_off)
     return {
         "unreachable": numbers(cut_off),
         "heads": [(int(head), numbers(behind)) for head, behind in heads],
-        "loops with no way in": [(numbers(ring), numbers(behind)) for ring, behind in shut_loops],
+        "loops with no way in": [(numbers(loop), numbers(behind)) for loop, behind in no_way_in],
         "loops": [numbers(words) for words in re.findall(r"Loop of (.*)", report)],
         "dead ends": numbers(section("no @ending:")),
         "doomed": numbers(section("only to loops and dead ends:")),
@@ -122,7 +122,7 @@ def test_one_choice_deleted():
     # Without another, the part that's cut off begins on a loop of five.
     severed = {**targets, 4178: [target for target in targets[4178] if target != 1789]}
     found = check("a choice into a loop deleted", write_book(severed, start, endings))
-    assert [len(ring) for ring, _ in found["loops with no way in"] if 1789 in ring] == [5]
+    assert [len(loop) for loop, _ in found["loops with no way in"] if 1789 in loop] == [5]
 
 
 def test_renumbered_book(rng):
@@ -140,9 +140,9 @@ def test_random_choices(rng):
 
 def test_long_stories(rng):
     order = rng.sample(range(SIZE), SIZE)
-    ring = {here: [after] for here, after in zip(order, order[1:] + order[:1])}
-    check("one long loop", write_book(ring, order[0], set()))
-    check("one long route", write_book({**ring, order[-1]: []}, order[0], {order[-1]}))
+    loop = {here: [after] for here, after in zip(order, order[1:] + order[:1])}
+    check("one long loop", write_book(loop, order[0], set()))
+    check("one long route", write_book({**loop, order[-1]: []}, order[0], {order[-1]}))
 
     # Nearly every passage of this one has a long list of endings of its own.
     forward = {

@@ -70,9 +70,9 @@ def test_one_passage_offers_every_goal():
 def test_long_way_to_a_long_loop():
     # Each passage of the second half of the way is an entrance to the loop.
     way = {at: [at + 1] + [SIZE + at] * (2 * at >= SIZE) for at in range(1, SIZE + 1)}
-    ring = {at: [at + 1] for at in range(SIZE + 1, 2 * SIZE)}
+    loop = {at: [at + 1] for at in range(SIZE + 1, 2 * SIZE)}
     stops = [*range(1, SIZE // 2 + 1), SIZE + SIZE // 2]
-    assert route(write_book({**way, **ring, 2 * SIZE: [SIZE + 1]}, 1, ())) == (
+    assert route(write_book({**way, **loop, 2 * SIZE: [SIZE + 1]}, 1, ())) == (
         f"To the loop with {SIZE + 1}: {SIZE // 2:,} choices\n{steps(stops, ': NO ENDING')}"
         f"  every route passes through 2-{SIZE // 2}\n"
     )

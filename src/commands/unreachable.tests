@@ -129,8 +129,8 @@ test "the start isn't a head" with scenarios {
 }
 
 test "a loop with no way in has an entry, with what's behind it" with scenarios {
-  ring = "== 5\n-> 6\n== 6\n-> 5\n-> 7\n== 7\n-> 8\n== 8\n-> 2\n"
-  expect_output("check --brief", gate_and_home + ring, 1, """
+  passages = "== 5\n-> 6\n== 6\n-> 5\n-> 7\n== 7\n-> 8\n== 8\n-> 2\n"
+  expect_output("check --brief", gate_and_home + passages, 1, """
     6 passages, 6 choices and 1 ending. Readers start at 1.
 
     Passages that no reader can reach:
@@ -140,7 +140,7 @@ test "a loop with no way in has an entry, with what's behind it" with scenarios 
     Found 4 unreachable passages, 0 inescapable loops and 0 dead ends.
     """)
 
-  expect_output("check --brief", gate_and_home + "{ring}== 9\n-> 8\n", 1, """
+  expect_output("check --brief", gate_and_home + "{passages}== 9\n-> 8\n", 1, """
     7 passages, 7 choices and 1 ending. Readers start at 1.
 
     Passages that no reader can reach:

@@ -23,10 +23,10 @@ spec fn Closure.is_own(self, pivot: Int, bit: Int) -> Bool {
 
 // The waiting rows have no wrong bit, and have all that's behind a choice into an earlier pivot.
 spec fn Closure.has_merged(self, waiting: Rows, turns: Int) -> Bool {
-  0 <= turns <= @pivots.heads.size
-    and (every pivot, head in @pivots.heads {
+  0 <= turns <= @pivots.roots.size
+    and (every pivot, root in @pivots.roots {
       every bit: Int {
-        if waiting.has(pivot, bit) { @belongs(head, bit) }
+        if waiting.has(pivot, bit) { @belongs(root, bit) }
       }
     })
     and every earlier in 0..turns {
@@ -34,7 +34,7 @@ spec fn Closure.has_merged(self, waiting: Rows, turns: Int) -> Bool {
         every bit: Int {
           if @pivots.of_passage.get(source) is some(pivot)
               and pivot >= turns
-              and @belongs(@pivots.heads[earlier], bit) {
+              and @belongs(@pivots.roots[earlier], bit) {
             waiting.has(pivot, bit)
           }
         }
@@ -56,52 +56,52 @@ spec fn Closure.has_source(self, sources: [u32], pivot: Int) -> Bool {
   any source in sources { @pivots.of_passage.get(source) == pivot }
 }
 
-// A passage and its pivot's head lead to the same passages, and the same ones lead to them.
-proof fn head_stands_for(pivots: Pivots, passage: Int, other: Int) {
+// A passage and its pivot's root lead to the same passages, and the same ones lead to them.
+proof fn root_stands_for(pivots: Pivots, passage: Int, other: Int) {
   require is_passage(pivots.links, passage)
 
-  spec head = pivots.heads[pivots.of_passage[passage]]
-  claim leads(pivots.links, other, head) == leads(pivots.links, other, passage)
-  claim leads(pivots.links, head, other) == leads(pivots.links, passage, other)
+  spec root = pivots.roots[pivots.of_passage[passage]]
+  claim leads(pivots.links, other, root) == leads(pivots.links, other, passage)
+  claim leads(pivots.links, root, other) == leads(pivots.links, passage, other)
 
   links = pivots.links
-  if leads(links, other, head) { reach.leads_through(links, other, head, passage) }
+  if leads(links, other, root) { reach.leads_through(links, other, root, passage) }
 }
 
 // `to` is in the pivot, or behind one of its choices into an earlier pivot.
-spec fn Closure.is_in_or_behind(self, pivot: Int, to: Int) -> Bool {
-  @pivots.of_passage.get(to) == pivot or any earlier, head in @pivots.heads {
+spec fn Closure.is_in_or_beyond(self, pivot: Int, to: Int) -> Bool {
+  @pivots.of_passage.get(to) == pivot or any earlier, root in @pivots.roots {
     earlier < pivot
       and @has_source(@pivots.entrances.into(earlier), pivot)
-      and leads(@pivots.links, head, to)
+      and leads(@pivots.links, root, to)
   }
 }
 
 proof fn leaves_by_entrances(closure: Closure, pivot: Int, to: Int) {
-  require 0 <= pivot < closure.pivots.heads.size
-  require leads(closure.pivots.links, closure.pivots.heads[pivot], to)
-  claim closure.is_in_or_behind(pivot, to)
+  require 0 <= pivot < closure.pivots.roots.size
+  require leads(closure.pivots.links, closure.pivots.roots[pivot], to)
+  claim closure.is_in_or_beyond(pivot, to)
 
   (pivots, links) = (closure.pivots, closure.pivots.links)
   prove every a in 0..pivots.of_passage.size {
     every b in 0..pivots.of_passage.size {
-      if closure.is_in_or_behind(pivot, a) and offers(links, a, b) {
-        closure.is_in_or_behind(pivot, b)
+      if closure.is_in_or_beyond(pivot, a) and offers(links, a, b) {
+        closure.is_in_or_beyond(pivot, b)
       }
     }
   } by {
-    prove every head in pivots.heads {
-      if leads(links, head, a) { leads(links, head, b) }
+    prove every root in pivots.roots {
+      if leads(links, root, a) { leads(links, root, b) }
     } by {
-      reach.leads_one_further(links, head, a, b)
+      reach.leads_one_further(links, root, a, b)
     }
   }
 
-  reach.stays_inside(links, pivots.heads[pivot], to, at => closure.is_in_or_behind(pivot, at))
+  reach.stays_inside(links, pivots.roots[pivot], to, at => closure.is_in_or_beyond(pivot, at))
 }
 
 proof fn row_is_complete(closure: Closure, waiting: Rows, pivot: Size, row: [u64]) {
-  require pivot < closure.pivots.heads.size, closure.has_merged(waiting, pivot)
+  require pivot < closure.pivots.roots.size, closure.has_merged(waiting, pivot)
   require every bit: Int {
     is_set(row, bit) == (waiting.has(pivot, bit) or closure.is_own(pivot, bit))
   }
@@ -110,25 +110,25 @@ proof fn row_is_complete(closure: Closure, waiting: Rows, pivot: Size, row: [u64
     if own == pivot { closure.is_row_of(row, from) }
   }
 
-  head = closure.pivots.heads[pivot]
-  prove every bit: Int { is_set(row, bit) == closure.belongs(head, bit) } by {
-    if closure.passage_of(bit) is some(to) and closure.belongs(head, bit) {
+  root = closure.pivots.roots[pivot]
+  prove every bit: Int { is_set(row, bit) == closure.belongs(root, bit) } by {
+    if closure.passage_of(bit) is some(to) and closure.belongs(root, bit) {
       leaves_by_entrances(closure, pivot, to)
     }
   }
 
   prove every from, own in closure.pivots.of_passage {
     every bit: Int {
-      if own == pivot { closure.belongs(from, bit) == closure.belongs(head, bit) }
+      if own == pivot { closure.belongs(from, bit) == closure.belongs(root, bit) }
     }
   } by {
-    head_stands_for(closure.pivots, from, closure.passage_of(bit) else 0)
+    root_stands_for(closure.pivots, from, closure.passage_of(bit) else 0)
   }
 }
 
 proof fn turn_is_merged(closure: Closure, before: Rows, after: Rows, pivot: Size, row: [u64]) {
-  require pivot < closure.pivots.heads.size, closure.has_merged(before, pivot)
-  require closure.is_row_of(row, closure.pivots.heads[pivot])
+  require pivot < closure.pivots.roots.size, closure.has_merged(before, pivot)
+  require closure.is_row_of(row, closure.pivots.roots[pivot])
   require every other: Size {
     every bit: Int {
       after.has(other, bit)
@@ -139,15 +139,15 @@ proof fn turn_is_merged(closure: Closure, before: Rows, after: Rows, pivot: Size
 
   claim closure.has_merged(after, pivot + 1)
 
-  (pivots, head) = (closure.pivots, closure.pivots.heads[pivot])
+  (pivots, root) = (closure.pivots, closure.pivots.roots[pivot])
   prove every source in pivots.entrances.into(pivot) {
     every bit: Int {
       if is_set(row, bit) {
-        closure.belongs(pivots.heads[pivots.of_passage[source]], bit)
+        closure.belongs(pivots.roots[pivots.of_passage[source]], bit)
       }
     }
   } by {
     to = closure.passage_of(bit) else 0
-    reach.leads_through(pivots.links, source, head, to)
+    reach.leads_through(pivots.links, source, root, to)
   }
 }

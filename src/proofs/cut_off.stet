@@ -154,29 +154,29 @@ proof fn beyond_is_behind(cut_off: CutOff, head: Size) {
 }
 
 // The list has those of the first `count` passages that have this pivot.
-spec fn has_members(ring: [Size], pivots: Pivots, pivot: Int, count: Int) -> Bool {
-  has_exactly(ring, count, at => pivots.of_passage.get(at) == pivot)
+spec fn has_members(members: [Size], pivots: Pivots, pivot: Int, count: Int) -> Bool {
+  has_exactly(members, count, at => pivots.of_passage.get(at) == pivot)
 }
 
 // The passage shares its pivot with another, and that pivot has no entrance.
-spec fn is_unentered(pivots: Pivots, at: Int) -> Bool {
+spec fn is_in_pivot_with_no_way_in(pivots: Pivots, at: Int) -> Bool {
   pivots.of_passage.get(at) is some(pivot)
     and pivots.entrances.into(pivot).is_empty()
     and any other, its_pivot in pivots.of_passage { other != at and its_pivot == pivot }
 }
 
-// These are the pivots of the unentered passages among the first `count`.
-spec fn are_unentered_loops(rings: [List<Size>], pivots: Pivots, count: Int) -> Bool {
-  are_by_lowest(rings)
-    and (every ring in rings {
-      ring.first() is some(first)
+// These are the pivots with no way in that have any of the first `count` passages.
+spec fn are_pivots_with_no_way_in(all_loops: [List<Size>], pivots: Pivots, count: Int) -> Bool {
+  are_by_lowest(all_loops)
+    and (every members in all_loops {
+      members.first() is some(first)
         and first < count
-        and is_unentered(pivots, first)
-        and has_members(ring, pivots, pivots.of_passage[first], pivots.of_passage.size)
+        and is_in_pivot_with_no_way_in(pivots, first)
+        and has_members(members, pivots, pivots.of_passage[first], pivots.of_passage.size)
     })
     and every at in 0..count {
-      if is_unentered(pivots, at) {
-        any ring in rings { ring.has(at) }
+      if is_in_pivot_with_no_way_in(pivots, at) {
+        any members in all_loops { members.has(at) }
       }
     }
 }
@@ -205,19 +205,19 @@ proof fn pivots_are_loops(cut_off: CutOff, pivots: Pivots) {
   reach_agrees(cut_off)
 }
 
-proof fn unentered_is_shut_in(cut_off: CutOff, pivots: Pivots) {
+proof fn pivots_show_no_way_in(cut_off: CutOff, pivots: Pivots) {
   require pivots.links == cut_off.links
   claim every i, at in cut_off.passages {
-    is_unentered(pivots, i) == is_shut_in(cut_off.book, at)
+    is_in_pivot_with_no_way_in(pivots, i) == is_on_loop_with_no_way_in(cut_off.book, at)
   } by {
-    if is_unentered(pivots, i) { has_no_way_in(cut_off, pivots, i) }
-    if is_shut_in(cut_off.book, at) { has_no_entrance(cut_off, pivots, i) }
+    if is_in_pivot_with_no_way_in(pivots, i) { has_no_way_in(cut_off, pivots, i) }
+    if is_on_loop_with_no_way_in(cut_off.book, at) { has_no_entrance(cut_off, pivots, i) }
   }
 }
 
 proof fn has_no_way_in(cut_off: CutOff, pivots: Pivots, index: Int) {
-  require pivots.links == cut_off.links, is_unentered(pivots, index)
-  claim is_shut_in(cut_off.book, cut_off.passages[index])
+  require pivots.links == cut_off.links, is_in_pivot_with_no_way_in(pivots, index)
+  claim is_on_loop_with_no_way_in(cut_off.book, cut_off.passages[index])
 
   (book, member) = (cut_off.book, cut_off.passages[index])
   pivots_are_loops(cut_off, pivots)
@@ -235,14 +235,14 @@ proof fn has_no_way_in(cut_off: CutOff, pivots: Pivots, index: Int) {
 
 proof fn has_no_entrance(cut_off: CutOff, pivots: Pivots, index: Int) {
   require pivots.links == cut_off.links, 0 <= index < cut_off.passages.size
-  require is_shut_in(cut_off.book, cut_off.passages[index])
-  claim is_unentered(pivots, index)
+  require is_on_loop_with_no_way_in(cut_off.book, cut_off.passages[index])
+  claim is_in_pivot_with_no_way_in(pivots, index)
 
   pivot = pivots.of_passage[index]
   pivots_are_loops(cut_off, pivots)
   sources_are_cut_off(cut_off, index)
   if pivots.entrances.into(pivot).first() is some(source) {
-    reach.leads_through(cut_off.links, source, pivots.heads[pivot], index)
+    reach.leads_through(cut_off.links, source, pivots.roots[pivot], index)
     leads_in_book(cut_off, source, index)
     only_members_lead_in(cut_off.book, cut_off.passages[index], cut_off.passages[source])
   }
@@ -263,7 +263,7 @@ proof fn sources_are_cut_off(cut_off: CutOff, index: Int) {
 }
 
 proof fn only_members_lead_in(book: Book, member: Int, from: Int) {
-  require is_shut_in(book, member), leads(book.links, from, member)
+  require is_on_loop_with_no_way_in(book, member), leads(book.links, from, member)
   claim are_together(book, member, from)
 
   if not are_together(book, member, from) {
@@ -271,21 +271,21 @@ proof fn only_members_lead_in(book: Book, member: Int, from: Int) {
   }
 }
 
-proof fn beyond_is_behind_loop(cut_off: CutOff, ring: [Size]) {
-  require cut_off.is_shut_loop(ring)
+proof fn beyond_is_behind_loop(cut_off: CutOff, members: [Size]) {
+  require cut_off.is_loop_with_no_way_in(members)
   claim every i in 0..cut_off.passages.size {
-    cut_off.has_behind_loop(ring[0], i)
-      == (leads_after_choice(cut_off.links, ring[0], i) and not ring.has(i))
+    cut_off.has_behind_loop(members[0], i)
+      == (leads_after_choice(cut_off.links, members[0], i) and not members.has(i))
   } by {
-    if cut_off.has_behind_loop(ring[0], i) {
-      reach.has_first_choice(cut_off.links, ring[0], i)
+    if cut_off.has_behind_loop(members[0], i) {
+      reach.has_first_choice(cut_off.links, members[0], i)
     } else {
       prove every next in 0..cut_off.passages.size {
-        if offers(cut_off.links, ring[0], next) and leads(cut_off.links, next, i) {
-          leads(cut_off.links, ring[0], i)
+        if offers(cut_off.links, members[0], next) and leads(cut_off.links, next, i) {
+          leads(cut_off.links, members[0], i)
         }
       } by {
-        reach.leads_through(cut_off.links, ring[0], next, i)
+        reach.leads_through(cut_off.links, members[0], next, i)
       }
     }
   }
@@ -293,23 +293,25 @@ proof fn beyond_is_behind_loop(cut_off: CutOff, ring: [Size]) {
   reach_agrees(cut_off)
 }
 
-proof fn leaves_none_out(cut_off: CutOff, rings: [List<Size>], index: Int) {
+proof fn leaves_none_out(cut_off: CutOff, all_loops: [List<Size>], index: Int) {
   require 0 <= index < cut_off.passages.size
-  require every ring in rings { cut_off.is_shut_loop(ring) }
+  require every members in all_loops { cut_off.is_loop_with_no_way_in(members) }
   require every i, at in cut_off.passages {
-    is_shut_in(cut_off.book, at) == any ring in rings { ring.has(i) }
+    is_on_loop_with_no_way_in(cut_off.book, at) == any members in all_loops { members.has(i) }
   }
 
-  claim cut_off.is_listed(rings, index)
+  claim cut_off.is_listed(all_loops, index)
 
   (book, passage) = (cut_off.book, cut_off.passages[index])
   has_an_origin(book, passage)
   prove every i, origin in cut_off.passages {
-    every ring in rings {
-      if ring.has(i) and leads(book.links, origin, passage) { cut_off.is_listed(rings, index) }
+    every members in all_loops {
+      if members.has(i) and leads(book.links, origin, passage) {
+        cut_off.is_listed(all_loops, index)
+      }
     }
   } by {
-    reach.leads_through(book.links, cut_off.passages[ring[0]], origin, passage)
+    reach.leads_through(book.links, cut_off.passages[members[0]], origin, passage)
   }
 }
 
@@ -337,7 +339,8 @@ proof fn has_an_origin(book: Book, at: Int) {
 }
 
 spec fn is_origin_of(book: Book, origin: Int, at: Int) -> Bool {
-  leads(book.links, origin, at) and (is_head(book, origin) or is_shut_in(book, origin))
+  leads(book.links, origin, at)
+    and (is_head(book, origin) or is_on_loop_with_no_way_in(book, origin))
 }
 
 // How many of the first `count` passages lead to `to`.

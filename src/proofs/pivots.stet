@@ -3,11 +3,11 @@ part of pivots
 
 spec fn unseen_count(marks: [u32]) -> Int { marks.count(mark => mark == 0) }
 
-spec fn Walk.is_final(self, mark: Int) -> Bool { mark > @count - @heads.size }
+spec fn Walk.is_final(self, mark: Int) -> Bool { mark > @count - @roots.size }
 
 // The passage that a mark stands for, which the marked one leads to.
 spec fn Walk.named_by(self, mark: Int) -> Int {
-  if @is_final(mark) { @heads.get(@count - mark) else 0 } else { @waiting.get(mark - 1) else 0 }
+  if @is_final(mark) { @roots.get(@count - mark) else 0 } else { @waiting.get(mark - 1) else 0 }
 }
 
 spec fn Walk.has_sizes(self) -> Bool {
@@ -15,11 +15,11 @@ spec fn Walk.has_sizes(self) -> Bool {
     and @marks.size == @count
     and @heights.size == @count
     and @tops.size == @path.size
-    and @heads.size == @entrances.pivot_count()
+    and @roots.size == @entrances.pivot_count()
 }
 
 // So a height is never taken for a final mark.
-spec fn Walk.has_room(self) -> Bool { unseen_count(@marks) + @waiting.size + @heads.size <= @count }
+spec fn Walk.has_room(self) -> Bool { unseen_count(@marks) + @waiting.size + @roots.size <= @count }
 
 spec fn Walk.has_heights(self) -> Bool {
   every i, at in @waiting {
@@ -30,9 +30,9 @@ spec fn Walk.has_heights(self) -> Bool {
 spec fn Walk.has_marks(self) -> Bool {
   every at, mark in @marks {
     if @is_final(mark) {
-      @heads.get(@count - mark) is some(head)
-        and leads(@links, at, head)
-        and leads(@links, head, at)
+      @roots.get(@count - mark) is some(root)
+        and leads(@links, at, root)
+        and leads(@links, root, at)
     } else {
       mark == 0
         or (@heights.get(at) is some(height)
@@ -47,8 +47,8 @@ spec fn Walk.waiting_leads_upward(self) -> Bool {
   every i in 1..@waiting.size { leads(@links, @waiting[i - 1], @waiting[i]) }
 }
 
-spec fn Walk.has_heads(self) -> Bool {
-  every pivot, head in @heads { @marks.get(head) == @count - pivot }
+spec fn Walk.has_roots(self) -> Bool {
+  every pivot, root in @roots { @marks.get(root) == @count - pivot }
 }
 
 spec fn Walk.is_entrance(self, from: Int, mark: Int) -> Bool {
@@ -66,9 +66,9 @@ spec fn Walk.has_all_entrances(self) -> Bool {
 }
 
 spec fn Walk.has_only_entrances(self) -> Bool {
-  every pivot, head in @heads {
+  every pivot, root in @roots {
     every source in @entrances.into(pivot) {
-      @marks.get(source) is some(mark) and 0 < mark < @count - pivot and leads(@links, source, head)
+      @marks.get(source) is some(mark) and 0 < mark < @count - pivot and leads(@links, source, root)
     }
   }
 }
