@@ -1,17 +1,10 @@
-// Reads a gamebook's text, a piece at a time.
-//
-//     == 12 The Gate        begins a passage, with its number and an optional title
-//     @start                marks the passage where readers begin
-//     @ending               marks an ending
-//     -> 31 Climb over      is a choice, with a passage's number and optional words
-//
-// Any other line is prose, and is ignored unless it has something like a mark in it
-// (src/marks.stet).
-import unicode
+// Makes a book of a text that comes a piece at a time: call `Draft.new`, then `add_lines` for each
+// piece, and then `finish`. src/lines.stet says what each line is.
 import ./book { Book, Fault, Reason, Unreadable, ascends }
 import ./captions { Captions }
 import ./directory { Directory, puts_in_order }
 import ./encoding
+import ./lines { Kind, Line }
 import ./links { Links, never_falls }
 import ./marks
 import ./scanning { tidy_window }
@@ -58,13 +51,6 @@ pub fn Draft.new() -> Draft {
   draft.choice_starts.reserve(expected_passages)
   draft.targets.reserve(3 * expected_passages)
   draft
-}
-
-// Reads a whole text at once.
-pub fn parse(text: [u8]) -> Book {
-  var draft = Draft.new()
-  draft.add_lines(text)
-  draft.finish()
 }
 
 const passage_mark = "== \0".bytes.load_le32(0)
@@ -116,7 +102,7 @@ inline fn Draft.add_usual_line(edit self, line: Int, rest: [u8]) -> Size? {
     tidy = try scanning.tidy(window)
     if tidy.has_sign {
       words = window[tidy.digit_count..tidy.size].utf8() else panic("a tidy line is ASCII")
-      if marks.has_sign_before_digit(words) or words.contains("@ending") { return none }
+      if marks.find_stray(words) is not none { return none }
     }
 
     if mark == passage_mark { @begin_passage(tidy.number) } else { @targets.push(tidy.number) }
@@ -131,52 +117,34 @@ inline fn Draft.add_usual_line(edit self, line: Int, rest: [u8]) -> Size? {
 }
 
 fn Draft.add_any_line(edit self, line: Int, bytes: [u8]) {
-  decoded = bytes.utf8() else panic("the encoding was checked")
-  text = unicode.trim(marks.without_indent(decoded))
-  earlier = @faults.size
-  marks.check_none_is_hidden(text) catch reason { @faults.push(Fault { line, reason }) }
-  @add_trimmed_line(line, text) catch reason { @faults.push(Fault { line, reason }) }
-  if @faults[earlier..].any(fault => is_miswritten(fault.reason)) { return }
+  parsed = Line.of(bytes.utf8() else panic("the encoding was checked"))
+  misplaced = @misplacement(parsed.kind)
+  for reason in parsed.faults(misplaced) { @faults.push(Fault { line, reason }) }
+  if misplaced is not none { return }
 
-  if marks.has_near_mark(text) {
-    @faults.push(Fault { line, reason: :near_mark })
-  } else if text != "@ending" and text.contains("@ending") {
-    @faults.push(Fault { line, reason: :ending_not_alone })
-  }
-}
-
-fn is_miswritten(reason: Reason) -> Bool {
-  reason is :bad_number | :unusual_space | :number_too_large
-    or reason is :unknown_mark | :garbled_mark | :other_break
-}
-
-fn Draft.add_trimmed_line(edit self, line: Int, text: Str) {
-  if text.strip_prefix("==") is some(rest) {
-    (number, title) = numbered(rest) catch reason {
-      @refused_headers.push(marks.leading_number(rest))
-      fail reason
+  // A line with any other fault still counts, so that good lines aren't blamed for it.
+  match parsed.kind {
+    :header(number, title) => {
+      @begin_passage(number)
+      @captions.add(line, number, title)
     }
-
-    @begin_passage(number)
-    @captions.add(line, number, title)
-  } else if marks.after_single_equals(text) is some(rest) {
-    @refused_headers.push(marks.leading_number(rest))  // The caller refuses it as a near mark.
-  } else if text.strip_prefix("->") is some(rest) {
-    (number, words) = numbered(rest)
-    @check_is_in_passage()
-    if number >= large { @large_targets.push(number) }
-    @targets.push(u32(min(number, large)))
-    @captions.add(line, number, words)
-  } else if text == "@ending" {
-    @check_is_in_passage()
-    if not @numbers.is_empty() { @mark_ending() }
-  } else if text == "@start" {
-    @check_is_in_passage()
-    if @start is some(first) { fail Reason.second_start(first.line) }
-    @start = Start { line, passage: Size.of(@numbers.size - 1) }
-  } else if text.starts_with("@") {
-    fail Reason.unknown_mark
+    :choice(number, words) => {
+      if number >= large { @large_targets.push(number) }
+      @targets.push(u32(min(number, large)))
+      @captions.add(line, number, words)
+    }
+    :start => @start = Start { line, passage: Size.of(@numbers.size - 1) }
+    :ending => if not @numbers.is_empty() { @mark_ending() }
+    :bad_header(number, _) | :single_equals_header(number) => @refused_headers.push(number)
+    :prose | :bad_choice(_) | :unknown_mark => {}
   }
+}
+
+// Says why a line of this kind can't come next, if it can't.
+fn Draft.misplacement(self, kind: Kind) -> Reason? {
+  is_in_passage = not @numbers.is_empty() or not @refused_headers.is_empty()
+  if not is_in_passage and kind is :choice(_, _) | :start | :ending { return :outside_passage }
+  if kind is :start and @start is some(first) { :second_start(first.line) } else { none }
 }
 
 inline fn Draft.begin_passage(edit self, number: Int) {
@@ -190,38 +158,6 @@ inline fn Draft.begin_passage(edit self, number: Int) {
 inline fn Draft.mark_ending(edit self) {
   passage = u32(@numbers.size - 1)
   if @endings.last() != passage { @endings.push(passage) }
-}
-
-fn Draft.check_is_in_passage(self) fails Reason {
-  if @numbers.is_empty() and @refused_headers.is_empty() { fail Reason.outside_passage }
-}
-
-const blank = ascii_set(" \t")
-
-// Splits " 12 The Gate" into 12 and "The Gate".
-fn numbered(text: Str) -> (Int, Str) {
-  (word, rest) = split_first_word(text)
-  number = word.parse_digits(10) else fail number_fault(text)
-  (number, rest)
-}
-
-fn split_first_word(text: Str) -> (Str, Str) {
-  trimmed = text.trim_start()
-  end = trimmed.find_in(blank) else trimmed.size
-  (trimmed[..end], trimmed[end..].trim_start())
-}
-
-// Says why `numbered` refuses this text.
-fn number_fault(text: Str) -> Reason {
-  word = split_first_word(text).0
-  if not word.is_empty() and word.bytes.all(byte => byte.is_digit()) { return :number_too_large }
-
-  var retyped = ""
-  for char in text.chars {
-    retyped.push_char(if unicode.category(char) is :space_separator { ' ' } else { char })
-  }
-
-  if split_first_word(retyped).0.parse_digits(10) is none { :bad_number } else { :unusual_space }
 }
 
 // Fails with all of the text's faults, in order, so that an author can mend them in one go. But
@@ -356,13 +292,13 @@ fn link(edit targets: [u32], large_targets: [Int], directory: Directory) -> List
 
 fn Draft.all_faults(self, directory: Directory, missing: [Missing]) -> List<Fault> {
   // Each passage and each choice has a caption, so counting them finds its line.
-  lines = @captions.lines()
+  caption_lines = @captions.lines()
   var faults = copy @faults
   for passage, number in @numbers {
     first = directory.get(number) else panic("the directory has every number")
     if first != passage {
-      reason = Reason.repeated_number(number, lines[first + @choice_starts[first]])
-      faults.push(Fault { line: lines[passage + @choice_starts[passage]], reason })
+      reason = Reason.repeated_number(number, caption_lines[first + @choice_starts[first]])
+      faults.push(Fault { line: caption_lines[passage + @choice_starts[passage]], reason })
     }
   }
 
@@ -371,7 +307,7 @@ fn Draft.all_faults(self, directory: Directory, missing: [Missing]) -> List<Faul
     if refused_numbers.has(item.number) { continue }
 
     passages_before = @choice_starts.partition_point(start => start <= item.choice)
-    line = lines[passages_before + item.choice]
+    line = caption_lines[passages_before + item.choice]
     faults.push(Fault { line, reason: :missing_target(item.number) })
   }
 

@@ -1,4 +1,12 @@
+import unicode
 import ./sketches { Count, Sketch }
+
+// Reads a whole text at once. Other modules' tests use it too.
+pub fn parse(text: [u8]) -> Book {
+  var draft = Draft.new()
+  draft.add_lines(text)
+  draft.finish()
+}
 
 fn faults_of(text: [u8]) -> List<(Int?, Reason)> {
   var draft = Draft.new()
@@ -286,6 +294,19 @@ test "a line is named once for near marks, and not if its mark or number is refu
   expect faults_of("== 1\n@start\n@ending → 3") == [(3, :unknown_mark)]
   expect faults_of("== 1\n@start\n\0-> 3") == [(3, :garbled_mark)]
   expect faults_of("== 1\n@start\nGo\r-> 3") == [(3, :other_break)]
+}
+
+test "a hidden mark is named before a line's other faults, and in place of a near mark" {
+  expect faults_of("-> 1 → 1\r@start\n== 1\n@start\n-> x\r@start\n@end\r@start\n= 2\r@start\n-> 2")
+    == [
+      (1, :other_break),
+      (1, :outside_passage),
+      (4, :other_break),
+      (4, :bad_number),
+      (5, :other_break),
+      (5, :unknown_mark),
+      (6, :other_break),
+    ]
 }
 
 test "a passage or a choice with a near mark in its words still counts" {

@@ -11,13 +11,13 @@ pub fn without_indent(line: Str) -> Str {
   unicode.split_prefix_where(line, char => char.is_space() or unicode.is_default_ignorable(char)).1
 }
 
-// Fails if a line, without its indent, has a mark that would be passed over.
-pub fn check_none_is_hidden(text: Str) fails Reason {
+// Returns the fault of a line, without its indent, in which a mark is hidden by other characters.
+pub fn find_hidden(text: Str) -> Reason? {
   for piece in unicode.split_where(text, is_other_break)[1..] {
-    if looks_marked(piece) { fail Reason.other_break }
+    if looks_marked(piece) { return :other_break }
   }
 
-  if not is_marked(text) and looks_marked(text) { fail Reason.garbled_mark }
+  if not is_marked(text) and looks_marked(text) { :garbled_mark } else { none }
 }
 
 // Editors don't agree on whether these end a line, so it's for the author to say.
@@ -42,28 +42,16 @@ fn is_shown(char: Char) -> Bool {
   unicode.is_printable(char) and not unicode.is_default_ignorable(char) and char != '\u{fffd}'
 }
 
-// Whether a line, without its indent, looks like a choice or a passage other than by its own mark.
-pub fn has_near_mark(text: Str) -> Bool {
-  after_single_equals(text) is not none
-    or has_sign_before_digit(text.strip_prefix("==") else text.trim_prefix("->"))
+// Returns the fault of prose, a title or a choice's words that have something like a mark in them.
+pub fn find_stray(words: Str) -> Reason? {
+  if has_sign_before_digit(words) { return :near_mark }
+  if words.contains("@ending") { :ending_not_alone } else { none }
 }
 
 const digits = ascii_set("0123456789")
 
-// Returns "3 The Cave" for "= 3 The Cave".
-pub fn after_single_equals(text: Str) -> Str? {
-  rest = unicode.trim(try text.strip_prefix("="))
-  if rest.skip(0, digits) > 0 { rest } else { none }
-}
-
-// Returns 3 for " 3. The Cave".
-pub fn leading_number(text: Str) -> Int? {
-  trimmed = unicode.trim(text)
-  trimmed[..trimmed.skip(0, digits)].parse_digits(10)
-}
-
 // Whether a digit follows an arrow or a "==", with or without white space between.
-pub fn has_sign_before_digit(words: Str) -> Bool {
+fn has_sign_before_digit(words: Str) -> Bool {
   var rest = words
   while rest.find_in(digits) is some(at) {
     if ends_with_sign(unicode.trim(rest[..at])) { return true }

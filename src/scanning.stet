@@ -1,5 +1,5 @@
 // Vector code that finds its way through a book's text, 64 bytes at a time. It only recognizes the
-// usual forms of a line, and leaves the others to src/draft.stet. Call it from a `simd` function.
+// usual forms of a line, and leaves the others to src/lines.stet. Call it from a `simd` function.
 import masks
 
 pub const block = 64
