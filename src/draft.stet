@@ -1,16 +1,17 @@
 // Makes a book of a text that comes a piece at a time: call `Draft.new`, then `add_lines` for each
 // piece, and then `finish`. src/lines.stet says what each line is.
+part draft_faults, proofs/draft
+
 import ./book { Book, Fault, Reason, Unreadable, ascends }
 import ./captions { Captions }
-import ./directory { Directory, puts_in_order }
+import ./directory { Directory }
 import ./encoding
 import ./lines { Kind, Line }
+import ./linking { Missing, large, link, number_of }
 import ./links { Links, never_falls }
 import ./marks
 import ./scanning { tidy_window }
-
-// In `Draft.targets`, this stands for the next of `Draft.large_targets`.
-const large = u32.max_value()
+import ./sorting
 
 type Start { line: Int, passage: Size? }
 
@@ -140,13 +141,6 @@ fn Draft.add_any_line(edit self, line: Int, bytes: [u8]) {
   }
 }
 
-// Says why a line of this kind can't come next, if it can't.
-fn Draft.misplacement(self, kind: Kind) -> Reason? {
-  is_in_passage = not @numbers.is_empty() or not @refused_headers.is_empty()
-  if not is_in_passage and kind is :choice(_, _) | :start | :ending { return :outside_passage }
-  if kind is :start and @start is some(first) { :second_start(first.line) } else { none }
-}
-
 inline fn Draft.begin_passage(edit self, number: Int) {
   proved require number >= 0
 
@@ -188,16 +182,16 @@ pub fn Draft.finish(take self) -> Book {
   var starts = choice_starts
   starts.push(targets.size)
   links = Links(starts, targets)
-  proof has_every_index(order, numbers)
+  proof sorting.has_every_index(order, numbers)
   if numbers.is_sorted() {
     return Book(numbers, links, endings, start, captions, caption_places)
   }
 
-  moves = inverse(order)
+  moves = sorting.inverse(order)
   book = Book(
     order.map(passage => numbers[passage]),
     links.reordered(order, moves),
-    moved(endings, moves),
+    sorting.moved(endings, moves),
     moves[start],
     captions,
     order.map(passage => caption_places[passage]),
@@ -206,144 +200,4 @@ pub fn Draft.finish(take self) -> Book {
   prove every at, number in numbers { book.numbers[moves[at]] == number }
   prove every at, position in moves { draft.is_kept_as(at, book, position) }
   book
-}
-
-// The book has the draft's passages and no others.
-spec fn Draft.is_kept_in(self, book: Book) -> Bool {
-  book.numbers.size == @numbers.size
-    and (every number in @numbers { book.numbers.has(number) })
-    and every at, number in @numbers {
-      every position, other in book.numbers {
-        if other == number { @is_kept_as(at, book, position) }
-      }
-    }
-}
-
-// The passage has the same marks and captions, and its choices name the same numbers, in order.
-spec fn Draft.is_kept_as(self, at: Int, book: Book, position: Int) -> Bool {
-  require 0 <= at < @numbers.size, 0 <= position < book.numbers.size
-
-  (first, end) = (@choice_starts[at], @choice_starts.get(at + 1) else @targets.size)
-  links = book.links
-  (@start is some(start) and (start.passage == at) == (book.start == position))
-    and (any ending in @endings { ending == at })
-      == (any ending in book.endings { ending == position })
-    and @caption_places.get(at) == book.caption_places[position]
-    and links.starts[position + 1] - links.starts[position] == end - first
-    and every choice in links.starts[position]..links.starts[position + 1] {
-      book.numbers[links.targets[choice]]
-        == number_of(first + choice - links.starts[position], @targets, @large_targets)
-    }
-}
-
-// The number that a choice names.
-spec fn number_of(choice: Int, targets: [u32], large_targets: [Int]) -> Int? {
-  target = try targets.get(choice)
-  if target != large { return Int(target) }
-  large_targets.get(targets[..choice].count(earlier => earlier == large))
-}
-
-// An order that's as long as the numbers leaves none out, so none is repeated.
-proof fn has_every_index(order: [u32], numbers: [Int]) {
-  require puts_in_order(order, numbers), order.size >= numbers.size
-  claim order.size == numbers.size
-  claim every index in 0..numbers.size {
-    any other in order { other == index }
-  }
-
-  claim every j in 0..numbers.size {
-    every i in 0..j { numbers[i] != numbers[j] }
-  }
-
-  pigeonhole_in_range(order, index => index, 0, numbers.size)
-}
-
-// A choice, by its index in `Draft.targets`, to a number that no passage has.
-type Missing { choice: Size, number: Int }
-
-// Turns each choice's number into a passage's index, and returns those that have none.
-fn link(edit targets: [u32], large_targets: [Int], directory: Directory) -> List<Missing> {
-  claim if result.is_empty() {
-    every choice, target in targets {
-      target < directory.numbers.size
-        and directory.numbers[target] == number_of(choice, old targets, large_targets)
-    }
-  }
-
-  var missing = List<Missing>(), larges_seen = 0
-  for choice, edit target in targets {
-    invariant larges_seen == (old targets)[..choice].count(earlier => earlier == large)
-
-    var number = Int(target)
-    if target == large {
-      number = large_targets[larges_seen]
-      larges_seen += 1
-    }
-
-    if directory.get(number) is some(passage) {
-      target = passage
-    } else {
-      missing.push(Missing { choice, number })
-    }
-  }
-
-  missing
-}
-
-fn Draft.all_faults(self, directory: Directory, missing: [Missing]) -> List<Fault> {
-  // Each passage and each choice has a caption, so counting them finds its line.
-  caption_lines = @captions.lines()
-  var faults = copy @faults
-  for passage, number in @numbers {
-    first = directory.get(number) else panic("the directory has every number")
-    if first != passage {
-      reason = Reason.repeated_number(number, caption_lines[first + @choice_starts[first]])
-      faults.push(Fault { line: caption_lines[passage + @choice_starts[passage]], reason })
-    }
-  }
-
-  refused_numbers = Set.of(@refused_headers.filter_map(number => number))
-  for item in missing {
-    if refused_numbers.has(item.number) { continue }
-
-    passages_before = @choice_starts.partition_point(start => start <= item.choice)
-    line = caption_lines[passages_before + item.choice]
-    faults.push(Fault { line, reason: :missing_target(item.number) })
-  }
-
-  if @start is none { faults.push(Fault { line: none, reason: :no_start }) }
-  faults.sorted_by(fault => fault.line else Int.max_value())
-}
-
-// Returns where these passages go, in ascending order.
-fn moved(passages: [u32], moves: [u32]) -> List<u32> {
-  proved require ascends(passages) and moves.all_distinct(position => position)
-  proved require every passage in passages { passage < moves.size }
-  claim ascends(result)
-  claim every position in result {
-    any passage in passages { moves[passage] == position }
-  }
-
-  claim every passage in passages { result.has(moves[passage]) }
-
-  var positions = passages.map(passage => moves[passage])
-  positions.sort()
-  positions
-}
-
-// Returns where each index is in `order`.
-fn inverse(order: [u32]) -> List<u32> {
-  proved require order.all_distinct(index => index)
-  proved require every index in 0..order.size {
-    any other in order { other == index }
-  }
-
-  claim result.size == order.size
-  claim every index, position in result { order.get(position) == index }
-  claim every position, index in order { result.get(index) == position }
-
-  var moves = List.filled(order.size, u32(0))
-  for position, index in order { moves[index] = u32(position) }
-
-  moves
 }
