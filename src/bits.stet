@@ -12,6 +12,20 @@ pub fn row_width(bit_count: Size) -> Size {
   bit_count.ceil_div(word_bits * block_words) * block_words
 }
 
+// The same for a narrow row, which has no padding, and so can't be merged or cleared. Sets of
+// endings are narrow, since thousands are kept and most need one word of a block's eight. So those
+// are the rows that a `lists.Speller` takes, and one from `row_of` is too wide for it.
+pub inline fn narrow_width(bit_count: Size) -> Size {
+  claim result == bit_count.ceil_div(64)
+
+  bit_count.ceil_div(word_bits)
+}
+
+// Returns a narrow row with room for this many bits, and none set.
+pub inline fn narrow_row(bit_count: Size) -> List<u64> {
+  List.filled(narrow_width(bit_count), u64(0))
+}
+
 pub inline fn has(row: [u64], bit: Size) -> Bool {
   claim result == is_set(row, bit)
 
@@ -34,7 +48,7 @@ pub inline fn unset(edit row: [u64], bit: Size) {
   row[bit / word_bits] &= ~(u64(1) << (bit % word_bits))
 }
 
-// Returns a row with room for `bit_count` bits, in which just these are set.
+// Returns a padded row with room for `bit_count` bits, in which just these are set.
 pub fn row_of(members: [Size], bit_count: Size) -> List<u64> {
   claim every bit: Int {
     is_set(result, bit) == any member in members { member == bit }

@@ -21,7 +21,7 @@ pub type Closure {
   pub readonly endings: ProofOnly<List<u32>>,
   in_order: List<Ending>,  // the endings, in order of their pivots
 }
-  claim @ending_words == @endings.size.ceil_div(word_bits)
+  claim @ending_words == bits.narrow_width(@endings.size)
   claim @has_endings_in_order()
 
 type Ending { pivot: u32, bit: u32 }
@@ -57,7 +57,7 @@ pub fn Closure.of(links: Links, endings: [u32]) -> Closure {
   })
 
   in_order.sort_by_int(ending => ending.pivot)
-  ending_words = endings.size.ceil_div(word_bits)
+  ending_words = bits.narrow_width(endings.size)
   Closure { pivots, ending_words, endings: proof_only(endings), in_order }
 }
 

@@ -2,7 +2,7 @@
 // findings, since `route` shares those and has no use for it.
 part proofs/cut_off
 
-import ./bits { is_set, word_bits }
+import ./bits { is_set }
 import ./book { Book, ascends }
 import ./findings { Findings }
 import ./links { Links, holds }
@@ -43,7 +43,7 @@ pub fn CutOff.of(findings: Findings) -> CutOff {
 pub fn CutOff.behind(self, head: Size) -> List<u64>? {
   proved require @heads.has(head)
   claim match result {
-    some(row) => row.size == @passages.size.ceil_div(word_bits)
+    some(row) => row.size == bits.narrow_width(@passages.size)
       and not bits.is_empty(row)
       and every i: Int { is_set(row, i) == @has_behind(head, i) }
     none => every i in 0..@passages.size { not @has_behind(head, i) }
@@ -111,7 +111,7 @@ spec fn are_by_lowest(all_loops: [List<Size>]) -> Bool {
 pub fn CutOff.behind_loop(self, members: [Size]) -> List<u64>? {
   proved require @is_loop_with_no_way_in(members)
   claim match result {
-    some(row) => row.size == @passages.size.ceil_div(word_bits)
+    some(row) => row.size == bits.narrow_width(@passages.size)
       and not bits.is_empty(row)
       and every i: Int { is_set(row, i) == @has_behind_loop(members[0], i) }
     none => every i in 0..@passages.size { not @has_behind_loop(members[0], i) }
@@ -229,10 +229,10 @@ fn unoffered(links: Links) -> List<Size> {
 
 // Returns a row of the passages that any of the origins leads to by one choice or more.
 fn beyond(links: Links, origins: [Size]) -> List<u64> {
-  claim result.size == links.passage_count().ceil_div(word_bits)
+  claim result.size == bits.narrow_width(links.passage_count())
   claim every at: Int { is_set(result, at) == is_beyond(links, origins, at) }
 
-  var row = List.filled(links.passage_count().ceil_div(word_bits), u64(0)), pending = copy origins
+  var row = bits.narrow_row(links.passage_count()), pending = copy origins
   while not pending.is_empty() {
     // The search has found nothing wrong.
     invariant every at: Int {

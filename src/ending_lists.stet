@@ -11,20 +11,22 @@ const often = 8
 // With more sets than this, preparing the speller saves more than it costs.
 const many_sets = 100
 
+// A set's list has been spelled a few times so far, or is in `EndingLists.kept`.
+type Use = spelled(times: u32) | kept(index: u32)
+
 pub type EndingLists {
   pub readonly open: read OpenEndings,
   pub readonly speller: Speller,
-  // counts each set's uses up to `often`, and then is `often` plus its index in `kept`
-  use_counts: List<u32>,
+  uses: List<Use>,            // one for each set
   kept: List<List<u8>> = [],  // the spelled lists of the sets that are used often
   lost: List<u64>,            // is scratch space, for the endings that a choice closes
 }
   claim @speller.numbers.size == @open.endings.size
   // A list that's kept is its own set's.
-  claim every set, uses in @use_counts {
-    uses < often
-      or @kept.get(uses - often) is some(text)
-        and is_list(text, @speller.numbers, @open.sets.words_of(set))
+  claim every set, use in @uses {
+    if use is :kept(index) {
+      @kept.get(index) is some(text) and is_list(text, @speller.numbers, @open.sets.words_of(set))
+    }
   }
 
 pub fn EndingLists.new(book: Book, open: OpenEndings) -> EndingLists {
@@ -35,8 +37,8 @@ pub fn EndingLists.new(book: Book, open: OpenEndings) -> EndingLists {
   var speller = Speller.new(book.endings.map(ending => book.numbers[ending]))
   if open.sets.sizes.size > many_sets { speller.prepare_fours() }
 
-  use_counts = List.filled(open.sets.sizes.size, u32(0))
-  EndingLists { open, speller, use_counts, lost: List.filled(open.sets.width, 0) }
+  uses = List.filled(open.sets.sizes.size, Use.spelled(0))
+  EndingLists { open, speller, uses, lost: List.filled(open.sets.width, 0) }
 }
 
 // Ends a line that has `column` characters, with exactly the endings that the passage leads to.
@@ -51,17 +53,18 @@ pub inline fn EndingLists.add_open(edit self, edit out: List<u8>, column: Size, 
   }
 
   set = @open.set_of[passage]
-  if @use_counts[set] >= often {
-    lists.add_wrapped(edit out, column, @kept[@use_counts[set] - often])
-    return
-  }
-
-  size = @speller.spell(@open.sets.row(set))
-  lists.add_wrapped(edit out, column, @speller.line[..size])
-  @use_counts[set] += 1
-  if @use_counts[set] == often {
-    @use_counts[set] += u32(@kept.size)
-    @kept.push(copy @speller.line[..size])
+  match @uses[set] {
+    :kept(index) => lists.add_wrapped(edit out, column, @kept[index])
+    :spelled(times) if times < often - 1 => {
+      @speller.add(edit out, column, @open.sets.row(set))
+      @uses[set] = :spelled(times + 1)
+    }
+    :spelled(_) => {
+      list = @speller.list_of(@open.sets.row(set))
+      lists.add_wrapped(edit out, column, list)
+      @uses[set] = :kept(u32(@kept.size))
+      @kept.push(list)
+    }
   }
 }
 
@@ -83,7 +86,5 @@ pub inline fn EndingLists.add_lost(
   }
 
   bits.subtract(@open.sets.row(@open.set_of[from]), @open.sets.row(@open.set_of[to]), edit @lost)
-
-  size = @speller.spell(@lost)
-  lists.add_wrapped(edit out, column, @speller.line[..size])
+  @speller.add(edit out, column, @lost)
 }

@@ -29,17 +29,17 @@ type Fours { pieces: List<[Piece; 16]> = [], sizes: List<[PieceSize; 16]> = [] }
 const few = 3
 const word_room = 16 * piece_room
 
-// Spells subsets of some numbers. A subset is a row, with a bit for each of the numbers.
+// Spells subsets of some numbers. A subset is a narrow row, with a bit for each of the numbers.
 pub type Speller {
   pub readonly numbers: ProofOnly<List<Int>>,
   pieces: List<Piece>,
   sizes: List<PieceSize>,
   middles: List<u64>,  // has the numbers that come between n - 1 and n + 1
   fours: Fours = Fours {},
-  pub readonly line: List<u8>,
+  line: List<u8>,  // is scratch space, for the latest list
 }
   claim @pieces.size == @numbers.size and @sizes.size == @numbers.size
-  claim @middles.size == @numbers.size.ceil_div(word_bits)
+  claim @middles.size == bits.narrow_width(@numbers.size)
   claim every at, number in @numbers { @pieces[at][..@sizes[at]] == item(number) }
   claim every at in 0..@middles.size * 64 { is_set(@middles, at) == is_middle(@numbers, at) }
   claim @fours.are_right(@numbers, @numbers.size)
@@ -52,7 +52,7 @@ pub fn Speller.new(numbers: [Int]) -> Speller {
   proved require ascends(numbers) and every number in numbers { number >= 0 }
   claim result.numbers == numbers
 
-  var middles = List.filled(numbers.size.ceil_div(word_bits), u64(0))
+  var middles = bits.narrow_row(numbers.size)
   for at in 1..numbers.size - 1 {
     invariant every i in 0..middles.size * 64 {
       is_set(middles, i) == (i < at and is_middle(numbers, i))
@@ -146,8 +146,29 @@ pub spec fn names(text: [u8], numbers: [Int], is_wanted: fn(Int) -> Bool) -> Boo
   }
 }
 
+// Ends a line that has `column` characters so far with the list of a subset.
+pub inline fn Speller.add(edit self, edit out: List<u8>, column: Size, subset: [u64]) {
+  proved require is_subset(subset, @numbers.size) and not bits.is_empty(subset)
+  spec numbers = old @numbers
+  claim @numbers == numbers
+  claim add_wrapped.calls.size == 1
+  claim before add_wrapped(_, _, text) { is_list(text, numbers, subset) }
+
+  size = @spell(subset)
+  add_wrapped(edit out, column, @line[..size])
+}
+
+// Returns the list of a subset, for a caller that will pass it to `add_wrapped` many times.
+pub fn Speller.list_of(edit self, subset: [u64]) -> List<u8> {
+  proved require is_subset(subset, @numbers.size) and not bits.is_empty(subset)
+  claim @numbers == old @numbers and is_list(result, @numbers, subset)
+
+  size = @spell(subset)
+  copy @line[..size]
+}
+
 // Writes the list of a subset in `line`, and returns its size with the padding.
-pub simd fn Speller.spell(edit self, subset: [u64]) -> Size {
+simd fn Speller.spell(edit self, subset: [u64]) -> Size {
   require subset.size == @middles.size
   proved require is_subset(subset, @numbers.size) and not bits.is_empty(subset)
   claim @numbers == old @numbers
@@ -394,10 +415,9 @@ pub fn add_all(edit out: List<u8>, label: Str, numbers: [Int]) {
   claim add_wrapped.calls.size == 1
   claim before add_wrapped(_, _, text) { names(text, numbers, _ => true) }
 
-  var all = List.filled(numbers.size.ceil_div(word_bits), u64(0)), speller = Speller.new(numbers)
+  var all = bits.narrow_row(numbers.size), speller = Speller.new(numbers)
   for at in 0..numbers.size { bits.set(edit all, at) }
 
   out.extend(label)
-  size = speller.spell(all)
-  add_wrapped(edit out, label.char_count(), speller.line[..size])
+  speller.add(edit out, label.char_count(), all)
 }

@@ -47,7 +47,7 @@ test "any subset, from any column, is written as the plain version does" (seed: 
   var speller = Speller.new(numbers)
   if rng.chance(0.5) { speller.prepare_fours() }
   for density in [0.02, 0.3, 0.8, 0.99] {
-    var subset = List.filled(numbers.size.ceil_div(64), u64(0)), members = List<Int>()
+    var subset = bits.narrow_row(numbers.size), members = List<Int>()
     for at, number in numbers {
       if not rng.chance(density) { continue }
       bits.set(edit subset, at)
@@ -58,8 +58,7 @@ test "any subset, from any column, is written as the plain version does" (seed: 
 
     label = "x".repeat(column % 110)
     var out = copy label.bytes
-    size = speller.spell(subset)
-    add_wrapped(edit out, label.size, speller.line[..size])
+    speller.add(edit out, label.size, subset)
     expect out.utf8_lossy() == plain.list(label, members)
   }
 }
@@ -73,8 +72,8 @@ test "the longest lists fit, with or without ranges" {
   var speller = Speller.new(numbers), out = List<u8>()
   speller.prepare_fours()
 
-  all = bits.row_of(List.filled_by(count, at => Size(at)), count)
-  size = speller.spell(all[..count.ceil_div(word_bits)])
-  add_wrapped(edit out, 0, speller.line[..size])
+  var all = bits.narrow_row(count)
+  for at in 0..count { bits.set(edit all, at) }
+  speller.add(edit out, 0, all)
   expect out.utf8_lossy() == plain.list("", numbers)
 }

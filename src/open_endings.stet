@@ -12,8 +12,7 @@ pub type OpenEndings {
   pub readonly links: ProofOnly<Links>,
   pub readonly endings: ProofOnly<List<u32>>,
 }
-  claim @set_of.size == @links.passage_count()
-    and @sets.width == @endings.size.ceil_div(bits.word_bits)
+  claim @set_of.size == @links.passage_count() and @sets.width == bits.narrow_width(@endings.size)
   // A passage's set has exactly the endings that it leads to.
   claim every at, set in @set_of {
     set < @sets.sizes.size and are_open_endings(@sets.words_of(set), @links, @endings, at)

@@ -112,8 +112,7 @@ fn add_head(edit out: List<u8>, edit speller: Speller, cut_off: CutOff, head: Si
 
   label = "  {number}, and behind it"
   out.extend(label)
-  size = speller.spell(behind)
-  lists.add_wrapped(edit out, label.size, speller.line[..size])
+  speller.add(edit out, label.size, behind)
 }
 
 fn add_behind_loop(edit out: List<u8>, edit speller: Speller, cut_off: CutOff, members: [Size]) {
@@ -132,8 +131,7 @@ fn add_behind_loop(edit out: List<u8>, edit speller: Speller, cut_off: CutOff, m
   behind = cut_off.behind_loop(members) else return
   label = "    and behind it"
   out.extend(label)
-  size = speller.spell(behind)
-  lists.add_wrapped(edit out, label.size, speller.line[..size])
+  speller.add(edit out, label.size, behind)
 }
 
 // What's kept from one passage's entry to the next.
