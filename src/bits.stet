@@ -1,4 +1,5 @@
 // Rows of bits. Bit i of a row is bit i % 64 of its word i / 64.
+import masks
 
 pub const word_bits = 64
 
@@ -100,6 +101,29 @@ pub inline fn widen(edit row: List<u64>, width: Size) {
   claim every bit: Int { is_set(row, bit) == is_set(old row, bit) }
 
   row.grow_to(width, 0)
+}
+
+// Returns a mask of the bits up to and including the word's lowest set bit, or of all if it has
+// none. Those are the ones that subtracting 1 flips.
+pub inline fn up_to_first(word: u64) -> u64 {
+  claim every k in 0..64 { has_bit(result, k) == (k <= masks.first_set_bit(word)) }
+
+  word ^ (word -% 1)
+}
+
+// The same, without that bit. Those are the ones that subtracting 1 sets.
+pub inline fn before_first(word: u64) -> u64 {
+  claim every k in 0..64 { has_bit(result, k) == (k < masks.first_set_bit(word)) }
+
+  (word -% 1) & ~word
+}
+
+// Returns a mask of the bits above the word's lowest set bit. Those are the ones that negating
+// flips.
+pub inline fn after_first(word: u64) -> u64 {
+  claim every k in 0..64 { has_bit(result, k) == (k > masks.first_set_bit(word)) }
+
+  word ^ (0 -% word)
 }
 
 pub spec fn is_set(row: [u64], bit: Int) -> Bool {

@@ -8,7 +8,15 @@ import ./scanning { Tidy, block, tidy_window }
 
 const long_mark = 255
 const short_header = 2
-const long_header = 25
+
+// Where each number is in a long header, and the size of the whole.
+const size_offset = 1
+const lines_offset = size_offset + 8
+const width_offset = lines_offset + 8
+const long_header = width_offset + 8
+
+// A header of either kind. `start` is where the caption's text begins.
+type Header { start: Size, size: Size, lines: Int, width: Size }
 
 pub type Captions { bytes: List<u8> = [], last_line: Int = 0 }
 
@@ -78,16 +86,24 @@ inline fn Captions.add_header(edit self, line: Int, size: Size, width: Size) {
   }
 }
 
-pub inline fn Captions.at(self, place: Size) -> Caption {
+inline fn Captions.header_at(self, place: Size) -> Header {
   if @bytes[place] == long_mark {
-    next = place + long_header + Int(@bytes.load_le64(place + 1))
-    width = Int(@bytes.load_le64(place + 17))
-    return Caption { text: @bytes[place + long_header..next], width, next }
+    return Header {
+      start: place + long_header,
+      size: Size(@bytes.load_le64(place + size_offset)),
+      lines: Int(@bytes.load_le64(place + lines_offset)),
+      width: Size(@bytes.load_le64(place + width_offset)),
+    }
   }
 
-  width = Int(@bytes[place])
-  next = place + short_header + width
-  Caption { text: @bytes[place + short_header..next], width, next }
+  size = @bytes[place]
+  Header { start: place + short_header, size, lines: @bytes[place + 1], width: size }
+}
+
+pub inline fn Captions.at(self, place: Size) -> Caption {
+  header = @header_at(place)
+  next = header.start + header.size
+  Caption { text: @bytes[header.start..next], width: header.width, next }
 }
 
 // Prefetches about as many captions as a passage has.
@@ -114,14 +130,10 @@ pub inline fn Captions.add_to(self, edit out: List<u8>, place: Size) -> Caption 
 pub fn Captions.lines(self) -> List<Int> {
   var lines = List<Int>(), line = 0, place: Size = 0
   while place < @end() {
-    line += if @bytes[place] == long_mark {
-      Int(@bytes.load_le64(place + 9))
-    } else {
-      Int(@bytes[place + 1])
-    }
-
+    header = @header_at(place)
+    line += header.lines
     lines.push(line)
-    place = @at(place).next
+    place = header.start + header.size
   }
 
   lines

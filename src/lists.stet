@@ -260,9 +260,9 @@ inline fn Speller.spell_word(
     invariant are_marks(@numbers, subset, at, remaining, ends, from)
     invariant @has_line(end, spelled(@numbers, subset, 64 * at + from))
 
-    before_next_end = (ends -% 1) & ~ends
+    // Each turn writes the numbers before the next range's end as items, and then that end.
+    before_next_end = bits.before_first(ends)
     spec to = masks.first_set_bit(ends)
-    prove every k in 0..64 { has_bit(before_next_end, k) == (k < to) }
     proof {
       spells_items(@numbers, subset, 64 * at, remaining & before_next_end, from, to)
       skips_bits(@numbers, 64 * at, remaining & before_next_end, to, 64)
@@ -272,8 +272,7 @@ inline fn Speller.spell_word(
     if ends == 0 { return end }
 
     end = @end_range(at * word_bits + masks.first_set_bit(ends), end)
-    prove every k in 0..64 { has_bit(ends ^ (0 -% ends), k) == (k > to) }
-    remaining &= ends ^ (0 -% ends)
+    remaining &= bits.after_first(ends)
     ends = masks.clear_first_set_bit(ends)
     spec from = to + 1
   }
@@ -397,7 +396,8 @@ inline fn last_space(spelled: [u8], limit: Size) -> Size {
   claim result <= limit
 
   if limit >= 7 {
-    // Of a list's bytes, only a space has none of the bits 0x1c.
+    // Of a list's bytes, only a space has none of the bits 0x1c. Adding 0x7f to any of those sets
+    // its byte's top bit.
     others = (spelled.load_le64(limit - 7) & 0x1c1c_1c1c_1c1c_1c1c) + 0x7f7f_7f7f_7f7f_7f7f
     spaces = ~others & 0x8080_8080_8080_8080
     if spaces != 0 { return limit - spaces.leading_zeros() / 8 }

@@ -1,6 +1,7 @@
 // Vector code that finds its way through a book's text, 64 bytes at a time. It only recognizes the
 // usual forms of a line, and leaves the others to src/lines.stet. Call it from a `simd` function.
 import masks
+import ./bits
 
 pub const block = 64
 
@@ -38,9 +39,10 @@ pub inline fn skip_prose(text: [u8], from: Size) -> (Size, Size)? {
     following = block_at(text, at + 1)
     text.prefetch(at + 8 * block)
     stops = masks.bitmask_x64(k => is_stop(bytes[k], following[k]))
-    feeds = masks.bitmask_x64(k => bytes[k] == '\n') & (stops ^ (stops -% 1))
+
+    // A line feed after the first stop would end a line that can't be passed over.
+    feeds = masks.bitmask_x64(k => bytes[k] == '\n') & bits.up_to_first(stops)
     spec first_stop = masks.first_set_bit(stops)
-    prove every k in 0..64 { has_bit(stops ^ (stops -% 1), k) == (k <= first_stop) }
     prove every i in at..at + first_stop { not stops_at(text, i) } by {
       prove not has_bit(stops, i - at)
     }
@@ -110,6 +112,9 @@ pub inline fn tidy(rest: [u8]) -> Tidy? {
     next_line += 1
   }
 
+  // This turns each digit of the first eight bytes into its value, and any other byte into 10 or
+  // more. Just those others have a bit in their upper half, either now or once 6 is added. A carry
+  // can only come out of one of them, so it never changes which is the first.
   values = rest.load_le64(0) ^ 0x3030_3030_3030_3030
   not_digits = (values | (values +% 0x0606_0606_0606_0606)) & 0xf0f0_f0f0_f0f0_f0f0
   digit_count = try DigitCount.of(masks.first_set_bit(not_digits) / 8)
@@ -120,6 +125,7 @@ pub inline fn tidy(rest: [u8]) -> Tidy? {
     }
   }
 
+  // The shift drops the bytes after the digits, and puts leading zeros before them.
   number = decimal(values <<% (64 - 8 * digit_count))
   Tidy { number, digit_count, size, next_line, has_sign: signless < size }
 }
