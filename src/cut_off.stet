@@ -7,8 +7,8 @@ import ./book { Book, ascends }
 import ./findings { Findings }
 import ./links { Links, holds }
 import ./mistakes {
-  are_together, is_behind, is_behind_loop, is_entrance, is_head, is_on_loop_with_no_way_in,
-  is_unreachable, has_exactly,
+  are_together, is_behind, is_entrance, is_head, is_on_loop_with_no_way_in, is_unreachable,
+  has_exactly,
 }
 import ./pivots { Pivots }
 import ./reach { leads, leads_after_choice, offers }
@@ -36,30 +36,6 @@ pub fn CutOff.of(findings: Findings) -> CutOff {
   links = links_among(findings.book.links, findings.unreachable)
   proof heads_are_unoffered(findings.book, findings.unreachable, links)
   CutOff { book: findings.book, passages: findings.unreachable, heads: unoffered(links), links }
-}
-
-// Returns none if there's nothing behind this head. Many heads may share much of a book, so their
-// rows aren't kept.
-pub fn CutOff.behind(self, head: Size) -> List<u64>? {
-  proved require @heads.has(head)
-  claim match result {
-    some(row) => row.size == bits.narrow_width(@passages.size)
-      and not bits.is_empty(row)
-      and every i: Int { is_set(row, i) == @has_behind(head, i) }
-    none => every i in 0..@passages.size { not @has_behind(head, i) }
-  }
-
-  proof beyond_is_behind(self, head)
-  if @links.from(head).is_empty() { return none }
-
-  proof reach.leads_to_itself(@links, @links.from(head)[0])
-  beyond(@links, [head])
-}
-
-pub spec fn CutOff.has_behind(self, head: Int, index: Int) -> Bool {
-  @passages.get(head) is some(from)
-    and @passages.get(index) is some(at)
-    and is_behind(@book, from, at)
 }
 
 // Returns the passages of each loop with no way in.
@@ -95,7 +71,7 @@ pub spec fn CutOff.is_loop_with_no_way_in(self, members: [Size]) -> Bool {
 
 spec fn CutOff.is_listed(self, all_loops: [List<Size>], index: Int) -> Bool {
   (any head in @heads { head == index or @has_behind(head, index) }) or any members in all_loops {
-    members.has(index) or (members.first() is some(first) and @has_behind_loop(first, index))
+    members.has(index) or (members.first() is some(first) and @has_behind(first, index))
   }
 }
 
@@ -107,34 +83,50 @@ spec fn are_by_lowest(all_loops: [List<Size>]) -> Bool {
   }
 }
 
-// Returns none if there's nothing behind this loop.
-pub fn CutOff.behind_loop(self, members: [Size]) -> List<u64>? {
-  proved require @is_loop_with_no_way_in(members)
+// Returns what's behind a head or a loop with no way in, given its passages, or none if nothing is.
+// Many of them may share much of a book, so their rows aren't kept.
+pub fn CutOff.behind(self, origin: [Size]) -> List<u64>? {
+  proved require @is_origin(origin)
   claim match result {
     some(row) => row.size == bits.narrow_width(@passages.size)
       and not bits.is_empty(row)
-      and every i: Int { is_set(row, i) == @has_behind_loop(members[0], i) }
-    none => every i in 0..@passages.size { not @has_behind_loop(members[0], i) }
+      and every i: Int { is_set(row, i) == @has_behind(origin[0], i) }
+    none => every i in 0..@passages.size { not @has_behind(origin[0], i) }
   }
 
-  var row = beyond(@links, [members[0]])
+  proof beyond_is_behind(self, origin)
+  first = origin[0]
+  if @links.from(first).is_empty() { return none }
+
+  var row = beyond(@links, first)
   spec found = row
-  for done, member in members {
+  for done, member in origin {
     invariant every i: Int {
-      is_set(row, i) == (is_set(found, i) and every k in 0..done { members[k] != i })
+      is_set(row, i) == (is_set(found, i) and every k in 0..done { origin[k] != i })
     }
 
     bits.unset(edit row, member)
   }
 
-  proof beyond_is_behind_loop(self, members)
-  if row.all(word => word == 0) { none } else { row }
+  // If anything is behind it, one of its own choices goes there. That's quicker than reading the
+  // row.
+  for member in origin {
+    if @links.from(member).any(to => bits.has(row, to)) { return row }
+  }
+
+  proof goes_nowhere_else(@links, origin)
+  none
 }
 
-pub spec fn CutOff.has_behind_loop(self, member: Int, index: Int) -> Bool {
+// A cut-off part begins with these passages, which are one head or a whole loop with no way in.
+pub spec fn CutOff.is_origin(self, origin: [Size]) -> Bool {
+  (origin.size == 1 and @heads.has(origin[0])) or @is_loop_with_no_way_in(origin)
+}
+
+pub spec fn CutOff.has_behind(self, member: Int, index: Int) -> Bool {
   @passages.get(member) is some(from)
     and @passages.get(index) is some(at)
-    and is_behind_loop(@book, from, at)
+    and is_behind(@book, from, at)
 }
 
 // Returns the passages of each pivot that has two or more, and no entrance.
@@ -227,30 +219,30 @@ fn unoffered(links: Links) -> List<Size> {
   found
 }
 
-// Returns a row of the passages that any of the origins leads to by one choice or more.
-fn beyond(links: Links, origins: [Size]) -> List<u64> {
+// Returns a row of the passages that `origin` leads to by one choice or more.
+fn beyond(links: Links, origin: Size) -> List<u64> {
   claim result.size == bits.narrow_width(links.passage_count())
-  claim every at: Int { is_set(result, at) == is_beyond(links, origins, at) }
+  claim every at: Int { is_set(result, at) == is_beyond(links, origin, at) }
 
-  var row = bits.narrow_row(links.passage_count()), pending = copy origins
+  var row = bits.narrow_row(links.passage_count()), pending: List<Size> = [origin]
   while not pending.is_empty() {
     // The search has found nothing wrong.
     invariant every at: Int {
-      if is_set(row, at) { is_beyond(links, origins, at) }
+      if is_set(row, at) { is_beyond(links, origin, at) }
     }
 
-    invariant every at in pending { origins.has(at) or is_set(row, at) }
+    invariant every at in pending { at == origin or is_set(row, at) }
 
     // It has dropped no choice.
     invariant every at in 0..links.passage_count() {
-      if origins.has(at) or is_set(row, at) { pending.has(at) or is_searched(links, row, at) }
+      if at == origin or is_set(row, at) { pending.has(at) or is_searched(links, row, at) }
     }
 
     from = pending.remove(pending.size - 1)
-    proof goes_further(links, origins, from)
+    proof goes_further(links, origin, from)
     for done, to in links.from(from) {
       invariant every at in 0..links.passage_count() {
-        if origins.has(at) or is_set(row, at) {
+        if at == origin or is_set(row, at) {
           at == from or pending.has(at) or is_searched(links, row, at)
         }
       }
@@ -266,6 +258,6 @@ fn beyond(links: Links, origins: [Size]) -> List<u64> {
     }
   }
 
-  proof misses_nothing(links, origins, row)
+  proof misses_nothing(links, origin, at => is_set(row, at))
   row
 }

@@ -12,9 +12,9 @@ fn parts_of(sketch: Sketch, numbers: [Int]) -> Parts {
   in_sketch = book.numbers.map(number => Size(numbers.find(number) else panic("no such number")))
   positions = cut_off.passages.map(at => in_sketch[at])
   heads =
-    cut_off.heads.map(head => (positions[head], positions_in(cut_off.behind(head), positions)))
+    cut_off.heads.map(head => (positions[head], positions_in(cut_off.behind([head]), positions)))
   loops = cut_off.loops_with_no_way_in().map(members => {
-    (members.map(i => positions[i]).sorted(), positions_in(cut_off.behind_loop(members), positions))
+    (members.map(i => positions[i]).sorted(), positions_in(cut_off.behind(members), positions))
   })
 
   Parts { heads: heads.sorted(), loops: loops.sorted() }

@@ -10,10 +10,6 @@ pub spec fn is_head(book: Book, at: Int) -> Bool {
     and every from in 0..book.numbers.size { from == at or not offers(book.links, from, at) }
 }
 
-pub spec fn is_behind(book: Book, head: Int, at: Int) -> Bool {
-  at != head and is_unreachable(book, at) and leads(book.links, head, at)
-}
-
 // It's on an unreachable loop of two or more passages, which has no way in.
 pub spec fn is_on_loop_with_no_way_in(book: Book, at: Int) -> Bool {
   is_unreachable(book, at)
@@ -21,9 +17,23 @@ pub spec fn is_on_loop_with_no_way_in(book: Book, at: Int) -> Bool {
     and every from in 0..book.numbers.size { not is_entrance(book, at, from) }
 }
 
-// `at` is behind the loop that `member` is on.
-pub spec fn is_behind_loop(book: Book, member: Int, at: Int) -> Bool {
-  is_unreachable(book, at) and leads(book.links, member, at) and not are_together(book, member, at)
+// `origin` is a head, or is on a loop with no way in, and `at` is behind that head or loop.
+pub spec fn is_behind(book: Book, origin: Int, at: Int) -> Bool {
+  is_unreachable(book, at) and leads(book.links, origin, at) and not are_together(book, origin, at)
+}
+
+// No other passage leads back to a head, so every other unreachable one that it leads to is behind
+// it.
+pub proof fn head_is_alone(book: Book, head: Int, at: Int) {
+  require is_head(book, head)
+  claim are_together(book, head, at) == (at == head)
+  claim is_behind(book, head, at)
+    == (at != head and is_unreachable(book, at) and leads(book.links, head, at))
+
+  reach.leads_to_itself(book.links, head)
+  if at != head and leads(book.links, at, head) {
+    reach.stays_inside(book.links, at, head, other => other != head)
+  }
 }
 
 // A reader who's here can never finish.

@@ -7,8 +7,8 @@ import ./book { Book }
 import ./findings { Findings }
 import ./loops { Loop }
 import ./mistakes {
-  are_together, is_behind, is_behind_loop, is_dead_end, is_entrance, is_head,
-  is_on_loop_with_no_way_in, is_stuck, is_trapped,
+  are_together, is_behind, is_dead_end, is_entrance, is_head, is_on_loop_with_no_way_in, is_stuck,
+  is_trapped,
 }
 import ./reach { leads, offers }
 import ./shortest { Shortest }
@@ -165,11 +165,6 @@ proof fn share_a_loop(book: Book, first: Int, second: Int, other: Int) {
 pub proof fn changes_no_head(before: Book, after: Book, moves: [Size], backs: [Size]) {
   require is_renumbered(before, after, moves, backs)
   claim every at, moved in moves { is_head(before, at) == is_head(after, moved) }
-  claim every head, moved_head in moves {
-    every at, moved in moves {
-      is_behind(before, head, at) == is_behind(after, moved_head, moved)
-    }
-  }
 
   keeps_reach(before, after, moves, backs)
 }
@@ -187,11 +182,15 @@ pub proof fn changes_no_loop_with_no_way_in(
     keeps_no_way_in(before, after, moves, backs, at)
     keeps_no_way_in(after, before, backs, moves, moved)  // The way back is a renumbering too.
   }
+}
 
-  claim every member, moved_member in moves {
+// This covers which passages a loop has, and what's behind a loop or a head.
+pub proof fn changes_nothing_behind(before: Book, after: Book, moves: [Size], backs: [Size]) {
+  require is_renumbered(before, after, moves, backs)
+  claim every origin, moved_origin in moves {
     every at, moved in moves {
-      are_together(before, member, at) == are_together(after, moved_member, moved)
-        and is_behind_loop(before, member, at) == is_behind_loop(after, moved_member, moved)
+      are_together(before, origin, at) == are_together(after, moved_origin, moved)
+        and is_behind(before, origin, at) == is_behind(after, moved_origin, moved)
     }
   }
 

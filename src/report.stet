@@ -79,59 +79,49 @@ fn add_unreachable<E>(edit out: List<u8>, cut_off: CutOff, add: fn([u8]) fails E
   out.extend("\nPassages that no reader can reach:\n")
   var speller = Speller.new(cut_off.passages.map(at => cut_off.book.numbers[at]))
   for head in cut_off.heads {
-    add_head(edit out, edit speller, cut_off, head)
+    start = "  {cut_off.book.numbers[cut_off.passages[head]]}"
+    out.extend(start)
+    if not add_behind(edit out, start.size, ", and behind it", edit speller, cut_off, [head]) {
+      out.push('\n')
+    }
+
     flush(edit out, add)
   }
 
   for members in cut_off.loops_with_no_way_in() {
     passages = members.map(index => cut_off.passages[index])
     add_list(edit out, "  Loop with no way in:", cut_off.book, passages)
-    add_behind_loop(edit out, edit speller, cut_off, members)
+    _ = add_behind(edit out, 0, "    and behind it", edit speller, cut_off, members)
     flush(edit out, add)
   }
 }
 
-fn add_head(edit out: List<u8>, edit speller: Speller, cut_off: CutOff, head: Size) {
-  proved require cut_off.heads.has(head)
+// Ends a line that has `column` characters so far with the label, and what's behind a head or a
+// loop. If nothing is, it adds nothing and returns false.
+fn add_behind(
+  edit out: List<u8>,
+  column: Size,
+  label: Str,
+  edit speller: Speller,
+  cut_off: CutOff,
+  origin: [Size],
+) -> Bool {
+  proved require cut_off.is_origin(origin)
   proved require speller.numbers == cut_off.passages.map(at => cut_off.book.numbers[at])
   spec numbers = old speller.numbers
   claim speller.numbers == numbers
 
-  // The line has a list if anything is behind the head, and it names exactly those passages.
-  claim lists.add_wrapped.calls.size
-    == Int(any i in 0..numbers.size { cut_off.has_behind(head, i) })
+  // There's a list if anything is behind it, and it names exactly those passages.
+  claim result == any i in 0..numbers.size { cut_off.has_behind(origin[0], i) }
+  claim lists.add_wrapped.calls.size == Int(result)
   claim before lists.add_wrapped(_, _, text) {
-    names(text, numbers, i => cut_off.has_behind(head, i))
+    names(text, numbers, i => cut_off.has_behind(origin[0], i))
   }
 
-  number = cut_off.book.numbers[cut_off.passages[head]]
-  behind = cut_off.behind(head) else {
-    out.extend("  {number}\n")
-    return
-  }
-
-  label = "  {number}, and behind it"
+  behind = cut_off.behind(origin) else return false
   out.extend(label)
-  speller.add(edit out, label.size, behind)
-}
-
-fn add_behind_loop(edit out: List<u8>, edit speller: Speller, cut_off: CutOff, members: [Size]) {
-  proved require cut_off.is_loop_with_no_way_in(members)
-  proved require speller.numbers == cut_off.passages.map(at => cut_off.book.numbers[at])
-  spec numbers = old speller.numbers
-  claim speller.numbers == numbers
-
-  // There's a list if anything is behind the loop, and it names exactly those passages.
-  claim lists.add_wrapped.calls.size
-    == Int(any i in 0..numbers.size { cut_off.has_behind_loop(members[0], i) })
-  claim before lists.add_wrapped(_, _, text) {
-    names(text, numbers, i => cut_off.has_behind_loop(members[0], i))
-  }
-
-  behind = cut_off.behind_loop(members) else return
-  label = "    and behind it"
-  out.extend(label)
-  speller.add(edit out, label.size, behind)
+  speller.add(edit out, column + label.size, behind)
+  true
 }
 
 // What's kept from one passage's entry to the next.

@@ -30,9 +30,8 @@ proof fn heads_are_unoffered(book: Book, passages: [Size], among: Links) {
   }
 }
 
-spec fn is_beyond(links: Links, origins: [Size], at: Int) -> Bool {
-  0 <= at < links.starts.size - 1
-    and any origin in origins { leads_after_choice(links, origin, at) }
+spec fn is_beyond(links: Links, origin: Size, at: Int) -> Bool {
+  0 <= at < links.starts.size - 1 and leads_after_choice(links, origin, at)
 }
 
 // The row has all that `from` offers.
@@ -42,10 +41,10 @@ spec fn is_searched(links: Links, row: [u64], from: Int) -> Bool {
   }
 }
 
-proof fn goes_further(links: Links, origins: [Size], from: Size) {
-  require origins.has(from) or is_beyond(links, origins, from)
+proof fn goes_further(links: Links, origin: Size, from: Size) {
+  require from == origin or is_beyond(links, origin, from)
   claim every to in 0..links.starts.size - 1 {
-    if offers(links, from, to) { is_beyond(links, origins, to) }
+    if offers(links, from, to) { is_beyond(links, origin, to) }
   } by {
     prove every next in 0..links.starts.size - 1 {
       if leads(links, next, from) { leads(links, next, to) }
@@ -55,18 +54,20 @@ proof fn goes_further(links: Links, origins: [Size], from: Size) {
   }
 }
 
-proof fn misses_nothing(links: Links, origins: [Size], row: [u64]) {
-  require every at in 0..links.starts.size - 1 {
-    if origins.has(at) or is_set(row, at) { is_searched(links, row, at) }
+proof fn misses_nothing(links: Links, origin: Size, is_found: fn(Int) -> Bool) {
+  require every from in 0..links.starts.size - 1 {
+    every to in 0..links.starts.size - 1 {
+      if (from == origin or is_found(from)) and offers(links, from, to) { is_found(to) }
+    }
   }
 
   claim every at in 0..links.starts.size - 1 {
-    if is_beyond(links, origins, at) { is_set(row, at) }
+    if is_beyond(links, origin, at) { is_found(at) }
   } by {
     prove every next in 0..links.starts.size - 1 {
-      if is_set(row, next) and leads(links, next, at) { is_set(row, at) }
+      if is_found(next) and leads(links, next, at) { is_found(at) }
     } by {
-      reach.stays_inside(links, next, at, other => is_set(row, other))
+      reach.stays_inside(links, next, at, is_found)
     }
   }
 }
@@ -127,29 +128,6 @@ proof fn leads_in_cut_off(cut_off: CutOff, from: Int, to: Int) {
 spec fn is_on_the_way(cut_off: CutOff, from: Int, at: Int) -> Bool {
   every i, other in cut_off.passages {
     if other == at { leads(cut_off.links, from, i) }
-  }
-}
-
-proof fn beyond_is_behind(cut_off: CutOff, head: Size) {
-  require cut_off.heads.has(head)
-  claim every i in 0..cut_off.passages.size {
-    leads_after_choice(cut_off.links, head, i) == cut_off.has_behind(head, i)
-  } by {
-    if cut_off.has_behind(head, i) {
-      leads_in_cut_off(cut_off, head, i)
-      reach.has_first_choice(cut_off.links, head, i)
-    } else {
-      prove every next in 0..cut_off.passages.size {
-        if offers(cut_off.links, head, next) and leads(cut_off.links, next, i) {
-          cut_off.has_behind(head, i)
-        }
-      } by {
-        reach.stays_inside(cut_off.links, next, i, at => at != head)
-        reach.leads_by_choice(cut_off.links, head, next)
-        reach.leads_through(cut_off.links, head, next, i)
-        leads_in_book(cut_off, head, i)
-      }
-    }
   }
 }
 
@@ -271,26 +249,57 @@ proof fn only_members_lead_in(book: Book, member: Int, from: Int) {
   }
 }
 
-proof fn beyond_is_behind_loop(cut_off: CutOff, members: [Size]) {
-  require cut_off.is_loop_with_no_way_in(members)
+proof fn beyond_is_behind(cut_off: CutOff, origin: [Size]) {
+  require cut_off.is_origin(origin)
   claim every i in 0..cut_off.passages.size {
-    cut_off.has_behind_loop(members[0], i)
-      == (leads_after_choice(cut_off.links, members[0], i) and not members.has(i))
+    cut_off.has_behind(origin[0], i)
+      == (leads_after_choice(cut_off.links, origin[0], i) and not origin.has(i))
   } by {
-    if cut_off.has_behind_loop(members[0], i) {
-      reach.has_first_choice(cut_off.links, members[0], i)
+    if cut_off.heads.has(origin[0]) {
+      mistakes.head_is_alone(cut_off.book, cut_off.passages[origin[0]], cut_off.passages[i])
+    }
+
+    if cut_off.has_behind(origin[0], i) {
+      reach.has_first_choice(cut_off.links, origin[0], i)
     } else {
       prove every next in 0..cut_off.passages.size {
-        if offers(cut_off.links, members[0], next) and leads(cut_off.links, next, i) {
-          leads(cut_off.links, members[0], i)
+        if offers(cut_off.links, origin[0], next) and leads(cut_off.links, next, i) {
+          leads(cut_off.links, origin[0], i)
         }
       } by {
-        reach.leads_through(cut_off.links, members[0], next, i)
+        reach.leads_through(cut_off.links, origin[0], next, i)
       }
     }
   }
 
   reach_agrees(cut_off)
+}
+
+// If no choice that a search from the first member takes leaves the members, it finds no others.
+proof fn goes_nowhere_else(links: Links, members: [Size]) {
+  require not members.is_empty()
+  require every from in members {
+    every to in 0..links.starts.size - 1 {
+      if offers(links, from, to) and is_beyond(links, members[0], to) { members.has(to) }
+    }
+  }
+
+  claim every at in 0..links.starts.size - 1 {
+    if is_beyond(links, members[0], at) { members.has(at) }
+  }
+
+  first = members[0]
+  prove every from in members {
+    every to in 0..links.starts.size - 1 {
+      if (from == first or is_beyond(links, first, from)) and offers(links, from, to) {
+        is_beyond(links, first, to)
+      }
+    }
+  } by {
+    goes_further(links, first, from)
+  }
+
+  misses_nothing(links, first, at => is_beyond(links, first, at) and members.has(at))
 }
 
 proof fn leaves_none_out(cut_off: CutOff, all_loops: [List<Size>], index: Int) {
@@ -304,6 +313,12 @@ proof fn leaves_none_out(cut_off: CutOff, all_loops: [List<Size>], index: Int) {
 
   (book, passage) = (cut_off.book, cut_off.passages[index])
   has_an_origin(book, passage)
+  prove every head in cut_off.heads {
+    if leads(book.links, cut_off.passages[head], passage) { cut_off.is_listed(all_loops, index) }
+  } by {
+    mistakes.head_is_alone(book, cut_off.passages[head], passage)
+  }
+
   prove every i, origin in cut_off.passages {
     every members in all_loops {
       if members.has(i) and leads(book.links, origin, passage) {
@@ -315,7 +330,8 @@ proof fn leaves_none_out(cut_off: CutOff, all_loops: [List<Size>], index: Int) {
   }
 }
 
-// A passage that's neither a head nor shut in has an entrance, which fewer passages lead to.
+// A passage that's neither a head nor on a loop with no way in has an entrance, which fewer
+// passages lead to.
 proof fn has_an_origin(book: Book, at: Int) {
   require 0 <= at < book.numbers.size, is_unreachable(book, at)
   decreases source_count(book, at, book.numbers.size)
