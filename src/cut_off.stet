@@ -6,6 +6,7 @@ import ./bits { is_set }
 import ./book { Book, ascends }
 import ./findings { Findings }
 import ./links { Links, holds }
+import ./loops { Loop, are_by_lowest }
 import ./mistakes {
   are_together, is_behind, is_entrance, is_head, is_on_loop_with_no_way_in, is_unreachable,
   has_exactly,
@@ -38,12 +39,11 @@ pub fn CutOff.of(findings: Findings) -> CutOff {
   CutOff { book: findings.book, passages: findings.unreachable, heads: unoffered(links), links }
 }
 
-// Returns the passages of each loop with no way in.
-pub fn CutOff.loops_with_no_way_in(self) -> List<List<Size>> {
+pub fn CutOff.loops_with_no_way_in(self) -> List<Loop> {
   // Every such loop is here, once and whole, in order of their lowest passages, and no other.
-  claim every members in result { @is_loop_with_no_way_in(members) }
+  claim every group in result { @is_loop_with_no_way_in(group.passages) }
   claim every index, at in @passages {
-    is_on_loop_with_no_way_in(@book, at) == any members in result { members.has(index) }
+    is_on_loop_with_no_way_in(@book, at) == any group in result { group.passages.has(index) }
   }
 
   claim are_by_lowest(result)
@@ -54,10 +54,10 @@ pub fn CutOff.loops_with_no_way_in(self) -> List<List<Size>> {
   }
 
   pivots = Pivots.of(@links)
-  all_loops = pivots_with_no_way_in(pivots)
-  proof pivots_are_loops(self, pivots)
-  proof pivots_show_no_way_in(self, pivots)
-  all_loops
+  members = on_loops_with_no_way_in(@links, pivots)
+  groups = loops.grouped(pivots, members)
+  proof groups_have_no_way_in(self, pivots, members, groups)
+  groups.values()
 }
 
 pub spec fn CutOff.is_loop_with_no_way_in(self, members: [Size]) -> Bool {
@@ -69,17 +69,10 @@ pub spec fn CutOff.is_loop_with_no_way_in(self, members: [Size]) -> Bool {
     })
 }
 
-spec fn CutOff.is_listed(self, all_loops: [List<Size>], index: Int) -> Bool {
-  (any head in @heads { head == index or @has_behind(head, index) }) or any members in all_loops {
-    members.has(index) or (members.first() is some(first) and @has_behind(first, index))
-  }
-}
-
-spec fn are_by_lowest(all_loops: [List<Size>]) -> Bool {
-  every j in 0..all_loops.size {
-    every i in 0..j {
-      all_loops[i].first() is some(a) and all_loops[j].first() is some(b) and a < b
-    }
+spec fn CutOff.is_listed(self, groups: [Loop], index: Int) -> Bool {
+  (any head in @heads { head == index or @has_behind(head, index) }) or any group in groups {
+    group.passages.has(index)
+      or (group.passages.first() is some(first) and @has_behind(first, index))
   }
 }
 
@@ -129,39 +122,21 @@ pub spec fn CutOff.has_behind(self, member: Int, index: Int) -> Bool {
     and is_behind(@book, from, at)
 }
 
-// Returns the passages of each pivot that has two or more, and no entrance.
-fn pivots_with_no_way_in(pivots: Pivots) -> List<List<Size>> {
-  claim are_pivots_with_no_way_in(result, pivots, pivots.of_passage.size)
+// Returns each passage that has a choice to another of its pivot, if that pivot has no entrance.
+fn on_loops_with_no_way_in(links: Links, pivots: Pivots) -> List<Size> {
+  proved require pivots.links == links
+  claim has_exactly(result, links.passage_count(), at => is_in_pivot_with_no_way_in(pivots, at))
 
-  groups = members_of(pivots)
-  var found = List<List<Size>>()
+  var found = List<Size>()
   for at, pivot in pivots.of_passage {
-    invariant are_pivots_with_no_way_in(found, pivots, at)
+    invariant has_exactly(found, at, earlier => is_in_pivot_with_no_way_in(pivots, earlier))
 
-    members = groups[pivot]
-    if members.size > 1 and members[0] == at and not pivots.entrances.has_any(pivot) {
-      found.push(members)
-    }
+    proof shared_pivot_is_offered(pivots, at, pivot)
+    is_on_loop = links.from(at).any(to => to != at and pivots.of_passage[to] == pivot)
+    if is_on_loop and not pivots.entrances.has_any(pivot) { found.push(at) }
   }
 
   found
-}
-
-// Returns the passages of each pivot.
-fn members_of(pivots: Pivots) -> List<List<Size>> {
-  claim result.size == pivots.count()
-  claim every pivot, members in result {
-    has_members(members, pivots, pivot, pivots.of_passage.size)
-  }
-
-  var groups = List.filled(pivots.count(), List<Size>())
-  for at, pivot in pivots.of_passage {
-    invariant every other, members in groups { has_members(members, pivots, other, at) }
-
-    groups[pivot].push(at)
-  }
-
-  groups
 }
 
 fn links_among(links: Links, passages: [Size]) -> Links {

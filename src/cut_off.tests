@@ -13,7 +13,8 @@ fn parts_of(sketch: Sketch, numbers: [Int]) -> Parts {
   positions = cut_off.passages.map(at => in_sketch[at])
   heads =
     cut_off.heads.map(head => (positions[head], positions_in(cut_off.behind([head]), positions)))
-  loops = cut_off.loops_with_no_way_in().map(members => {
+  loops = cut_off.loops_with_no_way_in().map(group => {
+    members = group.passages
     (members.map(i => positions[i]).sorted(), positions_in(cut_off.behind(members), positions))
   })
 

@@ -1,12 +1,12 @@
-// Sorts the passages that are on inescapable loops into their loops.
+// Sorts passages into their loops, and finds the entrances of the inescapable ones.
 import ./bits { is_set }
 import ./book { Book, ascends }
 import ./mistakes { are_together, is_entrance, is_trapped, has_exactly }
 import ./pivots { Pivots }
 import ./reach { leads, offers }
 
-// Passages that all lead to each other, and to no ending. `entrances` are the passages outside the
-// loop that have a choice into it.
+// Passages that all lead to each other. `entrances` are the passages outside the loop that have a
+// choice into it.
 pub data Loop { passages: List<Size>, entrances: List<Size> }
 
 // Every inescapable loop is here, once and whole, and nothing else is.
@@ -49,22 +49,33 @@ pub fn of(book: Book, pivots: Pivots, trapped: [Size]) -> List<Loop> {
   traps
 }
 
-fn grouped(pivots: Pivots, trapped: [Size]) -> Map<u32, Loop> {
-  proved require ascends(trapped) and every at in trapped { at < pivots.of_passage.size }
-  claim are_groups(result, pivots, trapped)
+// Puts the passages of each pivot together, in order of their lowest, and with no entrances so far.
+pub fn grouped(pivots: Pivots, members: [Size]) -> Map<u32, Loop> {
+  proved require ascends(members) and every at in members { at < pivots.of_passage.size }
+  claim are_groups(result, pivots, members)
+  claim are_by_lowest(result.values())
 
   var loops = Map<u32, Loop>()
-  for done, at in trapped {
-    invariant are_groups(loops, pivots, trapped[..done])
+  for done, at in members {
+    invariant are_groups(loops, pivots, members[..done])
+    invariant are_by_lowest(loops.values())
 
-    edit trap = loops.get_or_insert(pivots.of_passage[at], Loop { passages: [], entrances: [] })
-    trap.passages.push(at)
+    edit group = loops.get_or_insert(pivots.of_passage[at], Loop { passages: [], entrances: [] })
+    group.passages.push(at)
   }
 
   loops
 }
 
-spec fn are_groups(loops: Map<u32, Loop>, pivots: Pivots, members: [Size]) -> Bool {
+pub spec fn are_by_lowest(loops: [Loop]) -> Bool {
+  every j in 0..loops.size {
+    every i in 0..j {
+      loops[i].passages.first() is some(a) and loops[j].passages.first() is some(b) and a < b
+    }
+  }
+}
+
+pub spec fn are_groups(loops: Map<u32, Loop>, pivots: Pivots, members: [Size]) -> Bool {
   (every at in members {
     pivots.of_passage.get(at) is some(pivot)
       and loops.get(pivot) is some(trap)

@@ -88,10 +88,10 @@ fn add_unreachable<E>(edit out: List<u8>, cut_off: CutOff, add: fn([u8]) fails E
     flush(edit out, add)
   }
 
-  for members in cut_off.loops_with_no_way_in() {
-    passages = members.map(index => cut_off.passages[index])
+  for group in cut_off.loops_with_no_way_in() {
+    passages = group.passages.map(index => cut_off.passages[index])
     add_list(edit out, "  Loop with no way in:", cut_off.book, passages)
-    _ = add_behind(edit out, 0, "    and behind it", edit speller, cut_off, members)
+    _ = add_behind(edit out, 0, "    and behind it", edit speller, cut_off, group.passages)
     flush(edit out, add)
   }
 }

@@ -131,11 +131,6 @@ spec fn is_on_the_way(cut_off: CutOff, from: Int, at: Int) -> Bool {
   }
 }
 
-// The list has those of the first `count` passages that have this pivot.
-spec fn has_members(members: [Size], pivots: Pivots, pivot: Int, count: Int) -> Bool {
-  has_exactly(members, count, at => pivots.of_passage.get(at) == pivot)
-}
-
 // The passage shares its pivot with another, and that pivot has no entrance.
 spec fn is_in_pivot_with_no_way_in(pivots: Pivots, at: Int) -> Bool {
   pivots.of_passage.get(at) is some(pivot)
@@ -143,20 +138,47 @@ spec fn is_in_pivot_with_no_way_in(pivots: Pivots, at: Int) -> Bool {
     and any other, its_pivot in pivots.of_passage { other != at and its_pivot == pivot }
 }
 
-// These are the pivots with no way in that have any of the first `count` passages.
-spec fn are_pivots_with_no_way_in(all_loops: [List<Size>], pivots: Pivots, count: Int) -> Bool {
-  are_by_lowest(all_loops)
-    and (every members in all_loops {
-      members.first() is some(first)
-        and first < count
-        and is_in_pivot_with_no_way_in(pivots, first)
-        and has_members(members, pivots, pivots.of_passage[first], pivots.of_passage.size)
-    })
-    and every at in 0..count {
-      if is_in_pivot_with_no_way_in(pivots, at) {
-        any members in all_loops { members.has(at) }
-      }
+// A passage that shares its pivot has a choice to another passage of it.
+proof fn shared_pivot_is_offered(pivots: Pivots, at: Int, pivot: Int) {
+  require pivots.of_passage.get(at) == pivot
+
+  spec is_offered = any to, its_pivot in pivots.of_passage {
+    to != at and its_pivot == pivot and offers(pivots.links, at, to)
+  }
+
+  claim every other, its_pivot in pivots.of_passage {
+    if other != at and its_pivot == pivot { is_offered }
+  } by {
+    pivots.are_in_order(at, other)
+    if not is_offered {
+      reach.stays_inside(pivots.links, at, other, to => {
+        to == at or (pivots.of_passage.get(to) is some(earlier) and earlier < pivot)
+      })
     }
+  }
+}
+
+proof fn groups_have_no_way_in(
+  cut_off: CutOff,
+  pivots: Pivots,
+  members: [Size],
+  groups: Map<u32, Loop>,
+) {
+  require pivots.links == cut_off.links, loops.are_groups(groups, pivots, members)
+  require has_exactly(members, cut_off.passages.size, at => is_in_pivot_with_no_way_in(pivots, at))
+  claim every _, group in groups { cut_off.is_loop_with_no_way_in(group.passages) }
+  claim every index, at in cut_off.passages {
+    is_on_loop_with_no_way_in(cut_off.book, at)
+      == any _, group in groups { group.passages.has(index) }
+  }
+
+  pivots_are_loops(cut_off, pivots)
+  pivots_show_no_way_in(cut_off, pivots)
+  prove every pivot, group in groups {
+    has_exactly(group.passages, cut_off.passages.size, at => pivots.of_passage.get(at) == pivot)
+  } by {
+    prove is_in_pivot_with_no_way_in(pivots, group.passages[0])
+  }
 }
 
 proof fn reach_agrees(cut_off: CutOff) {
@@ -302,31 +324,31 @@ proof fn goes_nowhere_else(links: Links, members: [Size]) {
   misses_nothing(links, first, at => is_beyond(links, first, at) and members.has(at))
 }
 
-proof fn leaves_none_out(cut_off: CutOff, all_loops: [List<Size>], index: Int) {
+proof fn leaves_none_out(cut_off: CutOff, groups: [Loop], index: Int) {
   require 0 <= index < cut_off.passages.size
-  require every members in all_loops { cut_off.is_loop_with_no_way_in(members) }
+  require every group in groups { cut_off.is_loop_with_no_way_in(group.passages) }
   require every i, at in cut_off.passages {
-    is_on_loop_with_no_way_in(cut_off.book, at) == any members in all_loops { members.has(i) }
+    is_on_loop_with_no_way_in(cut_off.book, at) == any group in groups { group.passages.has(i) }
   }
 
-  claim cut_off.is_listed(all_loops, index)
+  claim cut_off.is_listed(groups, index)
 
   (book, passage) = (cut_off.book, cut_off.passages[index])
   has_an_origin(book, passage)
   prove every head in cut_off.heads {
-    if leads(book.links, cut_off.passages[head], passage) { cut_off.is_listed(all_loops, index) }
+    if leads(book.links, cut_off.passages[head], passage) { cut_off.is_listed(groups, index) }
   } by {
     mistakes.head_is_alone(book, cut_off.passages[head], passage)
   }
 
   prove every i, origin in cut_off.passages {
-    every members in all_loops {
-      if members.has(i) and leads(book.links, origin, passage) {
-        cut_off.is_listed(all_loops, index)
+    every group in groups {
+      if group.passages.has(i) and leads(book.links, origin, passage) {
+        cut_off.is_listed(groups, index)
       }
     }
   } by {
-    reach.leads_through(book.links, cut_off.passages[members[0]], origin, passage)
+    reach.leads_through(book.links, cut_off.passages[group.passages[0]], origin, passage)
   }
 }
 
