@@ -15,13 +15,11 @@ const lines_offset = size_offset + 8
 const width_offset = lines_offset + 8
 const long_header = width_offset + 8
 
-// A header of either kind. `start` is where the caption's text begins.
-type Header { start: Size, size: Size, lines: Int, width: Size }
-
 pub type Captions { bytes: List<u8> = [], last_line: Int = 0 }
 
-// `width` counts characters, and `next` is the place of the caption after this one.
-pub data Caption { text: [u8], width: Size, next: Size }
+// `width` counts characters, `lines` counts the lines since the caption before, and `next` is the
+// place of the caption after this one.
+pub data Caption { text: [u8], width: Size, lines: Int, next: Size }
 
 pub fn Captions.new(capacity: Size) -> Captions {
   var captions = Captions {}
@@ -86,24 +84,17 @@ inline fn Captions.add_header(edit self, line: Int, size: Size, width: Size) {
   }
 }
 
-inline fn Captions.header_at(self, place: Size) -> Header {
+pub inline fn Captions.at(self, place: Size) -> Caption {
   if @bytes[place] == long_mark {
-    return Header {
-      start: place + long_header,
-      size: Size(@bytes.load_le64(place + size_offset)),
-      lines: Int(@bytes.load_le64(place + lines_offset)),
-      width: Size(@bytes.load_le64(place + width_offset)),
-    }
+    next = place + long_header + Int(@bytes.load_le64(place + size_offset))
+    width = Int(@bytes.load_le64(place + width_offset))
+    lines = Int(@bytes.load_le64(place + lines_offset))
+    return Caption { text: @bytes[place + long_header..next], width, lines, next }
   }
 
-  size = @bytes[place]
-  Header { start: place + short_header, size, lines: @bytes[place + 1], width: size }
-}
-
-pub inline fn Captions.at(self, place: Size) -> Caption {
-  header = @header_at(place)
-  next = header.start + header.size
-  Caption { text: @bytes[header.start..next], width: header.width, next }
+  width = Int(@bytes[place])
+  next = place + short_header + width
+  Caption { text: @bytes[place + short_header..next], width, lines: @bytes[place + 1], next }
 }
 
 // Prefetches about as many captions as a passage has.
@@ -130,10 +121,10 @@ pub inline fn Captions.add_to(self, edit out: List<u8>, place: Size) -> Caption 
 pub fn Captions.lines(self) -> List<Int> {
   var lines = List<Int>(), line = 0, place: Size = 0
   while place < @end() {
-    header = @header_at(place)
-    line += header.lines
+    caption = @at(place)
+    line += caption.lines
     lines.push(line)
-    place = header.start + header.size
+    place = caption.next
   }
 
   lines

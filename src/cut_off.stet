@@ -2,6 +2,7 @@
 // findings, since `route` shares those and has no use for it.
 part proofs/cut_off
 
+import hint
 import ./bits { is_set }
 import ./book { Book, ascends }
 import ./findings { Findings }
@@ -101,8 +102,7 @@ pub fn CutOff.behind(self, origin: [Size]) -> List<u64>? {
     bits.unset(edit row, member)
   }
 
-  // If anything is behind it, one of its own choices goes there. That's quicker than reading the
-  // row.
+  // If anything is behind it, one of its own choices goes there. That saves reading the row.
   for member in origin {
     if @links.from(member).any(to => bits.has(row, to)) { return row }
   }
@@ -199,6 +199,7 @@ fn beyond(links: Links, origin: Size) -> List<u64> {
   claim result.size == bits.narrow_width(links.passage_count())
   claim every at: Int { is_set(result, at) == is_beyond(links, origin, at) }
 
+  hint.no_inline()  // Inside the report's code, this loop runs short of registers.
   var row = bits.narrow_row(links.passage_count()), pending: List<Size> = [origin]
   while not pending.is_empty() {
     // The search has found nothing wrong.
