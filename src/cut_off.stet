@@ -56,9 +56,9 @@ pub fn CutOff.loops_with_no_way_in(self) -> List<Loop> {
 
   pivots = Pivots.of(@links)
   members = on_loops_with_no_way_in(@links, pivots)
-  groups = loops.grouped(pivots, members)
+  groups = loops.grouped(pivots, members).loops
   proof groups_have_no_way_in(self, pivots, members, groups)
-  groups.values()
+  groups
 }
 
 pub spec fn CutOff.is_loop_with_no_way_in(self, members: [Size]) -> Bool {

@@ -29,42 +29,48 @@ pub fn of(book: Book, pivots: Pivots, trapped: [Size]) -> List<Loop> {
   proved require has_exactly(trapped, book.numbers.size, at => is_trapped(book, at))
   claim are_the_loops(result, book)
 
-  var loops = grouped(pivots, trapped)
+  var groups = grouped(pivots, trapped)
   proof whole_pivots_are_trapped(book, pivots)
-  prove every at, pivot in pivots.of_passage { loops.has(pivot) == trapped.has(at) }
-  add_entrances(edit loops, book, pivots, bits.row_of(trapped, book.numbers.size))
-  prove every pivot, trap in loops { trap.is_loop_of(book) } by {
-    pivot_is_loop(book, pivots, pivot, trap)
+  prove every at, pivot in pivots.of_passage {
+    (groups.place_of[pivot] != no_place) == trapped.has(at)
   }
 
-  prove every at in trapped {
-    loops.get(pivots.of_passage[at]) is some(trap) and trap.passages.has(at)
+  prove every trap in groups.loops { trap.is_whole_pivot(pivots) }
+  trapped_row = bits.row_of(trapped, book.numbers.size)
+  add_entrances(edit groups.loops, groups.place_of, book, pivots, trapped_row)
+  prove every trap in groups.loops { trap.is_loop_of(book) } by {
+    pivot_is_loop(book, pivots, trap.pivot(pivots), trap)
   }
 
-  traps = loops.values()
-  prove every at in trapped {
-    loops.get(pivots.of_passage[at]) is some(trap) and traps.has(trap)
-  }
-
-  traps
+  take groups.loops
 }
 
+// `place_of` says where each pivot is in `loops`.
+pub data Groups { loops: List<Loop>, place_of: List<u32> }
+
+const no_place = u32.max_value()
+
 // Puts the passages of each pivot together, in order of their lowest, and with no entrances so far.
-pub fn grouped(pivots: Pivots, members: [Size]) -> Map<u32, Loop> {
+pub fn grouped(pivots: Pivots, members: [Size]) -> Groups {
   proved require ascends(members) and every at in members { at < pivots.of_passage.size }
-  claim are_groups(result, pivots, members)
-  claim are_by_lowest(result.values())
+  claim are_groups(result.loops, pivots, members) and are_by_lowest(result.loops)
+  claim are_places(result.place_of, result.loops, pivots)
 
-  var loops = Map<u32, Loop>()
+  var loops = List<Loop>(), place_of = List.filled(pivots.count(), no_place)
   for done, at in members {
-    invariant are_groups(loops, pivots, members[..done])
-    invariant are_by_lowest(loops.values())
+    invariant are_groups(loops, pivots, members[..done]) and are_by_lowest(loops)
+    invariant are_places(place_of, loops, pivots)
 
-    edit group = loops.get_or_insert(pivots.of_passage[at], Loop { passages: [], entrances: [] })
-    group.passages.push(at)
+    pivot = pivots.of_passage[at]
+    if place_of[pivot] == no_place {
+      loops.push(Loop { passages: [at], entrances: [] })
+      place_of[pivot] = u32(loops.size) - 1
+    } else {
+      loops[place_of[pivot]].passages.push(at)
+    }
   }
 
-  loops
+  Groups { loops, place_of }
 }
 
 pub spec fn are_by_lowest(loops: [Loop]) -> Bool {
@@ -75,45 +81,73 @@ pub spec fn are_by_lowest(loops: [Loop]) -> Bool {
   }
 }
 
-pub spec fn are_groups(loops: Map<u32, Loop>, pivots: Pivots, members: [Size]) -> Bool {
+pub spec fn are_groups(loops: [Loop], pivots: Pivots, members: [Size]) -> Bool {
   (every at in members {
-    pivots.of_passage.get(at) is some(pivot)
-      and loops.get(pivot) is some(trap)
-      and trap.passages.has(at)
+    any group in loops { group.passages.has(at) }
   })
-    and every pivot, trap in loops {
-      trap.entrances.is_empty()
-        and not trap.passages.is_empty()
-        and ascends(trap.passages)
-        and every at in trap.passages { members.has(at) and pivots.of_passage.get(at) == pivot }
+    and every group in loops {
+      group.entrances.is_empty()
+        and not group.passages.is_empty()
+        and ascends(group.passages)
+        and (every at in group.passages { members.has(at) })
+        and every at in members {
+          group.passages.has(at) == (pivots.of_passage.get(at) == group.pivot(pivots))
+        }
     }
 }
 
-fn add_entrances(edit loops: Map<u32, Loop>, book: Book, pivots: Pivots, trapped: [u64]) {
-  proved require pivots.links == book.links
-  proved require every at, pivot in pivots.of_passage { is_set(trapped, at) == loops.has(pivot) }
-  proved require every _, trap in loops { trap.entrances.is_empty() }
+spec fn Loop.pivot(self, pivots: Pivots) -> Int {
+  if @passages.first() is some(at) and pivots.of_passage.get(at) is some(pivot) {
+    pivot
+  } else {
+    -1
+  }
+}
+
+pub spec fn Loop.is_whole_pivot(self, pivots: Pivots) -> Bool {
+  has_exactly(@passages, pivots.of_passage.size, at => pivots.of_passage.get(at) == @pivot(pivots))
+}
+
+spec fn are_places(place_of: [u32], loops: [Loop], pivots: Pivots) -> Bool {
+  place_of.size == pivots.count()
+    and loops.size <= no_place
+    and (every place, group in loops { place_of.get(group.pivot(pivots)) == place })
+    and every pivot, place in place_of {
+      place == no_place or (loops.get(place) is some(group) and group.pivot(pivots) == pivot)
+    }
+}
+
+fn add_entrances(edit loops: [Loop], place_of: [u32], book: Book, pivots: Pivots, trapped: [u64]) {
+  proved require pivots.links == book.links and are_places(place_of, loops, pivots)
+  proved require every at, pivot in pivots.of_passage {
+    is_set(trapped, at) == (place_of[pivot] != no_place)
+  }
+
+  proved require every trap in loops { trap.entrances.is_empty() }
   claim have_same_passages(loops, old loops)
-  claim every pivot, trap in loops {
-    has_entrances(trap.entrances, pivots, pivot, book.links.targets.size)
+  claim every trap in loops {
+    has_entrances(trap.entrances, pivots, trap.pivot(pivots), book.links.targets.size)
   }
 
   for choice, target in book.links.targets {
-    invariant have_same_passages(loops, old loops)
-    invariant every pivot, trap in loops { has_entrances(trap.entrances, pivots, pivot, choice) }
+    invariant have_same_passages(loops, old loops) and are_places(place_of, loops, pivots)
+    invariant every trap in loops {
+      has_entrances(trap.entrances, pivots, trap.pivot(pivots), choice)
+    }
 
     if not bits.has(trapped, target) { continue }
 
     source = book.links.source_of(choice)
     if pivots.of_passage[source] == pivots.of_passage[target] { continue }
 
-    edit entered = loops.get(pivots.of_passage[target]) else panic("the target is on a loop")
+    edit entered = loops[place_of[pivots.of_passage[target]]]
     if entered.entrances.last() != source { entered.entrances.push(source) }
   }
 }
 
-spec fn have_same_passages(loops: Map<u32, Loop>, others: Map<u32, Loop>) -> Bool {
-  every pivot: u32 { loops.get(pivot)?.passages == others.get(pivot)?.passages }
+spec fn have_same_passages(loops: [Loop], others: [Loop]) -> Bool {
+  loops.size == others.size
+    and every place, trap in loops { trap.passages == others[place].passages }
 }
 
 // The list has the passages that enter the pivot by one of the first `choices` choices.

@@ -158,25 +158,17 @@ proof fn shared_pivot_is_offered(pivots: Pivots, at: Int, pivot: Int) {
   }
 }
 
-proof fn groups_have_no_way_in(
-  cut_off: CutOff,
-  pivots: Pivots,
-  members: [Size],
-  groups: Map<u32, Loop>,
-) {
+proof fn groups_have_no_way_in(cut_off: CutOff, pivots: Pivots, members: [Size], groups: [Loop]) {
   require pivots.links == cut_off.links, loops.are_groups(groups, pivots, members)
   require has_exactly(members, cut_off.passages.size, at => is_in_pivot_with_no_way_in(pivots, at))
-  claim every _, group in groups { cut_off.is_loop_with_no_way_in(group.passages) }
+  claim every group in groups { cut_off.is_loop_with_no_way_in(group.passages) }
   claim every index, at in cut_off.passages {
-    is_on_loop_with_no_way_in(cut_off.book, at)
-      == any _, group in groups { group.passages.has(index) }
+    is_on_loop_with_no_way_in(cut_off.book, at) == any group in groups { group.passages.has(index) }
   }
 
   pivots_are_loops(cut_off, pivots)
   pivots_show_no_way_in(cut_off, pivots)
-  prove every pivot, group in groups {
-    has_exactly(group.passages, cut_off.passages.size, at => pivots.of_passage.get(at) == pivot)
-  } by {
+  prove every group in groups { group.is_whole_pivot(pivots) } by {
     prove is_in_pivot_with_no_way_in(pivots, group.passages[0])
   }
 }
