@@ -32,7 +32,6 @@
 - A loop is a largest set of passages that all lead to each other, or one passage with a choice back
   to itself. One whose only way out is into another loop or a dead end is inescapable too. A loop
   is reported even if no reader can enter it.
-- A passage with no choices and no `@ending` is a dead end, which is a mistake, and not an ending.
 - An ending may offer choices, and they count like any others.
 - An ending is open from itself. Unreachable passages have their endings listed like any others.
 - A choice to a passage that isn't in the book, a repeated number, an unknown `@` mark, a choice or
@@ -49,8 +48,8 @@
   Any other gets the general message, as does one with both of those faults.
 - Spaces around a line are ignored. So are invisible characters before it, such as a byte-order
   mark, a zero-width space or a direction mark.
-- A line ends with LF or CR LF. It's a fault if `==`, `->`, `@start` or `@ending` comes straight
-  after another kind of break inside a line: a lone CR, VT, FF, U+0085, U+2028 or U+2029.
+- It's a fault if `==`, `->`, `@start` or `@ending` comes straight after one of these breaks inside
+  a line: a lone CR, VT, FF, U+0085, U+2028 or U+2029.
 - It's a fault too if a line would begin with one of those but for control characters, other
   characters that can't be shown, or U+FFFD.
 - A line is told once at most that it looks like a choice or a passage, or failing that, that its

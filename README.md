@@ -1,61 +1,80 @@
 # gamebook
 
-Finds a gamebook's unreachable passages, inescapable loops and dead ends, lists the endings that are
-still open after every choice, and shows the route to each ending and each trap. Every choice counts
-as available, whatever the dice might say.
+In a gamebook, the reader goes from one numbered passage to another by making choices. After enough
+revisions, no author can keep every route in mind. This command finds the passages that no reader
+can reach, the loops with no way out and the dead ends, and it lists the endings that are still open
+after each choice. Every choice counts as available, whatever the dice might say.
+
+## Checking a book
+
+Here is a small book, books/cave.txt:
+
+    == 1 The Cave
+    @start
+    Two tunnels lead into the dark.
+    -> 2 Go left
+    -> 3 Go right
+
+    == 2 Daylight
+    @ending
+
+    == 3 The Maze
+    -> 3 Keep walking
+
+    == 4 The Treasure
+    -> 2 Carry it out
+
+From the top of this project, build the program and check the book:
 
     stet build -o tmp/gamebook
-    tmp/gamebook check books/lighthouse.txt               # the whole report
+    tmp/gamebook check books/cave.txt
+
+It prints this report:
+
+    4 passages, 4 choices and 1 ending. Readers start at 1.
+
+    Passages that no reader can reach:
+      4
+
+    Loops with no way out to an ending:
+      Loop of 3
+        entered from 1
+
+    Endings still open from each passage, and after each of its choices:
+    1 "The Cave": can end at 2
+      -> 2 "Go left": the same
+      -> 3 "Go right": NO ENDING
+    3 "The Maze": NO ENDING
+      -> 3 "Keep walking": NO ENDING
+    4 "The Treasure": can end at 2
+      -> 2 "Carry it out": the same
+
+    Found 1 unreachable passage, 1 inescapable loop and 0 dead ends.
+
+So the book has two mistakes. No choice goes to the treasure, and a reader who goes right can never
+finish.
+
+`check` exits with 0 for a sound book, 1 if it found mistakes, 2 if the book or the command line
+can't be read, and 3 if output was lost. You can try the other commands on a longer book:
+
     tmp/gamebook check books/lighthouse.txt --brief       # only the mistakes
     tmp/gamebook check books/lighthouse.txt --passage 3   # the mistakes, and one passage's choices
     tmp/gamebook route books/lighthouse.txt               # how to get to each ending and trap
     tmp/gamebook generate --passages 5000 --seed 7 | tmp/gamebook check - --brief
 
-`generate` prints a made-up book, which begins with a list of the mistakes planted in it. `check`
-exits with 0 for a sound book, 1 if it found mistakes, 2 if the book or the command line can't be
-read, and 3 if output was lost.
+`generate` prints a made-up book, which begins with a list of the mistakes planted in it. A book
+named `-` is read from standard input.
 
 ## Writing a book
 
-    == 1 The Harbor
-    @start
-    The lighthouse has gone dark.
-    -> 2 Row out to the rock
-
-    == 2 The Light Returns
-    @ending
-
 `==` begins a passage, and `->` is a choice. Each takes a passage's number, and then any words.
-`@start` marks the one passage where readers begin, and `@ending` marks an ending. A line that
-doesn't begin with `==`, `->` or `@` is prose, and is ignored. Passages can come in any order.
+`@start` marks the one passage where readers begin, and `@ending` marks an ending. Each of those two
+is alone on its line. A line that doesn't begin with `==`, `->` or `@` is prose, and is ignored.
+Passages can come in any order. A passage with no choices and no `@ending` is a dead end, which is a
+mistake, and not an ending.
 
-A line that looks like a lost choice or passage gets the book refused, whether it's prose, a title
-or a choice, and even before the first passage. That's a line with one of these, and then a digit
-from 0 to 9, with or without white space between (no-break spaces included):
-
-- An arrow, anywhere but as the `->` that begins the line. An arrow is `→`, `⇒`, or a `>` that
-  follows `-`, `=`, `–` or `—`, again with or without white space between.
-- `==`, anywhere but as the mark that begins the line.
-- A single `=` that begins the line.
-
-So `Gold 5 -> 3` and `If SKILL == 7` have to be reworded, while `- 3 coins`, `> 3 knocks`,
-`Roll >= 7`, `SKILL = 7` and `North → the river` are prose. A choice that's written any other way,
-such as "turn to 9", is still prose too, and you get no warning.
-
-`@ending` has to be alone on its line. Anywhere in prose, a title or a choice's words, even before
-the first passage, it gets the book refused.
-
-Only a choice's first number counts, so `-> 2 or 9` goes only to 2, and `-> 1 200` to 1. Look-alike
-arrows and marks, such as `➔ 9`, `-\> 9`, `＝＝ 3` and `＠ending`, are prose, and you get no warning.
-
-Save the book as UTF-8, with LF or CR LF line endings. If another kind of line break hides a mark,
-the book is refused, and the line is named.
-
-A book is refused if it has, anywhere, bytes that aren't UTF-8, or ESC followed by `$`, as
-ISO-2022-JP does. Only the first such line is named, and no other fault. A properly encoded U+FFFD
-is fine. The rule goes by the bytes alone, so text in another encoding that happens to pass it, as
-UTF-7 and HZ do, is read as UTF-8, and an arrow or a mark in it can be missed. UTF-16 that passes is
-still refused, for the hidden characters in its marks.
+Save the book as UTF-8, with LF or CR LF line endings. A book that can't be read is refused, with
+the lines at fault, and gets no report. Some prose can cause that, as [Limits](#limits) explains.
 
 ## Reading the report
 
@@ -113,48 +132,11 @@ A choice can only close endings off, so its line is relative to its passage's: `
 It exits with 0 if every goal has a route and 1 if not, whatever mistakes the book has. It exits
 with 2 and 3 as `check` does, and a number that isn't in the book is a 2.
 
-## How it works
+## What's proved
 
-Each passage has a row of bits for the passages that it leads to. src/closure.stet fills the rows by
-Warshall's algorithm, and src/bits.stet merges one row into another with vector instructions.
-Warshall's pivots can be taken in any order, so src/pivots.stet first walks the book to find the
-best: passages that lead to each other share a row, and a pivot comes after all that it leads to.
-Then no choice takes more than one merge, and a row is complete at its own turn. Only its endings
-are kept after that, and the whole of the start's row.
+Stet's prover shows that these statements hold for every book. They're about the book as it was
+read, so they wouldn't notice a choice or a mark that was taken for prose.
 
-The book is read in pieces, and its prose isn't kept. Lines in the usual form, in ASCII and with
-numbers of up to seven digits, take a shortcut, and others are a few times slower. It all runs on
-one core, since starting threads cost about as much as they saved.
-
-| A whole report, to a file, with AVX-512 | 5,000 passages | 50,000 passages |
-|-|-|-|
-| The generated book | 1.6 ms, 1.7 MB | 16 ms, 11 MB |
-| A tangled one, whose choices go anywhere | 2.0 ms, 1.5 MB | 60 ms, 9 MB |
-| One that only runs forward, with 500 endings | 5.2 ms, 2.2 MB | |
-
-`bench/load.py tmp/old tmp/main` times builds on those books. Memory can still grow with the square
-of a book's size, if most passages have many endings of their own, or if choices jump far ahead and
-never loop back.
-
-What's behind a head or a loop with no way in is found by a search among the unreachable passages
-alone (src/cut_off.stet), as its entry is written. That's slow only if many of them share a large
-part: 2,500 heads that all lead to the same 2,500 passages take about 60 ms, and ten times as many
-of each take 5 s.
-
-`route` begins with the same analysis. Then one breadth-first search (src/shortest.stet) gives the
-routes to all of the goals, and one dominator tree (src/bottlenecks.stet) gives the passages that
-can't be skipped. The generated book of 50,000 passages takes about 50 ms.
-
-## What's proved, and what's tested
-
-The proofs are about the book as it was read, so they wouldn't notice a choice or a mark that was
-taken for prose. They cover what's found in it and how a list is written, but putting those together
-into what's printed is only tested. No proof rules out a panic or running out of memory, which stop
-the command with an error. Working out the findings and the endings is proved to finish, but the
-searches for cut-off parts and routes aren't. src/reach.stet, src/mistakes.stet and
-src/best_routes.stet define the words below, and `stet prove --list-claims` lists every claim.
-
-**Proved**
 - **The book.** Every choice goes to one of its passages. Its numbers and endings are in ascending
   order, with none twice. Linking and sorting the passages keeps each one, with its marks, and with
   its choices in order and going to the numbers that they name.
@@ -183,36 +165,110 @@ src/best_routes.stet define the words below, and `stet prove --list-claims` list
   lost ones. Any list's items and ranges cover just the numbers that it was given. Wrapping a long
   list changes only its white space. Keeping each number whole on its line is only tested.
 
-**Only tested**
-- Reading the lines: what each one means, its title or words, which faults are reported, and that a
-  book with no fault is never refused. Two parts are proved. The quick pass over prose skips no line
-  with a `=`, `>`, `@`, `→` or `⇒` in it. And once a piece of text that isn't UTF-8, or has ESC and
-  `$`, has been added, no book is made. Cutting a file into those pieces is only tested.
-  - Each kind of fault has a test. Each form of a lost choice or passage is tried in prose, titles
-    and choices, and a random book with one mistyped header gets that line alone named.
-  - An `@ending` that shares its line is tried in those places too, and before the first passage.
-  - A random book loses no passage or choice. A book with an invisible character, an odd line break,
-    a single stray byte or lines in UTF-16 loses none unless it's refused.
-  - Each kind of sequence that isn't UTF-8 is tried at every place in a book, and gets its line
-    named. test/encodings_refused.py tries books in eight real encodings on the built program.
-- Putting the report together: that each head, passage and choice has its line, with the right
-  number, words and list, that each loop with no way in and each kind of mistake show the passages
-  that were found, the counts on the first and last lines, and the options. All that the command
-  prints is compared with a plain version of it (src/plain.tests), on real, messy and damaged books.
-- How a title or a choice's words are shown, for every Unicode character.
-- Which passages are on every route. They come from the graph library's dominators, which have no
-  such proof. They're compared with avoiding each passage in turn, on random books and on every book
-  of four passages in which no choice is repeated or goes to its own passage.
-- The rest of `route`: its options, its goals and their order, each entry's lines and `NO ENDING`
-  marks, and its exit code. All that it prints is compared with the plain version on messy books.
-- That nothing panics. test/full_size.py compares the built program's report with its own searches,
-  on books of many shapes, from 5,000 to 50,000 passages. test/long_routes.py tries `route` on
-  books of 50,000 to 500,000.
-- That the mistakes found in a generated book are exactly those planted.
+src/reach.stet, src/mistakes.stet and src/best_routes.stet define those words. `stet prove` checks
+the proofs, and `stet prove --list-claims` lists every claim.
 
-The closure, the findings, the cut-off parts and the printed endings are also compared with plain
-searches on random books, and the first two on every book of three passages. That checks the claims'
-definitions too.
+## What's only tested
 
-**Checked at run time:** indexes and arithmetic, that rows have the same width when they're merged,
-that a book's start and a route's beginning are among its passages, and that no goal is empty.
+`stet test --scripts` runs the tests. Many of them compare the program with a slow, plain version of
+it (src/plain.tests), or with plain searches, which checks the proofs' definitions too.
+
+- **Reading a book.** What each line means, its title or words, which faults it gets, and that a
+  book with no fault is never refused are only tested. So is cutting a file into pieces to read it.
+  Two parts are proved. The quick pass over prose skips no line with a `=`, `>`, `@`, `→` or `⇒` in
+  it, and no book is made once a piece that isn't UTF-8, or has ESC and `$`, has been read.
+- **Printing the report.** The proofs cover what's found and how a list is written. Putting those
+  together is only tested, and that includes each line's number, words and list, the counts on the
+  first and last lines, and the options.
+- **The rest of `route`.** Its options, its goals and their order, each entry's lines and its exit
+  code are only tested. So are the passages on every route, which come from the graph library.
+- **Generated books.** It's only tested that the mistakes found are exactly those planted.
+- **Running to the end.** Working out the findings and the endings is proved to finish, but the
+  searches for cut-off parts and routes aren't. No proof rules out a panic or running out of memory,
+  which stop the command with an error.
+
+Some things are checked each time that the program runs, and it panics if one is wrong. It checks
+indexes and arithmetic, that rows of bits have the right width, that a book's start and a route's
+beginning are among its passages, and that no goal is empty.
+
+## Limits
+
+### Some prose is refused
+
+A line that looks like a lost choice or passage gets the book refused, whether it's prose, a title
+or a choice, and even before the first passage. That's a line with one of these, and then a digit
+from 0 to 9, with or without white space between (no-break spaces included):
+
+- An arrow, anywhere but as the `->` that begins the line. An arrow is `→`, `⇒`, or a `>` that
+  follows `-`, `=`, `–` or `—`, again with or without white space between.
+- `==`, anywhere but as the mark that begins the line.
+- A single `=` that begins the line.
+
+So `Gold 5 -> 3` and `If SKILL == 7` have to be reworded, while `- 3 coins`, `> 3 knocks`,
+`Roll >= 7`, `SKILL = 7` and `North → the river` are prose.
+
+`@ending` has to be alone on its line. Anywhere in prose, a title or a choice's words, even before
+the first passage, it gets the book refused.
+
+### Some slips get no warning
+
+- A choice that's written in any other way, such as "turn to 9" or `Jump -> #9`, is prose.
+- Look-alike arrows and marks, such as `➔ 9`, `-\> 9`, `＝＝ 3` and `＠ending`, are prose too.
+- Only a choice's first number counts, so `-> 2 or 9` goes only to 2, and `-> 1 200` to 1.
+- If you give `route` more than one `--from`, the last one counts.
+
+### Good lines can be blamed
+
+After a header such as `Foreword.== 1` or `=== 1`, that line is rightly named, but good lines can
+still be blamed too. The choices to 1 are called missing. If `Foreword.== 1` was to be the first
+header, its marks and choices are also said to come before the first passage, and its `@start`
+doesn't count. A control character before `== 1` does the same. Mend the header, and check again.
+
+### A book has to be in UTF-8
+
+A book is refused if it has, anywhere, bytes that aren't UTF-8, or ESC followed by `$`, as
+ISO-2022-JP does. Only the first such line is named, and no other fault. A properly encoded U+FFFD
+is fine. The rule goes by the bytes alone, so text in another encoding that happens to pass it, as
+UTF-7 and HZ do, is read as UTF-8, and an arrow or a mark in it can be missed. UTF-16 that passes is
+still refused, for the hidden characters in its marks.
+
+If a line break other than LF or CR LF hides a mark, the book is refused, and the line is named.
+
+### Some very large books are costly
+
+Memory can grow with the square of a book's size, if most passages have many endings of their own,
+or if choices jump far ahead and never loop back. A book of 50,000 passages that are nearly all
+endings takes about 315 MB.
+
+The report is slow if many heads or loops with no way in share a large part of the book. It takes
+about 60 ms for 2,500 heads that all lead to the same 2,500 passages, and 5 s for ten times as many
+of each.
+
+## How it works
+
+Each passage has a row of bits for the passages that it leads to. src/closure.stet fills the rows by
+Warshall's algorithm, and src/bits.stet merges one row into another with vector instructions.
+Warshall's pivots can be taken in any order, so src/pivots.stet first walks the book to find the
+best: passages that lead to each other share a row, and a pivot comes after all that it leads to.
+Then no choice takes more than one merge, and a row is complete at its own turn. Only its endings
+are kept after that, and the whole of the start's row.
+
+src/draft.stet reads the book in pieces, and doesn't keep its prose. src/lines.stet says what each
+line is, and which faults it gets. Lines in the usual form, in ASCII and with numbers of up to seven
+digits, take a shortcut, and others are a few times slower. It all runs on one core, since starting
+threads cost about as much as they saved.
+
+| A whole report, to a file, with AVX-512 | 5,000 passages | 50,000 passages |
+|-|-|-|
+| The generated book | 1.6 ms, 1.7 MB | 16 ms, 11 MB |
+| A tangled one, whose choices go anywhere | 2.0 ms, 1.5 MB | 60 ms, 9 MB |
+| One that only runs forward, with 500 endings | 5.2 ms, 2.2 MB | |
+
+`bench/load.py tmp/old tmp/main` times builds on those books.
+
+What's behind a head or a loop with no way in is found by a search among the unreachable passages
+alone (src/cut_off.stet), as its entry is written.
+
+`route` begins with the same analysis. Then one breadth-first search (src/shortest.stet) gives the
+routes to all of the goals, and one dominator tree (src/bottlenecks.stet) gives the passages that
+can't be skipped. The generated book of 50,000 passages takes about 50 ms.

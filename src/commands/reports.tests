@@ -2,6 +2,20 @@
 import server/scenarios { CommandResult, run_command, write_file }
 import ../main { expect_bad_usage, expect_output, fork, lighthouse, with_tool }
 
+const readme: [u8] = embed "../../README.md"
+const cave: [u8] = embed "../../books/cave.txt"
+
+// Returns the text as README.md shows it, indented and with a blank line on each side.
+fn as_block(text: Str) -> Text {
+  lines = text.lines().map(line => if line.is_empty() { "" } else { "    {line}" })
+  "\n\n{lines.join("\n")}\n\n"
+}
+
+test "README.md's first example runs as shown" with scenarios {
+  expect readme.contains(as_block(cave.utf8_lossy()))
+  with_tool(() => expect readme.contains(as_block(run_command("check -", input: cave).stdout)))
+}
+
 const lighthouse_mistakes = """
   12 passages, 14 choices and 3 endings. Readers start at 1.
 
