@@ -129,8 +129,6 @@ fn on_loops_with_no_way_in(links: Links, pivots: Pivots) -> List<Size> {
 
   var found = List<Size>()
   for at, pivot in pivots.of_passage {
-    invariant has_exactly(found, at, earlier => is_in_pivot_with_no_way_in(pivots, earlier))
-
     proof shared_pivot_is_offered(pivots, at, pivot)
     is_on_loop = links.from(at).any(to => to != at and pivots.of_passage[to] == pivot)
     if is_on_loop and not pivots.entrances.has_any(pivot) { found.push(at) }

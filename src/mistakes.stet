@@ -30,7 +30,6 @@ pub proof fn head_is_alone(book: Book, head: Int, at: Int) {
   claim is_behind(book, head, at)
     == (at != head and is_unreachable(book, at) and leads(book.links, head, at))
 
-  reach.leads_to_itself(book.links, head)
   if at != head and leads(book.links, at, head) {
     reach.stays_inside(book.links, at, head, other => other != head)
   }

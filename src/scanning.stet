@@ -43,9 +43,7 @@ pub inline fn skip_prose(text: [u8], from: Size) -> (Size, Size)? {
     // A line feed after the first stop would end a line that can't be passed over.
     feeds = masks.bitmask_x64(k => bytes[k] == '\n') & bits.up_to_first(stops)
     spec first_stop = masks.first_set_bit(stops)
-    prove every i in at..at + first_stop { not stops_at(text, i) } by {
-      prove not has_bit(stops, i - at)
-    }
+    prove every i in at..at + first_stop { not stops_at(text, i) }
 
     if feeds != 0 {
       spec last = 63 - feeds.leading_zeros()
@@ -65,7 +63,6 @@ pub inline fn skip_prose(text: [u8], from: Size) -> (Size, Size)? {
   while at < text.size and not stops_at(text, at) {
     invariant from <= next <= at
       and (next == from or (next <= text.size and text[next - 1] == '\n'))
-    invariant every i in from..at { i < text.size and not stops_at(text, i) }
 
     at += 1
     if text[at - 1] == '\n' {

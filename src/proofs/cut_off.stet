@@ -149,7 +149,7 @@ proof fn shared_pivot_is_offered(pivots: Pivots, at: Int, pivot: Int) {
   claim every other, its_pivot in pivots.of_passage {
     if other != at and its_pivot == pivot { is_offered }
   } by {
-    pivots.are_in_order(at, other)
+    pivots.are_in_order(at, other)  // So `at` leads to `other`, but not by an earlier pivot.
     if not is_offered {
       reach.stays_inside(pivots.links, at, other, to => {
         to == at or (pivots.of_passage.get(to) is some(earlier) and earlier < pivot)
@@ -168,9 +168,7 @@ proof fn groups_have_no_way_in(cut_off: CutOff, pivots: Pivots, members: [Size],
 
   pivots_are_loops(cut_off, pivots)
   pivots_show_no_way_in(cut_off, pivots)
-  prove every group in groups { group.is_whole_pivot(pivots) } by {
-    prove is_in_pivot_with_no_way_in(pivots, group.passages[0])
-  }
+  prove every group in groups { group.is_whole_pivot(pivots) }
 }
 
 proof fn reach_agrees(cut_off: CutOff) {
@@ -213,7 +211,7 @@ proof fn has_no_way_in(cut_off: CutOff, pivots: Pivots, index: Int) {
 
   (book, member) = (cut_off.book, cut_off.passages[index])
   pivots_are_loops(cut_off, pivots)
-  sources_are_cut_off(cut_off, index)
+  sources_are_cut_off(cut_off, index)  // So the pivots have seen every way in.
   prove every from in 0..book.numbers.size {
     every to in 0..book.numbers.size {
       if offers(book.links, from, to) and are_together(book, member, to) {
