@@ -2,7 +2,6 @@
 // findings, since `route` shares those and has no use for it.
 part proofs/cut_off
 
-import hint
 import ./bits { is_set }
 import ./book { Book, ascends }
 import ./findings { Findings }
@@ -192,12 +191,12 @@ fn unoffered(links: Links) -> List<Size> {
   found
 }
 
-// Returns a row of the passages that `origin` leads to by one choice or more.
-fn beyond(links: Links, origin: Size) -> List<u64> {
+// Returns a row of the passages that `origin` leads to by one choice or more. As a `simd` function
+// it isn't inlined into the report's code, where its loop is slower.
+simd fn beyond(links: Links, origin: Size) -> List<u64> {
   claim result.size == bits.narrow_width(links.passage_count())
   claim every at: Int { is_set(result, at) == is_beyond(links, origin, at) }
 
-  hint.no_inline()  // Inside the report's code, this loop runs short of registers.
   var row = bits.narrow_row(links.passage_count()), pending: List<Size> = [origin]
   while not pending.is_empty() {
     // The search has found nothing wrong.
